@@ -2,20 +2,37 @@
 // methods, so the rules hold however the ants behave.
 import ./grips { AntId, Grips, ant_count }
 
-// How many riders one ant of the hull can keep above the water.
+must not panic
+
+pub const young_count = 72
+
+// How many riders, adult or young, one ant of the hull can keep above the water.
 pub const capacity = 2
 
+pub type YoungId = Int where 0 <= it < young_count
+
 pub type Role = hull | riding(on: AntId) | swimming | ashore
+
+// A place on land, in hundredths of the world's unit.
+pub data Spot { x: Int, y: Int }
+
+// Where one of the young is. Nothing else records that, so it's also where it's drawn.
+pub type Cradle = carried(by: AntId) | on_deck(on: AntId) | on_land(at: Spot)
 
 // `loads` says how much each ant has on its back.
 pub type Colony {
   pub readonly roles: List<Role>,
   pub readonly loads: List<Size>,
   pub readonly grips: Grips,
+  pub readonly young: List<Cradle>,
 }
   // Every ant has exactly one role, so the total never changes.
-  where roles.size == ant_count and loads.size == ant_count
-  claim every ant: AntId { @loads[ant] == @roles.count(role => role == :riding(ant)) }
+  where roles.size == ant_count and loads.size == ant_count and young.size == young_count
+  claim every ant: AntId {
+    @loads[ant]
+      == @roles.count(role => role == :riding(ant))
+        + @young.count(cradle => cradle == :on_deck(ant))
+  }
   // Only the hull bears riders, and no ant of it bears more than it can float.
   claim every ant: AntId {
     @loads[ant] <= (if @roles[ant] == :hull { capacity } else { 0 })
@@ -23,12 +40,16 @@ pub type Colony {
   claim every a: AntId, b: AntId {
     if @grips.holds(a, b) { @roles[a] == :hull }
   }
+  // An adult carries one of the young at a time.
+  claim every ant: AntId { @young.count(cradle => cradle == :carried(ant)) <= 1 }
 
+// The colony begins ashore, with each of the young in the jaws of one of the first ants.
 pub fn Colony.new() -> Colony {
   Colony {
     roles: List.filled(ant_count, Role.ashore),
     loads: List.filled(ant_count, 0),
     grips: Grips(),
+    young: List.filled_by(young_count, k => Cradle.carried(k)),
   }
 }
 
@@ -53,6 +74,12 @@ pub fn Colony.room(self, ant: AntId) -> Int {
 // How many more riders the ants that it's holding could bear between them.
 pub fn Colony.support(self, ant: AntId) -> Int { @grips.of(ant).sum(other => @room(other)) }
 
+pub fn Colony.young_on(self, ant: AntId) -> YoungId? { YoungId.of(try @young.find(:on_deck(ant))) }
+
+pub fn Colony.carried_by(self, ant: AntId) -> YoungId? {
+  YoungId.of(try @young.find(:carried(ant)))
+}
+
 // Only ants of the hull hold on to each other, so this does nothing to any others.
 pub fn Colony.link(edit self, a: AntId, b: AntId) {
   claim identical(self, Colony { ..old self, grips: @grips })
@@ -73,7 +100,7 @@ pub fn Colony.become(edit self, ant: AntId, role: Role) -> Bool {
   claim result == ((old @roles)[ant] != :hull and has_room)
   claim if result { @roles == (old @roles).with_item_at(ant, role) }
   claim if not result { identical(self, old self) }
-  claim identical(@grips, old @grips)
+  claim identical(@grips, old @grips) and @young == old @young
 
   if @roles[ant] == :hull { return false }
   if role is :riding(host) and @room(host) == 0 { return false }
@@ -85,9 +112,12 @@ pub fn Colony.become(edit self, ant: AntId, role: Role) -> Bool {
 }
 
 // An ant pulls free of the hull and is left swimming, but only if the ants that it's holding have
-// room for all of its riders.
+// room for all of its riders. Young can't step aside, so an ant that has one on its back stays.
 pub fn Colony.leave_hull(edit self, ant: AntId) -> Bool {
-  claim result == ((old @roles)[ant] == :hull and (old self).support(ant) >= (old @loads)[ant])
+  spec is_supported = (old self).support(ant) >= (old @loads)[ant]
+  spec bears_young = (old @young).has(:on_deck(ant))
+  claim result == ((old @roles)[ant] == :hull and is_supported and not bears_young)
+  claim @young == old @young
   claim if result { @roles[ant] == :swimming } else { identical(self, old self) }
 
   // Nobody is dropped in the water. Its riders step to ants that it held, and the rest stay put.
@@ -100,13 +130,72 @@ pub fn Colony.leave_hull(edit self, ant: AntId) -> Bool {
   }
 
   if @roles[ant] != :hull or @support(ant) < @loads[ant] { return false }
+  if @young_on(ant) is not none { return false }
 
   while @roles.find(:riding(ant)) is some(rider) {
+    invariant @support(ant) >= @loads[ant]
+
+    spec before = self
     host = @grips.of(ant).first_where(other => @room(other) > 0) else panic("there was support")
     _ = @become(rider, :riding(host))
+    proof one_place_is_taken(before, self, @grips.of(ant), host)
   }
 
   @grips.unlink_all(ant)
   @roles[ant] = :swimming
+  true
+}
+
+// When a rider steps on to `host`, the room on a list of backs falls by one each time it's listed.
+proof fn one_place_is_taken(before: Colony, after: Colony, backs: [AntId], host: AntId) {
+  require every ant in backs { after.room(ant) == before.room(ant) - Int(ant == host) }
+  claim backs.sum(ant => after.room(ant))
+    == backs.sum(ant => before.room(ant)) - backs.count(ant => ant == host)
+
+  if backs.size > 0 { one_place_is_taken(before, after, backs[1..], host) }
+}
+
+// An ant can reach its own back and the one that it's riding on, or the ground if it's ashore.
+pub fn Colony.can_reach(self, ant: AntId, cradle: Cradle) -> Bool {
+  match cradle {
+    :on_deck(host) => host == ant or @roles[ant] == :riding(host)
+    :on_land(_) => @roles[ant] == :ashore
+    :carried(_) => false
+  }
+}
+
+pub fn Colony.pick_up(edit self, ant: AntId, young: YoungId) -> Bool {
+  spec has_free_jaws = not (old @young).has(:carried(ant))
+  claim result == (has_free_jaws and (old self).can_reach(ant, (old @young)[young]))
+  claim if result { @young == (old @young).with_item_at(young, :carried(ant)) }
+  claim if not result { identical(self, old self) }
+  claim @roles == old @roles
+
+  if @carried_by(ant) is not none or not @can_reach(ant, @young[young]) { return false }
+
+  if @young[young] is :on_deck(host) { @loads[host] -= 1 }
+  @young[young] = :carried(ant)
+  true
+}
+
+// Lays down what an ant is carrying, if it can reach the place and there's room there.
+pub fn Colony.put_down(edit self, ant: AntId, place: Cradle) -> Bool {
+  spec has_room = if place is :on_deck(host) { (old self).room(host) > 0 }
+  spec is_carrying = (old @young).has(:carried(ant))
+  claim result == (is_carrying and (old self).can_reach(ant, place) and has_room)
+  claim every k, before in old @young {
+    @young[k] == (if result and before == :carried(ant) { place } else { before })
+  }
+
+  claim @roles == old @roles
+
+  young = @carried_by(ant) else return false
+  if not @can_reach(ant, place) { return false }
+  if place is :on_deck(host) {
+    if @room(host) == 0 { return false }
+    @loads[host] += 1
+  }
+
+  @young[young] = place
   true
 }

@@ -46,3 +46,32 @@ test "an ant that holds nobody can leave only when its back is empty" {
   expect not colony.leave_hull(3)
   expect colony.become(10, :swimming) and colony.leave_hull(3)
 }
+
+// Ant 5 rides on ant 1, and lays young 5 there.
+fn with_young_on_deck() -> Colony {
+  var colony = small_raft()
+  expect colony.become(5, :riding(1)) and colony.put_down(5, :on_deck(1))
+  colony
+}
+
+test "an ant stays in the hull until the young on its back has been lifted" {
+  var colony = with_young_on_deck()
+  expect colony.room(1) == 0 and not colony.leave_hull(1)
+  expect colony.pick_up(5, 5) and colony.leave_hull(1)
+  expect colony.young[5] == :carried(5) and colony.roles[5] == :riding(0)
+}
+
+test "young are only lifted by an adult that's there, and has free jaws" {
+  var colony = with_young_on_deck()
+  expect colony.become(5, :riding(0)) and not colony.pick_up(5, 5)
+  expect not colony.pick_up(100, 5)
+  expect colony.become(6, :riding(1)) and not colony.pick_up(6, 5)
+  expect not colony.pick_up(5, 6)
+}
+
+test "a swimmer can't put its young down" {
+  var colony = small_raft()
+  expect colony.become(5, :swimming)
+  expect not colony.put_down(5, :on_land(Spot { x: 0, y: 0 }))
+  expect not colony.put_down(5, :on_deck(5)) and not colony.put_down(5, :on_deck(0))
+}
