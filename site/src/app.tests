@@ -1,0 +1,19 @@
+import test_tabs { css, open_blank_tab, open_tab, wait }
+
+with test_tabs
+
+test "a browser with no GPU is told so" {
+  tab = open_tab("/")
+  expect tab.is_visible("This page needs a browser that has WebGPU.")
+}
+
+test "water runs through the middle of the picture, past a bank" {
+  tab = open_blank_tab()
+  tab.add_gpu()
+  tab.resize(480, 300)
+  tab.visit("/")
+  wait(50ms)
+  (middle, edge) =
+    (tab.color_at(css("canvas"), 240.0, 150.0), tab.color_at(css("canvas"), 240.0, 298.0))
+  expect middle.b > middle.r + 30 and edge.b < edge.r
+}
