@@ -2,8 +2,9 @@
 import browser
 import gpu
 import graphics
+import ./ants { step_seconds }
 import ./scene
-import ./world { World, step_seconds }
+import ./world { World }
 
 // Water is costly to shade, so a very large screen gets fewer pixels than it has.
 const most_pixels = 2_600_000
@@ -27,7 +28,7 @@ task find_gpu {
 task play {
   run while @has_gpu == true and @screen is some(canvas)
 
-  var world = World()
+  var world = World.new(1)
   var last_frame = await Window.next_frame(), unspent = step_seconds / 4
   loop {
     now = await Window.next_frame()

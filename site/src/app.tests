@@ -7,7 +7,7 @@ test "a browser with no GPU is told so" {
   expect tab.is_visible("This page needs a browser that has WebGPU.")
 }
 
-test "water runs through the middle of the picture, past a bank" {
+test "a red raft floats in the middle of the water, between its banks" {
   tab = open_blank_tab()
   tab.add_gpu()
   tab.resize(480, 300)
@@ -15,5 +15,6 @@ test "water runs through the middle of the picture, past a bank" {
   wait(50ms)
   (middle, edge) =
     (tab.color_at(css("canvas"), 240.0, 150.0), tab.color_at(css("canvas"), 240.0, 298.0))
-  expect middle.b > middle.r + 30 and edge.b < edge.r
+  open_water = tab.color_at(css("canvas"), 100.0, 190.0)
+  expect middle.r > middle.b and open_water.b > open_water.r + 30 and edge.b < edge.r
 }

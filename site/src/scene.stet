@@ -1,7 +1,9 @@
 // Draws the world, from the river's bed upward.
 import browser
+import gpu
 import graphics { Frame }
 import shading { black, transparent }
+import ./figures
 import ./water { Moment }
 import ./world { World }
 
@@ -18,5 +20,11 @@ pub fn draw(world: World, canvas: HTMLCanvasElement) {
   frame.render_to_screen(black, (edit pass) => {
     pass.camera = view
     pass.fill(pixel => water.over_ground(pixel, bed, moment))
+    pass.draw_quads(
+      gpu.Buffer.of(figures.of(world.ants)),
+      :premultiplied,
+      figure => figure.quad(),
+      (pixel, figure) => figure.color_at(pixel, moment),
+    )
   })
 }
