@@ -1,8 +1,9 @@
 // The colony, with a body for each of its ants. The modules that move them all work on this.
 import math { tau }
 import random { Rng }
-import shading { Vec2, direction, saturate }
-import ./colony { Colony }
+import shading as s
+import shading { Vec2, direction, mix, saturate }
+import ./colony { Census, Colony }
 import ./crowd { Crowd }
 import ./grips { AntId, ant_count }
 
@@ -11,29 +12,47 @@ pub const step_seconds: F32 = 1.0 / 60.0
 
 // `stride` is the angle that its legs have reached in their cycle, and `water` is the velocity of
 // the water under it when it last looked.
+// `heading` is the way that it means to go. It's drawn `lag` away from where it is, and `rise` of
+// the way from the hull to the deck, so that it never seems to jump.
 pub data Body {
   at: Vec2,
   facing: Vec2,
+  heading: Vec2 = Vec2 { x: 1, y: 0 },
+  lag: Vec2 = Vec2.zero(),
+  rise: F32 = 0,
   velocity: Vec2 = Vec2.zero(),
   water: Vec2 = Vec2.zero(),
   stride: F32 = 0,
 }
 
-// `hull` finds the ants that were in the hull when this step began.
-pub data Ants { colony: Colony, bodies: List<Body>, hull: Crowd, rng: Rng, steps: Int = 0 }
+// `hull` and `census` are made afresh as each step begins.
+pub data Ants {
+  colony: Colony,
+  bodies: List<Body>,
+  hull: Crowd,
+  census: Census,
+  rng: Rng,
+  steps: Int = 0,
+}
 
 // They all begin ashore, in one place.
 pub fn Ants.new(seed: Int, at: Vec2) -> Ants {
   var rng = random.new(seed)
   bodies = List.filled_by(ant_count, _ => Body { at, facing: direction(F32(rng.float()) * tau) })
-  Ants { colony: Colony(), bodies, hull: Crowd(), rng }
+  colony = Colony()
+  Ants { colony, bodies, hull: Crowd(), census: colony.census(), rng }
 }
 
 pub fn Ants.begin_step(edit self) {
   @steps += 1
+  @census = @colony.census()
   @hull.clear()
   for ant in 0..ant_count {
-    if @is_hull(ant) { @hull.add(ant, @bodies[ant].at) }
+    is_hull = @is_hull(ant)
+    edit body = @bodies[ant]
+    if is_hull { @hull.add(ant, body.at) }
+    body.lag = body.lag * 0.9
+    body.rise = mix(body.rise, if is_hull { 0 } else { 1 }, 0.03)
   }
 }
 
@@ -54,8 +73,35 @@ pub fn Ants.hull_center(self) -> Vec2? {
   if count == 0 { none } else { sum / count }
 }
 
+pub fn Ants.nearest_hull(self, place: Vec2) -> AntId? {
+  var nearest: AntId? = none, least = F32.infinity()
+  for ant in 0..ant_count {
+    if not @is_hull(ant) { continue }
+    distance = (@bodies[ant].at - place).length_squared()
+    if distance < least { (nearest, least) = (ant, distance) }
+  }
+
+  nearest
+}
+
 // A random number from 0 to 1.
 pub fn Ants.roll(edit self) -> F32 { F32(@rng.float()) }
+
+pub fn Ants.any_direction(edit self) -> Vec2 { direction(@roll() * tau) }
+
+pub fn Ants.any_ant(edit self) -> AntId { @rng.below(ant_count) }
+
+// Some ants are quicker than others.
+pub fn pace(ant: AntId) -> F32 { 0.75 + s.random(ant) * 0.5 }
+
+pub fn Body.hop_to(edit self, place: Vec2) { (@lag, @at) = (@lag + @at - place, place) }
+
+pub fn Body.walk_toward(edit self, goal: Vec2, speed: F32) {
+  way = (goal - @at).normalize_or_zero()
+  @at += way * (speed * step_seconds)
+  @stride += min(speed, 6) * step_seconds * 5
+  @turn_toward(way, 9)
+}
 
 pub fn Body.turn_toward(edit self, heading: Vec2, rate: F32) {
   sine = @facing.cross(heading)

@@ -2,7 +2,7 @@
 import shading { Camera2d, Vec2, vec2 }
 
 // A wide window is this many units high.
-const usual_span: F32 = 84
+const usual_span: F32 = 68
 
 // `aspect` is the window's width over its height.
 pub data Camera { center: Vec2, aspect: F32 = 1.6 }

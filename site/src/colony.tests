@@ -16,7 +16,7 @@ fn with_riders(hosts: [AntId]) -> Colony {
 test "the census counts each role" {
   var colony = with_riders([0, 0, 2])
   expect colony.become(20, :swimming)
-  expect colony.census() == Census { hull: 4, riding: 3, swimming: 1, ashore: 1592 }
+  expect colony.census() == Census { hull: 4, riding: 3, swimming: 1, ashore: 1192 }
 }
 
 test "a back takes two riders, and only if it's part of the hull" {

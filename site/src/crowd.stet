@@ -12,6 +12,7 @@ const cells_across = 64
 pub type Crowd {
   first: List<AntId?> = List.filled(cells_across * cells_across, none),
   next: List<AntId?> = List.filled(ant_count, none),
+  is_listed: List<Bool> = List.filled(ant_count, false),
   places: List<Vec2> = List.filled(ant_count, Vec2.zero()),
 }
 
@@ -23,10 +24,14 @@ fn cell_at(at: Vec2, right: Int = 0, down: Int = 0) -> Int {
   row.floor_mod(cells_across) * cells_across + column.floor_mod(cells_across)
 }
 
-pub fn Crowd.clear(edit self) { @first.fill(none) }
+pub fn Crowd.clear(edit self) {
+  @first.fill(none)
+  @is_listed.fill(false)
+}
 
-// An ant may be added only once between one `clear` and the next.
+// An ant that's been added already stays where it was.
 pub fn Crowd.add(edit self, ant: AntId, at: Vec2) {
+  if replace(edit @is_listed[ant], true) { return }
   cell = cell_at(at)
   (@next[ant], @places[ant]) = (@first[cell], at)
   @first[cell] = ant

@@ -12,21 +12,25 @@ pub data Figure { at: Vec2, facing: Vec2, size: F32, stride: F32, light: F32, ti
 pub fn of(ants: Ants) -> List<Figure> {
   var figures = List<Figure>()
   for ant in 0..ant_count {
-    if ants.is_hull(ant) { figures.push(figure_of(ants, ant, 0.42)) }
+    if ants.is_hull(ant) { figures.push(figure_of(ants, ant)) }
+  }
+
+  for ant in 0..ant_count {
+    if not ants.is_hull(ant) { figures.push(figure_of(ants, ant)) }
   }
 
   figures
 }
 
 // Workers come in many sizes, and a few are much larger than the rest.
-fn figure_of(ants: Ants, ant: AntId, light: F32) -> Figure {
+fn figure_of(ants: Ants, ant: AntId) -> Figure {
   body = ants.bodies[ant]
   Figure {
-    at: body.at,
+    at: body.at + body.lag,
     facing: body.facing,
-    size: 1.02 + random(ant).powi(5) * 0.4,
+    size: 0.95 + random(ant).powi(5) * 0.4,
     stride: body.stride + F32(ant),
-    light,
+    light: 0.22 + body.rise * 0.78,
     tint: random(ant + ant_count),
   }
 }
@@ -46,7 +50,7 @@ pub fn Figure.color_at(self, pixel: Fragment, moment: Moment) -> Rgba? {
   blur = moment.pixel / @size * 0.6
 
   shadow = smoothstep(0.45, -0.1, trunk_distance(at + sun * 0.3)) * 0.5
-  limbs = smoothstep(0.04 + blur, 0.04 - blur, limb_distance(at, @stride))
+  limbs = smoothstep(0.028 + blur, 0.028 - blur, limb_distance(at, @stride))
   outside = trunk_distance(at)
   trunk = smoothstep(blur, -blur, outside)
   if shadow + limbs + trunk == 0 { return none }
@@ -56,18 +60,18 @@ pub fn Figure.color_at(self, pixel: Fragment, moment: Moment) -> Rgba? {
   shell = rgb(0.62, 0.095, 0.015).mix(rgb(0.95, 0.27, 0.035), @tint)
   gaster = smoothstep(-0.1, -0.6, at.x)
   gloss = smoothstep(0.2, 0.9, sunward) * smoothstep(-0.02, -0.12, outside)
-  skin = shell.mix(shell * rgb(0.42, 0.25, 0.4), gaster) * (0.8 + sunward * 0.35)
+  skin = shell.mix(shell * rgb(0.55, 0.32, 0.4), gaster) * (0.8 + sunward * 0.35)
     + rgb(1, 0.7, 0.45) * (gloss * 0.55)
 
-  under = (rgb(0.02, 0.004, 0).opaque() * shadow).mix((shell * (0.62 * @light)).opaque(), limbs)
+  under = (rgb(0.02, 0.004, 0).opaque() * shadow).mix((shell * (0.45 * @light)).opaque(), limbs)
   under.mix((skin * @light).opaque(), trunk)
 }
 
 // The distance to the outline of the head, thorax and gaster, which is negative inside them.
 fn trunk_distance(at: Vec2) -> F32 {
-  head = oval_distance(at - vec2(0.52, 0), 0.21, 0.185)
-  thorax = oval_distance(at - vec2(0.08, 0), 0.33, 0.115)
-  gaster = oval_distance(at + vec2(0.54, 0), 0.36, 0.245)
+  head = oval_distance(at - vec2(0.52, 0), 0.23, 0.21)
+  thorax = oval_distance(at - vec2(0.08, 0), 0.33, 0.125)
+  gaster = oval_distance(at + vec2(0.54, 0), 0.39, 0.28)
   min(min(head, thorax), gaster)
 }
 

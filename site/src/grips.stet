@@ -1,6 +1,6 @@
 // Who is holding on to whom. A grip is always mutual, so it works as a link in the raft.
 
-pub const ant_count = 1600
+pub const ant_count = 1200
 
 pub type AntId = Int where 0 <= it < ant_count
 

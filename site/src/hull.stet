@@ -58,3 +58,10 @@ fn renew_grips(edit ants: Ants, ant: AntId) {
 pub fn take_hold(edit ants: Ants, ant: AntId) {
   for other in ants.hull.near(ants.bodies[ant].at, reach) { ants.colony.link(ant, other) }
 }
+
+// An ant that isn't in the hull becomes part of it where it is.
+pub fn join(edit ants: Ants, ant: AntId) {
+  if not ants.colony.become(ant, :hull) { return }
+  take_hold(edit ants, ant)
+  ants.hull.add(ant, ants.bodies[ant].at)
+}

@@ -1,10 +1,10 @@
 // The raft as it is when the page opens.
 import shading { Vec2, sin, vec2 }
-import ./ants { Ants }
-import ./grips { ant_count }
+import ./ants { Ants, Body }
+import ./grips { AntId, ant_count }
 import ./hull
 
-pub const hull_size = 960
+const hull_size = 820
 
 pub fn raft(seed: Int, center: Vec2) -> Ants {
   var ants = Ants.new(seed, center)
@@ -17,8 +17,20 @@ pub fn raft(seed: Int, center: Vec2) -> Ants {
   }
 
   ants.begin_step()
-  for ant in 0..ant_count { hull.take_hold(edit ants, ant) }
+  for ant in 0..ant_count {
+    hull.take_hold(edit ants, ant)
+    if not ants.is_hull(ant) { board(edit ants, ant) }
+  }
+
   ants
+}
+
+fn board(edit ants: Ants, ant: AntId) {
+  var host = ants.any_ant()
+  while not ants.colony.become(ant, :riding(host)) { host = ants.any_ant() }
+
+  (at, heading) = (ants.bodies[host].at, ants.any_direction())
+  ants.bodies[ant] = Body { at, facing: heading, heading, rise: 1 }
 }
 
 // Places in a honeycomb that fill a lobed shape, from the middle outward.

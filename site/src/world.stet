@@ -1,14 +1,19 @@
 // Everything that moves. It needs no GPU, and scene.stet draws it.
 import ./ants { Ants, step_seconds }
 import ./camera { Camera }
+import ./deck
 import ./grips { ant_count }
 import ./hull
 import ./launch
 import ./river
+import ./trail { Trail }
+import ./treadmill
 
 pub type World {
   pub readonly ants: Ants,
   pub readonly camera: Camera,
+  // The trail to the middle of the raft.
+  heart: Trail = Trail.nowhere(),
   pub readonly time: F64 = 0.0,
 }
 
@@ -25,6 +30,9 @@ pub fn World.step(edit self) {
   @ants.begin_step()
   @feel_water()
   hull.step(edit @ants)
+  if @ants.steps % 6 == 2 { @find_heart() }
+  deck.step(edit @ants)
+  treadmill.step(edit @ants, @heart)
   if @ants.hull_center() is some(center) {
     @camera.center = @camera.center.mix(center, step_seconds)
   }
@@ -36,4 +44,10 @@ fn World.feel_water(edit self) {
       @ants.bodies[ant].water = river.current(@ants.bodies[ant].at)
     }
   }
+}
+
+fn World.find_heart(edit self) {
+  center = @ants.hull_center() else return
+  @heart =
+    Trail.to(if @ants.nearest_hull(center) is some(ant) { [ant] } else { [] }, @ants.colony.grips)
 }

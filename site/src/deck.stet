@@ -1,0 +1,65 @@
+// The riders, who walk from back to back and join the hull at its edge.
+import shading { Vec2, direction }
+import ./ants { Ants, pace, step_seconds }
+import ./grips { AntId, ant_count }
+import ./hull
+
+const walking_speed: F32 = 4.2
+
+// Walkers are eager to join a hull that's smaller than this.
+const roomy_hull = 860
+
+pub fn step(edit ants: Ants) {
+  for ant in 0..ant_count {
+    :riding(host) = ants.colony.roles[ant] else continue
+    if walk_to(edit ants, ant, host) { wander(edit ants, ant, host) }
+  }
+}
+
+// Moves a rider toward the back that bears its weight. It's true once the rider is nearly there.
+fn walk_to(edit ants: Ants, ant: AntId, host: AntId) -> Bool {
+  (goal, drift) = (ants.bodies[host].at, ants.bodies[host].velocity)
+  edit body = ants.bodies[ant]
+  body.at += drift * step_seconds
+  body.velocity = drift
+  if (goal - body.at).length() < 0.4 { return true }
+
+  body.walk_toward(goal, walking_speed * pace(ant))
+  false
+}
+
+// A wanderer keeps roughly to its heading until it meets the edge, and there joins the hull or
+// turns back.
+fn wander(edit ants: Ants, ant: AntId, host: AntId) {
+  veer = direction((ants.roll() - 0.5) * 0.9)
+  heading = ants.bodies[ant].heading.rotate(veer)
+  ants.bodies[ant].heading = heading
+  if step_toward(edit ants, ant, host, heading) { return }
+
+  eagerness = F32(roomy_hull - ants.census.hull) / 400
+  if ants.roll() < eagerness and join_edge(edit ants, ant, host, heading) { return }
+  ants.bodies[ant].heading = ants.any_direction()
+}
+
+// Steps to the neighboring back that's most nearly ahead, if there's one with room.
+pub fn step_toward(edit ants: Ants, ant: AntId, host: AntId, heading: Vec2) -> Bool {
+  var best: AntId? = none, best_score: F32 = 0.3
+  for other in ants.colony.grips.of(host) {
+    score = ants.offset(host, other).normalize_or_zero().dot(heading)
+    if score > best_score and ants.colony.room(other) > 0 { (best, best_score) = (other, score) }
+  }
+
+  best is some(next) and ants.colony.become(ant, :riding(next))
+}
+
+// A rider steps off the edge and becomes hull, if there's open water ahead.
+pub fn join_edge(edit ants: Ants, ant: AntId, host: AntId, heading: Vec2) -> Bool {
+  place = ants.bodies[host].at + heading
+  if not ants.hull.near(place, 0.72).is_empty() { return false }
+
+  ants.bodies[ant].hop_to(place)
+  ants.bodies[ant].water = ants.bodies[host].water
+  hull.join(edit ants, ant)
+  ants.colony.link(ant, host)
+  true
+}
