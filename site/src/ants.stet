@@ -20,6 +20,8 @@ pub data Body {
   heading: Vec2 = Vec2 { x: 1, y: 0 },
   lag: Vec2 = Vec2.zero(),
   rise: F32 = 0,
+  // The arm that it's marching to, or is part of.
+  arm: Int? = none,
   velocity: Vec2 = Vec2.zero(),
   water: Vec2 = Vec2.zero(),
   stride: F32 = 0,
@@ -57,6 +59,10 @@ pub fn Ants.begin_step(edit self) {
 }
 
 pub fn Ants.is_hull(self, ant: AntId) -> Bool { @colony.roles[ant] is :hull }
+
+pub fn Ants.is_idle(self, ant: AntId) -> Bool {
+  @bodies[ant].arm is none and @colony.carried_by(ant) is none
+}
 
 // Slow work is shared out, so that each ant does it once in every `period` steps.
 pub fn Ants.is_turn_of(self, ant: AntId, period: Int) -> Bool { (ant + @steps) % period == 0 }

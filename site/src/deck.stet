@@ -3,16 +3,18 @@ import shading { Vec2, direction }
 import ./ants { Ants, pace, step_seconds }
 import ./grips { AntId, ant_count }
 import ./hull
+import ./trail { Trail }
 
 const walking_speed: F32 = 4.2
 
 // Walkers are eager to join a hull that's smaller than this.
 const roomy_hull = 860
 
-pub fn step(edit ants: Ants) {
+// Walks each rider on. Once it's reached a back, `choose` is given the rider and its host.
+pub fn step(edit ants: Ants, choose: fn(edit Ants, AntId, AntId)) {
   for ant in 0..ant_count {
     :riding(host) = ants.colony.roles[ant] else continue
-    if walk_to(edit ants, ant, host) { wander(edit ants, ant, host) }
+    if walk_to(edit ants, ant, host) { choose(edit ants, ant, host) }
   }
 }
 
@@ -30,7 +32,7 @@ fn walk_to(edit ants: Ants, ant: AntId, host: AntId) -> Bool {
 
 // A wanderer keeps roughly to its heading until it meets the edge, and there joins the hull or
 // turns back.
-fn wander(edit ants: Ants, ant: AntId, host: AntId) {
+pub fn wander(edit ants: Ants, ant: AntId, host: AntId) {
   veer = direction((ants.roll() - 0.5) * 0.9)
   heading = ants.bodies[ant].heading.rotate(veer)
   ants.bodies[ant].heading = heading
@@ -38,11 +40,11 @@ fn wander(edit ants: Ants, ant: AntId, host: AntId) {
 
   eagerness = F32(roomy_hull - ants.census.hull) / 400
   if ants.roll() < eagerness and join_edge(edit ants, ant, host, heading) { return }
-  ants.bodies[ant].heading = ants.any_direction()
+  ants.bodies[ant].heading = (ants.any_direction() - heading).normalize_or_zero()
 }
 
 // Steps to the neighboring back that's most nearly ahead, if there's one with room.
-pub fn step_toward(edit ants: Ants, ant: AntId, host: AntId, heading: Vec2) -> Bool {
+fn step_toward(edit ants: Ants, ant: AntId, host: AntId, heading: Vec2) -> Bool {
   var best: AntId? = none, best_score: F32 = 0.3
   for other in ants.colony.grips.of(host) {
     score = ants.offset(host, other).normalize_or_zero().dot(heading)
@@ -50,6 +52,20 @@ pub fn step_toward(edit ants: Ants, ant: AntId, host: AntId, heading: Vec2) -> B
   }
 
   best is some(next) and ants.colony.become(ant, :riding(next))
+}
+
+// Steps to a back that's nearer to the trail's source, or sideways if those are full.
+pub fn follow(edit ants: Ants, ant: AntId, host: AntId, trail: Trail) {
+  var best: AntId? = none, best_score: F32 = -0.5
+  for other in ants.colony.grips.of(host) {
+    if ants.colony.room(other) == 0 { continue }
+    straightness = ants.offset(host, other).dot(ants.bodies[ant].facing)
+    crowding = F32(ants.colony.loads[other])
+    score = F32(trail.steps[host] - trail.steps[other]) + straightness * 0.3 - crowding * 0.2
+    if score > best_score { (best, best_score) = (other, score) }
+  }
+
+  if best is some(next) { _ = ants.colony.become(ant, :riding(next)) }
 }
 
 // A rider steps off the edge and becomes hull, if there's open water ahead.

@@ -1,5 +1,6 @@
 // Ants pull free of the hull and climb on deck, and the hull closes up behind them.
 import ./ants { Ants }
+import ./arms { Arms }
 import ./grips { AntId, ant_count }
 import ./trail { Trail }
 
@@ -7,16 +8,17 @@ import ./trail { Trail }
 const least_hull = 740
 
 // `heart` is the trail to the middle of the raft.
-pub fn step(edit ants: Ants, heart: Trail) {
+pub fn step(edit ants: Ants, heart: Trail, arms: Arms) {
   if ants.census.hull <= least_hull { return }
   if ants.steps % 9 == 0 { rise_from_inside(edit ants) }
-  if ants.steps % 5 == 0 { peel_farthest(edit ants, heart) }
+  if ants.steps % 5 == 0 { peel_farthest(edit ants, heart, arms) }
 }
 
 fn rise_from_inside(edit ants: Ants) {
   ant = ants.any_ant()
   around: List<AntId> = ants.colony.grips.of(ant)
-  if around.size < 5 or not climb_up(edit ants, ant) { return }
+  is_inside = around.size >= 5 and around.all(other => ants.colony.grips.of(other).size >= 5)
+  if not is_inside or not climb_up(edit ants, ant) { return }
 
   // Two ants on opposite sides of the gap reach across it.
   one = around[0]
@@ -25,12 +27,13 @@ fn rise_from_inside(edit ants: Ants) {
   }
 }
 
-// Whatever sticks out farthest is worn away from its tip.
-fn peel_farthest(edit ants: Ants, heart: Trail) {
+// Whatever sticks out farthest is worn away from its tip, unless it's a growing arm.
+fn peel_farthest(edit ants: Ants, heart: Trail, arms: Arms) {
   center = ants.hull_center() else return
   var farthest: AntId? = none, distance: F32 = 0
   for ant in 0..ant_count {
     if not ants.is_hull(ant) or not heart.ends_at(ant, ants.colony.grips) { continue }
+    if arms.is_growing(ants.bodies[ant].arm) or not can_climb(ants, ant) { continue }
     grips = F32(ants.colony.grips.of(ant).size)
     exposure = (ants.bodies[ant].at - center).length() - grips * 0.8 + ants.roll() * 2
     if exposure > distance { (farthest, distance) = (ant, exposure) }
@@ -39,12 +42,16 @@ fn peel_farthest(edit ants: Ants, heart: Trail) {
   if farthest is some(ant) { _ = climb_up(edit ants, ant) }
 }
 
-// An ant leaves the hull for a neighbor's back, if there's room there for it and all its riders.
+// Whether its neighbors have room for it, as well as for all its riders.
+pub fn can_climb(ants: Ants, ant: AntId) -> Bool {
+  ants.colony.support(ant) > ants.colony.loads[ant]
+}
+
+// An ant leaves the hull for a neighbor's back.
 pub fn climb_up(edit ants: Ants, ant: AntId) -> Bool {
   around: List<AntId> = ants.colony.grips.of(ant)
-  if ants.colony.support(ant) <= ants.colony.loads[ant] or not ants.colony.leave_hull(ant) {
-    return false
-  }
+  if not can_climb(ants, ant) or not ants.colony.leave_hull(ant) { return false }
 
+  ants.bodies[ant].arm = none
   around.any(host => ants.colony.become(ant, :riding(host)))
 }

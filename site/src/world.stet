@@ -1,5 +1,6 @@
 // Everything that moves. It needs no GPU, and scene.stet draws it.
 import ./ants { Ants, step_seconds }
+import ./arms { Arms }
 import ./camera { Camera }
 import ./deck
 import ./grips { ant_count }
@@ -11,6 +12,7 @@ import ./treadmill
 
 pub type World {
   pub readonly ants: Ants,
+  pub readonly arms: Arms = Arms(),
   pub readonly camera: Camera,
   // The trail to the middle of the raft.
   heart: Trail = Trail.nowhere(),
@@ -31,8 +33,22 @@ pub fn World.step(edit self) {
   @feel_water()
   hull.step(edit @ants)
   if @ants.steps % 6 == 2 { @find_heart() }
-  deck.step(edit @ants)
-  treadmill.step(edit @ants, @heart)
+  if @ants.steps % arms.period == 4 {
+    @arms.tend(edit @ants, @ants.hull_center() else @camera.center, 31)
+  }
+
+  deck.step(edit @ants, (edit ants, ant, host) => {
+    if @arms.guide(edit ants, ant, host) { return }
+
+    // Idle ants keep off the arms, which leaves the way clear for scouts.
+    if @heart.reaches(host) and @heart.steps[host] > 19 {
+      deck.follow(edit ants, ant, host, @heart)
+    } else {
+      deck.wander(edit ants, ant, host)
+    }
+  })
+
+  treadmill.step(edit @ants, @heart, @arms)
   if @ants.hull_center() is some(center) {
     @camera.center = @camera.center.mix(center, step_seconds)
   }

@@ -1,3 +1,4 @@
+import shading { Vec2 }
 import ./colony { Role }
 
 pub fn run(edit world: World, seconds: Int) {
@@ -19,4 +20,21 @@ test "ants cycle between deck and hull, and the raft stays in one piece" {
 
   expect joined > 60 and rose > 60
   expect world.ants.census.hull + world.ants.census.riding == ant_count
+}
+
+test "an arm grows well beyond the raft, and shrinks back once it gives up" {
+  var world = World.new(1)
+  run(edit world, 4)
+  first = world.arms.growing[0].id
+
+  var tip = Vec2.zero()
+  while world.arms.growing.first_where(arm => arm.id == first) is some(arm) {
+    tip = world.ants.bodies[arm.tip].at - (world.ants.hull_center() else panic("there's a hull"))
+    world.step()
+  }
+
+  built = world.ants.bodies.count(body => body.arm == first)
+  expect tip.length() > 23 and built > 20
+  run(edit world, 12)
+  expect world.ants.bodies.count(body => body.arm == first) < built / 2
 }
