@@ -100,6 +100,8 @@ pub fn Ants.any_ant(edit self) -> AntId { @rng.below(ant_count) }
 // Some ants are quicker than others.
 pub fn pace(ant: AntId) -> F32 { 0.75 + s.random(ant) * 0.5 }
 
+pub fn Body.shown_at(self) -> Vec2 { @at + @lag }
+
 pub fn Body.hop_to(edit self, place: Vec2) { (@lag, @at) = (@lag + @at - place, place) }
 
 pub fn Body.walk_toward(edit self, goal: Vec2, speed: F32) {

@@ -7,7 +7,7 @@ test "a browser with no GPU is told so" {
   expect tab.is_visible("This page needs a browser that has WebGPU.")
 }
 
-test "a red raft floats in the middle of the water, between its banks" {
+test "pale young lie on a red raft, which floats between its banks" {
   tab = open_blank_tab()
   tab.add_gpu()
   tab.resize(480, 300)
@@ -16,5 +16,6 @@ test "a red raft floats in the middle of the water, between its banks" {
   (middle, edge) =
     (tab.color_at(css("canvas"), 240.0, 150.0), tab.color_at(css("canvas"), 240.0, 298.0))
   open_water = tab.color_at(css("canvas"), 100.0, 190.0)
-  expect middle.r > middle.b and open_water.b > open_water.r + 30 and edge.b < edge.r
+  deck = tab.color_at(css("canvas"), 280.0, 150.0)
+  expect middle.r > 120 and deck.r > deck.b and open_water.b > open_water.r + 30 and edge.b < edge.r
 }

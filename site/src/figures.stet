@@ -1,12 +1,24 @@
-// How an ant looks. Each is cut out of a quad by its shader.
+// How ants and their young look. Each is cut out of a quad by its shader.
 import graphics { Fragment }
-import shading { Quad, Rgb, Rgba, Vec2, random, rgb, saturate, sin, smoothstep, vec2 }
+import shading {
+  Quad, Rgb, Rgba, Vec2, cos, direction, random, rgb, saturate, sin, smoothstep, vec2,
+}
 import ./ants { Ants }
+import ./brood
+import ./colony { YoungId, young_count }
 import ./grips { AntId, ant_count }
 import ./water { Moment, shadow_fall }
 
 // `light` is how brightly it's lit, and `tint` runs from 0 for a dark ant to 1 for a pale one.
-pub data Figure { at: Vec2, facing: Vec2, size: F32, stride: F32, light: F32, tint: F32 }
+pub data Figure {
+  is_young: Bool = false,
+  at: Vec2,
+  facing: Vec2,
+  size: F32,
+  stride: F32,
+  light: F32,
+  tint: F32,
+}
 
 // The ants in the order that they're drawn, from the lowest up.
 pub fn of(ants: Ants) -> List<Figure> {
@@ -19,14 +31,27 @@ pub fn of(ants: Ants) -> List<Figure> {
     if not ants.is_hull(ant) { figures.push(figure_of(ants, ant)) }
   }
 
+  for young in 0..young_count { figures.push(young_figure(ants, young)) }
   figures
+}
+
+fn young_figure(ants: Ants, young: YoungId) -> Figure {
+  facing = if ants.colony.young[young] is :carried(ant) {
+    ants.bodies[ant].facing.perpendicular()
+  } else {
+    direction(F32(young))
+  }
+
+  at = brood.place_of(ants, young)
+  size = 0.8 + random(young) * 0.35
+  Figure { is_young: true, at, facing, size, stride: 0, light: 1, tint: random(young + 99) }
 }
 
 // Workers come in many sizes, and a few are much larger than the rest.
 fn figure_of(ants: Ants, ant: AntId) -> Figure {
   body = ants.bodies[ant]
   Figure {
-    at: body.at + body.lag,
+    at: body.shown_at(),
     facing: body.facing,
     size: 0.95 + random(ant).powi(5) * 0.4,
     stride: body.stride + F32(ant),
@@ -36,6 +61,7 @@ fn figure_of(ants: Ants, ant: AntId) -> Figure {
 }
 
 const half_span: F32 = 1.25
+const shade: Rgba = rgb(0.02, 0.004, 0).opaque()
 
 pub fn Figure.quad(self) -> Quad {
   across = @facing * (@size * half_span)
@@ -48,7 +74,22 @@ pub fn Figure.color_at(self, pixel: Fragment, moment: Moment) -> Rgba? {
   at = (pixel.uv * 2 - 1) * half_span
   sun = -vec2(shadow_fall.dot(@facing), shadow_fall.dot(@facing.perpendicular()))
   blur = moment.pixel / @size * 0.6
+  if @is_young { @young_color(at, sun, blur) } else { @adult_color(at, sun, blur) }
+}
 
+// A larva is a plump, pearly grain with faint rings.
+fn Figure.young_color(self, at: Vec2, sun: Vec2, blur: F32) -> Rgba? {
+  shadow = smoothstep(0.3, -0.1, oval_distance(at + sun * 0.25, 0.72, 0.42)) * 0.6
+  if shadow == 0 and at.length() > 0.8 { return none }
+
+  outside = oval_distance(at, 0.72, 0.42)
+  lit = smoothstep(0.15, -0.35, oval_distance(at - sun * 0.22, 0.72, 0.42))
+  cream = rgb(1, 0.93, 0.78).mix(rgb(1, 0.8, 0.5), @tint.powi(3))
+  skin = (cream * rgb(0.7, 0.5, 0.36)).mix(cream, lit) * (0.96 + cos(at.x * 20) * 0.04)
+  (shade * shadow).mix((skin * @light).opaque(), smoothstep(blur, -blur, outside))
+}
+
+fn Figure.adult_color(self, at: Vec2, sun: Vec2, blur: F32) -> Rgba? {
   shadow = smoothstep(0.45, -0.1, trunk_distance(at + sun * 0.3)) * 0.5
   limbs = smoothstep(0.028 + blur, 0.028 - blur, limb_distance(at, @stride))
   outside = trunk_distance(at)
@@ -63,7 +104,7 @@ pub fn Figure.color_at(self, pixel: Fragment, moment: Moment) -> Rgba? {
   skin = shell.mix(shell * rgb(0.55, 0.32, 0.4), gaster) * (0.8 + sunward * 0.35)
     + rgb(1, 0.7, 0.45) * (gloss * 0.55)
 
-  under = (rgb(0.02, 0.004, 0).opaque() * shadow).mix((shell * (0.45 * @light)).opaque(), limbs)
+  under = (shade * shadow).mix((shell * (0.45 * @light)).opaque(), limbs)
   under.mix((skin * @light).opaque(), trunk)
 }
 

@@ -1,6 +1,8 @@
 // The raft as it is when the page opens.
 import shading { Vec2, sin, vec2 }
 import ./ants { Ants, Body }
+import ./brood
+import ./colony { young_count }
 import ./grips { AntId, ant_count }
 import ./hull
 
@@ -26,9 +28,12 @@ pub fn raft(seed: Int, center: Vec2) -> Ants {
 }
 
 fn board(edit ants: Ants, ant: AntId) {
-  var host = ants.any_ant()
+  // A nurse starts on one of the middle backs, and lays her young there.
+  is_nurse = ant < young_count
+  var host: AntId = if is_nurse { ant_count - 1 - ant } else { ants.any_ant() }
   while not ants.colony.become(ant, :riding(host)) { host = ants.any_ant() }
 
+  if is_nurse { _ = brood.lay_on(edit ants, ant, host) }
   (at, heading) = (ants.bodies[host].at, ants.any_direction())
   ants.bodies[ant] = Body { at, facing: heading, heading, rise: 1 }
 }

@@ -1,6 +1,7 @@
 // Everything that moves. It needs no GPU, and scene.stet draws it.
 import ./ants { Ants, step_seconds }
 import ./arms { Arms }
+import ./brood
 import ./camera { Camera }
 import ./deck
 import ./grips { ant_count }
@@ -38,6 +39,7 @@ pub fn World.step(edit self) {
   }
 
   deck.step(edit @ants, (edit ants, ant, host) => {
+    if brood.nurse(edit ants, ant, host, @heart) { return }
     if @arms.guide(edit ants, ant, host) { return }
 
     // Idle ants keep off the arms, which leaves the way clear for scouts.

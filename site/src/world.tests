@@ -1,5 +1,5 @@
 import shading { Vec2 }
-import ./colony { Role }
+import ./colony { Cradle, Role }
 
 pub fn run(edit world: World, seconds: Int) {
   for _ in 0..seconds * 60 { world.step() }
@@ -37,4 +37,21 @@ test "an arm grows well beyond the raft, and shrinks back once it gives up" {
   expect tip.length() > 23 and built > 20
   run(edit world, 12)
   expect world.ants.bodies.count(body => body.arm == first) < built / 2
+}
+
+test "nurses move the young about, and keep them near the middle of the raft" {
+  var world = World.new(2)
+  before: List<Cradle> = world.ants.colony.young
+  run(edit world, 30)
+
+  center = world.ants.hull_center() else panic("there's a hull")
+  var moved = 0
+  for young, cradle in world.ants.colony.young {
+    if cradle != before[young] { moved += 1 }
+    if cradle is :on_deck(_) {
+      expect (brood.place_of(world.ants, young) - center).length() < 10
+    }
+  }
+
+  expect moved > 10 and world.ants.colony.young.count(cradle => cradle is :on_deck(_)) > 40
 }

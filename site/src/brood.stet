@@ -1,0 +1,42 @@
+// The young, and the riders who nurse them. They're kept in a heap in the middle of the raft.
+import shading { Vec2, vec2 }
+import ./ants { Ants }
+import ./colony { YoungId }
+import ./deck
+import ./grips { AntId }
+import ./trail { Trail }
+
+// The nursery reaches this many grips from the middle.
+const nursery_steps = 5
+
+// The young have no bodies to move. Their places come from the colony's record of them.
+pub fn place_of(ants: Ants, young: YoungId) -> Vec2 {
+  match ants.colony.young[young] {
+    :carried(ant) => ants.bodies[ant].shown_at() + ants.bodies[ant].facing * 0.95
+    :on_deck(ant) => ants.bodies[ant].shown_at()
+    :on_land(spot) => vec2(F32(spot.x), F32(spot.y)) / 100
+  }
+}
+
+// Has a rider carry its young a step toward the nursery, or lift one that has strayed. It's false
+// if the rider is free to do something else.
+pub fn nurse(edit ants: Ants, ant: AntId, host: AntId, heart: Trail) -> Bool {
+  if ants.colony.carried_by(ant) is none {
+    young = ants.colony.young_on(host) else return false
+    urge: F32 = if heart.steps[host] > nursery_steps { 0.6 } else { 0.012 }
+    return ants.is_idle(ant) and ants.roll() < urge and ants.colony.pick_up(ant, young)
+  }
+
+  is_home = heart.steps[host] <= 2 + ants.rng.below(nursery_steps - 1)
+  if is_home and ants.roll() < 0.3 and lay_on(edit ants, ant, host) { return true }
+  if heart.steps[host] < nursery_steps or not heart.reaches(host) { return false }
+
+  deck.follow(edit ants, ant, host, heart)
+  true
+}
+
+// A back is given only one, so that its owner can always lift it off alone.
+pub fn lay_on(edit ants: Ants, ant: AntId, host: AntId) -> Bool {
+  is_free = ants.colony.young_on(host) is none and ants.colony.carried_by(host) is none
+  is_free and ants.colony.put_down(ant, :on_deck(host))
+}
