@@ -2,7 +2,9 @@
 import browser
 import gpu
 import graphics
+import shading { vec2 }
 import ./ants { step_seconds }
+import ./hand { Pointer }
 import ./scene
 import ./world { World }
 
@@ -11,6 +13,12 @@ const most_pixels = 2_600_000
 
 var screen: HTMLCanvasElement? = none
 var has_gpu: Bool? = none
+var pointer = Pointer { uv: vec2(0.5, 0.5), is_pressed: false }
+
+fn follow(event: PointerEvent, is_pressed: Bool) {
+  uv = vec2(F32(event.x / max(event.width, 1.0)), F32(event.y / max(event.height, 1.0)))
+  @pointer = Pointer { uv, is_pressed }
+}
 
 // A browser may take its GPU away, as after a long sleep, and then have none for a while.
 task find_gpu {
@@ -39,7 +47,7 @@ task play {
     graphics.resize_to_display(canvas, most_pixels)
     world.resize(F32(canvas.width) / F32(max(canvas.height, 1)))
     while unspent >= step_seconds {
-      world.step()
+      world.step(@pointer)
       unspent -= step_seconds
     }
 
@@ -53,6 +61,10 @@ view Page() {
       role="img"
       aria-label="A raft of fire ants drifts down a flooded meadow, seen from above."
       on.mount={@screen = element}
+      on.pointerdown={follow(event, true)}
+      on.pointermove={follow(event, @pointer.is_pressed)}
+      on.pointerup={follow(event, false)}
+      on.pointercancel={follow(event, false)}
     ></canvas>
     if @has_gpu == false {
       <p class="alert">"This page needs a browser that has WebGPU."</p>

@@ -35,6 +35,16 @@ pub fn of(ants: Ants) -> List<Figure> {
   figures
 }
 
+// The places of the ants that are in the water.
+pub fn afloat(ants: Ants) -> List<Vec2> {
+  var places = List<Vec2>()
+  for ant, role in ants.colony.roles {
+    if role is :hull | :swimming { places.push(ants.bodies[ant].shown_at()) }
+  }
+
+  places
+}
+
 fn young_figure(ants: Ants, young: YoungId) -> Figure {
   facing = if ants.colony.young[young] is :carried(ant) {
     ants.bodies[ant].facing.perpendicular()

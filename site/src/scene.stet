@@ -1,9 +1,10 @@
 // Draws the world, from the river's bed upward.
 import browser
 import gpu
-import graphics { Frame }
-import shading { black, transparent }
+import graphics { Frame, RenderPass, Texture }
+import shading { Quad, black, transparent }
 import ./figures
+import ./surface
 import ./water { Moment }
 import ./world { World }
 
@@ -17,14 +18,49 @@ pub fn draw(world: World, canvas: HTMLCanvasElement) {
     pass.fill(pixel => water.ground(pixel.position_2d()))
   })
 
+  (width, height) = (frame.width / 2 + 1, frame.height / 2 + 1)
+  relief = frame.render_to_texture(width, height, transparent, (edit pass) => {
+    pass.camera = view
+    draw_relief(edit pass, world)
+  })
+
   frame.render_to_screen(black, (edit pass) => {
     pass.camera = view
-    pass.fill(pixel => water.over_ground(pixel, bed, moment))
-    pass.draw_quads(
-      gpu.Buffer.of(figures.of(world.ants)),
-      :premultiplied,
-      figure => figure.quad(),
-      (pixel, figure) => figure.color_at(pixel, moment),
-    )
+    pass.fill(pixel => water.over_ground(pixel, bed, relief, moment))
+    draw_flecks(edit pass, world, relief, moment)
+    draw_ants(edit pass, world, moment)
   })
+}
+
+fn draw_relief(edit pass: RenderPass, world: World) {
+  pass.draw_quads(
+    gpu.Buffer.of(world.surface.rings),
+    :sum,
+    ring => Quad.square(ring.at, ring.reach + 0.4),
+    (pixel, ring) => ring.relief_at(pixel.position_2d()),
+  )
+  pass.draw_quads(
+    gpu.Buffer.of(figures.afloat(world.ants)),
+    :sum,
+    at => Quad.square(at, surface.dimple_radius),
+    (pixel, at) => surface.dimple_at(pixel.position_2d() - at),
+  )
+}
+
+fn draw_flecks(edit pass: RenderPass, world: World, relief: Texture, moment: Moment) {
+  pass.draw_quads(
+    gpu.Buffer.of(world.surface.flecks),
+    :alpha,
+    fleck => fleck.quad(),
+    (pixel, fleck) => fleck.color_at(pixel, relief, moment),
+  )
+}
+
+fn draw_ants(edit pass: RenderPass, world: World, moment: Moment) {
+  pass.draw_quads(
+    gpu.Buffer.of(figures.of(world.ants)),
+    :premultiplied,
+    figure => figure.quad(),
+    (pixel, figure) => figure.color_at(pixel, moment),
+  )
 }

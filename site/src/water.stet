@@ -10,6 +10,8 @@ pub data Moment { view: Camera2d, pixel: F32, time: F32, level: F32 }
 // The sun is beyond the top left of the picture, so a thing of height 1 throws its shadow this far.
 pub const shadow_fall: Vec2 = vec2(0.62, 0.36)
 
+const under_raft: Rgb = rgb(0.03, 0.012, 0.008)
+
 // Noise at three scales. Each is turned, to hide the noise's grid.
 fn mottle(at: Vec2) -> F32 {
   noise(at) * 0.55 + noise(at.rotate(vec2(2.1, 1.3))) * 0.3 + noise(at.rotate(vec2(3, 5))) * 0.15
@@ -41,19 +43,27 @@ fn caustics(at: Vec2, time: F32) -> F32 {
   (1 - (noise(at + drift) - noise(at.rotate(vec2(0.7, 1.1)) - drift)).abs()).powi(14)
 }
 
-// The ground as it's seen through the water, or through the air where it's dry.
-pub fn over_ground(pixel: Fragment, bed: Texture, moment: Moment) -> Rgb {
+// The ground as it's seen through the water, or through the air where it's dry. `relief` is the
+// picture of the surface that surface.stet describes.
+pub fn over_ground(pixel: Fragment, bed: Texture, relief: Texture, moment: Moment) -> Rgb {
   at = pixel.position_2d()
-  slope = swell(at, moment.time)
+  surface = relief.sample(pixel.uv)
+  slope = swell(at, moment.time) + surface.rg()
   depth = moment.level - river.height(at) + sin(moment.time * 1.3 + at.x * 0.2) * 0.15
   wet = saturate(depth / 6)
-  below = bed.sample(pixel.uv + slope * (wet * 2.5) / moment.view.size).rgb()
+  seen_uv = pixel.uv + slope * (wet * 2.5) / moment.view.size
+  below = bed.sample(seen_uv).rgb()
   damp = below * (1 - 0.38 * smoothstep(-2.2, -0.3, depth))
 
+  // The deeper the water, the farther the raft's shadow falls from it.
+  shadow = relief.sample(seen_uv - shadow_fall * (max(depth, 0).sqrt() * 1.2) / moment.view.size).b
   sunlight = 1 + caustics(at / 4.5 + slope * 1.5, moment.time) * wet * 0.9
-  water = through_water(below * sunlight, max(depth, 0)) + reflection(at, slope, moment.time)
+  water = through_water(below * sunlight, max(depth, 0)) * (1 - saturate(shadow) * 0.5)
+    + reflection(at, slope, moment.time)
   foam = smoothstep(0.5, 0.1, depth) * noise(at * 0.9 + vec2(moment.time * 0.4, 0))
-  damp.mix(water + rgb(0.5, 0.5, 0.42) * foam, smoothstep(0, moment.pixel * 1.5, depth))
+  shaded =
+    (water + rgb(0.5, 0.5, 0.42) * foam).mix(under_raft, smoothstep(0.45, 1, surface.b) * 0.85)
+  damp.mix(shaded, smoothstep(0, moment.pixel * 1.5, depth))
 }
 
 // Water soaks up red light first, and adds a color of its own as it deepens.

@@ -1,13 +1,17 @@
 // Everything that moves. It needs no GPU, and scene.stet draws it.
+import shading { Vec2 }
 import ./ants { Ants, step_seconds }
 import ./arms { Arms }
 import ./brood
 import ./camera { Camera }
 import ./deck
+import ./flow { Flow }
 import ./grips { ant_count }
+import ./hand { Hand, Pointer }
 import ./hull
 import ./launch
 import ./river
+import ./surface { Surface }
 import ./trail { Trail }
 import ./treadmill
 
@@ -15,6 +19,9 @@ pub type World {
   pub readonly ants: Ants,
   pub readonly arms: Arms = Arms(),
   pub readonly camera: Camera,
+  pub readonly surface: Surface = Surface(),
+  pub readonly hand: Hand = Hand(),
+  flow: Flow = Flow(),
   // The trail to the middle of the raft.
   heart: Trail = Trail.nowhere(),
   pub readonly time: F64 = 0.0,
@@ -28,8 +35,13 @@ pub fn World.new(seed: Int) -> World {
 // `aspect` is the window's width over its height.
 pub fn World.resize(edit self, aspect: F32) { @camera.aspect = aspect }
 
-pub fn World.step(edit self) {
+pub fn World.step(edit self, pointer: Pointer = Pointer { uv: Vec2.zero(), is_pressed: false }) {
   @time += step_seconds
+  @hand.follow(pointer, @camera.view())
+  if @hand.is_pressed { @stir() }
+  @flow.step()
+  @surface.step(@flow, @camera.view(), @ants.steps)
+
   @ants.begin_step()
   @feel_water()
   hull.step(edit @ants)
@@ -56,10 +68,19 @@ pub fn World.step(edit self) {
   }
 }
 
+fn World.stir(edit self) {
+  if @hand.has_just_pressed { @surface.splash(@hand.at, 11) }
+
+  speed = @hand.velocity.length()
+  if speed < 3 or @ants.steps % 4 != 0 { return }
+  @flow.stir(@hand.at, @hand.velocity * (9 / (speed + 45)))
+  @surface.splash(@hand.at, 5 + min(speed, 100) / 20)
+}
+
 fn World.feel_water(edit self) {
   for ant in 0..ant_count {
     if @ants.is_turn_of(ant, 6) {
-      @ants.bodies[ant].water = river.current(@ants.bodies[ant].at)
+      @ants.bodies[ant].water = @flow.velocity(@ants.bodies[ant].at)
     }
   }
 }

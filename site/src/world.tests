@@ -1,4 +1,4 @@
-import shading { Vec2 }
+import shading { Vec2, vec2 }
 import ./colony { Cradle, Role }
 
 pub fn run(edit world: World, seconds: Int) {
@@ -29,7 +29,7 @@ test "an arm grows well beyond the raft, and shrinks back once it gives up" {
 
   var tip = Vec2.zero()
   while world.arms.growing.first_where(arm => arm.id == first) is some(arm) {
-    tip = world.ants.bodies[arm.tip].at - (world.ants.hull_center() else panic("there's a hull"))
+    tip = world.ants.bodies[arm.tip].at - center_of(world)
     world.step()
   }
 
@@ -44,7 +44,7 @@ test "nurses move the young about, and keep them near the middle of the raft" {
   before: List<Cradle> = world.ants.colony.young
   run(edit world, 30)
 
-  center = world.ants.hull_center() else panic("there's a hull")
+  center = center_of(world)
   var moved = 0
   for young, cradle in world.ants.colony.young {
     if cradle != before[young] { moved += 1 }
@@ -54,4 +54,26 @@ test "nurses move the young about, and keep them near the middle of the raft" {
   }
 
   expect moved > 10 and world.ants.colony.young.count(cradle => cradle is :on_deck(_)) > 40
+}
+
+// Moves the pointer between two points of the window in half a second.
+fn sweep(edit world: World, from: Vec2, to: Vec2, is_pressed: Bool = true) {
+  for k in 0..40 {
+    world.step(Pointer { uv: from.mix(to, min(F32(k) / 30, 1)), is_pressed })
+  }
+}
+
+fn center_of(world: World) -> Vec2 { world.ants.hull_center() else panic("there's a hull") }
+
+test "stirring carries the raft along, and moving without pressing doesn't" {
+  var stirred = World.new(1), hovered = World.new(1), left_alone = World.new(1)
+  sweep(edit stirred, vec2(0.5, 0.2), vec2(0.5, 0.7))
+  sweep(edit hovered, vec2(0.5, 0.2), vec2(0.5, 0.7), is_pressed: false)
+  for _ in 0..40 { left_alone.step() }
+  run(edit stirred, 3)
+  run(edit hovered, 3)
+  run(edit left_alone, 3)
+
+  expect center_of(hovered) == center_of(left_alone)
+  expect center_of(stirred).y > center_of(left_alone).y + 3
 }

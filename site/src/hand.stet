@@ -1,0 +1,31 @@
+// The viewer's pointer, as something that moves through the world.
+import shading { Camera2d, Vec2 }
+import ./ants { step_seconds }
+
+// `uv` runs from (0, 0) to (1, 1) across the window.
+pub data Pointer { uv: Vec2, is_pressed: Bool }
+
+// The hand follows the pointer smoothly. Its velocity leaves out the camera's own, so a hand that's
+// held still stirs nothing.
+pub type Hand {
+  pub readonly at: Vec2 = Vec2.zero(),
+  pub readonly velocity: Vec2 = Vec2.zero(),
+  pub readonly is_pressed: Bool = false,
+  pub readonly has_just_pressed: Bool = false,
+  uv: Vec2 = Vec2.zero(),
+}
+
+pub fn Hand.new() -> Hand { Hand {} }
+
+pub fn Hand.follow(edit self, pointer: Pointer, view: Camera2d) {
+  @has_just_pressed = pointer.is_pressed and not @is_pressed
+  @is_pressed = pointer.is_pressed
+
+  // A finger that lands somewhere new hasn't swept through the water on its way there.
+  if @has_just_pressed { @uv = pointer.uv }
+
+  move = (pointer.uv - @uv) * 0.3
+  @uv += move
+  @velocity = move * view.size / step_seconds
+  @at = view.top_left + @uv * view.size
+}
