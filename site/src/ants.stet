@@ -20,6 +20,8 @@ pub data Body {
   heading: Vec2 = Vec2 { x: 1, y: 0 },
   lag: Vec2 = Vec2.zero(),
   rise: F32 = 0,
+  // For this many more seconds, it's too shaken to take hold of anything.
+  daze: F32 = 0,
   // The arm that it's marching to, or is part of.
   arm: Int? = none,
   velocity: Vec2 = Vec2.zero(),
@@ -54,6 +56,7 @@ pub fn Ants.begin_step(edit self) {
     edit body = @bodies[ant]
     if is_hull { @hull.add(ant, body.at) }
     body.lag = body.lag * 0.9
+    body.daze = max(body.daze - step_seconds, 0)
     body.rise = mix(body.rise, if is_hull { 0 } else { 1 }, 0.03)
   }
 }

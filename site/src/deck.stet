@@ -71,7 +71,7 @@ pub fn follow(edit ants: Ants, ant: AntId, host: AntId, trail: Trail) {
 // A rider steps off the edge and becomes hull, if there's open water ahead.
 pub fn join_edge(edit ants: Ants, ant: AntId, host: AntId, heading: Vec2) -> Bool {
   place = ants.bodies[host].at + heading
-  if not ants.hull.near(place, 0.72).is_empty() { return false }
+  if ants.bodies[host].daze > 0 or not ants.hull.near(place, 0.72).is_empty() { return false }
 
   ants.bodies[ant].hop_to(place)
   ants.bodies[ant].water = ants.bodies[host].water

@@ -2,8 +2,10 @@
 import shading { Camera2d, Vec2 }
 import ./ants { step_seconds }
 
+pub type Tool = stir | leaf
+
 // `uv` runs from (0, 0) to (1, 1) across the window.
-pub data Pointer { uv: Vec2, is_pressed: Bool }
+pub data Pointer { uv: Vec2 = Vec2.zero(), is_pressed: Bool = false, tool: Tool = :stir }
 
 // The hand follows the pointer smoothly. Its velocity leaves out the camera's own, so a hand that's
 // held still stirs nothing.

@@ -53,10 +53,17 @@ fn renew_grips(edit ants: Ants, ant: AntId) {
   }
 
   take_hold(edit ants, ant)
+
+  // An ant that has lost every grip swims for it, unless others depend on it.
+  is_alone = ants.colony.grips.of(ant).is_empty() and ants.census.hull > 1
+  if is_alone { _ = ants.colony.leave_hull(ant) }
 }
 
 pub fn take_hold(edit ants: Ants, ant: AntId) {
-  for other in ants.hull.near(ants.bodies[ant].at, reach) { ants.colony.link(ant, other) }
+  if ants.bodies[ant].daze > 0 { return }
+  for other in ants.hull.near(ants.bodies[ant].at, reach) {
+    if ants.bodies[other].daze == 0 { ants.colony.link(ant, other) }
+  }
 }
 
 // An ant that isn't in the hull becomes part of it where it is.

@@ -29,6 +29,7 @@ pub fn draw(world: World, canvas: HTMLCanvasElement) {
     pass.fill(pixel => water.over_ground(pixel, bed, relief, moment))
     draw_flecks(edit pass, world, relief, moment)
     draw_ants(edit pass, world, moment)
+    draw_leaf(edit pass, world, moment)
   })
 }
 
@@ -62,5 +63,14 @@ fn draw_ants(edit pass: RenderPass, world: World, moment: Moment) {
     :premultiplied,
     figure => figure.quad(),
     (pixel, figure) => figure.color_at(pixel, moment),
+  )
+}
+
+fn draw_leaf(edit pass: RenderPass, world: World, moment: Moment) {
+  pass.draw_quads(
+    gpu.Buffer.of([world.leaf]),
+    :premultiplied,
+    leaf => leaf.quad(),
+    (pixel, leaf) => leaf.color_at(pixel, moment),
   )
 }

@@ -1,5 +1,6 @@
 import shading { Vec2, vec2 }
 import ./colony { Cradle, Role }
+import ./hand { Tool }
 
 pub fn run(edit world: World, seconds: Int) {
   for _ in 0..seconds * 60 { world.step() }
@@ -57,9 +58,9 @@ test "nurses move the young about, and keep them near the middle of the raft" {
 }
 
 // Moves the pointer between two points of the window in half a second.
-fn sweep(edit world: World, from: Vec2, to: Vec2, is_pressed: Bool = true) {
+fn sweep(edit world: World, from: Vec2, to: Vec2, tool: Tool = :stir, is_pressed: Bool = true) {
   for k in 0..40 {
-    world.step(Pointer { uv: from.mix(to, min(F32(k) / 30, 1)), is_pressed })
+    world.step(Pointer { uv: from.mix(to, min(F32(k) / 30, 1)), is_pressed, tool })
   }
 }
 
@@ -76,4 +77,23 @@ test "stirring carries the raft along, and moving without pressing doesn't" {
 
   expect center_of(hovered) == center_of(left_alone)
   expect center_of(stirred).y > center_of(left_alone).y + 3
+}
+
+fn strays(world: World) -> Int {
+  var count = 0
+  for ant in 0..ant_count {
+    if world.ants.is_hull(ant) and not world.heart.reaches(ant) { count += 1 }
+  }
+
+  count
+}
+
+test "the leaf cuts the raft in two and spills riders, and they all find each other again" {
+  var world = World.new(1)
+  sweep(edit world, vec2(0.53, 0.1), vec2(0.53, 0.9), tool: :leaf)
+  run(edit world, 1)
+  expect strays(world) > 150 and world.ants.census.swimming > 10
+
+  run(edit world, 25)
+  expect strays(world) < 10 and world.ants.census.swimming == 0
 }
