@@ -3,8 +3,12 @@ import browser
 import gpu
 import graphics
 import shading { vec2 }
+import widgets/shortcuts
+import widgets/tooltips { Tooltips }
 import ./ants { step_seconds }
-import ./hand { Pointer }
+import ./colony { Census }
+import ./hand { Pointer, Tool }
+import ./panels { Tally, Toolbar }
 import ./scene
 import ./world { World }
 
@@ -13,11 +17,21 @@ const most_pixels = 2_600_000
 
 var screen: HTMLCanvasElement? = none
 var has_gpu: Bool? = none
-var pointer = Pointer { uv: vec2(0.5, 0.5), is_pressed: false }
+var tool = Tool.stir
+var pointer = Pointer {}
+var census: Census? = none
+
+var keys = shortcuts.Listener()
+
+const commands = List.filled_by(Tool.all.size, k => shortcuts.Command {
+  id: Tool.all[k],
+  label: panels.label_of(Tool.all[k]),
+  keys: "{k + 1}",
+})
 
 fn follow(event: PointerEvent, is_pressed: Bool) {
   uv = vec2(F32(event.x / max(event.width, 1.0)), F32(event.y / max(event.height, 1.0)))
-  @pointer = Pointer { uv, is_pressed }
+  @pointer = Pointer { uv, is_pressed, tool: @tool }
 }
 
 // A browser may take its GPU away, as after a long sleep, and then have none for a while.
@@ -48,6 +62,7 @@ task play {
     world.resize(F32(canvas.width) / F32(max(canvas.height, 1)))
     while unspent >= step_seconds {
       world.step(@pointer)
+      if world.ants.steps % 12 == 1 { @census = world.ants.census }
       unspent -= step_seconds
     }
 
@@ -56,7 +71,10 @@ task play {
 }
 
 view Page() {
-  <main>
+  <main
+    class="dark"
+    on.keydown={if @keys.press(event, commands) is some(chosen) { @tool = chosen }}
+  >
     <canvas
       role="img"
       aria-label="A raft of fire ants drifts down a flooded meadow, seen from above."
@@ -66,6 +84,12 @@ view Page() {
       on.pointerup={follow(event, false)}
       on.pointercancel={follow(event, false)}
     ></canvas>
+    <header>
+      <hgroup><h1>"The Raft Looks for Land"</h1></hgroup>
+      if @census is some(census) { <Tally census={census}/> }
+    </header>
+    <Toolbar tool={edit @tool}/>
+    <Tooltips/>
     if @has_gpu == false {
       <p class="alert">"This page needs a browser that has WebGPU."</p>
     }

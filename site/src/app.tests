@@ -1,21 +1,104 @@
-import test_tabs { css, open_blank_tab, open_tab, wait }
+import test_tabs { BrowserTab, css, open_blank_tab, open_tab, wait }
 
 with test_tabs
+
+// The raft starts in the middle of this window, at (400, 250), and is about 110 pixels in radius.
+fn open_world() -> BrowserTab {
+  tab = open_blank_tab()
+  tab.add_gpu()
+  tab.resize(800, 500)
+  tab.set_frame_rate(15)
+  tab.set_gpu_drawing(false)
+  tab.visit("/")
+  wait(200ms)
+  tab
+}
+
+// Drawing in software is slow, so it's only turned on for long enough to make a picture.
+fn draw(tab: BrowserTab) {
+  tab.set_gpu_drawing(true)
+  wait(70ms)
+  tab.set_gpu_drawing(false)
+}
+
+type Paint = water | ant | young | green | other
+
+fn paint_at(tab: BrowserTab, x: Int, y: Int) -> Paint {
+  color = tab.color_at(css("canvas"), F64(x), F64(y))
+  (r, g, b) = (Int(color.r), Int(color.g), Int(color.b))
+  if r > 180 and g > 140 and b > 110 { return :young }
+  if r > g * 13 / 10 { return :ant }
+  if g > r and g > b * 3 / 2 { return :green }
+  if b > r * 13 / 10 { :water } else { :other }
+}
+
+// How many of nine points around a place have this paint.
+fn count_around(tab: BrowserTab, x: Int, y: Int, paint: Paint, gap: Int = 8) -> Int {
+  var count = 0
+  for k in 0..9 {
+    if paint_at(tab, x + (k % 3 - 1) * gap, y + (k / 3 - 1) * gap) == paint { count += 1 }
+  }
+
+  count
+}
+
+fn drag(tab: BrowserTab, from: (Int, Int), to: (Int, Int)) {
+  for k in 0..=8 {
+    (x, y) = (from.0 + (to.0 - from.0) * k / 8, from.1 + (to.1 - from.1) * k / 8)
+    tab.point_at(css("canvas"), F64(x), F64(y))
+    if k == 0 { tab.pointer_down() }
+    wait(70ms)
+  }
+}
+
+fn tally(tab: BrowserTab) -> List<Int> {
+  tab.texts(css(".tally dd"))
+    .map(text => text.replace(",", "").to_int() else panic("it's a number"))
+}
 
 test "a browser with no GPU is told so" {
   tab = open_tab("/")
   expect tab.is_visible("This page needs a browser that has WebGPU.")
 }
 
-test "pale young lie on a red raft, which floats between its banks" {
-  tab = open_blank_tab()
-  tab.add_gpu()
-  tab.resize(480, 300)
-  tab.visit("/")
-  wait(50ms)
-  (middle, edge) =
-    (tab.color_at(css("canvas"), 240.0, 150.0), tab.color_at(css("canvas"), 240.0, 298.0))
-  open_water = tab.color_at(css("canvas"), 100.0, 190.0)
-  deck = tab.color_at(css("canvas"), 280.0, 150.0)
-  expect middle.r > 120 and deck.r > deck.b and open_water.b > open_water.r + 30 and edge.b < edge.r
+test "pale young lie on a red raft in open water, and every ant is counted" {
+  set_time_limit(2m)
+  tab = open_world()
+  draw(tab)
+  expect count_around(tab, 400, 250, :young) >= 5
+  expect count_around(tab, 400, 190, :ant) >= 8 and count_around(tab, 330, 250, :ant) >= 8
+  expect count_around(tab, 180, 280, :water) >= 8
+
+  expect tab.texts(css(".tally dt")) == ["Hull", "Riding", "Swimming", "Ashore", "In all"]
+  [hull, riding, swimming, ashore, all] = tally(tab) else panic("there are five")
+  expect 800 < hull < 840
+    and riding == 1200 - hull
+    and swimming == 0
+    and ashore == 0
+    and all == 1200
+}
+
+test "the leaf shows under the pointer, and opens a channel through the raft" {
+  set_time_limit(2m)
+  tab = open_world()
+  tab.click("Leaf")
+  expect tab.is_visible("Draw the leaf across the raft to cut it.")
+  drag(tab, (450, 110), (450, 400))
+  wait(200ms)
+  draw(tab)
+  expect count_around(tab, 450, 380, :water, gap: 5) == 0
+
+  tab.pointer_up()
+  wait(1500ms)
+  draw(tab)
+  expect count_around(tab, 450, 250, :water) >= 4 and count_around(tab, 330, 250, :ant) >= 6
+  expect tally(tab)[2] > 10 and tally(tab)[4] == 1200
+}
+
+test "the number keys choose a tool" {
+  tab = open_tab("/")
+  expect tab.attribute("Stir", "aria-pressed") == "true"
+  tab.press("2")
+  expect tab.attribute("Leaf", "aria-pressed") == "true"
+  expect tab.attribute("Stir", "aria-pressed") == "false"
 }

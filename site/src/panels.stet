@@ -1,0 +1,54 @@
+// The words and buttons that lie over the picture.
+import icons { Icon }
+import ./colony { Census }
+import ./hand { Tool }
+
+pub view Tally(census: Census) {
+  <dl class="tally" aria-label="Where the ants are">
+    <Count label="Hull" count={census.hull}/>
+    <Count label="Riding" count={census.riding}/>
+    <Count label="Swimming" count={census.swimming}/>
+    <Count label="Ashore" count={census.ashore}/>
+    <Count label="In all" count={census.hull + census.riding + census.swimming + census.ashore}/>
+  </dl>
+}
+
+view Count(label: Str, count: Int) {
+  <div class.zero={count == 0}><dt>{label}</dt><dd>{count.with_commas()}</dd></div>
+}
+
+pub table label_of(tool: Tool) -> Str {
+  :stir => "Stir"
+  :leaf => "Leaf"
+}
+
+table hint_for(tool: Tool) -> Str {
+  :stir => "Drag through the water to stir the current."
+  :leaf => "Draw the leaf across the raft to cut it."
+}
+
+fn icon_of(tool: Tool) -> icons.Drawing {
+  match tool {
+    :stir => icons.waves
+    :leaf => icons.leaf
+  }
+}
+
+pub view Toolbar(edit tool: Tool) {
+  <footer>
+    <p class="hint">{hint_for(@tool)}</p>
+    <div class="tools" role="group" aria-label="Tools">
+      for k, choice in Tool.all key k {
+        <button
+          aria-pressed={choice == @tool}
+          data-tip={label_of(choice)}
+          data-tip-keys="{k + 1}"
+          on.click={@tool = choice}
+        >
+          <Icon name={icon_of(choice)}/>
+          {label_of(choice)}
+        </button>
+      }
+    </div>
+  </footer>
+}
