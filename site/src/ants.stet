@@ -2,13 +2,15 @@
 import math { tau }
 import random { Rng }
 import shading as s
-import shading { Vec2, direction, mix, saturate }
+import shading { Vec2, direction, mix, saturate, vec2 }
 import ./colony { Census, Colony }
 import ./crowd { Crowd }
 import ./grips { AntId, ant_count }
 
 // The world moves on by this much at each step.
 pub const step_seconds: F32 = 1.0 / 60.0
+
+const falling_speed: F32 = 24
 
 // `stride` is the angle that its legs have reached in their cycle, and `water` is the velocity of
 // the water under it when it last looked.
@@ -20,6 +22,8 @@ pub data Body {
   heading: Vec2 = Vec2 { x: 1, y: 0 },
   lag: Vec2 = Vec2.zero(),
   rise: F32 = 0,
+  // How far above the ground it has climbed.
+  height: F32 = 0,
   // For this many more seconds, it's too shaken to take hold of anything.
   daze: F32 = 0,
   // The arm that it's marching to, or is part of.
@@ -56,6 +60,7 @@ pub fn Ants.begin_step(edit self) {
     edit body = @bodies[ant]
     if is_hull { @hull.add(ant, body.at) }
     body.lag = body.lag * 0.9
+    body.height = max(body.height - falling_speed * step_seconds, 0)
     body.daze = max(body.daze - step_seconds, 0)
     body.rise = mix(body.rise, if is_hull { 0 } else { 1 }, 0.03)
   }
@@ -103,7 +108,7 @@ pub fn Ants.any_ant(edit self) -> AntId { @rng.below(ant_count) }
 // Some ants are quicker than others.
 pub fn pace(ant: AntId) -> F32 { 0.75 + s.random(ant) * 0.5 }
 
-pub fn Body.shown_at(self) -> Vec2 { @at + @lag }
+pub fn Body.shown_at(self) -> Vec2 { @at + @lag - vec2(0, @height) }
 
 pub fn Body.hop_to(edit self, place: Vec2) { (@lag, @at) = (@lag + @at - place, place) }
 

@@ -9,7 +9,7 @@ import ./trail { Trail }
 
 const most_arms = 3
 const half_width: F32 = 1.2
-const most_seconds: F32 = 32
+const most_seconds: F32 = 45
 
 // The arms are looked over once in this many steps.
 pub const period = 6
@@ -38,6 +38,8 @@ pub fn Arms.tend(edit self, edit ants: Ants, center: Vec2, reach: F32) {
     arm.recruit(edit ants)
   }
 }
+
+pub fn Arms.give_up(edit self) { @growing.clear() }
 
 pub fn Arms.is_growing(self, id: Int?) -> Bool { @growing.any(arm => id == arm.id) }
 

@@ -1,14 +1,38 @@
 // The part of the world that the window shows.
-import shading { Camera2d, Vec2, vec2 }
+import shading { Camera2d, Vec2, mix, vec2 }
+import ./ants { Ants, step_seconds }
+import ./grips { ant_count }
 
-// A wide window is this many units high.
+// A wide window is usually this many units high.
 const usual_span: F32 = 68
+const closest_span: F32 = 58
+const widest_span: F32 = 120
+
+// The colony is kept a little above the middle, clear of the toolbar.
+const toolbar_room: F32 = 3
 
 // `aspect` is the window's width over its height.
-pub data Camera { center: Vec2, aspect: F32 = 1.6 }
+pub data Camera { center: Vec2, aspect: F32 = 1.6, span: F32 = usual_span }
 
 pub fn Camera.view(self) -> Camera2d {
   // A tall window zooms out, so that the raft still fits across it.
-  size = vec2(@aspect, 1) * usual_span * max(1, 0.8 / @aspect)
+  size = vec2(@aspect, 1) * @span * max(1, 0.8 / @aspect)
   Camera2d { top_left: @center - size / 2, size }
+}
+
+// Drifts after the colony, and draws back if it's spread too widely to fit.
+pub fn Camera.follow(edit self, ants: Ants) {
+  var low = ants.bodies[0].shown_at(), high = low, sum = Vec2.zero()
+  for body in ants.bodies {
+    at = body.shown_at()
+    (low, high, sum) = (low.min(at), high.max(at), sum + at)
+  }
+
+  // Arms come and go, so afloat it keeps mostly to the bulk of the raft.
+  is_afloat = ants.census.ashore == 0
+  goal = (sum / F32(ant_count)).mix((low + high) / 2, if is_afloat { 0.25 } else { 1 })
+  room = ((high - goal).max(goal - low) * 2 + 18) / @view().size
+  least = if is_afloat { usual_span } else { closest_span }
+  @center = @center.mix(goal + vec2(0, toolbar_room), step_seconds)
+  @span = mix(@span, (@span * max(room.x, room.y)).clamp(least, widest_span), step_seconds * 0.5)
 }

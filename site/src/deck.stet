@@ -7,26 +7,30 @@ import ./trail { Trail }
 
 const walking_speed: F32 = 4.2
 
+// They run once they can smell land.
+const running_speed: F32 = 7
+
 // Walkers are eager to join a hull that's smaller than this.
 const roomy_hull = 860
 
 // Walks each rider on. Once it's reached a back, `choose` is given the rider and its host.
-pub fn step(edit ants: Ants, choose: fn(edit Ants, AntId, AntId)) {
+pub fn step(edit ants: Ants, way_ashore: Trail, choose: fn(edit Ants, AntId, AntId)) {
   for ant in 0..ant_count {
     :riding(host) = ants.colony.roles[ant] else continue
-    if walk_to(edit ants, ant, host) { choose(edit ants, ant, host) }
+    speed = if way_ashore.reaches(host) { running_speed } else { walking_speed }
+    if walk_to(edit ants, ant, host, speed) { choose(edit ants, ant, host) }
   }
 }
 
 // Moves a rider toward the back that bears its weight. It's true once the rider is nearly there.
-fn walk_to(edit ants: Ants, ant: AntId, host: AntId) -> Bool {
+fn walk_to(edit ants: Ants, ant: AntId, host: AntId, speed: F32) -> Bool {
   (goal, drift) = (ants.bodies[host].at, ants.bodies[host].velocity)
   edit body = ants.bodies[ant]
   body.at += drift * step_seconds
   body.velocity = drift
   if (goal - body.at).length() < 0.4 { return true }
 
-  body.walk_toward(goal, walking_speed * pace(ant))
+  body.walk_toward(goal, speed * pace(ant))
   false
 }
 

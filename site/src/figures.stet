@@ -7,6 +7,7 @@ import ./ants { Ants }
 import ./brood
 import ./colony { YoungId, young_count }
 import ./grips { AntId, ant_count }
+import ./shore { Shore }
 import ./water { Moment, shadow_fall }
 
 // `light` is how brightly it's lit, and `tint` runs from 0 for a dark ant to 1 for a pale one.
@@ -21,18 +22,41 @@ pub data Figure {
 }
 
 // The ants in the order that they're drawn, from the lowest up.
-pub fn of(ants: Ants) -> List<Figure> {
+pub fn of(ants: Ants, shore: Shore) -> List<Figure> {
   var figures = List<Figure>()
   for ant in 0..ant_count {
     if ants.is_hull(ant) { figures.push(figure_of(ants, ant)) }
   }
 
-  for ant in 0..ant_count {
-    if not ants.is_hull(ant) { figures.push(figure_of(ants, ant)) }
+  for ant, role in ants.colony.roles {
+    if role is :riding(_) | :swimming { figures.push(figure_of(ants, ant)) }
   }
 
+  figures.append(ashore(ants, shore))
   for young in 0..young_count { figures.push(young_figure(ants, young)) }
   figures
+}
+
+// The tower is drawn from back to front, and shaded so that it looks round.
+fn ashore(ants: Ants, shore: Shore) -> List<Figure> {
+  var layered = List<(F32, Figure)>()
+  for ant, role in ants.colony.roles {
+    if role is not :ashore { continue }
+    (nearness, light) = match shore.chores[ant] {
+      :bearing(storey, angle) =>
+        (sin(angle) + storey * 0.3 + random(ant) * 0.3, tower_light(angle) * 0.85)
+      :climbing(_, _, angle) => (sin(angle) * 2, tower_light(angle) * 1.25)
+      else => ((ants.bodies[ant].at.y - (shore.tower?.foot.y else 0)) / 3, F32(0.9))
+    }
+
+    layered.push((nearness, Figure { ..figure_of(ants, ant), light }))
+  }
+
+  layered.sorted_by(pair => pair.0).map(pair => pair.1)
+}
+
+fn tower_light(angle: F32) -> F32 {
+  0.22 + smoothstep(-0.7, 1, direction(angle).dot(vec2(-0.8, 0.6))) * 0.85
 }
 
 // The places of the ants that are in the water.

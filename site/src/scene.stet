@@ -59,7 +59,7 @@ fn draw_flecks(edit pass: RenderPass, world: World, relief: Texture, moment: Mom
 
 fn draw_ants(edit pass: RenderPass, world: World, moment: Moment) {
   pass.draw_quads(
-    gpu.Buffer.of(figures.of(world.ants)),
+    gpu.Buffer.of(figures.of(world.ants, world.shore)),
     :premultiplied,
     figure => figure.quad(),
     (pixel, figure) => figure.color_at(pixel, moment),

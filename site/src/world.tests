@@ -1,5 +1,7 @@
 import shading { Vec2, vec2 }
+import ./brood
 import ./colony { Cradle, Role }
+import ./grips { ant_count }
 import ./hand { Tool }
 
 pub fn run(edit world: World, seconds: Int) {
@@ -10,13 +12,13 @@ test "ants cycle between deck and hull, and the raft stays in one piece" {
   var world = World.new(1)
   before: List<Role> = world.ants.colony.roles
   run(edit world, 15)
-  world.find_heart()  // The last trail was laid before the newest ants joined.
+  world.raft.find_heart(world.ants)  // The last trail was laid before the newest ants joined.
 
   var joined = 0, rose = 0
   for ant, role in world.ants.colony.roles {
     if role == :hull and before[ant] != :hull { joined += 1 }
     if role is :riding(_) and before[ant] == :hull { rose += 1 }
-    if role == :hull { expect world.heart.reaches(ant) }
+    if role == :hull { expect world.raft.heart.reaches(ant) }
   }
 
   expect joined > 60 and rose > 60
@@ -26,10 +28,10 @@ test "ants cycle between deck and hull, and the raft stays in one piece" {
 test "an arm grows well beyond the raft, and shrinks back once it gives up" {
   var world = World.new(1)
   run(edit world, 4)
-  first = world.arms.growing[0].id
+  first = world.raft.arms.growing[0].id
 
   var tip = Vec2.zero()
-  while world.arms.growing.first_where(arm => arm.id == first) is some(arm) {
+  while world.raft.arms.growing.first_where(arm => arm.id == first) is some(arm) {
     tip = world.ants.bodies[arm.tip].at - center_of(world)
     world.step()
   }
@@ -82,7 +84,7 @@ test "stirring carries the raft along, and moving without pressing doesn't" {
 fn strays(world: World) -> Int {
   var count = 0
   for ant in 0..ant_count {
-    if world.ants.is_hull(ant) and not world.heart.reaches(ant) { count += 1 }
+    if world.ants.is_hull(ant) and not world.raft.heart.reaches(ant) { count += 1 }
   }
 
   count
@@ -96,4 +98,26 @@ test "the leaf cuts the raft in two and spills riders, and they all find each ot
 
   run(edit world, 25)
   expect strays(world) < 10 and world.ants.census.swimming == 0
+}
+
+// Runs until `is_done`, and fails if that takes longer than it should.
+fn run_until(edit world: World, seconds: Int, is_done: fn(World) -> Bool) {
+  deadline = world.time + F64(seconds)
+  while not is_done(world) and world.time < deadline { world.step() }
+  expect is_done(world)
+}
+
+test "left alone, the raft finds a bank, and the colony takes its young ashore and builds a tower" {
+  set_time_limit(2m)
+  var world = World.new(2)
+  run_until(edit world, 180, now => now.raft.is_moored())
+  expect world.raft.moorings.holds.all(hold => river.height(hold.at).abs() < 1.5)
+  run_until(edit world, 90, now => now.ants.census.ashore == ant_count)
+  run(edit world, 10)
+
+  expect world.ants.bodies.count(body => body.height > 2) > 700
+  expect world.ants.bodies.any(body => body.height > 27)
+  for young, cradle in world.ants.colony.young {
+    expect cradle is :on_land(_) and river.height(brood.place_of(world.ants, young)) > 0
+  }
 }

@@ -1,0 +1,100 @@
+// The ants of the hull that have caught hold of land, and the way that the raft empties past them.
+import shading { Vec2 }
+import ./ants { Ants }
+import ./deck
+import ./grips { AntId, ant_count }
+import ./river
+import ./trail { Trail }
+import ./treadmill
+
+// The part of the raft that's this many grips from land counts as its bridge.
+const bridge_steps = 16
+
+pub data Hold { ant: AntId, at: Vec2 }
+
+// `way_ashore` leads to the nearest hold.
+pub type Moorings {
+  pub readonly holds: List<Hold> = [],
+  pub readonly way_ashore: Trail = Trail.nowhere(),
+}
+
+pub fn Moorings.new() -> Moorings { Moorings {} }
+
+// Ants at the edge of the hull take hold of any bank that they touch, where `is_welcome` allows it.
+pub fn Moorings.look_for_land(edit self, ants: Ants, level: F32, is_welcome: fn(Vec2) -> Bool) {
+  @holds.retain(
+    hold => ants.is_hull(hold.ant) and ants.bodies[hold.ant].daze == 0 and is_welcome(hold.at)
+  )
+  for ant in 0..ant_count {
+    if not ants.is_hull(ant) or ants.colony.grips.of(ant).size > 5 { continue }
+    (at, daze) = (ants.bodies[ant].at, ants.bodies[ant].daze)
+    if daze > 0 or @way_ashore.steps[ant] == 0 or not is_welcome(at) { continue }
+    if river.height(at) > level - 0.7 { @holds.push(Hold { ant, at }) }
+  }
+
+  @way_ashore = Trail.to(@holds.map(hold => hold.ant), ants.colony.grips)
+}
+
+pub fn Moorings.pin(self, edit ants: Ants) {
+  for hold in @holds {
+    if not ants.is_hull(hold.ant) { continue }
+    (ants.bodies[hold.ant].at, ants.bodies[hold.ant].velocity) = (hold.at, Vec2.zero())
+  }
+}
+
+// Takes a rider one step toward land, with any young that it passes. Once it's near enough to step
+// off, this returns the hold to do that by.
+pub fn Moorings.usher(self, edit ants: Ants, ant: AntId, host: AntId) -> Hold? {
+  if ants.colony.young_on(host) is some(young) { _ = ants.colony.pick_up(ant, young) }
+  if @way_ashore.steps[host] <= 1 {
+    return @holds.min_by(hold => ants.offset(host, hold.ant).length())
+  }
+
+  // Where the bridge is jammed, riders step down and widen it.
+  is_jammed = ants.colony.support(host) <= 1 and @way_ashore.steps[host] < bridge_steps
+  if is_jammed and ants.roll() < 0.03 and ants.colony.carried_by(ant) is none {
+    way = ants.any_direction()
+    if deck.join_edge(edit ants, ant, host, way) { return none }
+  }
+
+  deck.follow(edit ants, ant, host, @way_ashore)
+  none
+}
+
+// The raft is taken apart from its far end, so that nobody's way ashore is cut.
+pub fn Moorings.dismantle(self, edit ants: Ants) {
+  if ants.census.riding > ants.census.hull * 5 / 4 + 10 { return }  // The deck is crowded enough.
+
+  var farthest: AntId? = none, most_steps: F32 = 0
+  for ant in 0..ant_count {
+    if not ants.is_hull(ant) or @way_ashore.steps[ant] == 0 { continue }
+    if not @way_ashore.ends_at(ant, ants.colony.grips) or not treadmill.can_climb(ants, ant) {
+      continue
+    }
+
+    steps = F32(@way_ashore.steps[ant]) + ants.roll() * 2
+    if steps > most_steps { (farthest, most_steps) = (ant, steps) }
+  }
+
+  ant = farthest else return
+  lift_own_young(edit ants, ant)
+  _ = treadmill.climb_up(edit ants, ant)
+}
+
+// An ant that's holding on lets go of the hull last of all, when nobody is left to cross it.
+pub fn Moorings.release_one(self, edit ants: Ants) -> Hold? {
+  for hold in @holds {
+    if not ants.is_hull(hold.ant) or not @way_ashore.ends_at(hold.ant, ants.colony.grips) {
+      continue
+    }
+
+    lift_own_young(edit ants, hold.ant)
+    if ants.colony.leave_hull(hold.ant) { return hold }
+  }
+
+  none
+}
+
+fn lift_own_young(edit ants: Ants, ant: AntId) {
+  if ants.colony.young_on(ant) is some(young) { _ = ants.colony.pick_up(ant, young) }
+}
