@@ -33,6 +33,8 @@ hgroup p { margin: 0; font-size: 0.85rem; color: #ffd9a0; }
 .tools button:hover { background: rgb(255 255 255 / 0.14); }
 .tools button[aria-pressed="true"] { color: #3a1503; background: #ffc878; }
 
+.tools button:disabled { opacity: 0.45; }
+
 .alert { position: fixed; top: 45%; left: 50%; translate: -50%; }
 
 @media (max-width: 44rem) {

@@ -6,8 +6,8 @@ import shading { vec2 }
 import widgets/shortcuts
 import widgets/tooltips { Tooltips }
 import ./ants { step_seconds }
-import ./colony { Census }
 import ./hand { Pointer, Tool }
+import ./news { News }
 import ./panels { Tally, Toolbar }
 import ./scene
 import ./world { World }
@@ -19,15 +19,25 @@ var screen: HTMLCanvasElement? = none
 var has_gpu: Bool? = none
 var tool = Tool.stir
 var pointer = Pointer {}
-var census: Census? = none
+var wants_rain = false
+var news: News? = none
 
 var keys = shortcuts.Listener()
 
-const commands = List.filled_by(Tool.all.size, k => shortcuts.Command {
-  id: Tool.all[k],
-  label: panels.label_of(Tool.all[k]),
-  keys: "{k + 1}",
-})
+const commands = [
+  shortcuts.Command { id: Order.choose(:stir), label: "Stir", keys: "1" },
+  shortcuts.Command { id: Order.choose(:leaf), label: "Leaf", keys: "2" },
+  shortcuts.Command { id: Order.rain, label: "Rain", keys: "r" },
+]
+
+type Order = choose(Tool) | rain
+
+fn obey(order: Order) {
+  match order {
+    :choose(chosen) => @tool = chosen
+    :rain => @wants_rain = true
+  }
+}
 
 fn follow(event: PointerEvent, is_pressed: Bool) {
   uv = vec2(F32(event.x / max(event.width, 1.0)), F32(event.y / max(event.height, 1.0)))
@@ -60,9 +70,10 @@ task play {
     last_frame = now
     graphics.resize_to_display(canvas, most_pixels)
     world.resize(F32(canvas.width) / F32(max(canvas.height, 1)))
+    if replace(edit @wants_rain, false) { world.start_rain() }
     while unspent >= step_seconds {
       world.step(@pointer)
-      if world.ants.steps % 12 == 1 { @census = world.ants.census }
+      if world.ants.steps % 12 == 1 { @news = News.of(world) }
       unspent -= step_seconds
     }
 
@@ -71,10 +82,7 @@ task play {
 }
 
 view Page() {
-  <main
-    class="dark"
-    on.keydown={if @keys.press(event, commands) is some(chosen) { @tool = chosen }}
-  >
+  <main class="dark" on.keydown={if @keys.press(event, commands) is some(order) { obey(order) }}>
     <canvas
       role="img"
       aria-label="A raft of fire ants drifts down a flooded meadow, seen from above."
@@ -85,10 +93,12 @@ view Page() {
       on.pointercancel={follow(event, false)}
     ></canvas>
     <header>
-      <hgroup><h1>"The Raft Looks for Land"</h1></hgroup>
-      if @census is some(census) { <Tally census={census}/> }
+      <hgroup>
+        <h1>"The Raft Looks for Land"</h1><p role="status">{@news?.headline else ""}</p>
+      </hgroup>
+      if @news is some(news) { <Tally census={news.census}/> }
     </header>
-    <Toolbar tool={edit @tool}/>
+    <Toolbar tool={edit @tool} is_raining={@news?.is_raining == true} on.rain={obey(:rain)}/>
     <Tooltips/>
     if @has_gpu == false {
       <p class="alert">"This page needs a browser that has WebGPU."</p>

@@ -102,3 +102,22 @@ test "the number keys choose a tool" {
   expect tab.attribute("Leaf", "aria-pressed") == "true"
   expect tab.attribute("Stir", "aria-pressed") == "false"
 }
+
+fn brightness_at(tab: BrowserTab, x: Int, y: Int) -> Int {
+  color = tab.color_at(css("canvas"), F64(x), F64(y))
+  Int(color.r) + color.g + color.b
+}
+
+test "rain darkens the day, and drowns the bank" {
+  set_time_limit(2m)
+  tab = open_world()
+  draw(tab)
+  sunny = brightness_at(tab, 180, 280)
+  expect count_around(tab, 420, 10, :water) <= 2
+
+  tab.click("Rain")
+  wait(9s)
+  draw(tab)
+  expect tab.is_visible("The rain raises the water.") and tab.is_disabled("Rain")
+  expect brightness_at(tab, 180, 280) < sunny * 9 / 10 and count_around(tab, 420, 10, :water) >= 7
+}

@@ -53,7 +53,7 @@ fn Arms.sprout(edit self, edit ants: Ants, center: Vec2, reach: F32) {
 
   tip = ants.nearest_hull(center + heading * 18) else return
   @sprouted += 1
-  @growing.push(Arm { id: @sprouted, tip, heading, reach: reach * (0.72 + ants.roll() * 0.38) })
+  @growing.push(Arm { id: @sprouted, tip, heading, reach: reach * (0.82 + ants.roll() * 0.3) })
 }
 
 // The tip passes to whichever ant is now foremost. The arm meanders, and leans toward the bank.

@@ -40,5 +40,3 @@ pub fn Flow.stirred(self, at: Vec2) -> Vec2 {
 
   sum
 }
-
-pub fn Flow.velocity(self, at: Vec2) -> Vec2 { river.current(at) + @stirred(at) }

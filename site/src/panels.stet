@@ -17,7 +17,7 @@ view Count(label: Str, count: Int) {
   <div class.zero={count == 0}><dt>{label}</dt><dd>{count.with_commas()}</dd></div>
 }
 
-pub table label_of(tool: Tool) -> Str {
+table label_of(tool: Tool) -> Str {
   :stir => "Stir"
   :leaf => "Leaf"
 }
@@ -34,7 +34,7 @@ fn icon_of(tool: Tool) -> icons.Drawing {
   }
 }
 
-pub view Toolbar(edit tool: Tool) {
+pub view Toolbar(edit tool: Tool, is_raining: Bool, on.rain) {
   <footer>
     <p class="hint">{hint_for(@tool)}</p>
     <div class="tools" role="group" aria-label="Tools">
@@ -49,6 +49,16 @@ pub view Toolbar(edit tool: Tool) {
           {label_of(choice)}
         </button>
       }
+      <button
+        class="rain"
+        disabled={is_raining}
+        data-tip="Raise the water"
+        data-tip-keys="R"
+        on.click={on.rain()}
+      >
+        <Icon name={icons.cloud_rain}/>
+        "Rain"
+      </button>
     </div>
   </footer>
 }

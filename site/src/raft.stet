@@ -13,6 +13,7 @@ import ./shore { Shore }
 import ./swimmers
 import ./trail { Trail }
 import ./treadmill
+import ./weather { Weather }
 
 // Once there's a tower, the raft only lands this near to it.
 const landing_range: F32 = 34
@@ -30,15 +31,28 @@ pub fn Raft.new(center: Vec2) -> Raft { Raft { center } }
 
 pub fn Raft.is_moored(self) -> Bool { not @moorings.holds.is_empty() }
 
-pub fn Raft.step(edit self, edit ants: Ants, edit shore: Shore, flow: Flow, level: F32) {
-  foot = shore.tower?.foot
-  @seconds_adrift = if foot is none { @seconds_adrift + step_seconds } else { 0 }
+// How many ants of the hull are cut off from the middle of the raft.
+pub fn Raft.strays(self, ants: Ants) -> Int {
+  ants.census.hull - @heart.steps.count(steps => steps != trail.out_of_reach)
+}
+
+pub fn Raft.step(edit self, edit ants: Ants, edit shore: Shore, flow: Flow, weather: Weather) {
+  (foot, level) = (shore.tower?.foot, weather.level)
+  @seconds_adrift = if foot is none and weather.allows_landing() {
+    @seconds_adrift + step_seconds
+  } else {
+    0
+  }
 
   // The slower jobs take turns.
   match ants.steps % 6 {
     1 => @find_heart(ants)
-    2 => @moorings.look_for_land(ants, level, at => (at - (foot else at)).length() < landing_range)
-    4 => @tend_arms(edit ants)
+    2 => @moorings.look_for_land(
+      ants,
+      level,
+      at => weather.allows_landing() and (at - (foot else at)).length() < landing_range,
+    )
+    4 => @tend_arms(edit ants, foot is none and not @is_moored())
     else => {}
   }
 
@@ -46,7 +60,9 @@ pub fn Raft.step(edit self, edit ants: Ants, edit shore: Shore, flow: Flow, leve
     if not ants.is_turn_of(ant, 6) or ants.colony.roles[ant] is not :hull | :swimming { continue }
     ants.bodies[ant].water = @water_under(ants, ant, flow, foot, level)
     is_aground = not ants.is_hull(ant) and river.height(ants.bodies[ant].at) > level
-    if is_aground and foot is not none { shore.receive(edit ants, ant, level) }
+    if is_aground and foot is not none and not weather.is_raining() {
+      shore.receive(edit ants, ant, level)
+    }
   }
 
   hull.step(edit ants)
@@ -67,8 +83,8 @@ pub fn Raft.find_heart(edit self, ants: Ants) {
 }
 
 // The longer the raft drifts, the farther it reaches.
-fn Raft.tend_arms(edit self, edit ants: Ants) {
-  if @is_moored() { return @arms.give_up() }
+fn Raft.tend_arms(edit self, edit ants: Ants, is_searching: Bool) {
+  if not is_searching { return @arms.give_up() }
   @arms.tend(edit ants, @center, min(29 + @seconds_adrift * 0.25, 50))
 }
 
@@ -94,7 +110,9 @@ fn Raft.water_under(
     Vec2.zero()
   }
 
-  current + flow.stirred(at) + paddling
+  // High water sweeps the raft off the drowned bank.
+  sweep = river.landward(at) * (if tower_foot is none { level * -0.1 } else { 0 })
+  current + flow.stirred(at) + sweep + paddling
 }
 
 // Chooses what a rider does next.

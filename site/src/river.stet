@@ -32,9 +32,11 @@ pub fn landward(at: Vec2) -> Vec2 {
   if off_middle(at) < 0 { -outward(at) } else { outward(at) }
 }
 
-// The water's velocity. It's slower near the banks, and draws things gently toward the middle.
-pub fn current(at: Vec2) -> Vec2 {
-  (across, off) = (outward(at), off_middle(at))
-  speed = top_speed * (0.55 + 0.45 * smoothstep(50, 10, off.abs()))
-  across.perpendicular() * speed - across * (off * 0.02)
+// The water's velocity. It's slower near the banks.
+pub fn downstream(at: Vec2) -> Vec2 {
+  outward(at).perpendicular()
+    * (top_speed * (0.55 + 0.45 * smoothstep(50, 10, off_middle(at).abs())))
 }
+
+// The same for something as large as a raft, which is also drawn gently toward the middle.
+pub fn current(at: Vec2) -> Vec2 { downstream(at) - outward(at) * (off_middle(at) * 0.025) }

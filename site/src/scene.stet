@@ -4,6 +4,7 @@ import gpu
 import graphics { Frame, RenderPass, Texture }
 import shading { Quad, black, transparent }
 import ./figures
+import ./sky
 import ./surface
 import ./water { Moment }
 import ./world { World }
@@ -11,7 +12,13 @@ import ./world { World }
 pub fn draw(world: World, canvas: HTMLCanvasElement) {
   var frame = Frame.new(canvas)
   view = world.camera.view()
-  moment = Moment { view, pixel: view.size.y / F32(frame.height), time: F32(world.time), level: 0 }
+  moment = Moment {
+    view,
+    pixel: view.size.y / F32(frame.height),
+    time: F32(world.time),
+    level: world.weather.level,
+    gloom: world.weather.gloom,
+  }
 
   bed = frame.render_to_texture(frame.width, frame.height, transparent, (edit pass) => {
     pass.camera = view
@@ -30,6 +37,10 @@ pub fn draw(world: World, canvas: HTMLCanvasElement) {
     draw_flecks(edit pass, world, relief, moment)
     draw_ants(edit pass, world, moment)
     draw_leaf(edit pass, world, moment)
+    pass.fill_with_alpha(:multiply, pixel => sky.light_at(pixel, moment).opaque())
+    if moment.gloom > 0.01 {
+      pass.fill_with_alpha(:alpha, pixel => sky.rain_at(pixel, moment))
+    }
   })
 }
 

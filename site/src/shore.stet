@@ -4,16 +4,18 @@ import math { pi }
 import shading { Vec2, direction, mix, sin, vec2 }
 import ./ants { Ants, pace, step_seconds }
 import ./brood
-import ./colony { Spot }
+import ./colony { Spot, YoungId, young_count }
 import ./grips { AntId, ant_count }
 import ./river
 import ./tower { Tower, size_for }
+import ./weather { Weather }
 
 const marching_speed: F32 = 7
 
 // A storey runs from 0 at the tower's foot to 1 at its top.
 pub type Chore =
   | marching
+  | fetching(young: YoungId)
   | climbing(storey: F32, goal: F32, angle: F32)
   | bearing(storey: F32, angle: F32)
 
@@ -32,62 +34,88 @@ pub fn Shore.receive(edit self, edit ants: Ants, ant: AntId, level: F32) {
   if @tower is none { @tower = Tower.near(ants.bodies[ant].at, level) }
 }
 
-pub fn Shore.step(edit self, edit ants: Ants, level: F32) {
+pub fn Shore.step(edit self, edit ants: Ants, weather: Weather) {
   var tower = @tower else return
+  if weather.is_raining() and ants.steps % 6 == 0 { @send_nurse(ants) }
+
   var builders = 0
   for ant in 0..ant_count {
     if ants.colony.roles[ant] is not :ashore { continue }
-    @chores[ant] = carry_on(edit ants, ant, @chores[ant], tower, level)
+    @chores[ant] = carry_on(edit ants, ant, @chores[ant], tower, weather)
     if @chores[ant] is :climbing(..) | :bearing(..) { builders += 1 }
   }
 
   tower.age += step_seconds
   tower.size = mix(tower.size, size_for(builders), 0.03)
-  @tower = tower
+  tower.alarm = mix(tower.alarm, weather.gloom * 0.6, step_seconds)
+  is_deserted = not ants.colony.roles.has(:ashore)
+  @tower = if is_deserted { none } else { tower }
+}
+
+// Sends the lowest free ant for one of the young that nobody is fetching yet.
+fn Shore.send_nurse(edit self, ants: Ants) {
+  for young in 0..young_count {
+    if ants.colony.young[young] is not :on_land(_) or @chores.has(:fetching(young)) { continue }
+
+    free = List.filled_by(ant_count, ant => ant).filter(ant => @is_free(ants, ant))
+    if free.min_by(ant => ants.bodies[ant].height) is some(nurse) {
+      @chores[nurse] = :fetching(young)
+    }
+
+    return
+  }
+}
+
+fn Shore.is_free(self, ants: Ants, ant: AntId) -> Bool {
+  ants.colony.roles[ant] is :ashore and @chores[ant] is not :fetching(_) and ants.is_idle(ant)
 }
 
 // Does one step of a chore, and returns what's left of it, or the next one.
-fn carry_on(edit ants: Ants, ant: AntId, chore: Chore, tower: Tower, level: F32) -> Chore {
+fn carry_on(edit ants: Ants, ant: AntId, chore: Chore, tower: Tower, weather: Weather) -> Chore {
   match chore {
-    :marching => march(edit ants, ant, tower, level)
+    :marching => march(edit ants, ant, tower, weather)
+    :fetching(young) => fetch(edit ants, ant, young)
     :climbing(storey, goal, angle) => {
       cling_to(edit ants, ant, tower, storey, angle)
-      ants.bodies[ant].turn_toward(
-        vec2(-direction(angle).x * (1 - storey), -0.8).normalize_or_zero(),
-        8,
-      )
+      upward = vec2(-direction(angle).x * (1 - storey), -0.8).normalize_or_zero()
+      ants.bodies[ant].turn_toward(upward, 8)
       ants.bodies[ant].stride += 22 * step_seconds
       higher = storey + 0.13 * pace(ant) * step_seconds / max(tower.size, 0.2)
-      if higher < goal {
-        :climbing(higher, goal, angle + sin(F32(ant)) * 0.004)
-      } else {
-        :bearing(goal, angle)
-      }
+      if higher < goal { :climbing(higher, goal, angle) } else { :bearing(goal, angle) }
     }
     :bearing(storey, angle) => {
       cling_to(edit ants, ant, tower, storey, angle)
       ants.bodies[ant].turn_toward(direction(F32(ant)), 1)
       ants.bodies[ant].stride += 3 * step_seconds
-      if storey > 0 { :bearing(max(storey - 0.012 * step_seconds, 0), angle) } else { :marching }
+      lower = storey - sinking_speed(tower, weather) * step_seconds
+      if lower > 0 { :bearing(lower, angle) } else { :marching }
     }
   }
 }
 
-fn march(edit ants: Ants, ant: AntId, tower: Tower, level: F32) -> Chore {
-  at = ants.bodies[ant].at
-  if ants.is_turn_of(ant, 6) and river.height(at) < level - 2.5 {
+// Once the water is at its foot, the tower melts into a raft.
+fn sinking_speed(tower: Tower, weather: Weather) -> F32 {
+  if weather.level > tower.ground_height { 0.03 / max(tower.size, 0.15) } else { 0.012 }
+}
+
+fn fetch(edit ants: Ants, ant: AntId, young: YoungId) -> Chore {
+  place = brood.place_of(ants, young)
+  if not walk(edit ants, ant, place, 1) { return :fetching(young) }
+  _ = ants.colony.pick_up(ant, young)
+  :marching
+}
+
+fn march(edit ants: Ants, ant: AntId, tower: Tower, weather: Weather) -> Chore {
+  wading_depth: F32 = if weather.is_raining() { 0.5 } else { 2.5 }
+  is_out_of_depth = river.height(ants.bodies[ant].at) < weather.level - wading_depth
+  if is_out_of_depth and may_swim(ants, ant) {
     _ = ants.colony.become(ant, :swimming)
+    return :marching
   }
 
-  if ants.colony.carried_by(ant) is some(young) {
-    if walk(edit ants, ant, tower.bed_of(young), 1) {
-      place = brood.place_of(ants, young) * 100
-      _ = ants.colony.put_down(ant, :on_land(Spot {
-        x: place.x.to_int_clamped(),
-        y: place.y.to_int_clamped(),
-      }))
-    }
-
+  // In the rain, the young are taken up the tower instead of being put to bed.
+  if ants.colony.carried_by(ant) is some(young) and not weather.is_raining() {
+    if walk(edit ants, ant, tower.bed_of(young), 1) { lay_down(edit ants, ant, young) }
     return :marching
   }
 
@@ -96,8 +124,21 @@ fn march(edit ants: Ants, ant: AntId, tower: Tower, level: F32) -> Chore {
   if not walk(edit ants, ant, tower.surface(0, angle).0, 0.5) { return :marching }
 
   // Few go to the top, since the tower is thin there.
-  goal = if ants.roll() < 0.06 { 1 } else { 1 - ants.roll().sqrt() }
+  goal = if ants.roll() < 0.04 { 1 } else { 1 - ants.roll().pow(0.42) }
   :climbing(0, goal, angle)
+}
+
+// Nobody leaves empty-jawed while young lie on land, so there are always enough adults to fetch
+// them.
+fn may_swim(ants: Ants, ant: AntId) -> Bool {
+  ants.colony.carried_by(ant) is not none
+    or not ants.colony.young.any(cradle => cradle is :on_land(_))
+}
+
+fn lay_down(edit ants: Ants, ant: AntId, young: YoungId) {
+  place = brood.place_of(ants, young) * 100
+  spot = Spot { x: place.x.to_int_clamped(), y: place.y.to_int_clamped() }
+  _ = ants.colony.put_down(ant, :on_land(spot))
 }
 
 // It's true once the ant is `near` its goal. Ants weave a little, so that a column spreads out.

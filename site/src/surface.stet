@@ -31,6 +31,13 @@ pub fn Surface.new() -> Surface {
 
 pub fn Surface.splash(edit self, at: Vec2, reach: F32) { @rings.push(Ring { at, reach }) }
 
+// At its heaviest, a drop lands at every step.
+pub fn Surface.rain(edit self, heaviness: F32, view: Camera2d, steps: Int) {
+  if random(steps * 4) >= heaviness - 0.05 { return }
+  uv = vec2(random(steps * 4 + 1), random(steps * 4 + 2))
+  @splash(view.top_left + uv * view.size, 2.5 + random(steps * 4 + 3) * 4)
+}
+
 pub fn Surface.step(edit self, flow: Flow, view: Camera2d, steps: Int) {
   for edit ring in @rings { ring.age += step_seconds * 1.5 / ring.reach.sqrt() }
   @rings.retain(ring => ring.age < 1)
@@ -39,7 +46,7 @@ pub fn Surface.step(edit self, flow: Flow, view: Camera2d, steps: Int) {
   (corner, size) = (view.top_left - 3, view.size + 6)
   for k, edit fleck in @flecks {
     if (k + steps) % 8 == 0 {
-      fleck.water = flow.velocity(fleck.at) * (0.9 + fleck.kind * 0.5)
+      fleck.water = river.downstream(fleck.at) * (0.9 + fleck.kind * 0.5) + flow.stirred(fleck.at)
     }
 
     fleck.velocity = fleck.velocity.mix(fleck.water, 0.12)

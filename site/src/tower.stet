@@ -11,7 +11,7 @@ const full_radius: F32 = 9
 const flattening: F32 = 0.6
 
 // `size` runs from 0 to 1 as the colony arrives. `alarm` makes it tremble more.
-pub data Tower { foot: Vec2, size: F32 = 0, alarm: F32 = 0, age: F32 = 0 }
+pub data Tower { foot: Vec2, ground_height: F32 = 0, size: F32 = 0, alarm: F32 = 0, age: F32 = 0 }
 
 // The ants go inland from where they landed, until the whole tower and its nursery will be dry.
 pub fn Tower.near(landing: Vec2, level: F32) -> Tower {
@@ -20,7 +20,7 @@ pub fn Tower.near(landing: Vec2, level: F32) -> Tower {
     tower.foot += river.landward(tower.foot)
   }
 
-  tower
+  Tower { ..tower, ground_height: river.height(tower.foot) }
 }
 
 // The size that suits this many ants.

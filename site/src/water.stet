@@ -3,9 +3,9 @@ import graphics { Fragment, Texture }
 import shading { Camera2d, Rgb, Vec2, cos, exp, noise, rgb, saturate, sin, smoothstep, vec2 }
 import ./river
 
-// What all the shaders know about this frame. `pixel` is a pixel's width in the world's units, and
-// `level` is the height of the water.
-pub data Moment { view: Camera2d, pixel: F32, time: F32, level: F32 }
+// What all the shaders know about this frame. `pixel` is a pixel's width in the world's units,
+// `level` is the height of the water, and `gloom` runs from 0 in the sun to 1 in the rain.
+pub data Moment { view: Camera2d, pixel: F32, time: F32, level: F32, gloom: F32 }
 
 // The sun is beyond the top left of the picture, so a thing of height 1 throws its shadow this far.
 pub const shadow_fall: Vec2 = vec2(0.62, 0.36)
@@ -57,7 +57,7 @@ pub fn over_ground(pixel: Fragment, bed: Texture, relief: Texture, moment: Momen
 
   // The deeper the water, the farther the raft's shadow falls from it.
   shadow = relief.sample(seen_uv - shadow_fall * (max(depth, 0).sqrt() * 1.2) / moment.view.size).b
-  sunlight = 1 + caustics(at / 4.5 + slope * 1.5, moment.time) * wet * 0.9
+  sunlight = 1 + caustics(at / 4.5 + slope * 1.5, moment.time) * wet * 0.9 * (1 - moment.gloom)
   water = through_water(below * sunlight, max(depth, 0)) * (1 - saturate(shadow) * 0.5)
     + reflection(at, slope, moment.time)
   foam = smoothstep(0.5, 0.1, depth) * noise(at * 0.9 + vec2(moment.time * 0.4, 0))

@@ -9,11 +9,13 @@ import ./raft { Raft }
 import ./river
 import ./shore { Shore }
 import ./surface { Surface }
+import ./weather { Weather }
 
 pub type World {
   pub readonly ants: Ants,
   pub readonly raft: Raft,
   pub readonly shore: Shore = Shore(),
+  pub readonly weather: Weather = Weather(),
   pub readonly camera: Camera,
   pub readonly surface: Surface = Surface(),
   pub readonly leaf: Leaf = Leaf {},
@@ -30,14 +32,18 @@ pub fn World.new(seed: Int) -> World {
 // `aspect` is the window's width over its height.
 pub fn World.resize(edit self, aspect: F32) { @camera.aspect = aspect }
 
+pub fn World.start_rain(edit self) { @weather.start_rain() }
+
 pub fn World.step(edit self, pointer: Pointer = Pointer {}) {
   @time += step_seconds
   @ants.begin_step()
   @obey(pointer)
   @flow.step()
   @surface.step(@flow, @camera.view(), @ants.steps)
-  @raft.step(edit @ants, edit @shore, @flow, 0)
-  @shore.step(edit @ants, 0)
+  @weather.step(@ants, @shore.tower)
+  @surface.rain(@weather.gloom, @camera.view(), @ants.steps)
+  @raft.step(edit @ants, edit @shore, @flow, @weather)
+  @shore.step(edit @ants, @weather)
   @camera.follow(@ants)
 }
 

@@ -1,11 +1,34 @@
 import shading { Vec2, vec2 }
 import ./brood
-import ./colony { Cradle, Role }
+import ./colony { Cradle, Role, young_count }
 import ./grips { ant_count }
 import ./hand { Tool }
 
+// The colony's rules are proved of its records. This checks that the bodies agree with them.
+fn watched_step(edit world: World, pointer: Pointer = Pointer {}) {
+  cradles: List<Cradle> = copy world.ants.colony.young
+  places = List.filled_by(young_count, young => brood.place_of(world.ants, young))
+  world.step(pointer)
+
+  for young, cradle in world.ants.colony.young {
+    place = brood.place_of(world.ants, young)
+    expect (place - places[young]).length() < 3
+    expect cradle == cradles[young] or cradle is :carried(_) or cradles[young] is :carried(_)
+    if cradle is :on_land(_) { expect river.height(place) > world.weather.level }
+  }
+
+  if world.ants.steps % 30 == 0 { expect_support_is_local(world.ants) }
+}
+
+fn expect_support_is_local(ants: Ants) {
+  for ant, role in ants.colony.roles {
+    if role is :riding(host) { expect ants.offset(ant, host).length() < 5 }
+    for other in ants.colony.grips.of(ant) { expect ants.offset(ant, other).length() < 5 }
+  }
+}
+
 pub fn run(edit world: World, seconds: Int) {
-  for _ in 0..seconds * 60 { world.step() }
+  for _ in 0..seconds * 60 { watched_step(edit world) }
 }
 
 test "ants cycle between deck and hull, and the raft stays in one piece" {
@@ -62,7 +85,7 @@ test "nurses move the young about, and keep them near the middle of the raft" {
 // Moves the pointer between two points of the window in half a second.
 fn sweep(edit world: World, from: Vec2, to: Vec2, tool: Tool = :stir, is_pressed: Bool = true) {
   for k in 0..40 {
-    world.step(Pointer { uv: from.mix(to, min(F32(k) / 30, 1)), is_pressed, tool })
+    watched_step(edit world, Pointer { uv: from.mix(to, min(F32(k) / 30, 1)), is_pressed, tool })
   }
 }
 
@@ -81,14 +104,7 @@ test "stirring carries the raft along, and moving without pressing doesn't" {
   expect center_of(stirred).y > center_of(left_alone).y + 3
 }
 
-fn strays(world: World) -> Int {
-  var count = 0
-  for ant in 0..ant_count {
-    if world.ants.is_hull(ant) and not world.raft.heart.reaches(ant) { count += 1 }
-  }
-
-  count
-}
+fn strays(world: World) -> Int { world.raft.strays(world.ants) }
 
 test "the leaf cuts the raft in two and spills riders, and they all find each other again" {
   var world = World.new(1)
@@ -103,11 +119,11 @@ test "the leaf cuts the raft in two and spills riders, and they all find each ot
 // Runs until `is_done`, and fails if that takes longer than it should.
 fn run_until(edit world: World, seconds: Int, is_done: fn(World) -> Bool) {
   deadline = world.time + F64(seconds)
-  while not is_done(world) and world.time < deadline { world.step() }
+  while not is_done(world) and world.time < deadline { watched_step(edit world) }
   expect is_done(world)
 }
 
-test "left alone, the raft finds a bank, and the colony takes its young ashore and builds a tower" {
+test "left alone, the colony lands with its young, builds a tower, and is flooded out again" {
   set_time_limit(2m)
   var world = World.new(2)
   run_until(edit world, 180, now => now.raft.is_moored())
@@ -120,4 +136,24 @@ test "left alone, the raft finds a bank, and the colony takes its young ashore a
   for young, cradle in world.ants.colony.young {
     expect cradle is :on_land(_) and river.height(brood.place_of(world.ants, young)) > 0
   }
+
+  run_until(edit world, 20, now => now.weather.is_raining())
+  run_until(edit world, 60, now => now.shore.tower is none)
+  run_until(edit world, 40, now => now.weather.allows_landing())
+  expect world.ants.census.hull > 700 and world.ants.census.ashore == 0 and strays(world) < 10
+  expect world.ants.colony.young.count(cradle => cradle is :on_deck(_)) > 40
+}
+
+test "rain in the middle of a landing leaves nobody behind" {
+  set_time_limit(2m)
+  var world = World.new(2)
+  run_until(
+    edit world,
+    180,
+    now => now.ants.colony.young.count(cradle => cradle is :on_land(_)) > 20,
+  )
+  world.start_rain()
+  run_until(edit world, 70, now => now.shore.tower is none)
+  expect not world.ants.colony.young.any(cradle => cradle is :on_land(_))
+  run_until(edit world, 20, now => now.ants.census.swimming == 0 and strays(now) < 10)
 }

@@ -1,0 +1,41 @@
+// What the page says about the world.
+import ./colony { Census }
+import ./world { World }
+
+pub data News { headline: Text, census: Census, is_raining: Bool }
+
+pub fn News.of(world: World) -> News {
+  News {
+    headline: headline(world),
+    census: world.ants.census,
+    is_raining: world.weather.is_raining(),
+  }
+}
+
+fn headline(world: World) -> Str {
+  (census, has_tower) = (world.ants.census, world.shore.tower is not none)
+  if world.weather.is_raining() {
+    if not has_tower { return "The rain raises the water." }
+    return if census.hull > 30 {
+      "The tower melts into a raft."
+    } else {
+      "Rain! They gather up their young."
+    }
+  }
+
+  if world.raft.is_moored() { return "An arm holds! They're climbing ashore." }
+  if has_tower {
+    return if census.hull > 0 {
+      "The rest paddle for the bank."
+    } else {
+      "Ashore, in a trembling tower."
+    }
+  }
+
+  if world.raft.strays(world.ants) > 30 {
+    return "The raft has parted, and the pieces paddle back."
+  }
+
+  if not world.weather.allows_landing() { return "They ride out the flood." }
+  "Adrift, and reaching for a bank."
+}
