@@ -19,6 +19,7 @@ var screen: HTMLCanvasElement? = none
 var has_gpu: Bool? = none
 var tool = Tool.stir
 var pointer = Pointer {}
+var was_pressed = false
 var wants_rain = false
 var news: News? = none
 
@@ -26,7 +27,8 @@ var keys = shortcuts.Listener()
 
 const commands = [
   shortcuts.Command { id: Order.choose(:stir), label: "Stir", keys: "1" },
-  shortcuts.Command { id: Order.choose(:leaf), label: "Leaf", keys: "2" },
+  shortcuts.Command { id: Order.choose(:grass), label: "Grass", keys: "2" },
+  shortcuts.Command { id: Order.choose(:leaf), label: "Leaf", keys: "3" },
   shortcuts.Command { id: Order.rain, label: "Rain", keys: "r" },
 ]
 
@@ -42,6 +44,7 @@ fn obey(order: Order) {
 fn follow(event: PointerEvent, is_pressed: Bool) {
   uv = vec2(F32(event.x / max(event.width, 1.0)), F32(event.y / max(event.height, 1.0)))
   @pointer = Pointer { uv, is_pressed, tool: @tool }
+  if is_pressed { @was_pressed = true }
 }
 
 // A browser may take its GPU away, as after a long sleep, and then have none for a while.
@@ -72,7 +75,9 @@ task play {
     world.resize(F32(canvas.width) / F32(max(canvas.height, 1)))
     if replace(edit @wants_rain, false) { world.start_rain() }
     while unspent >= step_seconds {
-      world.step(@pointer)
+      // A tap can begin and end between two steps, and still has to count.
+      world.step(Pointer { ..@pointer, is_pressed: @pointer.is_pressed or @was_pressed })
+      @was_pressed = false
       if world.ants.steps % 12 == 1 { @news = News.of(world) }
       unspent -= step_seconds
     }

@@ -98,7 +98,7 @@ test "the leaf shows under the pointer, and opens a channel through the raft" {
 test "the number keys choose a tool" {
   tab = open_tab("/")
   expect tab.attribute("Stir", "aria-pressed") == "true"
-  tab.press("2")
+  tab.press("3")
   expect tab.attribute("Leaf", "aria-pressed") == "true"
   expect tab.attribute("Stir", "aria-pressed") == "false"
 }
@@ -120,4 +120,19 @@ test "rain darkens the day, and drowns the bank" {
   draw(tab)
   expect tab.is_visible("The rain raises the water.") and tab.is_disabled("Rain")
   expect brightness_at(tab, 180, 280) < sunny * 9 / 10 and count_around(tab, 420, 10, :water) >= 7
+}
+
+test "a stem bends down from the bank to where the water is touched" {
+  set_time_limit(2m)
+  tab = open_world()
+  tab.click("Grass")
+  tab.point_at(css("canvas"), 600.0, 280.0)
+  tab.pointer_down()
+  tab.pointer_up()
+  wait(1500ms)
+  draw(tab)
+  expect tab.is_visible("An arm reaches for your stem.")
+
+  // Somewhere along this row, the stem crosses open water on its way to the lower bank.
+  expect List.filled_by(30, k => paint_at(tab, 520 + k * 5, 350)).has(:green)
 }

@@ -28,13 +28,20 @@ pub type Arms { pub readonly growing: List<Arm> = [], sprouted: Int = 0 }
 
 pub fn Arms.new() -> Arms { Arms {} }
 
-// `reach` is about how far a new arm will go.
-pub fn Arms.tend(edit self, edit ants: Ants, center: Vec2, reach: F32) {
+// `reach` is about how far a new arm will go, and `lure` is the tip of a stem that's on offer.
+pub fn Arms.tend(edit self, edit ants: Ants, center: Vec2, reach: F32, lure: Vec2?) {
   @growing.retain(arm => not arm.gives_up(ants, center))
-  if @growing.size < most_arms and ants.roll() < 0.15 { @sprout(edit ants, center, reach) }
+  if lure is some(tip) {
+    @sprout(ants, center, (tip - center).normalize_or_zero(), 50)
+  }
+
+  if @growing.size < most_arms and ants.roll() < 0.15 {
+    (heading, share) = (ants.any_direction(), 0.82 + ants.roll() * 0.3)
+    @sprout(ants, center, heading, reach * share)
+  }
 
   for edit arm in @growing {
-    arm.advance(ants, center)
+    arm.advance(ants, center, lure)
     arm.recruit(edit ants)
   }
 }
@@ -47,26 +54,34 @@ fn Arm.gives_up(self, ants: Ants, center: Vec2) -> Bool {
   not ants.is_hull(@tip) or @age > most_seconds or (ants.bodies[@tip].at - center).length() > @reach
 }
 
-fn Arms.sprout(edit self, edit ants: Ants, center: Vec2, reach: F32) {
-  heading = ants.any_direction()
-  if @growing.any(arm => arm.heading.dot(heading) > 0.55) { return }
+// An arm doesn't sprout beside another. One more than usual is allowed, to answer a stem.
+fn Arms.sprout(edit self, ants: Ants, center: Vec2, heading: Vec2, reach: F32) {
+  is_taken =
+    @growing.any(arm => (ants.bodies[arm.tip].at - center).normalize_or_zero().dot(heading) > 0.55)
+  if is_taken or @growing.size > most_arms { return }
 
   tip = ants.nearest_hull(center + heading * 18) else return
   @sprouted += 1
-  @growing.push(Arm { id: @sprouted, tip, heading, reach: reach * (0.82 + ants.roll() * 0.3) })
+  @growing.push(Arm { id: @sprouted, tip, heading, reach })
 }
 
-// The tip passes to whichever ant is now foremost. The arm meanders, and leans toward the bank.
-fn Arm.advance(edit self, ants: Ants, center: Vec2) {
+// The tip passes to whichever ant is now foremost. The arm meanders, and leans toward land.
+fn Arm.advance(edit self, ants: Ants, center: Vec2, lure: Vec2?) {
   @age += F32(period) / 60
   at = ants.bodies[@tip].at
   meander = @heading.perpendicular() * ((noise(vec2(@age * 0.4, F32(@id) * 3.7)) - 0.5) * 0.08)
-  lean = (at - center).normalize_or_zero() * 0.04 + river.landward(at) * 0.008
+  lean = (at - center).normalize_or_zero() * 0.04 + attraction(at, @heading, lure)
   @heading = (@heading + meander + lean).normalize_or_zero()
 
   ahead = ants.colony.grips.of(@tip).max_by(other => ants.offset(@tip, other).dot(@heading))
   if ahead is some(other) and ants.offset(@tip, other).dot(@heading) > 0.25 { @tip = other }
   @trail = Trail.to([@tip], ants.colony.grips)
+}
+
+// Only an arm that's already heading roughly for a stem is drawn to it.
+fn attraction(at: Vec2, heading: Vec2, lure: Vec2?) -> Vec2 {
+  toward_lure = ((lure else at) - at).normalize_or_zero()
+  if toward_lure.dot(heading) > 0.1 { toward_lure * 0.3 } else { river.landward(at) * 0.012 }
 }
 
 fn Arm.recruit(self, edit ants: Ants) {

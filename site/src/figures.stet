@@ -5,7 +5,7 @@ import shading {
 }
 import ./ants { Ants }
 import ./brood
-import ./colony { YoungId, young_count }
+import ./colony { YoungId }
 import ./grips { AntId, ant_count }
 import ./shore { Shore }
 import ./water { Moment, shadow_fall }
@@ -21,8 +21,8 @@ pub data Figure {
   tint: F32,
 }
 
-// The ants in the order that they're drawn, from the lowest up.
-pub fn of(ants: Ants, shore: Shore) -> List<Figure> {
+// The raft and the swimmers, in the order that they're drawn, from the lowest up.
+pub fn on_water(ants: Ants) -> List<Figure> {
   var figures = List<Figure>()
   for ant in 0..ant_count {
     if ants.is_hull(ant) { figures.push(figure_of(ants, ant)) }
@@ -32,13 +32,20 @@ pub fn of(ants: Ants, shore: Shore) -> List<Figure> {
     if role is :riding(_) | :swimming { figures.push(figure_of(ants, ant)) }
   }
 
-  figures.append(ashore(ants, shore))
-  for young in 0..young_count { figures.push(young_figure(ants, young)) }
+  add_young(edit figures, ants, are_ashore: false)
   figures
 }
 
+fn add_young(edit figures: List<Figure>, ants: Ants, are_ashore: Bool = true) {
+  for young, cradle in ants.colony.young {
+    is_ashore =
+      cradle is :on_land(_) or (cradle is :carried(ant) and ants.colony.roles[ant] is :ashore)
+    if is_ashore == are_ashore { figures.push(young_figure(ants, young)) }
+  }
+}
+
 // The tower is drawn from back to front, and shaded so that it looks round.
-fn ashore(ants: Ants, shore: Shore) -> List<Figure> {
+pub fn ashore(ants: Ants, shore: Shore) -> List<Figure> {
   var layered = List<(F32, Figure)>()
   for ant, role in ants.colony.roles {
     if role is not :ashore { continue }
@@ -52,7 +59,9 @@ fn ashore(ants: Ants, shore: Shore) -> List<Figure> {
     layered.push((nearness, Figure { ..figure_of(ants, ant), light }))
   }
 
-  layered.sorted_by(pair => pair.0).map(pair => pair.1)
+  var figures = layered.sorted_by(pair => pair.0).map(pair => pair.1)
+  add_young(edit figures, ants)
+  figures
 }
 
 fn tower_light(angle: F32) -> F32 {

@@ -4,13 +4,20 @@ import ./ants { Ants }
 import ./deck
 import ./grips { AntId, ant_count }
 import ./river
+import ./stems { Stems }
 import ./trail { Trail }
 import ./treadmill
 
 // The part of the raft that's this many grips from land counts as its bridge.
 const bridge_steps = 16
 
-pub data Hold { ant: AntId, at: Vec2 }
+// If the ant is holding a stem, `at` is measured from the stem's tip.
+pub data Hold { ant: AntId, at: Vec2, stem: Int? = none }
+
+// Where the ants that use this hold will reach the ground, unless its stem has gone.
+pub fn Hold.landing(self, stems: Stems) -> Vec2? {
+  if @stem is some(id) { stems.find(id)?.root } else { @at }
+}
 
 // `way_ashore` leads to the nearest hold.
 pub type Moorings {
@@ -20,25 +27,45 @@ pub type Moorings {
 
 pub fn Moorings.new() -> Moorings { Moorings {} }
 
-// Ants at the edge of the hull take hold of any bank that they touch, where `is_welcome` allows it.
-pub fn Moorings.look_for_land(edit self, ants: Ants, level: F32, is_welcome: fn(Vec2) -> Bool) {
+// Ants of the hull take hold of any bank or stem that they touch, if it leads to a welcome landing.
+pub fn Moorings.look_for_land(
+  edit self,
+  ants: Ants,
+  stems: Stems,
+  level: F32,
+  is_welcome: fn(Vec2) -> Bool,
+) {
   @holds.retain(
-    hold => ants.is_hull(hold.ant) and ants.bodies[hold.ant].daze == 0 and is_welcome(hold.at)
+    hold => can_hold(ants, hold.ant) and hold.landing(stems) is some(at) and is_welcome(at)
   )
+
   for ant in 0..ant_count {
-    if not ants.is_hull(ant) or ants.colony.grips.of(ant).size > 5 { continue }
-    (at, daze) = (ants.bodies[ant].at, ants.bodies[ant].daze)
-    if daze > 0 or @way_ashore.steps[ant] == 0 or not is_welcome(at) { continue }
-    if river.height(at) > level - 0.7 { @holds.push(Hold { ant, at }) }
+    if not can_hold(ants, ant) or ants.colony.grips.of(ant).size > 5 { continue }
+    at = ants.bodies[ant].at
+    if river.height(at) > level - 0.7 and is_welcome(at) { @add(Hold { ant, at }) }
+  }
+
+  for stem in stems.sound() {
+    for ant in ants.hull.near(stem.tip(), 1.7) {
+      hold = Hold { ant, at: ants.bodies[ant].at - stem.tip(), stem: stem.id }
+      if can_hold(ants, ant) and is_welcome(stem.root) { @add(hold) }
+    }
   }
 
   @way_ashore = Trail.to(@holds.map(hold => hold.ant), ants.colony.grips)
 }
 
-pub fn Moorings.pin(self, edit ants: Ants) {
+fn can_hold(ants: Ants, ant: AntId) -> Bool { ants.is_hull(ant) and ants.bodies[ant].daze == 0 }
+
+fn Moorings.add(edit self, hold: Hold) {
+  if not @holds.any(other => other.ant == hold.ant) { @holds.push(hold) }
+}
+
+pub fn Moorings.pin(self, edit ants: Ants, stems: Stems) {
   for hold in @holds {
     if not ants.is_hull(hold.ant) { continue }
-    (ants.bodies[hold.ant].at, ants.bodies[hold.ant].velocity) = (hold.at, Vec2.zero())
+    origin = if hold.stem is some(id) { (stems.find(id) else continue).tip() } else { Vec2.zero() }
+    (ants.bodies[hold.ant].at, ants.bodies[hold.ant].velocity) = (origin + hold.at, Vec2.zero())
   }
 }
 

@@ -23,7 +23,14 @@ fn headline(world: World) -> Str {
     }
   }
 
-  if world.raft.is_moored() { return "An arm holds! They're climbing ashore." }
+  if world.raft.moorings.holds.first() is some(hold) {
+    return if hold.stem is none {
+      "An arm holds! They climb ashore."
+    } else {
+      "They've caught your stem!"
+    }
+  }
+
   if has_tower {
     return if census.hull > 0 {
       "The rest paddle for the bank."
@@ -37,5 +44,6 @@ fn headline(world: World) -> Str {
   }
 
   if not world.weather.allows_landing() { return "They ride out the flood." }
+  if world.raft.lure is not none { return "An arm reaches for your stem." }
   "Adrift, and reaching for a bank."
 }

@@ -18,18 +18,21 @@ view Count(label: Str, count: Int) {
 }
 
 table label_of(tool: Tool) -> Str {
-  :stir => "Stir"
-  :leaf => "Leaf"
+  :stir  => "Stir"
+  :grass => "Grass"
+  :leaf  => "Leaf"
 }
 
 table hint_for(tool: Tool) -> Str {
-  :stir => "Drag through the water to stir the current."
-  :leaf => "Draw the leaf across the raft to cut it."
+  :stir  => "Drag through the water to stir the current."
+  :grass => "Touch the water near the raft to offer a stem."
+  :leaf  => "Draw the leaf across the raft to cut it."
 }
 
 fn icon_of(tool: Tool) -> icons.Drawing {
   match tool {
     :stir => icons.waves
+    :grass => icons.wheat
     :leaf => icons.leaf
   }
 }

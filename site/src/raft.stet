@@ -7,9 +7,10 @@ import ./deck
 import ./flow { Flow }
 import ./grips { AntId, ant_count }
 import ./hull
-import ./moorings { Moorings }
+import ./moorings { Hold, Moorings }
 import ./river
 import ./shore { Shore }
+import ./stems { Stems }
 import ./swimmers
 import ./trail { Trail }
 import ./treadmill
@@ -18,12 +19,20 @@ import ./weather { Weather }
 // Once there's a tower, the raft only lands this near to it.
 const landing_range: F32 = 34
 
-// `heart` is the trail to `center`, which is the middle of the hull.
+// The ants notice a stem whose tip is this near to the middle of the raft.
+const lure_range: F32 = 55
+
+pub data Surroundings { flow: read Flow, stems: read Stems, weather: read Weather }
+
+// `heart` is the trail to `center`, which is the middle of the hull. `lure` is the tip of the
+// nearest stem, and `tower_foot` is where the ants that have landed are gathering.
 pub type Raft {
   pub readonly center: Vec2,
   pub readonly heart: Trail = Trail.nowhere(),
   pub readonly arms: Arms = Arms(),
   pub readonly moorings: Moorings = Moorings(),
+  pub readonly lure: Vec2? = none,
+  tower_foot: Vec2? = none,
   seconds_adrift: F32 = 0,
 }
 
@@ -36,44 +45,28 @@ pub fn Raft.strays(self, ants: Ants) -> Int {
   ants.census.hull - @heart.steps.count(steps => steps != trail.out_of_reach)
 }
 
-pub fn Raft.step(edit self, edit ants: Ants, edit shore: Shore, flow: Flow, weather: Weather) {
-  (foot, level) = (shore.tower?.foot, weather.level)
-  @seconds_adrift = if foot is none and weather.allows_landing() {
-    @seconds_adrift + step_seconds
-  } else {
-    0
-  }
+pub fn Raft.step(edit self, edit ants: Ants, edit shore: Shore, around: Surroundings) {
+  @tower_foot = shore.tower?.foot
+  is_searching = @tower_foot is none and around.weather.allows_landing()
+  @seconds_adrift = if is_searching { @seconds_adrift + step_seconds } else { 0 }
 
   // The slower jobs take turns.
-  match ants.steps % 6 {
+  match ants.steps % arms.period {
     1 => @find_heart(ants)
-    2 => @moorings.look_for_land(
-      ants,
-      level,
-      at => weather.allows_landing() and (at - (foot else at)).length() < landing_range,
-    )
-    4 => @tend_arms(edit ants, foot is none and not @is_moored())
+    2 => @look_for_land(ants, around)
+    4 => @tend_arms(edit ants)
     else => {}
   }
 
   for ant in 0..ant_count {
-    if not ants.is_turn_of(ant, 6) or ants.colony.roles[ant] is not :hull | :swimming { continue }
-    ants.bodies[ant].water = @water_under(ants, ant, flow, foot, level)
-    is_aground = not ants.is_hull(ant) and river.height(ants.bodies[ant].at) > level
-    if is_aground and foot is not none and not weather.is_raining() {
-      shore.receive(edit ants, ant, level)
-    }
+    if ants.is_turn_of(ant, 6) { @feel_water(edit ants, edit shore, ant, around) }
   }
 
   hull.step(edit ants)
-  @moorings.pin(edit ants)
-  swimmers.step(edit ants, foot else @center)
-  deck.step(
-    edit ants,
-    @moorings.way_ashore,
-    (edit all, ant, host) => @direct(edit all, edit shore, ant, host, level),
-  )
-  @reshape(edit ants, edit shore, level)
+  @moorings.pin(edit ants, around.stems)
+  swimmers.step(edit ants, @tower_foot else @center)
+  @move_riders(edit ants, edit shore, around)
+  @reshape(edit ants, edit shore, around)
 }
 
 pub fn Raft.find_heart(edit self, ants: Ants) {
@@ -82,47 +75,68 @@ pub fn Raft.find_heart(edit self, ants: Ants) {
   @heart = Trail.to(middle, ants.colony.grips)
 }
 
+fn Raft.look_for_land(edit self, ants: Ants, around: Surroundings) {
+  (foot, weather) = (@tower_foot, around.weather)
+  @moorings.look_for_land(ants, around.stems, weather.level, at => is_welcome(at, foot, weather))
+  @lure = around.stems.sound()
+    .filter(stem => is_welcome(stem.root, foot, weather))
+    .map(stem => stem.tip())
+    .filter(tip => (tip - @center).length() < lure_range)
+    .min_by(tip => (tip - @center).length())
+}
+
+fn is_welcome(landing: Vec2, tower_foot: Vec2?, weather: Weather) -> Bool {
+  weather.allows_landing() and (landing - (tower_foot else landing)).length() < landing_range
+}
+
 // The longer the raft drifts, the farther it reaches.
-fn Raft.tend_arms(edit self, edit ants: Ants, is_searching: Bool) {
-  if not is_searching { return @arms.give_up() }
-  @arms.tend(edit ants, @center, min(29 + @seconds_adrift * 0.25, 50))
+fn Raft.tend_arms(edit self, edit ants: Ants) {
+  if @is_moored() or (@tower_foot is not none and @lure is none) { return @arms.give_up() }
+  @arms.tend(edit ants, @center, min(29 + @seconds_adrift * 0.3, 50), @lure)
 }
 
-// The velocity that the water gives an ant, with the paddling of its part of the raft added in.
-fn Raft.water_under(
-  self,
-  ants: Ants,
-  ant: AntId,
-  flow: Flow,
-  tower_foot: Vec2?,
-  level: F32,
-) -> Vec2 {
-  at = ants.bodies[ant].at
-  if river.height(at) > level { return river.landward(at) * -3 }
+fn Raft.feel_water(self, edit ants: Ants, edit shore: Shore, ant: AntId, around: Surroundings) {
+  if ants.colony.roles[ant] is not :hull | :swimming { return }
 
-  is_moored = @moorings.way_ashore.reaches(ant)
-  current = river.current(at) * (if is_moored or tower_foot is not none { 0.2 } else { 1 })
-  is_lost =
-    ants.is_hull(ant) and not is_moored and (tower_foot is not none or not @heart.reaches(ant))
-  paddling = if is_lost {
-    ((tower_foot else @center) - at).normalize_or_zero() * 1.6
+  (at, level) = (ants.bodies[ant].at, around.weather.level)
+  if river.height(at) <= level {
+    ants.bodies[ant].water = @current(at, level) + around.flow.stirred(at) + @paddling(ants, ant)
+  } else if not ants.is_hull(ant) and @tower_foot is not none and not around.weather.is_raining() {
+    shore.receive(edit ants, ant, at, none, level)
   } else {
-    Vec2.zero()
+    ants.bodies[ant].water = river.landward(at) * -3
   }
-
-  // High water sweeps the raft off the drowned bank.
-  sweep = river.landward(at) * (if tower_foot is none { level * -0.1 } else { 0 })
-  current + flow.stirred(at) + sweep + paddling
 }
 
-// Chooses what a rider does next.
-fn Raft.direct(self, edit ants: Ants, edit shore: Shore, ant: AntId, host: AntId, level: F32) {
-  if @moorings.way_ashore.reaches(host) {
-    if @moorings.usher(edit ants, ant, host) is not none { shore.receive(edit ants, ant, level) }
-    return
-  }
+// The raft hangs back when it has somewhere to go. Otherwise high water sweeps it off the bank.
+fn Raft.current(self, at: Vec2, level: F32) -> Vec2 {
+  if @is_moored() or @tower_foot is not none or @lure is not none { return river.current(at) * 0.2 }
+  river.current(at) - river.landward(at) * (level * 0.1)
+}
 
-  if brood.nurse(edit ants, ant, host, @heart) or @arms.guide(edit ants, ant, host) { return }
+// Each piece of the hull paddles for a stem or the tower, or else for the rest of the raft.
+fn Raft.paddling(self, ants: Ants, ant: AntId) -> Vec2 {
+  if not ants.is_hull(ant) or @moorings.way_ashore.reaches(ant) { return Vec2.zero() }
+
+  (at, is_stray) = (ants.bodies[ant].at, not @heart.reaches(ant))
+  if @lure is some(tip) and not is_stray { return (tip - @center).normalize_or_zero() * 0.9 }
+  if @tower_foot is some(foot) { return (foot - at).normalize_or_zero() * 1.6 }
+  if is_stray { (@center - at).normalize_or_zero() * 1.6 } else { Vec2.zero() }
+}
+
+// Riders step ashore one at a time, at every other step.
+fn Raft.move_riders(self, edit ants: Ants, edit shore: Shore, around: Surroundings) {
+  var is_way_clear = ants.steps % 2 == 0
+  deck.step(edit ants, @moorings.way_ashore, (edit all, ant, host) => {
+    hold = @direct(edit all, ant, host) else return
+    if replace(edit is_way_clear, false) { land(edit all, edit shore, ant, hold, around) }
+  })
+}
+
+// Chooses what a rider does next. If that's to step ashore, this returns the hold to do it by.
+fn Raft.direct(self, edit ants: Ants, ant: AntId, host: AntId) -> Hold? {
+  if @moorings.way_ashore.reaches(host) { return @moorings.usher(edit ants, ant, host) }
+  if brood.nurse(edit ants, ant, host, @heart) or @arms.guide(edit ants, ant, host) { return none }
 
   // Idle ants keep off the arms, which leaves the way clear for scouts.
   if @heart.reaches(host) and @heart.steps[host] > 19 {
@@ -130,13 +144,20 @@ fn Raft.direct(self, edit ants: Ants, edit shore: Shore, ant: AntId, host: AntId
   } else {
     deck.wander(edit ants, ant, host)
   }
+
+  none
 }
 
-fn Raft.reshape(self, edit ants: Ants, edit shore: Shore, level: F32) {
+fn Raft.reshape(self, edit ants: Ants, edit shore: Shore, around: Surroundings) {
   if not @is_moored() { return treadmill.step(edit ants, @heart, @arms) }
 
   if ants.steps % 2 == 0 { @moorings.dismantle(edit ants) }
   if ants.steps % 6 == 2 and @moorings.release_one(edit ants) is some(hold) {
-    shore.receive(edit ants, hold.ant, level)
+    land(edit ants, edit shore, hold.ant, hold, around)
   }
+}
+
+fn land(edit ants: Ants, edit shore: Shore, ant: AntId, hold: Hold, around: Surroundings) {
+  landing = hold.landing(around.stems) else return
+  shore.receive(edit ants, ant, landing, hold.stem, around.weather.level)
 }

@@ -3,7 +3,8 @@ import browser
 import gpu
 import graphics { Frame, RenderPass, Texture }
 import shading { Quad, black, transparent }
-import ./figures
+import ./blades { Blade }
+import ./figures { Figure }
 import ./sky
 import ./surface
 import ./water { Moment }
@@ -35,7 +36,9 @@ pub fn draw(world: World, canvas: HTMLCanvasElement) {
     pass.camera = view
     pass.fill(pixel => water.over_ground(pixel, bed, relief, moment))
     draw_flecks(edit pass, world, relief, moment)
-    draw_ants(edit pass, world, moment)
+    draw_figures(edit pass, figures.on_water(world.ants), moment)
+    draw_blades(edit pass, gpu.Buffer.of(stem_blades(world)), moment)
+    draw_figures(edit pass, figures.ashore(world.ants, world.shore), moment)
     draw_leaf(edit pass, world, moment)
     pass.fill_with_alpha(:multiply, pixel => sky.light_at(pixel, moment).opaque())
     if moment.gloom > 0.01 {
@@ -68,9 +71,34 @@ fn draw_flecks(edit pass: RenderPass, world: World, relief: Texture, moment: Mom
   )
 }
 
-fn draw_ants(edit pass: RenderPass, world: World, moment: Moment) {
+fn stem_blades(world: World) -> List<Blade> {
+  var blades = List<Blade>()
+  for stem in world.stems.all {
+    blades.push(stem.blade())
+    stem.blade().add_seeds(edit blades)
+  }
+
+  blades
+}
+
+fn draw_blades(edit pass: RenderPass, blades: gpu.Buffer<Blade>, moment: Moment) {
   pass.draw_quads(
-    gpu.Buffer.of(figures.of(world.ants, world.shore)),
+    blades,
+    :alpha,
+    blade => blade.shadow().quad(),
+    (pixel, blade) => blade.shade_at(pixel),
+  )
+  pass.draw_quads(
+    blades,
+    :alpha,
+    blade => blade.quad(),
+    (pixel, blade) => blade.color_at(pixel, moment.pixel * 0.7),
+  )
+}
+
+fn draw_figures(edit pass: RenderPass, list: [Figure], moment: Moment) {
+  pass.draw_quads(
+    gpu.Buffer.of(list),
     :premultiplied,
     figure => figure.quad(),
     (pixel, figure) => figure.color_at(pixel, moment),

@@ -7,13 +7,16 @@ import ./brood
 import ./colony { Spot, YoungId, young_count }
 import ./grips { AntId, ant_count }
 import ./river
+import ./stems { Stems }
 import ./tower { Tower, size_for }
 import ./weather { Weather }
 
 const marching_speed: F32 = 7
+const crossing_speed: F32 = 10
 
 // A storey runs from 0 at the tower's foot to 1 at its top.
 pub type Chore =
+  | crossing(stem: Int, along: F32)
   | marching
   | fetching(young: YoungId)
   | climbing(storey: F32, goal: F32, angle: F32)
@@ -26,22 +29,30 @@ pub type Shore {
 
 pub fn Shore.new() -> Shore { Shore {} }
 
-// Takes in an ant that has reached land. The first one chooses where the tower will stand.
-pub fn Shore.receive(edit self, edit ants: Ants, ant: AntId, level: F32) {
+// Takes in an ant that has reached land, or a stem. The first one chooses where the tower will
+// stand.
+pub fn Shore.receive(
+  edit self,
+  edit ants: Ants,
+  ant: AntId,
+  landing: Vec2,
+  stem: Int?,
+  level: F32,
+) {
   if not ants.colony.become(ant, :ashore) { return }
-  @chores[ant] = :marching
+  @chores[ant] = if stem is some(id) { :crossing(id, 1) } else { :marching }
   ants.bodies[ant].arm = none
-  if @tower is none { @tower = Tower.near(ants.bodies[ant].at, level) }
+  if @tower is none { @tower = Tower.near(landing, level) }
 }
 
-pub fn Shore.step(edit self, edit ants: Ants, weather: Weather) {
+pub fn Shore.step(edit self, edit ants: Ants, stems: Stems, weather: Weather) {
   var tower = @tower else return
   if weather.is_raining() and ants.steps % 6 == 0 { @send_nurse(ants) }
 
   var builders = 0
   for ant in 0..ant_count {
     if ants.colony.roles[ant] is not :ashore { continue }
-    @chores[ant] = carry_on(edit ants, ant, @chores[ant], tower, weather)
+    @chores[ant] = carry_on(edit ants, ant, @chores[ant], tower, stems, weather)
     if @chores[ant] is :climbing(..) | :bearing(..) { builders += 1 }
   }
 
@@ -67,12 +78,22 @@ fn Shore.send_nurse(edit self, ants: Ants) {
 }
 
 fn Shore.is_free(self, ants: Ants, ant: AntId) -> Bool {
-  ants.colony.roles[ant] is :ashore and @chores[ant] is not :fetching(_) and ants.is_idle(ant)
+  ants.colony.roles[ant] is :ashore
+    and @chores[ant] is not :fetching(_) | :crossing(..)
+    and ants.is_idle(ant)
 }
 
 // Does one step of a chore, and returns what's left of it, or the next one.
-fn carry_on(edit ants: Ants, ant: AntId, chore: Chore, tower: Tower, weather: Weather) -> Chore {
+fn carry_on(
+  edit ants: Ants,
+  ant: AntId,
+  chore: Chore,
+  tower: Tower,
+  stems: Stems,
+  weather: Weather,
+) -> Chore {
   match chore {
+    :crossing(stem, along) => cross(edit ants, ant, stems, stem, along)
     :marching => march(edit ants, ant, tower, weather)
     :fetching(young) => fetch(edit ants, ant, young)
     :climbing(storey, goal, angle) => {
@@ -96,6 +117,24 @@ fn carry_on(edit ants: Ants, ant: AntId, chore: Chore, tower: Tower, weather: We
 // Once the water is at its foot, the tower melts into a raft.
 fn sinking_speed(tower: Tower, weather: Weather) -> F32 {
   if weather.level > tower.ground_height { 0.03 / max(tower.size, 0.15) } else { 0.012 }
+}
+
+// Ants weave along the stem. If the stem is taken from under them, they fall in.
+fn cross(edit ants: Ants, ant: AntId, stems: Stems, id: Int, along: F32) -> Chore {
+  blade = stems.find(id)?.blade() else {
+    _ = ants.colony.become(ant, :swimming)
+    return :marching
+  }
+
+  further =
+    along - crossing_speed * pace(ant) * step_seconds / max((blade.tip - blade.root).length(), 1)
+  way = (blade.point(further) - blade.point(along)).normalize_or_zero()
+  place = blade.point(further) + way.perpendicular() * (sin(F32(ant) + along * 9) * 0.6)
+  edit body = ants.bodies[ant]
+  if along == 1 { body.hop_to(place) } else { body.at = place }
+  body.turn_toward(way, 12)
+  body.stride += 30 * step_seconds
+  if further > 0 { :crossing(id, further) } else { :marching }
 }
 
 fn fetch(edit ants: Ants, ant: AntId, young: YoungId) -> Chore {

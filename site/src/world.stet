@@ -5,9 +5,10 @@ import ./flow { Flow }
 import ./hand { Hand, Pointer }
 import ./launch
 import ./leaf { Leaf }
-import ./raft { Raft }
+import ./raft { Raft, Surroundings }
 import ./river
 import ./shore { Shore }
+import ./stems { Stems }
 import ./surface { Surface }
 import ./weather { Weather }
 
@@ -15,6 +16,7 @@ pub type World {
   pub readonly ants: Ants,
   pub readonly raft: Raft,
   pub readonly shore: Shore = Shore(),
+  pub readonly stems: Stems = Stems(),
   pub readonly weather: Weather = Weather(),
   pub readonly camera: Camera,
   pub readonly surface: Surface = Surface(),
@@ -42,8 +44,11 @@ pub fn World.step(edit self, pointer: Pointer = Pointer {}) {
   @surface.step(@flow, @camera.view(), @ants.steps)
   @weather.step(@ants, @shore.tower)
   @surface.rain(@weather.gloom, @camera.view(), @ants.steps)
-  @raft.step(edit @ants, edit @shore, @flow, @weather)
-  @shore.step(edit @ants, @weather)
+  @stems.step(@weather.is_raining(), id => @raft.moorings.holds.any(hold => hold.stem == id))
+
+  around = Surroundings { flow: @flow, stems: @stems, weather: @weather }
+  @raft.step(edit @ants, edit @shore, around)
+  @shore.step(edit @ants, @stems, @weather)
   @camera.follow(@ants)
 }
 
@@ -52,6 +57,10 @@ fn World.obey(edit self, pointer: Pointer) {
   @leaf.step(@hand, @hand.is_pressed and pointer.tool == :leaf, edit @ants, edit @flow)
   if not @hand.is_pressed { return }
   if @hand.has_just_pressed { @surface.splash(@hand.at, 11) }
+  if pointer.tool == :grass {
+    if @hand.has_just_pressed { @stems.offer(@hand.at, @shore.tower?.foot, @weather.level) }
+    @stems.lead(@hand.at)
+  }
 
   speed = @hand.velocity.length()
   if speed < 3 or @ants.steps % 4 != 0 { return }

@@ -157,3 +157,35 @@ test "rain in the middle of a landing leaves nobody behind" {
   expect not world.ants.colony.young.any(cradle => cradle is :on_land(_))
   run_until(edit world, 20, now => now.ants.census.swimming == 0 and strays(now) < 10)
 }
+
+fn tap(edit world: World, uv: Vec2, tool: Tool) {
+  watched_step(edit world, Pointer { uv, is_pressed: true, tool })
+  watched_step(edit world, Pointer { uv, is_pressed: false, tool })
+}
+
+test "an arm catches a stem on any side of the raft" {
+  set_time_limit(2m)
+  var world = World.new(3)
+  uv = each(vec2(0.7, 0.5), vec2(0.3, 0.5), vec2(0.5, 0.2), vec2(0.5, 0.8))
+  tap(edit world, uv, :grass)
+  expect river.height(world.stems.all[0].root) > 0
+  run_until(edit world, 25, now => now.raft.moorings.holds.any(hold => hold.stem == 1))
+}
+
+test "the whole colony can cross a stem" {
+  set_time_limit(2m)
+  var world = World.new(3)
+  tap(edit world, vec2(0.6, 0.35), :grass)
+  run_until(edit world, 80, now => now.ants.census.ashore == ant_count)
+  run(edit world, 8)
+  expect world.ants.bodies.all(body => river.height(body.at) > 0)
+}
+
+test "rain takes a stem away, and drops the ants on it into the water" {
+  var world = World.new(3)
+  tap(edit world, vec2(0.55, 0.45), :grass)
+  run_until(edit world, 15, now => now.ants.census.ashore > 60)
+  world.start_rain()
+  run_until(edit world, 4, now => now.ants.census.swimming > 5)
+  run_until(edit world, 2, now => now.stems.all.is_empty())
+}

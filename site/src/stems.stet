@@ -1,0 +1,79 @@
+// The grass stems that the viewer bends down from a bank, for the ants to catch and cross.
+import shading { Vec2, direction, mix, random, rgb, sin }
+import ./ants { step_seconds }
+import ./blades { Blade }
+import ./river
+
+const most_stems = 3
+const idle_seconds: F32 = 40
+
+// `extent` eases to 1 as it bends down to `goal`, and back to 0 once its `seconds_left` are up.
+pub type Stem {
+  pub readonly id: Int,
+  pub readonly root: Vec2,
+  goal: Vec2,
+  extent: F32 = 0,
+  age: F32 = 0,
+  seconds_left: F32 = idle_seconds,
+}
+
+pub fn Stem.tip(self) -> Vec2 { @root.mix(@goal, @extent) + direction(@age * 1.3) * 0.2 }
+
+pub fn Stem.blade(self) -> Blade {
+  bow = (@tip() - @root).length() * (random(@id) - 0.5) * 0.3 + sin(@age * 1.7) * 0.3
+  Blade { root: @root, tip: @tip(), width: 1.25, color: rgb(0.42, 0.62, 0.07), bow, lift: 1.5 }
+}
+
+fn Stem.is_sound(self) -> Bool { @extent > 0.95 and @seconds_left > 0 }
+
+pub type Stems { pub readonly all: List<Stem> = [], offered: Int = 0 }
+
+pub fn Stems.new() -> Stems { Stems {} }
+
+// The stem is rooted on the nearer bank, or by the tower if there is one.
+pub fn Stems.offer(edit self, goal: Vec2, tower_foot: Vec2?, level: F32) {
+  var root = goal
+  for _ in 0..150 {
+    if river.height(root) > level + 4 and (root - goal).length() > 9 { break }
+    root += if tower_foot is some(foot) and river.height(goal) < level {
+      (foot - root).normalize_or_zero()
+    } else {
+      river.landward(root)
+    }
+  }
+
+  if @all.size >= most_stems { @all[@all.size - most_stems].seconds_left = 0 }
+  @offered += 1
+  @all.push(Stem { id: @offered, root, goal })
+}
+
+// Draws the tip of the newest stem toward a place, along with any ants that are holding it.
+pub fn Stems.lead(edit self, place: Vec2) {
+  for edit stem in @all {
+    if stem.id == @offered { stem.goal = stem.goal.mix(place, 0.08) }
+  }
+}
+
+// A stem lasts for as long as it's in use, unless the rain beats it down.
+pub fn Stems.step(edit self, is_raining: Bool, is_in_use: fn(Int) -> Bool) {
+  for edit stem in @all {
+    stem.age += step_seconds
+    stem.seconds_left -= step_seconds
+    if is_raining {
+      stem.seconds_left = min(stem.seconds_left, 2)
+    } else if stem.seconds_left > 0 and is_in_use(stem.id) {
+      stem.seconds_left = max(stem.seconds_left, 12)
+    }
+
+    stem.extent = mix(stem.extent, if stem.seconds_left > 0 { 1 } else { 0 }, 0.07)
+  }
+
+  @all.retain(stem => stem.seconds_left > -1)
+}
+
+// The stems that can be held and crossed.
+pub fn Stems.sound(self) -> List<Stem> { @all.filter(stem => stem.is_sound()) }
+
+pub fn Stems.find(self, id: Int) -> Stem? {
+  @all.first_where(stem => stem.id == id and stem.is_sound())
+}
