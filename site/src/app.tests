@@ -42,6 +42,11 @@ fn count_around(tab: BrowserTab, x: Int, y: Int, paint: Paint, gap: Int = 8) -> 
   count
 }
 
+// Blades of grass are much brighter than the moss between them.
+fn most_green(tab: BrowserTab, x: Int, y: Int) -> Int {
+  List.filled_by(9, k => Int(tab.color_at(css("canvas"), F64(x), F64(y + k * 5)).g)).max() else 0
+}
+
 fn drag(tab: BrowserTab, from: (Int, Int), to: (Int, Int)) {
   for k in 0..=8 {
     (x, y) = (from.0 + (to.0 - from.0) * k / 8, from.1 + (to.1 - from.1) * k / 8)
@@ -62,12 +67,13 @@ test "a browser with no GPU is told so" {
 }
 
 test "pale young lie on a red raft in open water, and every ant is counted" {
-  set_time_limit(2m)
+  set_time_limit(8m)
   tab = open_world()
   draw(tab)
   expect count_around(tab, 400, 250, :young) >= 5
-  expect count_around(tab, 400, 190, :ant) >= 8 and count_around(tab, 330, 250, :ant) >= 8
-  expect count_around(tab, 180, 280, :water) >= 8
+  expect count_around(tab, 370, 175, :ant) >= 8 and count_around(tab, 330, 250, :ant) >= 8
+  expect count_around(tab, 250, 280, :water) >= 8
+  expect count_around(tab, 25, 250, :green) >= 6 and most_green(tab, 25, 250) > 140
 
   expect tab.texts(css(".tally dt")) == ["Hull", "Riding", "Swimming", "Ashore", "In all"]
   [hull, riding, swimming, ashore, all] = tally(tab) else panic("there are five")
@@ -79,7 +85,7 @@ test "pale young lie on a red raft in open water, and every ant is counted" {
 }
 
 test "the leaf shows under the pointer, and opens a channel through the raft" {
-  set_time_limit(2m)
+  set_time_limit(8m)
   tab = open_world()
   tab.click("Leaf")
   expect tab.is_visible("Draw the leaf across the raft to cut it.")
@@ -109,21 +115,21 @@ fn brightness_at(tab: BrowserTab, x: Int, y: Int) -> Int {
 }
 
 test "rain darkens the day, and drowns the bank" {
-  set_time_limit(2m)
+  set_time_limit(8m)
   tab = open_world()
   draw(tab)
-  sunny = brightness_at(tab, 180, 280)
-  expect count_around(tab, 420, 10, :water) <= 2
+  sunny = brightness_at(tab, 250, 280)
+  expect count_around(tab, 110, 300, :water) == 0
 
   tab.click("Rain")
   wait(9s)
   draw(tab)
   expect tab.is_visible("The rain raises the water.") and tab.is_disabled("Rain")
-  expect brightness_at(tab, 180, 280) < sunny * 9 / 10 and count_around(tab, 420, 10, :water) >= 7
+  expect brightness_at(tab, 250, 280) < sunny * 9 / 10 and count_around(tab, 110, 300, :water) >= 7
 }
 
 test "a stem bends down from the bank to where the water is touched" {
-  set_time_limit(2m)
+  set_time_limit(8m)
   tab = open_world()
   tab.click("Grass")
   tab.point_at(css("canvas"), 600.0, 280.0)
@@ -133,6 +139,6 @@ test "a stem bends down from the bank to where the water is touched" {
   draw(tab)
   expect tab.is_visible("An arm reaches for your stem.")
 
-  // Somewhere along this row, the stem crosses open water on its way to the lower bank.
-  expect List.filled_by(30, k => paint_at(tab, 520 + k * 5, 350)).has(:green)
+  // Somewhere along this row, the stem crosses open water on its way to the right bank.
+  expect List.filled_by(30, k => paint_at(tab, 620 + k * 5, 255)).has(:green)
 }

@@ -47,9 +47,11 @@ pub fn Blade.color_at(self, pixel: Fragment, blur: F32) -> Rgba? {
   (off_rib, width) = @measure(pixel)
   if off_rib.abs() > width + blur { return none }
 
-  // It's creased along its midrib, so one half catches more of the sun.
-  crease =
-    0.72 + smoothstep(-blur, blur, off_rib * (@tip - @root).cross(-shadow_fall).sign()) * 0.36
+  // One half catches more of the sun. A thin blade is creased between them, and a plump one
+  // rounded.
+  sunward = off_rib * (@tip - @root).cross(-shadow_fall).sign()
+  softness = blur + @width * @plumpness
+  crease = 0.72 + smoothstep(-softness, softness, sunward) * 0.36
   color = @color * (crease * (0.6 + pixel.uv.x * 0.6))
   color.with_alpha(smoothstep(blur, -blur, off_rib.abs() - width))
 }

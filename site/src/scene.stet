@@ -5,6 +5,7 @@ import graphics { Frame, RenderPass, Texture }
 import shading { Quad, black, transparent }
 import ./blades { Blade }
 import ./figures { Figure }
+import ./meadow
 import ./sky
 import ./surface
 import ./water { Moment }
@@ -21,9 +22,11 @@ pub fn draw(world: World, canvas: HTMLCanvasElement) {
     gloom: world.weather.gloom,
   }
 
+  plants = meadow.visible(moment)
   bed = frame.render_to_texture(frame.width, frame.height, transparent, (edit pass) => {
     pass.camera = view
     pass.fill(pixel => water.ground(pixel.position_2d()))
+    draw_blades(edit pass, plants, moment)
   })
 
   (width, height) = (frame.width / 2 + 1, frame.height / 2 + 1)

@@ -16,7 +16,14 @@ const duckweed: F32 = 0.9
 pub data Ring { at: Vec2, reach: F32, age: F32 = 0 }
 
 // `kind` runs from 0 to 1. Most are grains of pollen, and the highest are leaves of duckweed.
-pub data Fleck { at: Vec2, kind: F32, velocity: Vec2 = Vec2.zero(), water: Vec2 = Vec2.zero() }
+// It fades in and out as `age` runs from 0 to 1, and then starts again somewhere else.
+pub data Fleck {
+  at: Vec2,
+  kind: F32,
+  age: F32,
+  velocity: Vec2 = Vec2.zero(),
+  water: Vec2 = Vec2.zero(),
+}
 
 pub type Surface { pub readonly rings: List<Ring> = [], pub readonly flecks: List<Fleck> }
 
@@ -24,6 +31,7 @@ pub fn Surface.new() -> Surface {
   flecks = List.filled_by(fleck_count, k => Fleck {
     at: vec2(random(k * 3), random(k * 3 + 1)) * 1000,
     kind: random(k * 3 + 2),
+    age: F32(k) / F32(fleck_count),
   })
 
   Surface { flecks }
@@ -50,6 +58,11 @@ pub fn Surface.step(edit self, flow: Flow, view: Camera2d, steps: Int) {
     }
 
     fleck.velocity = fleck.velocity.mix(fleck.water, 0.12)
+    fleck.age += step_seconds / 14
+    if fleck.age > 1 {
+      (fleck.age, fleck.at) = (0, vec2(random(steps + k), random(steps - k)) * 1000)
+    }
+
     moved = fleck.at + fleck.velocity * step_seconds - corner
     fleck.at = corner + vec2(modulo(moved.x, size.x), modulo(moved.y, size.y))
   }
@@ -89,6 +102,7 @@ pub fn Fleck.quad(self) -> Quad {
 pub fn Fleck.color_at(self, pixel: Fragment, relief: Texture, moment: Moment) -> Rgba {
   cover = relief.sample((@at - moment.view.top_left) / moment.view.size).b
   afloat = smoothstep(0.3, 1.5, moment.level - river.height(@at)) * smoothstep(0.8, 0.3, cover)
+    * smoothstep(0.5, 0.42, (@age - 0.5).abs())
   from_middle = (pixel.uv * 2 - 1).length()
   if @kind < duckweed {
     return rgb(0.7, 0.85, 0.7).with_alpha(smoothstep(1, 0.2, from_middle) * afloat * 0.5)

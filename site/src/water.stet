@@ -20,9 +20,9 @@ fn mottle(at: Vec2) -> F32 {
 // There's pale silt along the usual waterline, with meadow both above it and drowned below it.
 pub fn ground(at: Vec2) -> Rgb {
   (height, patches, grain) = (river.height(at), mottle(at / 9), mottle(at * 1.3))
-  silt = rgb(0.5, 0.38, 0.2).mix(rgb(0.74, 0.62, 0.38), grain * 0.6 + patches * 0.5)
-  moss = rgb(0.05, 0.14, 0.025).mix(rgb(0.24, 0.36, 0.06), patches * 0.7 + grain * 0.4)
-  silt.mix(moss, smoothstep(6, 12, (height - 1).abs() + (patches - 0.5) * 9 + (grain - 0.5) * 6))
+  silt = rgb(0.36, 0.26, 0.13).mix(rgb(0.62, 0.5, 0.28), grain * 0.6 + patches * 0.5)
+  moss = rgb(0.015, 0.055, 0.015).mix(rgb(0.1, 0.2, 0.035), patches * 0.7 + grain * 0.4)
+  silt.mix(moss, smoothstep(4, 11, (height - 1).abs() + (patches - 0.5) * 6 + (grain - 0.5) * 6))
 }
 
 // The slope of the small waves that are always there.

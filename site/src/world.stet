@@ -27,7 +27,7 @@ pub type World {
 }
 
 pub fn World.new(seed: Int) -> World {
-  center = river.midstream(-1.7)
+  center = river.midstream(-0.55)
   World { ants: launch.raft(seed, center), raft: Raft(center), camera: Camera { center } }
 }
 

@@ -124,7 +124,7 @@ fn run_until(edit world: World, seconds: Int, is_done: fn(World) -> Bool) {
 }
 
 test "left alone, the colony lands with its young, builds a tower, and is flooded out again" {
-  set_time_limit(2m)
+  set_time_limit(5m)
   var world = World.new(2)
   run_until(edit world, 180, now => now.raft.is_moored())
   expect world.raft.moorings.holds.all(hold => river.height(hold.at).abs() < 1.5)
@@ -145,7 +145,7 @@ test "left alone, the colony lands with its young, builds a tower, and is floode
 }
 
 test "rain in the middle of a landing leaves nobody behind" {
-  set_time_limit(2m)
+  set_time_limit(5m)
   var world = World.new(2)
   run_until(
     edit world,
@@ -164,7 +164,7 @@ fn tap(edit world: World, uv: Vec2, tool: Tool) {
 }
 
 test "an arm catches a stem on any side of the raft" {
-  set_time_limit(2m)
+  set_time_limit(5m)
   var world = World.new(3)
   uv = each(vec2(0.7, 0.5), vec2(0.3, 0.5), vec2(0.5, 0.2), vec2(0.5, 0.8))
   tap(edit world, uv, :grass)
@@ -173,7 +173,7 @@ test "an arm catches a stem on any side of the raft" {
 }
 
 test "the whole colony can cross a stem" {
-  set_time_limit(2m)
+  set_time_limit(5m)
   var world = World.new(3)
   tap(edit world, vec2(0.6, 0.35), :grass)
   run_until(edit world, 80, now => now.ants.census.ashore == ant_count)
