@@ -1,4 +1,4 @@
-import test_tabs { BrowserTab, css, open_blank_tab, open_tab, wait }
+import test_tabs { BrowserTab, becomes_true, css, open_blank_tab, open_tab, wait }
 
 with test_tabs
 
@@ -26,8 +26,8 @@ type Paint = water | ant | young | green | other
 fn paint_at(tab: BrowserTab, x: Int, y: Int) -> Paint {
   color = tab.color_at(css("canvas"), F64(x), F64(y))
   (r, g, b) = (Int(color.r), Int(color.g), Int(color.b))
-  if r > 180 and g > 140 and b > 110 { return :young }
   if r > g * 13 / 10 { return :ant }
+  if r > 180 and g > 140 and b > 110 { return :young }
   if g > r and g > b * 3 / 2 { return :green }
   if b > r * 13 / 10 { :water } else { :other }
 }
@@ -141,4 +141,25 @@ test "a stem bends down from the bank to where the water is touched" {
 
   // Somewhere along this row, the stem crosses open water on its way to the right bank.
   expect List.filled_by(30, k => paint_at(tab, 620 + k * 5, 255)).has(:green)
+}
+
+test "the colony crosses a stem and stands in a tower, with its young at the foot" {
+  set_time_limit(8m)
+  tab = open_world()
+  tab.click("Grass")
+  tab.point_at(css("canvas"), 480.0, 250.0)
+  tab.pointer_down()
+  tab.pointer_up()
+  wait(3s)
+  expect tab.is_visible("They've caught your stem!")
+  expect becomes_true(70s, () => tab.is_visible("Ashore, in a trembling tower."))
+  wait(10s)
+  draw(tab)
+  expect tally(tab) == [0, 0, 0, 1200, 1200]
+
+  // It's wide at the foot and narrow higher up, and its shadow falls down to the right.
+  expect count_around(tab, 400, 325, :ant, gap: 22) >= 8
+  expect count_around(tab, 400, 200, :ant, gap: 4) >= 7 and count_around(tab, 455, 180, :ant) == 0
+  expect most_green(tab, 480, 392) < most_green(tab, 560, 250) - 15
+  expect count_around(tab, 408, 392, :young, gap: 6) >= 4
 }

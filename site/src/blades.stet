@@ -61,8 +61,9 @@ pub fn Blade.shade_at(self, pixel: Fragment) -> Rgba {
   rgb(0, 0.012, 0.012).with_alpha(smoothstep(0.25, -0.25, off_rib.abs() - width) * 0.42)
 }
 
-// Adds the ear of seeds that a stem ends in.
-pub fn Blade.add_seeds(self, edit blades: List<Blade>) {
+// Adds this as a stem, which ends in an ear of seeds.
+pub fn Blade.add_with_seeds(self, edit blades: List<Blade>) {
+  blades.push(self)
   length = max((@tip - @root).length(), 9)
   for k in 0..13 {
     along = 1 - F32(12 - k) * 0.6 / length

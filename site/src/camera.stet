@@ -1,6 +1,8 @@
 // The part of the world that the window shows.
 import shading { Camera2d, Vec2, mix, vec2 }
 import ./ants { Ants, step_seconds }
+import ./brood
+import ./colony { young_count }
 import ./grips { ant_count }
 
 // A wide window is usually this many units high.
@@ -24,9 +26,12 @@ pub fn Camera.view(self) -> Camera2d {
 pub fn Camera.follow(edit self, ants: Ants) {
   var low = ants.bodies[0].shown_at(), high = low, sum = Vec2.zero()
   for body in ants.bodies {
-    at = body.shown_at()
+    // The tower's stalk stands a little higher than its ants.
+    at = body.shown_at() - vec2(0, body.height * 0.22)
     (low, high, sum) = (low.min(at), high.max(at), sum + at)
   }
+
+  for young in 0..young_count { high = high.max(brood.place_of(ants, young)) }
 
   // Arms come and go, so afloat it keeps mostly to the bulk of the raft.
   is_afloat = ants.census.ashore == 0

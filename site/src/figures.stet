@@ -51,8 +51,8 @@ pub fn ashore(ants: Ants, shore: Shore) -> List<Figure> {
     if role is not :ashore { continue }
     (nearness, light) = match shore.chores[ant] {
       :bearing(storey, angle) =>
-        (sin(angle) + storey * 0.3 + random(ant) * 0.3, tower_light(angle) * 0.85)
-      :climbing(_, _, angle) => (sin(angle) * 2, tower_light(angle) * 1.25)
+        (sin(angle) + storey * 0.3 + random(ant) * 0.3, tower_light(angle))
+      :climbing(_, _, angle) => (sin(angle) * 2, tower_light(angle) * 1.4)
       else => ((ants.bodies[ant].at.y - (shore.tower?.foot.y else 0)) / 3, F32(0.9))
     }
 

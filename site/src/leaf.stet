@@ -1,4 +1,5 @@
-// A leaf that the viewer draws through the raft. It parts grips, and sweeps riders overboard.
+// A leaf that the viewer draws through the raft. It parts grips, sweeps riders overboard, and
+// knocks ants off the tower.
 import graphics { Fragment }
 import shading { Quad, Rgba, Vec2, cos, mix, noise, rgb, saturate, sin, smoothstep, vec2 }
 import ./ants { Ants }
@@ -31,16 +32,14 @@ pub fn Leaf.step(edit self, hand: Hand, is_held: Bool, edit ants: Ants, edit flo
   }
 }
 
-// It's true if the stroke met any ant.
+// It's true if the stroke met the hull.
 pub fn cut(edit ants: Ants, from: Vec2, to: Vec2) -> Bool {
   (along, length) = ((to - from).normalize_or_zero(), (to - from).length())
   var has_met = false
   for ant in 0..ant_count {
-    away = ants.bodies[ant].at - from
+    away = ants.bodies[ant].shown_at() - from
     if not 0 <= away.dot(along) <= length or along.cross(away).abs() > 2 { continue }
-    if ants.colony.roles[ant] is :ashore { continue }
-
-    has_met = true
+    has_met = has_met or ants.is_hull(ant)
     part_grips(edit ants, ant, from, along)
     strike(edit ants, ant, along.perpendicular() * along.cross(away))
   }
@@ -60,6 +59,9 @@ fn strike(edit ants: Ants, ant: AntId, offset: Vec2) {
   shove = offset.normalize_or_zero() * 5
   if ants.is_hull(ant) {
     (ants.bodies[ant].daze, ants.bodies[ant].velocity) = (3, ants.bodies[ant].water + shove)
+  } else if ants.colony.roles[ant] is :ashore {
+    tumble = ants.any_direction() * 12
+    (ants.bodies[ant].daze, ants.bodies[ant].velocity) = (1.4, tumble)
   } else if offset.length() < 1.2 and ants.colony.become(ant, :swimming) {
     (daze, splash) = (2 + ants.roll() * 4, ants.any_direction() * 7)
     (ants.bodies[ant].daze, ants.bodies[ant].velocity) = (daze, splash)

@@ -39,7 +39,7 @@ fn icon_of(tool: Tool) -> icons.Drawing {
 
 pub view Toolbar(edit tool: Tool, is_raining: Bool, on.rain) {
   <footer>
-    <p class="hint">{hint_for(@tool)}</p>
+    <p class="hint" key={@tool}>{hint_for(@tool)}</p>
     <div class="tools" role="group" aria-label="Tools">
       for k, choice in Tool.all key k {
         <button

@@ -8,6 +8,7 @@ import ./figures { Figure }
 import ./meadow
 import ./sky
 import ./surface
+import ./tower_shade { Blot }
 import ./water { Moment }
 import ./world { World }
 
@@ -22,6 +23,7 @@ pub fn draw(world: World, canvas: HTMLCanvasElement) {
     gloom: world.weather.gloom,
   }
 
+  blots = gpu.Buffer.of(tower_shade.blots(world.ants, world.shore))
   plants = meadow.visible(moment)
   bed = frame.render_to_texture(frame.width, frame.height, transparent, (edit pass) => {
     pass.camera = view
@@ -32,7 +34,7 @@ pub fn draw(world: World, canvas: HTMLCanvasElement) {
   (width, height) = (frame.width / 2 + 1, frame.height / 2 + 1)
   relief = frame.render_to_texture(width, height, transparent, (edit pass) => {
     pass.camera = view
-    draw_relief(edit pass, world)
+    draw_relief(edit pass, world, blots)
   })
 
   frame.render_to_screen(black, (edit pass) => {
@@ -41,6 +43,7 @@ pub fn draw(world: World, canvas: HTMLCanvasElement) {
     draw_flecks(edit pass, world, relief, moment)
     draw_figures(edit pass, figures.on_water(world.ants), moment)
     draw_blades(edit pass, gpu.Buffer.of(stem_blades(world)), moment)
+    draw_tower_core(edit pass, blots)
     draw_figures(edit pass, figures.ashore(world.ants, world.shore), moment)
     draw_leaf(edit pass, world, moment)
     pass.fill_with_alpha(:multiply, pixel => sky.light_at(pixel, moment).opaque())
@@ -50,7 +53,7 @@ pub fn draw(world: World, canvas: HTMLCanvasElement) {
   })
 }
 
-fn draw_relief(edit pass: RenderPass, world: World) {
+fn draw_relief(edit pass: RenderPass, world: World, blots: gpu.Buffer<Blot>) {
   pass.draw_quads(
     gpu.Buffer.of(world.surface.rings),
     :sum,
@@ -63,6 +66,11 @@ fn draw_relief(edit pass: RenderPass, world: World) {
     at => Quad.square(at, surface.dimple_radius),
     (pixel, at) => surface.dimple_at(pixel.position_2d() - at),
   )
+  pass.draw_quads(blots, :sum, blot => blot.shadow_quad(), (pixel, _) => tower_shade.shadow_at(pixel))
+}
+
+fn draw_tower_core(edit pass: RenderPass, blots: gpu.Buffer<Blot>) {
+  pass.draw_quads(blots, :alpha, blot => blot.core_quad(), (pixel, _) => tower_shade.core_at(pixel))
 }
 
 fn draw_flecks(edit pass: RenderPass, world: World, relief: Texture, moment: Moment) {
@@ -76,10 +84,8 @@ fn draw_flecks(edit pass: RenderPass, world: World, relief: Texture, moment: Mom
 
 fn stem_blades(world: World) -> List<Blade> {
   var blades = List<Blade>()
-  for stem in world.stems.all {
-    blades.push(stem.blade())
-    stem.blade().add_seeds(edit blades)
-  }
+  for stem in world.stems.all { stem.blade().add_with_seeds(edit blades) }
+  if world.shore.tower is some(tower) and tower.size > 0.1 { tower.stalk().add_with_seeds(edit blades) }
 
   blades
 }

@@ -45,6 +45,11 @@ pub fn Shore.receive(
   if @tower is none { @tower = Tower.near(landing, level) }
 }
 
+// The tower shudders if it's touched.
+pub fn Shore.jostle(edit self, at: Vec2) {
+  if edit @tower is some(tower) and tower.covers(at) { tower.alarm = min(tower.alarm + 0.08, 1.6) }
+}
+
 pub fn Shore.step(edit self, edit ants: Ants, stems: Stems, weather: Weather) {
   var tower = @tower else return
   if weather.is_raining() and ants.steps % 6 == 0 { @send_nurse(ants) }
@@ -92,6 +97,8 @@ fn carry_on(
   stems: Stems,
   weather: Weather,
 ) -> Chore {
+  if ants.bodies[ant].daze > 0 { return tumble(edit ants, ant, chore) }
+
   match chore {
     :crossing(stem, along) => cross(edit ants, ant, stems, stem, along)
     :marching => march(edit ants, ant, tower, weather)
@@ -112,6 +119,17 @@ fn carry_on(
       if lower > 0 { :bearing(lower, angle) } else { :marching }
     }
   }
+}
+
+// An ant that's knocked down rolls to a stop, and starts again from wherever that is.
+fn tumble(edit ants: Ants, ant: AntId, chore: Chore) -> Chore {
+  if chore is :crossing(..) { _ = ants.colony.become(ant, :swimming) }
+
+  edit body = ants.bodies[ant]
+  body.at += body.velocity * step_seconds
+  body.velocity = body.velocity * 0.97
+  body.facing = body.facing.rotate(direction(body.daze * 0.2))
+  if chore is :fetching(_) { chore } else { :marching }
 }
 
 // Once the water is at its foot, the tower melts into a raft.

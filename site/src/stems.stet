@@ -34,7 +34,7 @@ pub fn Stems.new() -> Stems { Stems {} }
 pub fn Stems.offer(edit self, goal: Vec2, tower_foot: Vec2?, level: F32) {
   var root = goal
   for _ in 0..150 {
-    if river.height(root) > level + 4 and (root - goal).length() > 9 { break }
+    if river.height(root) > level + 8 and (root - goal).length() > 9 { break }
     root += if tower_foot is some(foot) and river.height(goal) < level {
       (foot - root).normalize_or_zero()
     } else {

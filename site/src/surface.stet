@@ -71,7 +71,7 @@ pub fn Surface.step(edit self, flow: Flow, view: Camera2d, steps: Int) {
 // ## Shaders
 
 // These two draw a picture of the surface, with its slope in red and green, and in blue how much of
-// it is covered.
+// it is covered. The tower's shadow goes in alpha.
 pub fn Ring.relief_at(self, at: Vec2) -> Rgba {
   away = at - @at
   behind_front = @reach * @age.pow(0.7) * 0.9 - away.length()

@@ -1,11 +1,12 @@
 // The shape of the tower. It's seen from a little above, so its height runs up the screen.
-import shading { Vec2, direction, sin, vec2 }
+import shading { Vec2, direction, rgb, sin, vec2 }
+import ./blades { Blade }
 import ./colony { YoungId }
 import ./grips { ant_count }
 import ./river
 
-const full_height: F32 = 31
-const full_radius: F32 = 9
+const full_height: F32 = 34
+const full_radius: F32 = 8
 
 // A circle on the ground looks this much flatter than it's wide.
 const flattening: F32 = 0.6
@@ -36,11 +37,21 @@ pub fn Tower.surface(self, storey: F32, angle: F32) -> (Vec2, F32) {
   (@foot + around + vec2(@sway(storey), 0), storey * full_height * @size)
 }
 
+pub fn Tower.covers(self, at: Vec2) -> Bool {
+  (at.x - @foot.x).abs() < full_radius and -5 < @foot.y - at.y < full_height * @size
+}
+
 // It leans slowly, and shivers quickly.
-pub fn Tower.sway(self, storey: F32) -> F32 {
+fn Tower.sway(self, storey: F32) -> F32 {
   lean = sin(@age * 0.9) * 1.3 + sin(@age * 2.1 - storey * 3) * 0.5
   shiver = sin(@age * 19 - storey * 11) * (0.09 + @alarm * 0.5) * (1.3 + sin(@age * 1.7))
   (lean * storey * (1 + @alarm) + shiver) * storey * @size
+}
+
+// The grass stalk that it's built around, which stands up as the ants brace it.
+pub fn Tower.stalk(self) -> Blade {
+  tip = @foot + vec2(@sway(1.15), -(full_height + 7.5) * @size)
+  Blade { root: @foot, tip, width: 0.4, color: rgb(0.42, 0.6, 0.08), bow: @sway(1) * -0.25, lift: 0.5 }
 }
 
 fn Tower.nursery(self) -> Vec2 { @foot + vec2(1.5, 8) }

@@ -63,7 +63,8 @@ pub fn over_ground(pixel: Fragment, bed: Texture, relief: Texture, moment: Momen
   foam = smoothstep(0.5, 0.1, depth) * noise(at * 0.9 + vec2(moment.time * 0.4, 0))
   shaded =
     (water + rgb(0.5, 0.5, 0.42) * foam).mix(under_raft, smoothstep(0.45, 1, surface.b) * 0.85)
-  damp.mix(shaded, smoothstep(0, moment.pixel * 1.5, depth))
+  daylight = 1 - saturate(surface.a) * 0.6 * (1 - moment.gloom * 0.6)
+  damp.mix(shaded, smoothstep(0, moment.pixel * 1.5, depth)) * daylight
 }
 
 // Water soaks up red light first, and adds a color of its own as it deepens.

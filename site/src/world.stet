@@ -57,6 +57,7 @@ fn World.obey(edit self, pointer: Pointer) {
   @leaf.step(@hand, @hand.is_pressed and pointer.tool == :leaf, edit @ants, edit @flow)
   if not @hand.is_pressed { return }
   if @hand.has_just_pressed { @surface.splash(@hand.at, 11) }
+  @shore.jostle(@hand.at)
   if pointer.tool == :grass {
     if @hand.has_just_pressed { @stems.offer(@hand.at, @shore.tower?.foot, @weather.level) }
     @stems.lead(@hand.at)

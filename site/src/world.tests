@@ -189,3 +189,18 @@ test "rain takes a stem away, and drops the ants on it into the water" {
   run_until(edit world, 4, now => now.ants.census.swimming > 5)
   run_until(edit world, 2, now => now.stems.all.is_empty())
 }
+
+test "a touch shakes the tower, and the leaf knocks down ants that then climb back" {
+  set_time_limit(5m)
+  var world = World.new(3)
+  tap(edit world, vec2(0.55, 0.45), :grass)
+  run_until(edit world, 80, now => now.ants.census.ashore == ant_count)
+  run(edit world, 6)
+  expect world.shore.tower is some(calm) and calm.alarm < 0.1
+
+  sweep(edit world, vec2(0.3, 0.55), vec2(0.7, 0.55), tool: :leaf)
+  expect world.shore.tower is some(shaken) and shaken.alarm > 0.2
+  expect world.shore.chores.count(chore => chore is :marching) > 100
+  run(edit world, 10)
+  expect world.shore.chores.count(chore => chore is :marching) < 40
+}
