@@ -28,7 +28,11 @@ fn walk_to(edit ants: Ants, ant: AntId, host: AntId, speed: F32) -> Bool {
   edit body = ants.bodies[ant]
   body.at += drift * step_seconds
   body.velocity = drift
-  if (goal - body.at).length() < 0.4 { return true }
+  gap = (goal - body.at).length()
+  if gap < 0.4 { return true }
+
+  // If the back is jerked away, its rider is jerked along with it.
+  if gap > hull.longest_grip { body.at = goal.mix(body.at, hull.longest_grip / gap) }
 
   body.walk_toward(goal, speed * pace(ant))
   false

@@ -1,3 +1,4 @@
+import random
 import shading { Vec2, vec2 }
 import ./brood
 import ./colony { Cradle, Role, young_count }
@@ -203,4 +204,26 @@ test "a touch shakes the tower, and the leaf knocks down ants that then climb ba
   expect world.shore.chores.count(chore => chore is :marching) > 100
   run(edit world, 10)
   expect world.shore.chores.count(chore => chore is :marching) < 40
+}
+
+// Uses the tools and the rain at random, with sweeps that run right across the window.
+fn meddle(edit world: World, seed: Int, gestures: Int) {
+  var rng = random.new(seed)
+  for _ in 0..gestures {
+    (x, y) = rng.float32_pair()
+    (dx, dy) = rng.float32_pair()
+    tool = Tool.all[rng.below(Tool.all.size)]
+    sweep(edit world, vec2(x, y), vec2(1 - x, 1 - y) + vec2(dx, dy) * 0.3 - 0.15, tool: tool)
+    if rng.chance(0.03) { world.start_rain() }
+    watched_step(edit world)
+    run(edit world, rng.below(3))
+  }
+}
+
+test "however it's been meddled with, the whole colony reaches a tower in the end" {
+  set_time_limit(8m)
+  seed = each(1, 2, 3)
+  var world = World.new(seed)
+  meddle(edit world, seed, 40)
+  run_until(edit world, 400, now => now.ants.census.ashore == ant_count)
 }
