@@ -27,8 +27,8 @@ hgroup p { margin: 0; font-size: 0.85rem; color: #ffd9a0; }
 .tally dd { margin: 0; font-size: 1.05rem; font-variant-numeric: tabular-nums; }
 .tally .zero { opacity: 0.55; }
 
-.hint { padding: 0.2rem 0.8rem; font-size: 0.82rem; text-align: center; animation: fade 1s 9s forwards; }
-@keyframes fade { to { opacity: 0; } }
+.hint { padding: 0.2rem 0.8rem; font-size: 0.82rem; text-align: center; transition: opacity 0.6s; }
+.hint.faded { opacity: 0; }
 
 .tools { display: flex; gap: 0.2rem; padding: 0.3rem; pointer-events: auto; }
 .tools button { min-height: 2.5rem; border: 0; border-radius: 0.55rem; color: inherit; background: none; box-shadow: none; }

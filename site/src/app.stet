@@ -61,9 +61,9 @@ task find_gpu {
 }
 
 task play {
-  run while @has_gpu == true and @screen is some(canvas)
+  run while @screen is some(canvas)
 
-  var world = World.new(1)
+  var world = World.new(Random.below(1_000_000))
   var last_frame = await Window.next_frame(), unspent = step_seconds / 4
   loop {
     now = await Window.next_frame()
@@ -71,6 +71,10 @@ task play {
     // Steps are all the same length. A hidden tab gets no frames, so the gap is limited.
     unspent = min(unspent + F32((now - last_frame) / 1000.0), 4.25 * step_seconds)
     last_frame = now
+
+    // The world keeps nothing on the GPU, so it can just wait while there isn't one.
+    if @has_gpu != true { continue }
+
     graphics.resize_to_display(canvas, most_pixels)
     world.resize(F32(canvas.width) / F32(max(canvas.height, 1)))
     if replace(edit @wants_rain, false) { world.start_rain() }

@@ -66,12 +66,13 @@ test "a browser with no GPU is told so" {
   expect tab.is_visible("This page needs a browser that has WebGPU.")
 }
 
-test "pale young lie on a red raft in open water, and every ant is counted" {
+test "pale young lie on a red raft with arms, in water between grassy banks, and every ant is counted" {
   set_time_limit(8m)
   tab = open_world()
   draw(tab)
   expect count_around(tab, 400, 250, :young) >= 5
-  expect count_around(tab, 370, 175, :ant) >= 8 and count_around(tab, 330, 250, :ant) >= 8
+  expect count_around(tab, 380, 180, :ant) >= 8 and count_around(tab, 330, 250, :ant) >= 8
+  expect count_around(tab, 490, 143, :ant, gap: 4) >= 7
   expect count_around(tab, 250, 280, :water) >= 8
   expect count_around(tab, 25, 250, :green) >= 6 and most_green(tab, 25, 250) > 140
 
@@ -114,18 +115,39 @@ fn brightness_at(tab: BrowserTab, x: Int, y: Int) -> Int {
   Int(color.r) + color.g + color.b
 }
 
+// How many of the points along the left of the picture's middle row are dry land.
+fn land_in_row(tab: BrowserTab) -> Int {
+  List.filled_by(20, k => paint_at(tab, 5 + k * 12, 300)).count(paint => paint != :water)
+}
+
+// The camera drifts with the raft, so this compares two tabs at the same moment.
 test "rain darkens the day, and drowns the bank" {
+  set_time_limit(8m)
+  (sunny, rainy) = (open_world(), open_world())
+  rainy.click("Rain")
+  wait(10s)
+  draw(sunny)
+  draw(rainy)
+  expect rainy.is_visible("The rain raises the water.") and rainy.is_disabled("Rain")
+  expect sunny.is_visible("Adrift, and reaching for a bank.") and not sunny.is_disabled("Rain")
+  expect most_green(rainy, 780, 150) < most_green(sunny, 780, 150) - 15
+  expect land_in_row(rainy) <= land_in_row(sunny) - 4
+}
+
+fn brightest_near(tab: BrowserTab, x: Int, y: Int) -> Int {
+  List.filled_by(16, k => brightness_at(tab, x + k * 2, y + k)).max() else 0
+}
+
+test "a touch sends out a ring that glints" {
   set_time_limit(8m)
   tab = open_world()
   draw(tab)
-  sunny = brightness_at(tab, 250, 280)
-  expect count_around(tab, 110, 300, :water) == 0
-
-  tab.click("Rain")
-  wait(9s)
+  calm = brightest_near(tab, 560, 380)
+  tab.point_at(css("canvas"), 560.0, 380.0)
+  tab.pointer_down()
+  wait(400ms)
   draw(tab)
-  expect tab.is_visible("The rain raises the water.") and tab.is_disabled("Rain")
-  expect brightness_at(tab, 250, 280) < sunny * 9 / 10 and count_around(tab, 110, 300, :water) >= 7
+  expect brightest_near(tab, 560, 380) > calm + 120
 }
 
 test "a stem bends down from the bank to where the water is touched" {
@@ -162,4 +184,15 @@ test "the colony crosses a stem and stands in a tower, with its young at the foo
   expect count_around(tab, 400, 200, :ant, gap: 4) >= 7 and count_around(tab, 455, 180, :ant) == 0
   expect most_green(tab, 480, 392) < most_green(tab, 560, 250) - 15
   expect count_around(tab, 408, 392, :young, gap: 6) >= 4
+}
+
+test "the voyage goes on after the GPU has been taken away and given back" {
+  set_time_limit(8m)
+  tab = open_world()
+  tab.click("Rain")
+  wait(1s)
+  tab.lose_gpu(missing_for: 1s)
+  wait(4s)
+  draw(tab)
+  expect tab.is_visible("The rain raises the water.") and count_around(tab, 345, 240, :ant) >= 7
 }

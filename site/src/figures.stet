@@ -50,8 +50,7 @@ pub fn ashore(ants: Ants, shore: Shore) -> List<Figure> {
   for ant, role in ants.colony.roles {
     if role is not :ashore { continue }
     (nearness, light) = match shore.chores[ant] {
-      :bearing(storey, angle) =>
-        (sin(angle) + storey * 0.3 + random(ant) * 0.3, tower_light(angle))
+      :bearing(storey, angle) => (sin(angle) + storey * 0.3 + random(ant) * 0.3, tower_light(angle))
       :climbing(_, _, angle) => (sin(angle) * 2, tower_light(angle) * 1.4)
       else => ((ants.bodies[ant].at.y - (shore.tower?.foot.y else 0)) / 3, F32(0.9))
     }

@@ -1,5 +1,5 @@
 // The raft as it is when the page opens.
-import shading { Vec2, sin, vec2 }
+import shading { Vec2, sin, smoothstep, vec2 }
 import ./ants { Ants, Body }
 import ./brood
 import ./colony { young_count }
@@ -12,7 +12,7 @@ pub fn raft(seed: Int, center: Vec2) -> Ants {
   var ants = Ants.new(seed, center)
 
   // The first ants have the young, so the hull is made of the last.
-  for k, place in outline(F32(seed % 100)) {
+  for k, place in outline() {
     ant = ant_count - 1 - k
     ants.bodies[ant].at = center + place
     _ = ants.colony.become(ant, :hull)
@@ -38,17 +38,21 @@ fn board(edit ants: Ants, ant: AntId) {
   ants.bodies[ant] = Body { at, facing: heading, heading, rise: 1 }
 }
 
-// Places in a honeycomb that fill a lobed shape, from the middle outward.
-fn outline(twist: F32) -> List<Vec2> {
-  honeycomb = List.filled_by(61 * 61, k => {
-    (column, row) = (F32(k % 61 - 30), F32(k / 61 - 30))
+// Places in a honeycomb that fill the raft's first shape, from the middle outward.
+fn outline() -> List<Vec2> {
+  honeycomb = List.filled_by(81 * 81, k => {
+    (column, row) = (F32(k % 81 - 40), F32(k / 81 - 40))
     vec2(column + row / 2, row * 0.866)
   })
 
-  from_middle = honeycomb.sorted_by(place => {
-    angle = place.y.atan2(place.x) + twist
-    place.length() / (1 + 0.1 * sin(3 * angle) + 0.07 * sin(5 * angle + 1))
-  })
+  honeycomb.sorted_by(remoteness)[..hull_size]
+}
 
-  from_middle[..hull_size]
+// The raft takes the places where this is least. It's much less along three curving arms.
+fn remoteness(place: Vec2) -> F32 {
+  (distance, angle) = (place.length(), place.y.atan2(place.x))
+  lobes = 1 + 0.06 * sin(2 * angle + 1) + 0.05 * sin(5 * angle)
+  off_arm = sin((angle + 0.9 + sin(distance * 0.2) * 0.12) * 1.5).abs() * distance / 1.5
+  arm = smoothstep(2.6, 0.7, off_arm) * smoothstep(6, 12, distance) * (0.78 + 0.2 * sin(angle + 3))
+  distance / (lobes + arm)
 }

@@ -38,8 +38,19 @@ fn icon_of(tool: Tool) -> icons.Drawing {
 }
 
 pub view Toolbar(edit tool: Tool, is_raining: Bool, on.rain) {
+  var shows_hint = true
+
+  // A hint is only needed for a while, and would hide the foot of the tower.
+  task fade_hint {
+    restart on @tool
+
+    @shows_hint = true
+    await sleep(12s)
+    @shows_hint = false
+  }
+
   <footer>
-    <p class="hint" key={@tool}>{hint_for(@tool)}</p>
+    <p class="hint" class.faded={not @shows_hint}>{hint_for(@tool)}</p>
     <div class="tools" role="group" aria-label="Tools">
       for k, choice in Tool.all key k {
         <button

@@ -66,7 +66,12 @@ fn draw_relief(edit pass: RenderPass, world: World, blots: gpu.Buffer<Blot>) {
     at => Quad.square(at, surface.dimple_radius),
     (pixel, at) => surface.dimple_at(pixel.position_2d() - at),
   )
-  pass.draw_quads(blots, :sum, blot => blot.shadow_quad(), (pixel, _) => tower_shade.shadow_at(pixel))
+  pass.draw_quads(
+    blots,
+    :sum,
+    blot => blot.shadow_quad(),
+    (pixel, _) => tower_shade.shadow_at(pixel),
+  )
 }
 
 fn draw_tower_core(edit pass: RenderPass, blots: gpu.Buffer<Blot>) {
@@ -85,7 +90,9 @@ fn draw_flecks(edit pass: RenderPass, world: World, relief: Texture, moment: Mom
 fn stem_blades(world: World) -> List<Blade> {
   var blades = List<Blade>()
   for stem in world.stems.all { stem.blade().add_with_seeds(edit blades) }
-  if world.shore.tower is some(tower) and tower.size > 0.1 { tower.stalk().add_with_seeds(edit blades) }
+  if world.shore.tower is some(tower) and tower.size > 0.1 {
+    tower.stalk().add_with_seeds(edit blades)
+  }
 
   blades
 }

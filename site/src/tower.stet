@@ -51,7 +51,14 @@ fn Tower.sway(self, storey: F32) -> F32 {
 // The grass stalk that it's built around, which stands up as the ants brace it.
 pub fn Tower.stalk(self) -> Blade {
   tip = @foot + vec2(@sway(1.15), -(full_height + 7.5) * @size)
-  Blade { root: @foot, tip, width: 0.4, color: rgb(0.42, 0.6, 0.08), bow: @sway(1) * -0.25, lift: 0.5 }
+  Blade {
+    root: @foot,
+    tip,
+    width: 0.4,
+    color: rgb(0.42, 0.6, 0.08),
+    bow: @sway(1) * -0.25,
+    lift: 0.5,
+  }
 }
 
 fn Tower.nursery(self) -> Vec2 { @foot + vec2(1.5, 8) }
