@@ -18,6 +18,7 @@ const most_pixels = 2_600_000
 var screen: HTMLCanvasElement? = none
 var has_gpu: Bool? = none
 var tool = Tool.stir
+var is_close_up = false
 var pointer = Pointer {}
 var was_pressed = false
 var wants_rain = false
@@ -30,14 +31,16 @@ const commands = [
   shortcuts.Command { id: Order.choose(:grass), label: "Grass", keys: "2" },
   shortcuts.Command { id: Order.choose(:leaf), label: "Leaf", keys: "3" },
   shortcuts.Command { id: Order.rain, label: "Rain", keys: "r" },
+  shortcuts.Command { id: Order.zoom, label: "Close-up", keys: "z" },
 ]
 
-type Order = choose(Tool) | rain
+type Order = choose(Tool) | rain | zoom
 
 fn obey(order: Order) {
   match order {
     :choose(chosen) => @tool = chosen
     :rain => @wants_rain = true
+    :zoom => @is_close_up = not @is_close_up
   }
 }
 
@@ -76,7 +79,7 @@ task play {
     if @has_gpu != true { continue }
 
     graphics.resize_to_display(canvas, most_pixels)
-    world.resize(F32(canvas.width) / F32(max(canvas.height, 1)))
+    world.frame(F32(canvas.width) / F32(max(canvas.height, 1)), @is_close_up)
     if replace(edit @wants_rain, false) { world.start_rain() }
     while unspent >= step_seconds {
       // A tap can begin and end between two steps, and still has to count.
@@ -107,7 +110,12 @@ view Page() {
       </hgroup>
       if @news is some(news) { <Tally census={news.census}/> }
     </header>
-    <Toolbar tool={edit @tool} is_raining={@news?.is_raining == true} on.rain={obey(:rain)}/>
+    <Toolbar
+      tool={edit @tool}
+      is_close_up={edit @is_close_up}
+      is_raining={@news?.is_raining == true}
+      on.rain={obey(:rain)}
+    />
     <Tooltips/>
     if @has_gpu == false {
       <p class="alert">"This page needs a browser that has WebGPU."</p>

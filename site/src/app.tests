@@ -196,3 +196,16 @@ test "the voyage goes on after the GPU has been taken away and given back" {
   draw(tab)
   expect tab.is_visible("The rain raises the water.") and count_around(tab, 345, 240, :ant) >= 7
 }
+
+test "a close-up makes the raft fill more of the window, and the toolbar fits a phone" {
+  set_time_limit(8m)
+  tab = open_world()
+  tab.click("Close-up")
+  wait(1s)
+  draw(tab)
+  expect count_around(tab, 250, 260, :ant) >= 7
+
+  tab.resize(360, 700)
+  toolbar = tab.bounding_box(css(".tools"))
+  expect toolbar.x >= 0.0 and toolbar.x + toolbar.width <= 360.0
+}

@@ -9,16 +9,18 @@ import ./grips { ant_count }
 const usual_span: F32 = 68
 const closest_span: F32 = 58
 const widest_span: F32 = 120
+const close_up_zoom: F32 = 2.2
 
 // The colony is kept a little above the middle, clear of the toolbar.
 const toolbar_room: F32 = 3
 
-// `aspect` is the window's width over its height.
-pub data Camera { center: Vec2, aspect: F32 = 1.6, span: F32 = usual_span }
+// `aspect` is the window's width over its height. `span` is what suits the colony, and `zoom`
+// magnifies that for a close-up.
+pub data Camera { center: Vec2, aspect: F32 = 1.6, span: F32 = usual_span, is_close_up: Bool = false, zoom: F32 = 1 }
 
 pub fn Camera.view(self) -> Camera2d {
   // A tall window zooms out, so that the raft still fits across it.
-  size = vec2(@aspect, 1) * @span * max(1, 0.8 / @aspect)
+  size = vec2(@aspect, 1) * (@span / @zoom) * max(1, 0.8 / @aspect)
   Camera2d { top_left: @center - size / 2, size }
 }
 
@@ -36,8 +38,9 @@ pub fn Camera.follow(edit self, ants: Ants) {
   // Arms come and go, so afloat it keeps mostly to the bulk of the raft.
   is_afloat = ants.census.ashore == 0
   goal = (sum / F32(ant_count)).mix((low + high) / 2, if is_afloat { 0.25 } else { 1 })
-  room = ((high - goal).max(goal - low) * 2 + 18) / @view().size
+  room = ((high - goal).max(goal - low) * 2 + 18) / (@view().size * @zoom)
   least = if is_afloat { usual_span } else { closest_span }
-  @center = @center.mix(goal + vec2(0, toolbar_room), step_seconds)
+  @zoom = mix(@zoom, if @is_close_up { close_up_zoom } else { 1 }, step_seconds * 5)
+  @center = @center.mix(goal + vec2(0, toolbar_room / @zoom), step_seconds)
   @span = mix(@span, (@span * max(room.x, room.y)).clamp(least, widest_span), step_seconds * 0.5)
 }

@@ -37,7 +37,7 @@ fn icon_of(tool: Tool) -> icons.Drawing {
   }
 }
 
-pub view Toolbar(edit tool: Tool, is_raining: Bool, on.rain) {
+pub view Toolbar(edit tool: Tool, edit is_close_up: Bool, is_raining: Bool, on.rain) {
   var shows_hint = true
 
   // A hint is only needed for a while, and would hide the foot of the tower.
@@ -64,7 +64,6 @@ pub view Toolbar(edit tool: Tool, is_raining: Bool, on.rain) {
         </button>
       }
       <button
-        class="rain"
         disabled={is_raining}
         data-tip="Raise the water"
         data-tip-keys="R"
@@ -72,6 +71,9 @@ pub view Toolbar(edit tool: Tool, is_raining: Bool, on.rain) {
       >
         <Icon name={icons.cloud_rain}/>
         "Rain"
+      </button>
+      <button aria-label="Close-up" aria-pressed={@is_close_up} data-tip="Close-up" data-tip-keys="Z" on.click={@is_close_up = not @is_close_up}>
+        <Icon name={icons.zoom_in}/>
       </button>
     </div>
   </footer>

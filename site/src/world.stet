@@ -32,7 +32,9 @@ pub fn World.new(seed: Int) -> World {
 }
 
 // `aspect` is the window's width over its height.
-pub fn World.resize(edit self, aspect: F32) { @camera.aspect = aspect }
+pub fn World.frame(edit self, aspect: F32, is_close_up: Bool) {
+  (@camera.aspect, @camera.is_close_up) = (aspect, is_close_up)
+}
 
 pub fn World.start_rain(edit self) { @weather.start_rain() }
 
