@@ -12,25 +12,26 @@ pub const step_seconds: F32 = 1.0 / 60.0
 
 const falling_speed: F32 = 24
 
-// `stride` is the angle that its legs have reached in their cycle, and `water` is the velocity of
-// the water under it when it last looked.
-// `heading` is the way that it means to go. It's drawn `lag` away from where it is, and `rise` of
-// the way from the hull to the deck, so that it never seems to jump.
 pub data Body {
   at: Vec2,
   facing: Vec2,
+  velocity: Vec2 = Vec2.zero(),
+  // The velocity of the water under it, when it last felt for that.
+  water: Vec2 = Vec2.zero(),
+  // The way that it means to wander.
   heading: Vec2 = Vec2 { x: 1, y: 0 },
-  lag: Vec2 = Vec2.zero(),
-  rise: F32 = 0,
-  // How far above the ground it has climbed.
-  height: F32 = 0,
-  // For this many more seconds, it's too shaken to take hold of anything.
-  daze: F32 = 0,
   // The arm that it's marching to, or is part of.
   arm: Int? = none,
-  velocity: Vec2 = Vec2.zero(),
-  water: Vec2 = Vec2.zero(),
+  // For this many more seconds, it's too shaken to take hold of anything.
+  daze: F32 = 0,
+  // How far above the ground it has climbed.
+  height: F32 = 0,
+  // The angle that its legs have reached in their cycle.
   stride: F32 = 0,
+  // So that it never seems to jump, it's drawn `lag` away from where it is, and lit as if it were
+  // `rise` of the way from the hull to the deck.
+  lag: Vec2 = Vec2.zero(),
+  rise: F32 = 0,
 }
 
 // `hull` and `census` are made afresh as each step begins.

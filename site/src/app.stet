@@ -79,7 +79,7 @@ task play {
     if @has_gpu != true { continue }
 
     graphics.resize_to_display(canvas, most_pixels)
-    world.frame(F32(canvas.width) / F32(max(canvas.height, 1)), @is_close_up)
+    world.set_view(F32(canvas.width) / F32(max(canvas.height, 1)), @is_close_up)
     if replace(edit @wants_rain, false) { world.start_rain() }
     while unspent >= step_seconds {
       // A tap can begin and end between two steps, and still has to count.

@@ -16,7 +16,13 @@ const toolbar_room: F32 = 3
 
 // `aspect` is the window's width over its height. `span` is what suits the colony, and `zoom`
 // magnifies that for a close-up.
-pub data Camera { center: Vec2, aspect: F32 = 1.6, span: F32 = usual_span, is_close_up: Bool = false, zoom: F32 = 1 }
+pub data Camera {
+  center: Vec2,
+  aspect: F32 = 1.6,
+  span: F32 = usual_span,
+  is_close_up: Bool = false,
+  zoom: F32 = 1,
+}
 
 pub fn Camera.view(self) -> Camera2d {
   // A tall window zooms out, so that the raft still fits across it.

@@ -56,8 +56,8 @@ fn part_grips(edit ants: Ants, ant: AntId, from: Vec2, along: Vec2) {
 
 // `offset` leads from the blade to the ant. No ant of the hull is knocked out of it.
 fn strike(edit ants: Ants, ant: AntId, offset: Vec2) {
-  shove = offset.normalize_or_zero() * 5
   if ants.is_hull(ant) {
+    shove = offset.normalize_or_zero() * 5
     (ants.bodies[ant].daze, ants.bodies[ant].velocity) = (3, ants.bodies[ant].water + shove)
   } else if ants.colony.roles[ant] is :ashore {
     tumble = ants.any_direction() * 12

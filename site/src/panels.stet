@@ -72,7 +72,13 @@ pub view Toolbar(edit tool: Tool, edit is_close_up: Bool, is_raining: Bool, on.r
         <Icon name={icons.cloud_rain}/>
         "Rain"
       </button>
-      <button aria-label="Close-up" aria-pressed={@is_close_up} data-tip="Close-up" data-tip-keys="Z" on.click={@is_close_up = not @is_close_up}>
+      <button
+        aria-label="Close-up"
+        aria-pressed={@is_close_up}
+        data-tip="Close-up"
+        data-tip-keys="Z"
+        on.click={@is_close_up = not @is_close_up}
+      >
         <Icon name={icons.zoom_in}/>
       </button>
     </div>

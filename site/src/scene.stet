@@ -3,8 +3,9 @@ import browser
 import gpu
 import graphics { Frame, RenderPass, Texture }
 import shading { Quad, black, transparent }
+import ./anatomy { Figure }
 import ./blades { Blade }
-import ./figures { Figure }
+import ./figures
 import ./meadow
 import ./sky
 import ./surface

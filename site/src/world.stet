@@ -32,7 +32,7 @@ pub fn World.new(seed: Int) -> World {
 }
 
 // `aspect` is the window's width over its height.
-pub fn World.frame(edit self, aspect: F32, is_close_up: Bool) {
+pub fn World.set_view(edit self, aspect: F32, is_close_up: Bool) {
   (@camera.aspect, @camera.is_close_up) = (aspect, is_close_up)
 }
 
