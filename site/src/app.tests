@@ -72,6 +72,9 @@ test "pale young lie on a red raft with arms, in water between grassy banks, and
   draw(tab)
   expect count_around(tab, 400, 250, :young) >= 5
   expect count_around(tab, 380, 180, :ant) >= 8 and count_around(tab, 330, 250, :ant) >= 8
+  expect List
+    .filled_by(20, k => tab.color_at(css("canvas"), F64(315 + k * 2), 240.0).r)
+    .any(r => r > 180)
   expect count_around(tab, 490, 143, :ant, gap: 4) >= 7
   expect count_around(tab, 250, 280, :water) >= 8
   expect count_around(tab, 25, 250, :green) >= 6 and most_green(tab, 25, 250) > 140

@@ -24,7 +24,9 @@ pub fn step(edit ants: Ants, way_ashore: Trail, choose: fn(edit Ants, AntId, Ant
 
 // Moves a rider toward the back that bears its weight. It's true once the rider is nearly there.
 fn walk_to(edit ants: Ants, ant: AntId, host: AntId, speed: F32) -> Bool {
-  (goal, drift) = (ants.bodies[host].at, ants.bodies[host].velocity)
+  // Each has its own place on a back, so that riders don't stand in rows.
+  goal = ants.bodies[host].at + direction(F32(ant)) * 0.25
+  drift = ants.bodies[host].velocity
   edit body = ants.bodies[ant]
   body.at += drift * step_seconds
   body.velocity = drift
