@@ -42,6 +42,11 @@ fn count_around(tab: BrowserTab, x: Int, y: Int, paint: Paint, gap: Int = 8) -> 
   count
 }
 
+// Riders, the tower's ants and seeds are all much brighter in red than what's under them.
+fn most_red(tab: BrowserTab, x: Int, y: Int) -> Int {
+  List.filled_by(20, k => Int(tab.color_at(css("canvas"), F64(x + k * 2), F64(y)).r)).max() else 0
+}
+
 // Blades of grass are much brighter than the moss between them.
 fn most_green(tab: BrowserTab, x: Int, y: Int) -> Int {
   List.filled_by(9, k => Int(tab.color_at(css("canvas"), F64(x), F64(y + k * 5)).g)).max() else 0
@@ -72,9 +77,7 @@ test "pale young lie on a red raft with arms, in water between grassy banks, and
   draw(tab)
   expect count_around(tab, 400, 250, :young) >= 5
   expect count_around(tab, 380, 180, :ant) >= 8 and count_around(tab, 330, 250, :ant) >= 8
-  expect List
-    .filled_by(20, k => tab.color_at(css("canvas"), F64(315 + k * 2), 240.0).r)
-    .any(r => r > 180)
+  expect most_red(tab, 315, 240) > 180
   expect count_around(tab, 490, 143, :ant, gap: 4) >= 7
   expect count_around(tab, 250, 280, :water) >= 8
   expect count_around(tab, 25, 250, :green) >= 6 and most_green(tab, 25, 250) > 140
@@ -164,8 +167,8 @@ test "a stem bends down from the bank to where the water is touched" {
   draw(tab)
   expect tab.is_visible("An arm reaches for your stem.")
 
-  // Somewhere along this row, the stem crosses open water on its way to the right bank.
-  expect List.filled_by(30, k => paint_at(tab, 620 + k * 5, 255)).has(:green)
+  // Its ear of seeds lies over open water, and points back toward the right bank.
+  expect most_red(tab, 585, 254) > 180 and most_red(tab, 585, 300) < 120
 }
 
 test "the colony crosses a stem and stands in a tower, with its young at the foot" {
@@ -183,7 +186,7 @@ test "the colony crosses a stem and stands in a tower, with its young at the foo
   expect tally(tab) == [0, 0, 0, 1200, 1200]
 
   // It's wide at the foot and narrow higher up, and its shadow falls down to the right.
-  expect count_around(tab, 400, 325, :ant, gap: 22) >= 8
+  expect count_around(tab, 400, 325, :ant, gap: 22) >= 8 and most_red(tab, 360, 310) > 180
   expect count_around(tab, 400, 200, :ant, gap: 4) >= 7 and count_around(tab, 455, 180, :ant) == 0
   expect most_green(tab, 480, 392) < most_green(tab, 560, 250) - 15
   expect count_around(tab, 408, 392, :young, gap: 6) >= 4
