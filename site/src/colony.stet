@@ -171,6 +171,15 @@ pub fn Colony.pick_up(edit self, ant: AntId, young: YoungId) -> Bool {
   claim if not result { identical(self, old self) }
   claim @roles == old @roles
 
+  // Young are never taken from another ant's jaws, or from across the raft.
+  claim if result {
+    match (old @young)[young] {
+      :carried(_) => false
+      :on_deck(host) => host == ant or @roles[ant] == :riding(host)
+      :on_land(_) => @roles[ant] == :ashore
+    }
+  }
+
   if @carried_by(ant) is not none or not @can_reach(ant, @young[young]) { return false }
 
   if @young[young] is :on_deck(host) { @loads[host] -= 1 }
@@ -188,6 +197,10 @@ pub fn Colony.put_down(edit self, ant: AntId, place: Cradle) -> Bool {
   }
 
   claim @roles == old @roles
+
+  // A swimmer never lets go of its young, and only an ant that's ashore leaves one on land.
+  claim if @roles[ant] == :swimming { not result }
+  claim if result and place is :on_land(_) { @roles[ant] == :ashore }
 
   young = @carried_by(ant) else return false
   if not @can_reach(ant, place) { return false }
