@@ -227,3 +227,43 @@ test "however it's been meddled with, the whole colony reaches a tower in the en
   meddle(edit world, seed, 40)
   run_until(edit world, 400, now => now.ants.census.ashore == ant_count)
 }
+
+fn uv_of(world: World, place: Vec2) -> Vec2 {
+  (place - world.camera.view().top_left) / world.camera.view().size
+}
+
+test "dragging a stem tows the raft that's holding it" {
+  var towed = World.new(3), left_alone = World.new(3)
+  for _ in 0..90 {
+    pointer = Pointer { uv: vec2(0.56, 0.5), is_pressed: true, tool: :grass }
+    watched_step(edit towed, pointer)
+    watched_step(edit left_alone, pointer)
+  }
+
+  // The camera is moving too, so the pointer is aimed at places in the world.
+  start = towed.stems.all[0].tip()
+  for k in 0..180 {
+    uv = uv_of(towed, start - vec2(0, F32(k) * 0.05))
+    watched_step(edit towed, Pointer { uv, is_pressed: true, tool: :grass })
+    watched_step(edit left_alone)
+  }
+
+  expect towed.raft.is_moored() and center_of(towed).y < center_of(left_alone).y - 3
+}
+
+test "hard stirring tears the raft from the bank" {
+  set_time_limit(5m)
+  var world = World.new(2)
+  run_until(edit world, 180, now => now.raft.is_moored())
+  away = -river.landward(world.raft.moorings.holds[0].at)
+
+  for _ in 0..4 {
+    (from, to) =
+      (uv_of(world, center_of(world) - away * 12), uv_of(world, center_of(world) + away * 22))
+    sweep(edit world, from, to)
+    watched_step(edit world)
+  }
+
+  middle_ant = world.ants.nearest_hull(center_of(world)) else panic("there's a hull")
+  expect not world.raft.moorings.way_ashore.reaches(middle_ant)
+}
