@@ -6,7 +6,7 @@ import ./grips { ant_count }
 import ./hand { Tool }
 
 // The colony's rules are proved of its records. This checks that the bodies agree with them.
-fn watched_step(edit world: World, pointer: Pointer = Pointer {}) {
+pub fn watched_step(edit world: World, pointer: Pointer = Pointer {}) {
   cradles: List<Cradle> = copy world.ants.colony.young
   places = List.filled_by(young_count, young => brood.place_of(world.ants, young))
   world.step(pointer)
