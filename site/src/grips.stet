@@ -2,6 +2,9 @@
 
 pub const ant_count = 1200
 
+// An ant has six legs and its jaws to hold on with.
+pub const most_grips = 7
+
 pub type AntId = Int where 0 <= it < ant_count
 
 pub type Grips { held: List<List<AntId>> } where held.size == ant_count
@@ -11,6 +14,8 @@ pub type Grips { held: List<List<AntId>> } where held.size == ant_count
   }
   // No grip is listed twice, so no neighbor's support is counted twice.
   claim every a: AntId, b: AntId { @held[a].count(other => other == b) <= 1 }
+  // No ant holds a crowd, which also limits the work of moving the hull.
+  claim every a: AntId { @held[a].size <= most_grips }
 
 pub fn Grips.new() -> Grips {
   claim every a: AntId, b: AntId { not result.holds(a, b) }

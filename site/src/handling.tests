@@ -1,10 +1,12 @@
 // The limits that hold however the viewer handles the raft, and however long it floats.
-import shading { Vec2, vec2 }
+import math { tau }
+import random { Rng }
+import shading { Vec2, direction, vec2 }
 import ./ants { Ants }
 import ./crowd { Crowd }
 import ./grips { ant_count }
-import ./hand { Pointer }
-import ./world { World, watched_step }
+import ./hand { Pointer, Tool }
+import ./world { World, uv_of, watched_step }
 
 // A world that's watched for heaps, as well as for all that `watched_step` checks. `heaps_seen` is
 // how many looks in a row have found one.
@@ -91,4 +93,51 @@ test "the raft is still a sheet after ten minutes of rain" {
   }
 
   expect cover(voyage.world.ants) >= before * 2 / 3
+}
+
+// What the pointer does: go round and round, shake to and fro, stroke once and stay there, or
+// stroke again and again, lifting in between.
+type Motion = circle | shake | stroke | scrape
+
+// How far the pointer is from where it started, after this many `turns` of its motion.
+fn Motion.offset(self, turns: F32) -> Vec2 {
+  match self {
+    :circle => direction(turns * tau)
+    :shake => vec2(direction(turns * tau).y, 0)
+    :stroke => vec2(min(turns, 1), 0)
+    :scrape => vec2(turns - turns.floor() - 0.5, 0)
+  }
+}
+
+// A gesture that starts on or near the raft. It may be slow, or faster than any hand.
+fn Voyage.gesture(edit self, edit rng: Rng, tool: Tool) {
+  (x, y) = rng.float32_pair()
+  (size, angle) = rng.float32_pair()
+  middle = @world.ants.hull_center() else @world.camera.center
+  start = uv_of(@world, middle) + vec2(x - 0.5, y - 0.5) * 0.25
+  motion = Motion.all[rng.below(Motion.all.size)]
+  period = [4, 9, 16, 30, 60, 120, 300][rng.below(7)]
+
+  // The ants are given time to catch a stem.
+  if tool == :grass { @drag_stem(start, start, rng.below(120)) }
+  for k in 0..30 + rng.below(330) {
+    offset = motion.offset(F32(k) / F32(period)).rotate(direction(angle * tau))
+    is_pressed = motion != :scrape or k % period != period - 1
+    @step(Pointer { uv: start + offset * (size * size * 0.6 + 0.02), is_pressed, tool })
+  }
+
+  @step()
+}
+
+// The viewer mostly keeps to one tool, since it's repeated gestures that press the raft hardest.
+test "the limits hold through any gestures, with any tool" (seed: u16) {
+  set_time_limit(20m)
+  var rng = random.new(seed)
+  var voyage = Voyage(seed, [0, 2, 30][rng.below(3)]), tool = Tool.all[rng.below(Tool.all.size)]
+  for _ in 0..8 {
+    voyage.gesture(edit rng, tool)
+    if rng.chance(0.2) { tool = Tool.all[rng.below(Tool.all.size)] }
+    if rng.chance(0.05) { voyage.world.start_rain() }
+    voyage.wait(rng.below(2))
+  }
 }

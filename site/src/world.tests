@@ -228,7 +228,7 @@ test "however it's been meddled with, the whole colony reaches a tower in the en
   run_until(edit world, 400, now => now.ants.census.ashore == ant_count)
 }
 
-fn uv_of(world: World, place: Vec2) -> Vec2 {
+pub fn uv_of(world: World, place: Vec2) -> Vec2 {
   (place - world.camera.view().top_left) / world.camera.view().size
 }
 
