@@ -6,7 +6,7 @@ import ./ants { Ants }
 import ./crowd { Crowd }
 import ./grips { ant_count }
 import ./hand { Pointer, Tool }
-import ./world { World, uv_of, watched_step }
+import ./world { World, center_of, uv_of, watched_step }
 
 // A world that's watched for heaps, as well as for all that `watched_step` checks. `heaps_seen` is
 // how many looks in a row have found one.
@@ -140,4 +140,29 @@ test "the limits hold through any gestures, with any tool" (seed: u16) {
     if rng.chance(0.05) { voyage.world.start_rain() }
     voyage.wait(rng.below(2))
   }
+}
+
+// The camera is moving too, so the pointer is aimed at a place in the world.
+fn Voyage.hold_stem_at(edit self, place: Vec2) {
+  @step(Pointer { uv: uv_of(@world, place), is_pressed: true, tool: :grass })
+}
+
+test "a gentle drag tows the raft any way, whether it holds the stem by its bulk or by an arm" {
+  set_time_limit(10m)
+  var voyage = Voyage(each(1, 2, 3), each(2, 30))
+  view = voyage.world.camera.view()
+  start = view.top_left + vec2(each(0.56, 0.72), 0.5) * view.size
+  for _ in 0..25 * 60 {
+    if not voyage.world.raft.is_moored() { voyage.hold_stem_at(start) }
+  }
+
+  var left_alone = copy voyage.world
+  way = each(vec2(1, 0), vec2(0, -1), vec2(0, 1))
+  for k in 0..3 * 60 {
+    voyage.hold_stem_at(start + way * (F32(k) * 3 / 60))
+    left_alone.step()
+    expect voyage.world.raft.moorings.holds.any(hold => hold.stem == 1)
+  }
+
+  expect (center_of(voyage.world) - center_of(left_alone)).dot(way) > 3
 }

@@ -90,7 +90,7 @@ fn sweep(edit world: World, from: Vec2, to: Vec2, tool: Tool = :stir, is_pressed
   }
 }
 
-fn center_of(world: World) -> Vec2 { world.ants.hull_center() else panic("there's a hull") }
+pub fn center_of(world: World) -> Vec2 { world.ants.hull_center() else panic("there's a hull") }
 
 test "stirring carries the raft along, and moving without pressing doesn't" {
   var stirred = World.new(1), hovered = World.new(1), left_alone = World.new(1)
