@@ -109,6 +109,10 @@ pub fn Ants.any_ant(edit self) -> AntId { @rng.below(ant_count) }
 // Some ants are quicker than others.
 pub fn pace(ant: AntId) -> F32 { 0.75 + s.random(ant) * 0.5 }
 
+pub fn no_faster_than(speed: F32, velocity: Vec2) -> Vec2 {
+  if velocity.length() > speed { velocity.normalize_or_zero() * speed } else { velocity }
+}
+
 pub fn Body.shown_at(self) -> Vec2 { @at + @lag - vec2(0, @height) }
 
 pub fn Body.hop_to(edit self, place: Vec2) { (@lag, @at) = (@lag + @at - place, place) }

@@ -19,6 +19,11 @@ pub fn Hold.landing(self, stems: Stems) -> Vec2? {
   if @stem is some(id) { stems.find(id)?.root } else { @at }
 }
 
+fn Hold.velocity(self, stems: Stems) -> Vec2 {
+  id = @stem else return Vec2.zero()
+  stems.find(id)?.velocity else Vec2.zero()
+}
+
 // `way_ashore` leads to the nearest hold.
 pub type Moorings {
   pub readonly holds: List<Hold> = [],
@@ -65,8 +70,15 @@ pub fn Moorings.pin(self, edit ants: Ants, stems: Stems) {
   for hold in @holds {
     if not ants.is_hull(hold.ant) { continue }
     origin = if hold.stem is some(id) { (stems.find(id) else continue).tip() } else { Vec2.zero() }
-    (ants.bodies[hold.ant].at, ants.bodies[hold.ant].velocity) = (origin + hold.at, Vec2.zero())
+    (ants.bodies[hold.ant].at, ants.bodies[hold.ant].velocity) = (origin + hold.at, hold.velocity(stems))
   }
+}
+
+// The velocity at which the raft is being drawn along, on average over its holds.
+pub fn Moorings.tow(self, stems: Stems) -> Vec2 {
+  var sum = Vec2.zero()
+  for hold in @holds { sum += hold.velocity(stems) }
+  sum / F32(max(@holds.size, 1))
 }
 
 // Takes a rider one step toward land, with any young that it passes. Once it's near enough to step

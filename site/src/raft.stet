@@ -1,6 +1,6 @@
 // What the colony does afloat. This ties together the hull, the riders, the arms and the moorings.
 import shading { Vec2 }
-import ./ants { Ants, step_seconds }
+import ./ants { Ants, no_faster_than, step_seconds }
 import ./arms { Arms }
 import ./brood
 import ./deck
@@ -22,6 +22,9 @@ const landing_range: F32 = 34
 // The ants notice a stem whose tip is this near to the middle of the raft.
 const lure_range: F32 = 55
 
+// The hull paddles after a stem that's towing it, at up to this speed. An arm alone would tear.
+const following_speed: F32 = 3
+
 pub data Surroundings { flow: read Flow, stems: read Stems, weather: read Weather }
 
 // `heart` is the trail to `center`, which is the middle of the hull. `lure` is the tip of the
@@ -33,6 +36,7 @@ pub type Raft {
   pub readonly moorings: Moorings = Moorings(),
   pub readonly lure: Vec2? = none,
   tower_foot: Vec2? = none,
+  following: Vec2 = Vec2.zero(),
   seconds_adrift: F32 = 0,
 }
 
@@ -58,6 +62,7 @@ pub fn Raft.step(edit self, edit ants: Ants, edit shore: Shore, around: Surround
     else => {}
   }
 
+  @following = no_faster_than(following_speed, @moorings.tow(around.stems))
   for ant in 0..ant_count {
     if ants.is_turn_of(ant, 6) { @feel_water(edit ants, edit shore, ant, around) }
   }
@@ -116,7 +121,8 @@ fn Raft.current(self, at: Vec2, level: F32) -> Vec2 {
 
 // Each piece of the hull paddles for a stem or the tower, or else for the rest of the raft.
 fn Raft.paddling(self, ants: Ants, ant: AntId) -> Vec2 {
-  if not ants.is_hull(ant) or @moorings.way_ashore.reaches(ant) { return Vec2.zero() }
+  if not ants.is_hull(ant) { return Vec2.zero() }
+  if @moorings.way_ashore.reaches(ant) { return @following }
 
   (at, is_stray) = (ants.bodies[ant].at, not @heart.reaches(ant))
   if @lure is some(tip) and not is_stray { return (tip - @center).normalize_or_zero() * 0.9 }

@@ -8,9 +8,11 @@ const most_stems = 3
 const idle_seconds: F32 = 40
 
 // `extent` eases to 1 as it bends down to `goal`, and back to 0 once its `seconds_left` are up.
+// `velocity` is how fast the viewer is moving that goal.
 pub type Stem {
   pub readonly id: Int,
   pub readonly root: Vec2,
+  pub readonly velocity: Vec2 = Vec2.zero(),
   goal: Vec2,
   extent: F32 = 0,
   age: F32 = 0,
@@ -47,10 +49,12 @@ pub fn Stems.offer(edit self, goal: Vec2, tower_foot: Vec2?, level: F32) {
   @all.push(Stem { id: @offered, root, goal })
 }
 
-// Draws the tip of the newest stem toward a place, along with any ants that are holding it.
-pub fn Stems.lead(edit self, place: Vec2) {
+// Draws the tip of the newest stem toward the place that the viewer is pulling it to, if any.
+pub fn Stems.lead(edit self, place: Vec2?) {
   for edit stem in @all {
-    if stem.id == @offered { stem.goal = stem.goal.mix(place, 0.08) }
+    aim = if stem.id == @offered { place else stem.goal } else { stem.goal }
+    stem.velocity = (aim - stem.goal) * (0.08 / step_seconds)
+    stem.goal += stem.velocity * step_seconds
   }
 }
 

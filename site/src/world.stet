@@ -57,16 +57,21 @@ pub fn World.step(edit self, pointer: Pointer = Pointer {}) {
 fn World.obey(edit self, pointer: Pointer) {
   @hand.follow(pointer, @camera.view())
   @leaf.step(@hand, @hand.is_pressed and pointer.tool == :leaf, edit @ants, edit @flow)
+  @handle_stems(@hand.is_pressed and pointer.tool == :grass)
   if not @hand.is_pressed { return }
   if @hand.has_just_pressed { @surface.splash(@hand.at, 11) }
   @shore.jostle(@hand.at)
-  if pointer.tool == :grass {
-    if @hand.has_just_pressed { @stems.offer(@hand.at, @shore.tower?.foot, @weather.level) }
-    @stems.lead(@hand.at)
-  }
 
   speed = @hand.velocity.length()
   if speed < 3 or @ants.steps % 4 != 0 { return }
   @surface.splash(@hand.at, 5 + min(speed, 100) / 20)
   if pointer.tool == :stir { @flow.stir(@hand.at, @hand.velocity * (9 / (speed + 45))) }
+}
+
+fn World.handle_stems(edit self, is_held: Bool) {
+  if is_held and @hand.has_just_pressed {
+    @stems.offer(@hand.at, @shore.tower?.foot, @weather.level)
+  }
+
+  @stems.lead(if is_held { @hand.at } else { none })
 }
