@@ -10,6 +10,9 @@ import ./grips { AntId, ant_count }
 // The world moves on by this much at each step.
 pub const step_seconds: F32 = 1.0 / 60.0
 
+// Nothing that the viewer does carries an ant faster than this.
+pub const top_speed: F32 = 40
+
 const falling_speed: F32 = 24
 
 pub data Body {
@@ -24,6 +27,8 @@ pub data Body {
   arm: Int? = none,
   // For this many more seconds, it's too shaken to take hold of anything.
   daze: F32 = 0,
+  // Whether the hull around it was too thick, when it last felt for that.
+  is_squeezed: Bool = false,
   // How far above the ground it has climbed.
   height: F32 = 0,
   // The angle that its legs have reached in their cycle.

@@ -1,6 +1,6 @@
 // The water's motion: the river's own current, and whatever the viewer has stirred into it.
 import shading { Vec2, exp }
-import ./ants { step_seconds }
+import ./ants { no_faster_than, step_seconds, top_speed }
 import ./river
 
 const most_swirls = 40
@@ -38,5 +38,5 @@ pub fn Flow.stirred(self, at: Vec2) -> Vec2 {
     sum += (swirl.velocity + curl) * exp(-away.length_squared())
   }
 
-  sum
+  no_faster_than(top_speed, sum)
 }

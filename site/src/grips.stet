@@ -27,16 +27,21 @@ pub fn Grips.of(self, ant: AntId) -> [AntId] { @held[ant] }
 
 pub fn Grips.holds(self, a: AntId, b: AntId) -> Bool { @held[a].has(b) }
 
+pub fn Grips.is_full(self, ant: AntId) -> Bool { @held[ant].size >= most_grips }
+
 spec fn is_pair(x: AntId, y: AntId, a: AntId, b: AntId) -> Bool {
   (x == a and y == b) or (x == b and y == a)
 }
 
+// This does nothing unless both ants have a grip to spare.
 pub fn Grips.link(edit self, a: AntId, b: AntId) {
+  spec can_link =
+    a != b and (old self).of(a).size < most_grips and (old self).of(b).size < most_grips
   claim every x: AntId, y: AntId {
-    @holds(x, y) == ((old self).holds(x, y) or (a != b and is_pair(x, y, a, b)))
+    @holds(x, y) == ((old self).holds(x, y) or (can_link and is_pair(x, y, a, b)))
   }
 
-  if a == b or @holds(a, b) { return }
+  if a == b or @holds(a, b) or @is_full(a) or @is_full(b) { return }
   @held[a].push(b)
   @held[b].push(a)
 }

@@ -6,6 +6,7 @@ import ./ants { Ants }
 import ./crowd { Crowd }
 import ./grips { ant_count }
 import ./hand { Pointer, Tool }
+import ./river
 import ./world { World, center_of, uv_of, watched_step }
 
 // A world that's watched for heaps, as well as for all that `watched_step` checks. `heaps_seen` is
@@ -93,6 +94,18 @@ test "the raft is still a sheet after ten minutes of rain" {
   }
 
   expect cover(voyage.world.ants) >= before * 2 / 3
+}
+
+test "stirring that keeps ramming the raft against a bank doesn't heap it up" {
+  set_time_limit(10m)
+  var voyage = Voyage(1, 2)
+  is_raining = each(false, true)  // In the rain, nobody escapes ashore.
+  for k in 0..20 * 60 {
+    if is_raining { voyage.world.start_rain() }
+    middle = voyage.world.ants.hull_center() else panic("there's a hull")
+    place = middle + river.landward(middle) * (F32(k % 4) * 6 - 10)
+    voyage.step(Pointer { uv: uv_of(voyage.world, place), is_pressed: k % 4 != 3, tool: :stir })
+  }
 }
 
 // What the pointer does: go round and round, shake to and fro, stroke once and stay there, or

@@ -8,10 +8,20 @@ const reach: F32 = 1.32
 pub const longest_grip: F32 = 2.6
 const legs = 6
 
+// Two ants that are closer than this are in each other's way.
+pub const girth: F32 = 0.8
+
+// An ant is squeezed out of the hull if more than this many of it lie within one unit.
+const thickest_crowd = 10
+
 // How quickly an ant takes up the speed of the water, for each second.
 const drag: F32 = 1.6
 
 pub fn step(edit ants: Ants) {
+  for ant in 0..ant_count {
+    if needs_room(ants, ant) { make_room(edit ants, ant) }
+  }
+
   for ant in 0..ant_count {
     if not ants.is_hull(ant) { continue }
     if ants.is_turn_of(ant, 6) { renew_grips(edit ants, ant) }
@@ -23,6 +33,40 @@ pub fn step(edit ants: Ants) {
   }
 
   for _ in 0..2 { pull_on_grips(edit ants) }
+}
+
+// Grips keep ants apart as well as together, so only one that can't take a grip has to feel for a
+// crowd. Once it has found one, it keeps pushing at every step.
+fn needs_room(ants: Ants, ant: AntId) -> Bool {
+  if not ants.is_hull(ant) { return false }
+  if ants.bodies[ant].is_squeezed { return true }
+  ants.is_turn_of(ant, 3) and (ants.colony.grips.is_full(ant) or ants.bodies[ant].daze > 0)
+}
+
+// Keeps the hull one ant thick. An ant that's squeezed out is left swimming, and soon climbs
+// aboard.
+fn make_room(edit ants: Ants, ant: AntId) {
+  crowd = ants.hull.near(ants.bodies[ant].at, 1).filter(other => ants.is_hull(other))
+  ants.bodies[ant].is_squeezed = crowd.size > legs + 1
+  if crowd.size > thickest_crowd and ants.colony.leave_hull(ant) { return }
+  for other in crowd {
+    if other != ant { push_apart(edit ants, ant, other) }
+  }
+}
+
+// Ants that bump don't bounce. A stiffer spring would, and would shake a crowded raft into a heap.
+fn push_apart(edit ants: Ants, a: AntId, b: AntId) {
+  offset = ants.offset(a, b)
+  length = offset.length()
+  if length >= girth { return }
+
+  way = if length > 0 { offset / length } else { ants.any_direction() }
+  closing_speed = max((ants.bodies[a].velocity - ants.bodies[b].velocity).dot(way), 0)
+  (shove, kick) = (way * ((girth - length) * 0.4), way * (closing_speed / 2))
+  ants.bodies[a].at -= shove
+  ants.bodies[a].velocity -= kick
+  ants.bodies[b].at += shove
+  ants.bodies[b].velocity += kick
 }
 
 // Moves each pair of ants part of the way toward being one unit apart.

@@ -32,3 +32,16 @@ test "water that pulls hard enough tears the raft" {
   expect ants.hull.near(Vec2.zero(), 2).is_empty()
   expect grip_lengths(ants).all(length => length < longest_grip)
 }
+
+test "a heap spreads out within a second, even if its ants are dazed and too laden to leave" {
+  var ants = Ants.new(1, Vec2.zero())
+  daze = each(0, 3)
+  for ant in 100..200 {
+    expect ants.colony.become(ant, :hull)
+    for rider in [ant + 100, ant + 200] { expect ants.colony.become(rider, :riding(ant)) }
+    ants.bodies[ant].daze = F32(daze)
+  }
+
+  run(edit ants, 60, _ => Vec2.zero())
+  for ant in 100..200 { expect ants.hull.near(ants.bodies[ant].at, 1).size <= 15 }
+}

@@ -3,6 +3,7 @@ import shading { Vec2 }
 import ./ants { Ants }
 import ./deck
 import ./grips { AntId, ant_count }
+import ./hull
 import ./river
 import ./stems { Stems }
 import ./trail { Trail }
@@ -40,20 +41,22 @@ pub fn Moorings.look_for_land(
   level: F32,
   is_welcome: fn(Vec2) -> Bool,
 ) {
-  @holds.retain(
-    hold => can_hold(ants, hold.ant) and hold.landing(stems) is some(at) and is_welcome(at)
-  )
+  for hold in replace(edit @holds, []) {
+    if can_hold(ants, hold.ant) and hold.landing(stems) is some(at) and is_welcome(at) {
+      @add(ants, hold)
+    }
+  }
 
   for ant in 0..ant_count {
     if not can_hold(ants, ant) or ants.colony.grips.of(ant).size > 5 { continue }
     at = ants.bodies[ant].at
-    if river.height(at) > level - 0.7 and is_welcome(at) { @add(Hold { ant, at }) }
+    if river.height(at) > level - 0.7 and is_welcome(at) { @add(ants, Hold { ant, at }) }
   }
 
   for stem in stems.sound() {
     for ant in ants.hull.near(stem.tip(), 1.7) {
       hold = Hold { ant, at: ants.bodies[ant].at - stem.tip(), stem: stem.id }
-      if can_hold(ants, ant) and is_welcome(stem.root) { @add(hold) }
+      if can_hold(ants, ant) and is_welcome(stem.root) { @add(ants, hold) }
     }
   }
 
@@ -62,15 +65,18 @@ pub fn Moorings.look_for_land(
 
 fn can_hold(ants: Ants, ant: AntId) -> Bool { ants.is_hull(ant) and ants.bodies[ant].daze == 0 }
 
-fn Moorings.add(edit self, hold: Hold) {
-  if not @holds.any(other => other.ant == hold.ant) { @holds.push(hold) }
+// An ant that's holding on can't be pushed aside, so there's no hold for another that's in its way.
+fn Moorings.add(edit self, ants: Ants, hold: Hold) {
+  is_clear = @holds.all(other => ants.offset(other.ant, hold.ant).length() >= hull.girth)
+  if is_clear { @holds.push(hold) }
 }
 
 pub fn Moorings.pin(self, edit ants: Ants, stems: Stems) {
   for hold in @holds {
     if not ants.is_hull(hold.ant) { continue }
     origin = if hold.stem is some(id) { (stems.find(id) else continue).tip() } else { Vec2.zero() }
-    (ants.bodies[hold.ant].at, ants.bodies[hold.ant].velocity) = (origin + hold.at, hold.velocity(stems))
+    (ants.bodies[hold.ant].at, ants.bodies[hold.ant].velocity) =
+      (origin + hold.at, hold.velocity(stems))
   }
 }
 
