@@ -83,6 +83,17 @@ test "a stem that's dragged through the raft leaves it broad, and the colony sti
   voyage.expect_landing()
 }
 
+test "a stem that's flicked away stretches no grip and flings no young, and the colony still lands" {
+  set_time_limit(20m)
+  var voyage = Voyage(each(1, 2, 3), each(2, 30))
+  (start, corner) = (vec2(0.56, 0.5), vec2(each(0.1, 0.9), 0.1))
+  voyage.drag_stem(start, start, 120)
+  expect voyage.world.raft.is_moored()
+  voyage.drag_stem(start, corner, 15)
+  voyage.drag_stem(corner, corner, each(0, 60))
+  voyage.expect_landing()
+}
+
 test "the raft is still a sheet after ten minutes of rain" {
   set_time_limit(20m)
   (seed, start) = each((1, 2), (2, 30), (3, 2), (4, 30))
