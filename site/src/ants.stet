@@ -47,7 +47,7 @@ pub data Ants {
   census: Census,
   rng: Rng,
   steps: Int = 0,
-}
+} where bodies.size == ant_count
 
 // They all begin ashore, in one place.
 pub fn Ants.new(seed: Int, at: Vec2) -> Ants {
@@ -82,6 +82,10 @@ pub fn Ants.is_idle(self, ant: AntId) -> Bool {
 pub fn Ants.is_turn_of(self, ant: AntId, period: Int) -> Bool { (ant + @steps) % period == 0 }
 
 pub fn Ants.offset(self, from: AntId, to: AntId) -> Vec2 { @bodies[to].at - @bodies[from].at }
+
+pub spec fn Ants.are_near(self, a: AntId, b: AntId) -> Bool {
+  (@bodies[b].at - @bodies[a].at).length() < 5
+}
 
 // The average place of the ants in the hull, if there are any.
 pub fn Ants.hull_center(self) -> Vec2? {

@@ -2,6 +2,7 @@
 import ./ants { Ants, step_seconds }
 import ./camera { Camera }
 import ./flow { Flow }
+import ./grips { AntId }
 import ./hand { Hand, Pointer }
 import ./launch
 import ./leaf { Leaf }
@@ -39,6 +40,15 @@ pub fn World.set_view(edit self, aspect: F32, is_close_up: Bool) {
 pub fn World.start_rain(edit self) { @weather.start_rain() }
 
 pub fn World.step(edit self, pointer: Pointer = Pointer {}) {
+  // Whatever the viewer does, an ant is only held or borne by ants that are near it.
+  claim every a: AntId, b: AntId {
+    if @ants.colony.grips.holds(a, b) { @ants.are_near(a, b) }
+  }
+
+  claim every ant: AntId {
+    if @ants.colony.roles[ant] is :riding(host) { @ants.are_near(ant, host) }
+  }
+
   @time += step_seconds
   @ants.begin_step()
   @obey(pointer)

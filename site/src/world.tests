@@ -18,7 +18,7 @@ pub fn watched_step(edit world: World, pointer: Pointer = Pointer {}) {
     if cradle is :on_land(_) { expect river.height(place) > world.weather.level }
   }
 
-  if world.ants.steps % 30 == 0 { expect_support_is_local(world.ants) }
+  expect_support_is_local(world.ants)
 }
 
 fn expect_support_is_local(ants: Ants) {
