@@ -15,6 +15,9 @@ pub const top_speed: F32 = 40
 
 const falling_speed: F32 = 24
 
+// No ant can hold on to another, or stay on its back, from this far away.
+const longest_reach: F32 = 4
+
 pub data Body {
   at: Vec2,
   facing: Vec2,
@@ -71,6 +74,41 @@ pub fn Ants.begin_step(edit self) {
     body.rise = mix(body.rise, if is_hull { 0 } else { 1 }, 0.03)
   }
 }
+
+// Whatever has pulled them apart, ants let go of each other, and a rider falls in the water.
+pub fn Ants.end_step(edit self) {
+  claim every a: AntId, b: AntId {
+    if @colony.grips.holds(a, b) { @are_near(a, b) }
+  }
+
+  claim every ant: AntId {
+    if @colony.roles[ant] is :riding(host) { @are_near(ant, host) }
+  }
+
+  for ant in 0..ant_count {
+    invariant every a in 0..ant, b: AntId {
+      if @colony.grips.holds(a, b) { @are_near(a, b) }
+    }
+
+    invariant every a in 0..ant {
+      if @colony.roles[a] is :riding(host) { @are_near(a, host) }
+    }
+
+    if @colony.roles[ant] is :riding(host) and not @can_reach(ant, host) {
+      _ = @colony.become(ant, :swimming)
+    }
+
+    while @colony.grips.of(ant).first_where(other => not @can_reach(ant, other)) is some(far) {
+      invariant every a in 0..ant, b: AntId {
+        if @colony.grips.holds(a, b) { @are_near(a, b) }
+      }
+
+      @colony.unlink(ant, far)
+    }
+  }
+}
+
+fn Ants.can_reach(self, a: AntId, b: AntId) -> Bool { @offset(a, b).length() < longest_reach }
 
 pub fn Ants.is_hull(self, ant: AntId) -> Bool { @colony.roles[ant] is :hull }
 

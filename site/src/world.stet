@@ -61,6 +61,7 @@ pub fn World.step(edit self, pointer: Pointer = Pointer {}) {
   around = Surroundings { flow: @flow, stems: @stems, weather: @weather }
   @raft.step(edit @ants, edit @shore, around)
   @shore.step(edit @ants, @stems, @weather)
+  @ants.end_step()
   @camera.follow(@ants)
 }
 
