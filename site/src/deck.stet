@@ -34,7 +34,7 @@ fn walk_to(edit ants: Ants, ant: AntId, host: AntId, speed: F32) -> Bool {
   if gap < 0.4 { return true }
 
   // If the back is jerked away, its rider is jerked along with it.
-  if gap > hull.longest_grip { body.at = goal.mix(body.at, hull.longest_grip / gap) }
+  if gap > hull.longest_grip { body.hop_to(goal.mix(body.at, hull.longest_grip / gap)) }
 
   body.walk_toward(goal, speed * pace(ant))
   false

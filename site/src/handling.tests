@@ -94,6 +94,23 @@ test "a stem that's flicked away stretches no grip and flings no young, and the 
   voyage.expect_landing()
 }
 
+test "when one of two stems is flicked away, nobody leaps across the raft for the other" {
+  set_time_limit(10m)
+  var voyage = Voyage(each(1, 2, 3), 2)
+  (left, middle) = (vec2(0.38, 0.5), vec2(0.56, 0.5))
+  voyage.drag_stem(left, left, 1)
+  voyage.wait(1)
+  voyage.drag_stem(middle, middle, each(90, 92, 94, 120, 122, 124))
+  for id in 1..=2 {
+    expect voyage.world.raft.moorings.holds.any(hold => hold.stem == id)
+  }
+
+  voyage.drag_stem(middle, vec2(0.9, 0.1), 15)
+
+  // An ant that has stepped on to a stem is drawn catching up from where it was.
+  expect voyage.world.ants.bodies.all(body => body.lag.length() < 3)
+}
+
 test "the raft is still a sheet after ten minutes of rain" {
   set_time_limit(20m)
   (seed, start) = each((1, 2), (2, 30), (3, 2), (4, 30))

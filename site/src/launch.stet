@@ -33,9 +33,9 @@ fn board(edit ants: Ants, ant: AntId) {
   var host: AntId = if is_nurse { ant_count - 1 - ant } else { ants.any_ant() }
   while not ants.colony.become(ant, :riding(host)) { host = ants.any_ant() }
 
-  if is_nurse { _ = brood.lay_on(edit ants, ant, host) }
   (at, heading) = (ants.bodies[host].at, ants.any_direction())
   ants.bodies[ant] = Body { at, facing: heading, heading, rise: 1 }
+  if is_nurse { _ = brood.lay_on(edit ants, ant, host) }
 }
 
 // Places in a honeycomb that fill the raft's first shape, from the middle outward.

@@ -1,6 +1,7 @@
 // The ants of the hull that have caught hold of land, and the way that the raft empties past them.
 import shading { Vec2 }
 import ./ants { Ants }
+import ./brood
 import ./deck
 import ./grips { AntId, ant_count }
 import ./hull
@@ -11,6 +12,9 @@ import ./treadmill
 
 // The part of the raft that's this many grips from land counts as its bridge.
 const bridge_steps = 16
+
+// A stem that's moving faster than this slips from the ants' hold.
+const slipping_speed: F32 = 15
 
 // If the ant is holding a stem, `at` is measured from the stem's tip.
 pub data Hold { ant: AntId, at: Vec2, stem: Int? = none }
@@ -24,6 +28,8 @@ fn Hold.velocity(self, stems: Stems) -> Vec2 {
   id = @stem else return Vec2.zero()
   stems.find(id)?.velocity else Vec2.zero()
 }
+
+fn Hold.slips(self, stems: Stems) -> Bool { @velocity(stems).length() > slipping_speed }
 
 // `way_ashore` leads to the nearest hold.
 pub type Moorings {
@@ -56,10 +62,16 @@ pub fn Moorings.look_for_land(
   for stem in stems.sound() {
     for ant in ants.hull.near(stem.tip(), 1.7) {
       hold = Hold { ant, at: ants.bodies[ant].at - stem.tip(), stem: stem.id }
-      if can_hold(ants, ant) and is_welcome(stem.root) { @add(ants, hold) }
+      if can_hold(ants, ant) and is_welcome(stem.root) and not hold.slips(stems) {
+        @add(ants, hold)
+      }
     }
   }
 
+  @find_way_ashore(ants)
+}
+
+fn Moorings.find_way_ashore(edit self, ants: Ants) {
   @way_ashore = Trail.to(@holds.map(hold => hold.ant), ants.colony.grips)
 }
 
@@ -71,7 +83,12 @@ fn Moorings.add(edit self, ants: Ants, hold: Hold) {
   if is_clear { @holds.push(hold) }
 }
 
-pub fn Moorings.pin(self, edit ants: Ants, stems: Stems) {
+pub fn Moorings.pin(edit self, edit ants: Ants, stems: Stems) {
+  if @holds.any(hold => hold.slips(stems)) {
+    @holds.retain(hold => not hold.slips(stems))
+    @find_way_ashore(ants)  // The old way would have riders leap for a hold that's far off.
+  }
+
   for hold in @holds {
     if not ants.is_hull(hold.ant) { continue }
     origin = if hold.stem is some(id) { (stems.find(id) else continue).tip() } else { Vec2.zero() }
@@ -90,7 +107,7 @@ pub fn Moorings.tow(self, stems: Stems) -> Vec2 {
 // Takes a rider one step toward land, with any young that it passes. Once it's near enough to step
 // off, this returns the hold to do that by.
 pub fn Moorings.usher(self, edit ants: Ants, ant: AntId, host: AntId) -> Hold? {
-  if ants.colony.young_on(host) is some(young) { _ = ants.colony.pick_up(ant, young) }
+  if ants.colony.young_on(host) is some(young) { _ = brood.lift(edit ants, ant, young) }
   if @way_ashore.steps[host] <= 1 {
     return @holds.min_by(hold => ants.offset(host, hold.ant).length())
   }

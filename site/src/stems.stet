@@ -1,6 +1,6 @@
 // The grass stems that the viewer bends down from a bank, for the ants to catch and cross.
 import shading { Vec2, direction, mix, random, rgb, sin }
-import ./ants { step_seconds }
+import ./ants { no_faster_than, step_seconds, top_speed }
 import ./blades { Blade }
 import ./river
 
@@ -53,7 +53,7 @@ pub fn Stems.offer(edit self, goal: Vec2, tower_foot: Vec2?, level: F32) {
 pub fn Stems.lead(edit self, place: Vec2?) {
   for edit stem in @all {
     aim = if stem.id == @offered { place else stem.goal } else { stem.goal }
-    stem.velocity = (aim - stem.goal) * (0.08 / step_seconds)
+    stem.velocity = no_faster_than(top_speed, (aim - stem.goal) * (0.08 / step_seconds))
     stem.goal += stem.velocity * step_seconds
   }
 }
