@@ -171,6 +171,27 @@ test "a stem bends down from the bank to where the water is touched" {
   expect most_red(tab, 585, 254) > 180 and most_red(tab, 585, 300) < 120
 }
 
+test "a stem that's dragged across the raft leaves a broad raft in the picture" {
+  set_time_limit(8m)
+  tab = open_world()
+  tab.click("Grass")
+  wait(2s)
+  tab.point_at(css("canvas"), 496.0, 235.0)
+  tab.pointer_down()
+  wait(1s)
+  for k in 1..=15 {
+    tab.point_at(css("canvas"), 496.0 - F64(k) * 14.4, 235.0)
+    wait(67ms)
+  }
+
+  tab.pointer_up()
+  wait(2s)
+  draw(tab)
+
+  // These nine points span 120 pixels each way, and the young lie under one of them.
+  expect count_around(tab, 385, 225, :ant, gap: 60) >= 7
+}
+
 test "the colony crosses a stem and stands in a tower, with its young at the foot" {
   set_time_limit(8m)
   tab = open_world()
