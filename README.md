@@ -5,7 +5,7 @@ Twelve hundred fire ants drift over a drowned meadow as their own boat, with the
 | Key | Tool | What it does |
 |-|-|-|
 | 1 | Stir | Drag through the water to push the raft, spin it or tear it from its hold. |
-| 2 | Grass | Touch the water to bend a stem down from the bank. An arm reaches for it, and the colony crosses. Keep dragging to tow them. |
+| 2 | Grass | Touch the water to bend a stem down from the bank. An arm reaches for it, and the colony crosses. Drag gently to tow them. A stem that's dragged fast lags behind the pointer, and slips from their hold. |
 | 3 | Leaf | Cut the raft and spill its riders, or knock ants off the tower. They find each other again. |
 | R | Rain | Bring the flood now. |
 | Z | Close-up | Look at the ants one by one. |
@@ -21,15 +21,22 @@ It's written in Stet, and needs a browser that has WebGPU.
 
 - **Every ant is part of the hull, riding, swimming or ashore,** and the four counts always add up to 1,200. An ant on a stem counts as ashore.
 - **An ant leaves the hull only if the ants that it's holding have room for all its riders.** Those riders then step to ants that it held, and no other ant's role changes. An ant that has one of the young on its back can't leave.
-- Every rider is on an ant of the hull, and none of those bears more than two riders, adult or young. Grips are mutual, and join only ants of the hull.
+- Every rider is on an ant of the hull, and none of those bears more than two riders, adult or young. Grips are mutual, and join only ants of the hull. No ant holds more than seven others.
 - **Young move only when an adult carries them.** Each of the 72 stays on the same back, or the same spot of ground, until an adult picks it up. It then stays in those jaws until that adult lays it down. An adult carries one at a time, and reaches only its own back, the one that it's riding, or the ground if it's ashore. A swimmer never lets go. Young on deck do drift with the raft.
 
-The proofs don't cover positions, motion or drawing. These are **only tested**:
+One rule about positions is **proved** too, of the step in [world.stet](site/src/world.stet). A spacing is the usual gap between two ants of the hull.
 
-- Ants that hold each other are near each other, so support really is local, and each rider is near the back that bears it.
-- The young never jump across the picture, so an ant ashore walks to one before lifting it. None is left lying under the flood.
-- Arms grow and shrink, a cut raft joins up again, and a stem on any side is caught. The whole colony reaches a tower, even after a spell of random meddling.
+- **An ant is only held or borne by ants that are near it, whatever the viewer does.** After every step, ants that hold each other are under 5 spacings apart, and so are a rider and the back that bears it. That's because each step ends by parting any that have been pulled 4 apart, and such a rider falls in the water. That the rest keep their hold is only tested.
+
+The proofs don't cover the rest of the motion, or the drawing. These are **only tested**:
+
+- **The hull stays a sheet.** More than 15 of its ants never stay within one spacing of one ant for longer than a second, through dragged stems, ten minutes of rain, or random gestures with any tool. Crowded ants push each other apart, and one that's badly squeezed climbs on deck if it may leave the hull. Two seconds after a stem is dragged through it, the hull covers at least two thirds as much water for each ant as before.
+- **The young never jump:** none moves as much as 3 spacings in a step. So an ant ashore walks to one before lifting it, and neither a stem nor stirred water goes faster than 40 spacings a second. None is left lying under the flood.
+- A stem that's drawn away at 3 spacings a second keeps its hold and tows the raft, even by an arm. Above 15 a second, it slips free.
+- Arms grow and shrink, a cut raft joins up again, and a stem on any side is caught. The whole colony reaches a tower, even after a drag, a flick or a spell of random meddling.
 - The picture shows the raft, its riders, arms and young, the tower and its shadow, the stem, the leaf, rings, the meadow and the rising water. The tally and some of the headlines are read back.
+
+The work of a step was measured by hand, with `stet eval --cost`. During and after a drag through the raft, it was at most about 1.25 times that of a calm raft.
 
 The raindrops, the floating flecks and the tower's sway have only been looked at. It has only been run on a software GPU, so its frame rate on a real one hasn't been measured.
 

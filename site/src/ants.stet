@@ -10,7 +10,7 @@ import ./grips { AntId, ant_count }
 // The world moves on by this much at each step.
 pub const step_seconds: F32 = 1.0 / 60.0
 
-// Nothing that the viewer does carries an ant faster than this.
+// However fast the pointer goes, neither stirred water nor a stem goes faster than this.
 pub const top_speed: F32 = 40
 
 const falling_speed: F32 = 24

@@ -86,7 +86,7 @@ fn Moorings.add(edit self, ants: Ants, hold: Hold) {
 pub fn Moorings.pin(edit self, edit ants: Ants, stems: Stems) {
   if @holds.any(hold => hold.slips(stems)) {
     @holds.retain(hold => not hold.slips(stems))
-    @find_way_ashore(ants)  // The old way would have riders leap for a hold that's far off.
+    @find_way_ashore(ants)  // Or else riders would leap for a hold that's far off.
   }
 
   for hold in @holds {

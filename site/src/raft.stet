@@ -28,7 +28,8 @@ const following_speed: F32 = 3
 pub data Surroundings { flow: read Flow, stems: read Stems, weather: read Weather }
 
 // `heart` is the trail to `center`, which is the middle of the hull. `lure` is the tip of the
-// nearest stem, and `tower_foot` is where the ants that have landed are gathering.
+// nearest stem, and `tower_foot` is where the ants that have landed are gathering. `following` is
+// the velocity at which the hull is paddling after a stem.
 pub type Raft {
   pub readonly center: Vec2,
   pub readonly heart: Trail = Trail.nowhere(),
