@@ -1,6 +1,6 @@
 // The colony's rules, in whole numbers. Other modules can only change a Colony through these
 // methods, so the rules hold however the ants behave.
-import ./grips { AntId, Grips, ant_count }
+import ./grips { AntId, Grips, ant_count, is_pair }
 
 must not panic
 
@@ -82,12 +82,23 @@ pub fn Colony.carried_by(self, ant: AntId) -> YoungId? {
 
 // Only ants of the hull hold on to each other, so this does nothing to any others.
 pub fn Colony.link(edit self, a: AntId, b: AntId) {
+  spec are_hull = (old @roles)[a] == :hull and (old @roles)[b] == :hull
+  claim every x: AntId, y: AntId {
+    @grips.holds(x, y)
+      == ((old @grips).holds(x, y)
+        or (are_hull and (old @grips).can_link(a, b) and is_pair(x, y, a, b)))
+  }
+
   claim identical(self, Colony { ..old self, grips: @grips })
 
   if @roles[a] == :hull and @roles[b] == :hull { @grips.link(a, b) }
 }
 
 pub fn Colony.unlink(edit self, a: AntId, b: AntId) {
+  claim every x: AntId, y: AntId {
+    @grips.holds(x, y) == ((old @grips).holds(x, y) and not is_pair(x, y, a, b))
+  }
+
   claim identical(self, Colony { ..old self, grips: @grips })
 
   @grips.unlink(a, b)
@@ -119,6 +130,13 @@ pub fn Colony.leave_hull(edit self, ant: AntId) -> Bool {
   claim result == ((old @roles)[ant] == :hull and is_supported and not bears_young)
   claim @young == old @young
   claim if result { @roles[ant] == :swimming } else { identical(self, old self) }
+
+  // It lets go of every ant that it held, and all the other grips are kept.
+  claim every a: AntId, b: AntId {
+    if result {
+      @grips.holds(a, b) == ((old @grips).holds(a, b) and a != ant and b != ant)
+    }
+  }
 
   // Nobody is dropped in the water. Its riders step to ants that it held, and the rest stay put.
   claim every other: AntId {
@@ -169,7 +187,7 @@ pub fn Colony.pick_up(edit self, ant: AntId, young: YoungId) -> Bool {
   claim result == (has_free_jaws and (old self).can_reach(ant, (old @young)[young]))
   claim if result { @young == (old @young).with_item_at(young, :carried(ant)) }
   claim if not result { identical(self, old self) }
-  claim @roles == old @roles
+  claim @roles == old @roles and identical(@grips, old @grips)
 
   // Young are never taken from another ant's jaws, or from across the raft.
   claim if result {
@@ -196,7 +214,7 @@ pub fn Colony.put_down(edit self, ant: AntId, place: Cradle) -> Bool {
     @young[k] == (if result and before == :carried(ant) { place } else { before })
   }
 
-  claim @roles == old @roles
+  claim @roles == old @roles and identical(@grips, old @grips)
 
   // A swimmer never lets go of its young, and only an ant that's ashore leaves one on land.
   claim if @roles[ant] == :swimming { not result }

@@ -29,16 +29,18 @@ pub fn Grips.holds(self, a: AntId, b: AntId) -> Bool { @held[a].has(b) }
 
 pub fn Grips.is_full(self, ant: AntId) -> Bool { @held[ant].size >= most_grips }
 
-spec fn is_pair(x: AntId, y: AntId, a: AntId, b: AntId) -> Bool {
+pub spec fn is_pair(x: AntId, y: AntId, a: AntId, b: AntId) -> Bool {
   (x == a and y == b) or (x == b and y == a)
 }
 
-// This does nothing unless both ants have a grip to spare.
+// Two ants can take hold of each other if both have a grip to spare.
+pub spec fn Grips.can_link(self, a: AntId, b: AntId) -> Bool {
+  a != b and @of(a).size < most_grips and @of(b).size < most_grips
+}
+
 pub fn Grips.link(edit self, a: AntId, b: AntId) {
-  spec can_link =
-    a != b and (old self).of(a).size < most_grips and (old self).of(b).size < most_grips
   claim every x: AntId, y: AntId {
-    @holds(x, y) == ((old self).holds(x, y) or (can_link and is_pair(x, y, a, b)))
+    @holds(x, y) == ((old self).holds(x, y) or ((old self).can_link(a, b) and is_pair(x, y, a, b)))
   }
 
   if a == b or @holds(a, b) or @is_full(a) or @is_full(b) { return }
