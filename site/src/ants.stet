@@ -3,7 +3,7 @@ import math { tau }
 import random { Rng }
 import shading as s
 import shading { Vec2, direction, mix, saturate, vec2 }
-import ./colony { Census, Colony }
+import ./colony { Census, Colony, Role }
 import ./crowd { Crowd }
 import ./grips { AntId, ant_count }
 
@@ -85,13 +85,23 @@ pub fn Ants.end_step(edit self) {
     if @colony.roles[ant] is :riding(host) { @are_near(ant, host) }
   }
 
-  for ant in 0..ant_count {
-    invariant every a in 0..ant, b: AntId {
-      if @colony.grips.holds(a, b) { @are_near(a, b) }
-    }
+  // Just the grips and riders that are within 4 spacings stay as they were.
+  claim every a: AntId, b: AntId {
+    @colony.grips.holds(a, b) == ((old @colony).grips.holds(a, b) and @can_keep_hold(a, b))
+  }
 
-    invariant every a in 0..ant {
-      if @colony.roles[a] is :riding(host) { @are_near(a, host) }
+  claim every ant: AntId {
+    @colony.roles[ant] == @role_once_parted(ant, (old @colony).roles[ant])
+  }
+
+  // No ant is moved to bring it near, and none of the young is dropped.
+  claim identical(@bodies, old @bodies) and @colony.young == (old @colony).young
+
+  for ant in 0..ant_count {
+    invariant @has_parted_before(ant, old @colony)
+    invariant every a: AntId {
+      was = (old @colony).roles[a]
+      @colony.roles[a] == (if a < ant { @role_once_parted(a, was) } else { was })
     }
 
     if @colony.roles[ant] is :riding(host) and not @can_reach(ant, host) {
@@ -99,11 +109,33 @@ pub fn Ants.end_step(edit self) {
     }
 
     while @colony.grips.of(ant).first_where(other => not @can_reach(ant, other)) is some(far) {
-      invariant every a in 0..ant, b: AntId {
-        if @colony.grips.holds(a, b) { @are_near(a, b) }
-      }
+      invariant @has_parted_before(ant, old @colony)
 
       @colony.unlink(ant, far)
+    }
+  }
+}
+
+spec fn Ants.are_in_reach(self, a: AntId, b: AntId) -> Bool {
+  (@bodies[b].at - @bodies[a].at).length() < 4
+}
+
+// The prover doesn't know that a distance in floats is the same from both ends.
+spec fn Ants.can_keep_hold(self, a: AntId, b: AntId) -> Bool {
+  @are_in_reach(a, b) and @are_in_reach(b, a)
+}
+
+spec fn Ants.role_once_parted(self, ant: AntId, role: Role) -> Role {
+  if role is :riding(host) and not @are_in_reach(ant, host) { :swimming } else { role }
+}
+
+// The ants before `next` have let go of what's out of reach, and no other grip has changed.
+spec fn Ants.has_parted_before(self, next: Int, before: Colony) -> Bool {
+  every a: AntId, b: AntId {
+    if @colony.grips.holds(a, b) {
+      before.grips.holds(a, b) and (a >= next or @are_in_reach(a, b))
+    } else {
+      not (before.grips.holds(a, b) and @can_keep_hold(a, b))
     }
   }
 }
