@@ -1,6 +1,7 @@
 // The colony's rules, in whole numbers. Other modules can only change a Colony through these
 // methods, so the rules hold however the ants behave.
 import ./grips { AntId, Grips, ant_count, is_pair }
+import ./laws
 
 must not panic
 
@@ -42,6 +43,10 @@ pub type Colony {
   }
   // An adult carries one of the young at a time.
   claim every ant: AntId { @young.count(cradle => cradle == :carried(ant)) <= 1 }
+  // These cover each way to change a colony, including any that's added later.
+  claim every method { laws.leaves_with_support(old self, self) }
+  claim every method { laws.keeps_riders_aboard(old self, self) }
+  claim every method { laws.moves_young_by_hand(old self, self) }
 
 // The colony begins ashore, with each of the young in the jaws of one of the first ants.
 pub fn Colony.new() -> Colony {
@@ -68,6 +73,8 @@ pub fn Colony.census(self) -> Census {
 
 // How many more riders this ant could bear.
 pub fn Colony.room(self, ant: AntId) -> Int {
+  claim result == (if @roles[ant] == :hull { 2 - laws.riders_on(self, ant) } else { 0 })
+
   if @roles[ant] == :hull { capacity - @loads[ant] } else { 0 }
 }
 
@@ -125,7 +132,7 @@ pub fn Colony.become(edit self, ant: AntId, role: Role) -> Bool {
 // An ant pulls free of the hull and is left swimming, but only if the ants that it's holding have
 // room for all of its riders. Young can't step aside, so an ant that has one on its back stays.
 pub fn Colony.leave_hull(edit self, ant: AntId) -> Bool {
-  spec is_supported = (old self).support(ant) >= (old @loads)[ant]
+  spec is_supported = laws.support_for(old self, ant) >= laws.riders_on(old self, ant)
   spec bears_young = (old @young).has(:on_deck(ant))
   claim result == ((old @roles)[ant] == :hull and is_supported and not bears_young)
   claim @young == old @young
@@ -175,6 +182,8 @@ proof fn one_place_is_taken(before: Colony, after: Colony, backs: [AntId], host:
 
 // An ant can reach its own back and the one that it's riding on, or the ground if it's ashore.
 pub fn Colony.can_reach(self, ant: AntId, cradle: Cradle) -> Bool {
+  claim result == laws.is_at(self, ant, cradle)
+
   match cradle {
     :on_deck(host) => host == ant or @roles[ant] == :riding(host)
     :on_land(_) => @roles[ant] == :ashore
