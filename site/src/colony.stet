@@ -20,8 +20,9 @@ pub data Spot { x: Int, y: Int }
 // Where one of the young is. Nothing else records that, so it's also where it's drawn.
 pub type Cradle = carried(by: AntId) | on_deck(on: AntId) | on_land(at: Spot)
 
-// `loads` says how much each ant has on its back.
-pub type Colony {
+// `loads` says how much each ant has on its back. It's unique so that no other module can get
+// round the rules by putting back an earlier copy.
+pub unique type Colony {
   pub readonly roles: List<Role>,
   pub readonly loads: List<Size>,
   pub readonly grips: Grips,

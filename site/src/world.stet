@@ -1,6 +1,7 @@
 // Everything that moves. It needs no GPU, and scene.stet draws it.
 import ./ants { Ants, step_seconds }
 import ./camera { Camera }
+import ./colony { Colony }
 import ./flow { Flow }
 import ./grips { AntId }
 import ./hand { Hand, Pointer }
@@ -28,6 +29,8 @@ pub type World {
 }
 
 pub fn World.new(seed: Int) -> World {
+  claim Colony.new.calls.size <= 1  // So there's no spare one for a step to swap in.
+
   center = river.midstream(-0.55)
   World { ants: launch.raft(seed, center), raft: Raft(center), camera: Camera { center } }
 }
@@ -40,6 +43,9 @@ pub fn World.set_view(edit self, aspect: F32, is_close_up: Bool) {
 pub fn World.start_rain(edit self) { @weather.start_rain() }
 
 pub fn World.step(edit self, pointer: Pointer = Pointer {}) {
+  // A colony can't be copied either, so a step can only change the one that the world began with.
+  claim never uses Colony.new
+
   // Whatever the viewer does, an ant is only held or borne by ants that are near it.
   claim every a: AntId, b: AntId {
     if @ants.colony.grips.holds(a, b) { @ants.are_near(a, b) }
