@@ -143,6 +143,29 @@ test "left alone, the colony lands with its young, builds a tower, and is floode
   run_until(edit world, 40, now => now.weather.allows_landing())
   expect world.ants.census.hull > 700 and world.ants.census.ashore == 0 and strays(world) < 10
   expect world.ants.colony.young.count(cradle => cradle is :on_deck(_)) > 40
+  run_until(edit world, 400, now => now.ants.census.ashore == ant_count)
+}
+
+// An arm finds a bank by luck. Of the first 400 voyages, seed 4 drifted longest, for 271 seconds.
+test "left alone, voyage after voyage ends with every ant and all the young on land" {
+  set_time_limit(10m)
+  var world = World.new(each(1..=16))
+  run_until(edit world, 300, now => now.raft.is_moored())
+  run_until(edit world, 100, now => now.ants.census.ashore == ant_count)
+  run_until(edit world, 10, now => now.ants.colony.young.all(cradle => cradle is :on_land(_)))
+  expect world.shore.tower is not none and not world.weather.is_raining()
+}
+
+fn finds_a_bank(seed: Int, seconds: F64) -> Bool {
+  var world = World.new(seed)
+  while not world.raft.is_moored() and world.time < seconds { world.step() }
+  world.raft.is_moored()
+}
+
+// Of the first 400 voyages, 85% did.
+test "most voyages find a bank within 100 seconds" {
+  set_time_limit(10m)
+  expect List.filled_by(16, k => 17 + k).count(seed => finds_a_bank(seed, 100.0)) >= 10
 }
 
 test "rain in the middle of a landing leaves nobody behind" {
