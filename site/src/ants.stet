@@ -6,6 +6,7 @@ import shading { Vec2, direction, mix, saturate, vec2 }
 import ./colony { Census, Colony, Role }
 import ./crowd { Crowd }
 import ./grips { AntId, ant_count }
+import ./laws
 
 // The world moves on by this much at each step.
 pub const step_seconds: F32 = 1.0 / 60.0
@@ -138,6 +139,34 @@ spec fn Ants.has_parted_before(self, next: Int, before: Colony) -> Bool {
       not (before.grips.holds(a, b) and @can_keep_hold(a, b))
     }
   }
+}
+
+// The colony's rule counts each grip as support, however far it's been stretched. So an ant also
+// stays while one of its riders couldn't reach a back that it might be handed to.
+pub fn Ants.leave_hull(edit self, ant: AntId) -> Bool {
+  spec is_local = every rider: AntId, host: AntId {
+    if (old @colony).roles[rider] == :riding(ant) and (old @colony).grips.holds(ant, host) {
+      (old self).are_in_reach(rider, host)
+    }
+  }
+
+  claim result == (is_local and laws.may_leave_hull(old @colony, ant))
+  claim if result { @colony.roles[ant] == :swimming } else { identical(self, old self) }
+
+  // Each rider ends on a back that's near enough for it to stay on.
+  claim every rider: AntId {
+    if result and (old @colony).roles[rider] == :riding(ant) {
+      @colony.roles[rider] is :riding(host) and @are_in_reach(rider, host)
+    }
+  }
+
+  for rider, role in @colony.roles {
+    if role == :riding(ant) and @colony.grips.of(ant).any(host => not @can_reach(rider, host)) {
+      return false
+    }
+  }
+
+  @colony.leave_hull(ant)
 }
 
 fn Ants.can_reach(self, a: AntId, b: AntId) -> Bool { @offset(a, b).length() < longest_reach }

@@ -131,11 +131,9 @@ pub fn Colony.become(edit self, ant: AntId, role: Role) -> Bool {
 }
 
 // An ant pulls free of the hull and is left swimming, but only if the ants that it's holding have
-// room for all of its riders. Young can't step aside, so an ant that has one on its back stays.
+// room for all of its riders.
 pub fn Colony.leave_hull(edit self, ant: AntId) -> Bool {
-  spec is_supported = laws.support_for(old self, ant) >= laws.riders_on(old self, ant)
-  spec bears_young = (old @young).has(:on_deck(ant))
-  claim result == ((old @roles)[ant] == :hull and is_supported and not bears_young)
+  claim result == laws.may_leave_hull(old self, ant)
   claim @young == old @young
   claim if result { @roles[ant] == :swimming } else { identical(self, old self) }
 

@@ -171,8 +171,7 @@ fn Voyage.gesture(edit self, edit rng: Rng, tool: Tool) {
 }
 
 // The viewer mostly keeps to one tool, since it's repeated gestures that press the raft hardest.
-test "the limits hold through any gestures, with any tool" (seed: u16) {
-  set_time_limit(20m)
+fn make_gestures(seed: u16) {
   var rng = random.new(seed)
   var voyage = Voyage(seed, [0, 2, 30][rng.below(3)]), tool = Tool.all[rng.below(Tool.all.size)]
   for _ in 0..8 {
@@ -181,6 +180,16 @@ test "the limits hold through any gestures, with any tool" (seed: u16) {
     if rng.chance(0.05) { voyage.world.start_rain() }
     voyage.wait(rng.below(2))
   }
+}
+
+test "the limits hold through any gestures, with any tool" (seed: u16) {
+  set_time_limit(20m)
+  make_gestures(seed)
+}
+
+test "an ant whose grips are being torn doesn't leave its rider to a back that's out of reach" {
+  set_time_limit(5m)
+  make_gestures(69)
 }
 
 // The camera is moving too, so the pointer is aimed at a place in the world.

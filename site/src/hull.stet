@@ -48,7 +48,7 @@ fn needs_room(ants: Ants, ant: AntId) -> Bool {
 fn make_room(edit ants: Ants, ant: AntId) {
   crowd = ants.hull.near(ants.bodies[ant].at, 1).filter(other => ants.is_hull(other))
   ants.bodies[ant].is_squeezed = crowd.size > legs + 1
-  if crowd.size > thickest_crowd and ants.colony.leave_hull(ant) { return }
+  if crowd.size > thickest_crowd and ants.leave_hull(ant) { return }
   for other in crowd {
     if other != ant { push_apart(edit ants, ant, other) }
   }
@@ -100,7 +100,7 @@ fn renew_grips(edit ants: Ants, ant: AntId) {
 
   // An ant that has lost every grip swims for it, unless others depend on it.
   is_alone = ants.colony.grips.of(ant).is_empty() and ants.census.hull > 1
-  if is_alone { _ = ants.colony.leave_hull(ant) }
+  if is_alone { _ = ants.leave_hull(ant) }
 }
 
 pub fn take_hold(edit ants: Ants, ant: AntId) {

@@ -13,6 +13,13 @@ pub spec fn support_for(colony: Colony, ant: AntId) -> Int {
   colony.grips.of(ant).sum(other => 2 - riders_on(colony, other))
 }
 
+// Young can't step aside, so an ant that has one on its back stays.
+pub spec fn may_leave_hull(colony: Colony, ant: AntId) -> Bool {
+  colony.roles[ant] == :hull
+    and support_for(colony, ant) >= riders_on(colony, ant)
+    and not colony.young.has(:on_deck(ant))
+}
+
 spec fn has_left_hull(before: Colony, after: Colony, ant: AntId) -> Bool {
   before.roles[ant] == :hull and after.roles[ant] != :hull
 }

@@ -151,7 +151,7 @@ pub fn Moorings.release_one(self, edit ants: Ants) -> Hold? {
     }
 
     lift_own_young(edit ants, hold.ant)
-    if ants.colony.leave_hull(hold.ant) { return hold }
+    if ants.leave_hull(hold.ant) { return hold }
   }
 
   none

@@ -50,7 +50,7 @@ pub fn can_climb(ants: Ants, ant: AntId) -> Bool {
 // An ant leaves the hull for a neighbor's back.
 pub fn climb_up(edit ants: Ants, ant: AntId) -> Bool {
   around: List<AntId> = ants.colony.grips.of(ant)
-  if not can_climb(ants, ant) or not ants.colony.leave_hull(ant) { return false }
+  if not can_climb(ants, ant) or not ants.leave_hull(ant) { return false }
 
   ants.bodies[ant].arm = none
   around.any(host => ants.colony.become(ant, :riding(host)))

@@ -46,6 +46,9 @@ pub fn World.step(edit self, pointer: Pointer = Pointer {}) {
   // A colony can't be copied either, so a step can only change the one that the world began with.
   claim never uses Colony.new
 
+  // So an ant's riders can always reach the backs that it leaves them to.
+  claim never uses Colony.leave_hull except [Ants.leave_hull]
+
   // Whatever the viewer does, an ant is only held or borne by ants that are near it.
   claim every a: AntId, b: AntId {
     if @ants.colony.grips.holds(a, b) { @ants.are_near(a, b) }

@@ -8,6 +8,7 @@ import ./hand { Tool }
 // The colony's rules are proved of its records. This checks that the bodies agree with them.
 pub fn watched_step(edit world: World, pointer: Pointer = Pointer {}) {
   cradles: List<Cradle> = copy world.ants.colony.young
+  roles: List<Role> = copy world.ants.colony.roles
   places = List.filled_by(young_count, young => brood.place_of(world.ants, young))
   world.step(pointer)
 
@@ -19,6 +20,17 @@ pub fn watched_step(edit world: World, pointer: Pointer = Pointer {}) {
   }
 
   expect_support_is_local(world.ants)
+  expect_no_rider_is_dropped(roles, world)
+}
+
+// When an ant leaves the hull, its riders stay out of the water, unless the leaf has struck them,
+// or they've stepped off for the bank and found themselves out of their depth.
+fn expect_no_rider_is_dropped(before: [Role], world: World) {
+  for ant, role in world.ants.colony.roles {
+    if role is :swimming and before[ant] is :riding(host) and not world.ants.is_hull(host) {
+      expect world.ants.bodies[ant].daze > 0 or world.raft.moorings.way_ashore.steps[host] <= 1
+    }
+  }
 }
 
 fn expect_support_is_local(ants: Ants) {
