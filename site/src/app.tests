@@ -192,7 +192,15 @@ test "a stem that's dragged across the raft leaves a broad raft in the picture" 
   expect count_around(tab, 385, 225, :ant, gap: 60) >= 7
 }
 
-test "the colony crosses a stem and stands in a tower, with its young at the foot" {
+// The middle of the ants that are in one row of the tower's picture.
+fn middle_of_row(tab: BrowserTab, y: Int) -> Int {
+  columns = List.filled_by(100, k => 300 + k * 2).filter(x => paint_at(tab, x, y) == :ant)
+  columns.sum() / columns.size
+}
+
+fn spread(numbers: [Int]) -> Int { (numbers.max() else 0) - (numbers.min() else 0) }
+
+test "the colony crosses a stem and stands in a swaying tower, with its young at the foot" {
   set_time_limit(8m)
   tab = open_world()
   tab.click("Grass")
@@ -211,6 +219,17 @@ test "the colony crosses a stem and stands in a tower, with its young at the foo
   expect count_around(tab, 400, 200, :ant, gap: 4) >= 7 and count_around(tab, 455, 180, :ant) == 0
   expect most_green(tab, 480, 392) < most_green(tab, 560, 250) - 15
   expect count_around(tab, 408, 392, :young, gap: 6) >= 4
+
+  // It leans to and fro about once in seven seconds.
+  var tops = List<Int>(), feet = List<Int>()
+  for _ in 0..5 {
+    wait(1400ms)
+    draw(tab)
+    tops.push(middle_of_row(tab, 115))
+    feet.push(middle_of_row(tab, 345))
+  }
+
+  expect spread(tops) >= 12 and spread(feet) <= 5
 }
 
 test "the voyage goes on after the GPU has been taken away and given back" {

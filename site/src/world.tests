@@ -4,6 +4,7 @@ import ./brood
 import ./colony { Cradle, Role, young_count }
 import ./grips { ant_count }
 import ./hand { Tool }
+import ./tower { Tremor }
 
 // The colony's rules are proved of its records. This checks that the bodies agree with them.
 pub fn watched_step(edit world: World, pointer: Pointer = Pointer {}) {
@@ -224,6 +225,25 @@ test "rain takes a stem away, and drops the ants on it into the water" {
   world.start_rain()
   run_until(edit world, 4, now => now.ants.census.swimming > 5)
   run_until(edit world, 2, now => now.stems.all.is_empty())
+}
+
+test "an ant that's bearing weight high in the tower trembles with it" {
+  set_time_limit(5m)
+  var world = World.new(3)
+  tap(edit world, vec2(0.55, 0.45), :grass)
+  run_until(edit world, 80, now => now.ants.census.ashore == ant_count)
+  run(edit world, 8)
+  ant = world.shore.chores.find_where(chore => chore is :bearing(storey, _) and storey > 0.93)
+    else panic("some go to the top")
+
+  var places = List<F32>()
+  for _ in 0..10 * 60 {
+    watched_step(edit world)
+    places.push(world.ants.bodies[ant].shown_at().x)
+  }
+
+  tremor = Tremor.of(places)
+  expect tremor.width > 2 and tremor.turns > 30
 }
 
 test "a touch shakes the tower, and the leaf knocks down ants that then climb back" {
