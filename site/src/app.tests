@@ -140,6 +140,51 @@ test "rain darkens the day, and drowns the bank" {
   expect land_in_row(rainy) <= land_in_row(sunny) - 4
 }
 
+// The columns where a row has something thin that's much paler than the water on both sides of it.
+fn glints_in_row(tab: BrowserTab, y: Int, from: Int, to: Int) -> List<Int> {
+  reds = List.filled_by(to - from, k => Int(tab.color_at(css("canvas"), F64(from + k), F64(y)).r))
+  var glints = List<Int>()
+  for k in 3..reds.size - 3 {
+    if reds[k] > max(reds[k - 3], reds[k + 3]) + 20 { glints.push(from + k) }
+  }
+
+  glints
+}
+
+// A falling drop is a thin line that leans a little, so it glints in rows that are well apart.
+fn drops_across(tab: BrowserTab, y: Int) -> Int {
+  [above, middle, below] = [y - 6, y, y + 6].map(row => glints_in_row(tab, row, 150, 500)) else panic("there are three")
+  middle.count(x => above.has(x + 1) and below.has(x - 1))
+}
+
+test "raindrops streak across the picture, but only in the rain" {
+  set_time_limit(8m)
+  tab = open_world()
+  draw(tab)
+  expect [30, 60, 90].sum(y => drops_across(tab, y)) == 0
+
+  tab.click("Rain")
+  wait(8s)
+  draw(tab)
+  expect [30, 60, 90].sum(y => drops_across(tab, y)) >= 4
+}
+
+test "grains of pollen and leaves of duckweed float on the open water" {
+  set_time_limit(8m)
+  tab = open_world()
+  draw(tab)
+
+  // With nothing afloat, this patch has no glints and no green at all.
+  var pollen = 0, duckweed = 0
+  for y in 85..135 {
+    for x in glints_in_row(tab, y, 257, 363) {
+      if paint_at(tab, x, y) == :green { duckweed += 1 } else { pollen += 1 }
+    }
+  }
+
+  expect pollen >= 6 and duckweed >= 6
+}
+
 fn brightest_near(tab: BrowserTab, x: Int, y: Int) -> Int {
   List.filled_by(16, k => brightness_at(tab, x + k * 2, y + k)).max() else 0
 }

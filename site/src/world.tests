@@ -218,6 +218,17 @@ test "the whole colony can cross a stem" {
   expect world.ants.bodies.all(body => river.height(body.at) > 0)
 }
 
+test "drops ring the water once it's raining, and the flecks move all the while" {
+  var world = World.new(1)
+  run(edit world, 1)
+  before = world.surface.flecks[0].at
+  expect world.surface.rings.is_empty()
+
+  world.start_rain()
+  run(edit world, 4)
+  expect world.surface.rings.size > 40 and (world.surface.flecks[0].at - before).length() > 4
+}
+
 test "rain takes a stem away, and drops the ants on it into the water" {
   var world = World.new(3)
   tap(edit world, vec2(0.55, 0.45), :grass)
