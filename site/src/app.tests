@@ -153,7 +153,8 @@ fn glints_in_row(tab: BrowserTab, y: Int, from: Int, to: Int) -> List<Int> {
 
 // A falling drop is a thin line that leans a little, so it glints in rows that are well apart.
 fn drops_across(tab: BrowserTab, y: Int) -> Int {
-  [above, middle, below] = [y - 6, y, y + 6].map(row => glints_in_row(tab, row, 150, 500)) else panic("there are three")
+  [above, middle, below] =
+    [y - 6, y, y + 6].map(row => glints_in_row(tab, row, 150, 500)) else panic("there are three")
   middle.count(x => above.has(x + 1) and below.has(x - 1))
 }
 

@@ -59,11 +59,16 @@ pub fn Colony.new() -> Colony {
   }
 }
 
-pub data Census { hull: Int, riding: Int, swimming: Int, ashore: Int }
+pub type Census {
+  pub readonly hull: Int,
+  pub readonly riding: Int,
+  pub readonly swimming: Int,
+  pub readonly ashore: Int,
+}
+  // No other module can make or adjust one, so this holds of whichever the page shows.
+  claim @hull + @riding + @swimming + @ashore == ant_count
 
 pub fn Colony.census(self) -> Census {
-  claim result.hull + result.riding + result.swimming + result.ashore == ant_count
-
   Census {
     hull: @roles.count(role => role is :hull),
     riding: @roles.count(role => role is :riding(_)),

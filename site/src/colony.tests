@@ -13,6 +13,10 @@ fn with_riders(hosts: [AntId]) -> Colony {
   colony
 }
 
+test "there are 1,200 ants and 72 young" {
+  expect Colony().roles.size == 1200 and Colony().young.size == 72
+}
+
 test "the census counts each role" {
   var colony = with_riders([0, 0, 2])
   expect colony.become(20, :swimming)
