@@ -116,6 +116,21 @@ test "the number keys choose a tool" {
   expect tab.attribute("Stir", "aria-pressed") == "false"
 }
 
+test "2 chooses the grass, Z turns the close-up on and off, and R brings the rain" {
+  set_time_limit(8m)
+  tab = open_world()
+  tab.press("2")
+  expect tab.attribute("Grass", "aria-pressed") == "true"
+  for shown in ["true", "false"] {
+    tab.press("z")
+    expect tab.attribute("Close-up", "aria-pressed") == shown
+  }
+
+  tab.press("r")
+  wait(1s)
+  expect tab.is_visible("The rain raises the water.")
+}
+
 fn brightness_at(tab: BrowserTab, x: Int, y: Int) -> Int {
   color = tab.color_at(css("canvas"), F64(x), F64(y))
   Int(color.r) + color.g + color.b

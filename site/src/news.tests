@@ -1,0 +1,35 @@
+import shading { vec2 }
+import ./hand { Pointer }
+
+test "the headlines tell a voyage in order, and the tally is the colony's as each step begins" {
+  set_time_limit(5m)
+  var world = World.new(2), story = List<Text>()
+  for _ in 0..220 * 60 {
+    census = world.ants.colony.census()
+    world.step()
+    if world.ants.steps % 12 != 1 { continue }  // That's when the page reads the news.
+
+    news = News.of(world)
+    expect news.census == census
+    if not story.has(news.headline) { story.push(news.headline) }
+  }
+
+  expect story == [
+    "Adrift, and reaching for a bank.",
+    "An arm holds! They climb ashore.",
+    "Ashore, in a trembling tower.",
+    "Rain! They gather up their young.",
+    "The tower melts into a raft.",
+    "They ride out the flood.",
+  ]
+}
+
+test "a cut raft is in the news" {
+  var world = World.new(1)
+  for k in 0..100 {
+    uv = vec2(0.53, 0.1 + min(F32(k) / 30, 1) * 0.8)
+    world.step(Pointer { uv, is_pressed: k < 40, tool: :leaf })
+  }
+
+  expect News.of(world).headline == "The raft has parted, and the pieces paddle back."
+}
