@@ -99,6 +99,7 @@ pub fn Ants.end_step(edit self) {
   claim identical(@bodies, old @bodies) and @colony.young == (old @colony).young
 
   for ant in 0..ant_count {
+    // The ants so far have been dealt with, and the rest are as they were.
     invariant @has_parted_before(ant, old @colony)
     invariant every a: AntId {
       was = (old @colony).roles[a]
