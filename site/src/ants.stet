@@ -153,6 +153,7 @@ pub fn Ants.leave_hull(edit self, ant: AntId) -> Bool {
 
   claim result == (is_local and laws.may_leave_hull(old @colony, ant))
   claim if result { @colony.roles[ant] == :swimming } else { identical(self, old self) }
+  claim identical(@bodies, old @bodies)
 
   // Each rider ends on a back that's near enough for it to stay on.
   claim every rider: AntId {
