@@ -1,6 +1,6 @@
 # The Raft Looks for Land
 
-Twelve hundred fire ants drift over a drowned meadow as their own boat, with their young heaped on top. Bright walkers join the edge, while dark ants below pull free and climb up. Arms grow and shrink until one holds a bank, and the colony files ashore into a trembling tower. Then the rain comes back, the tower melts into a raft, and they set off again. Left alone, a voyage takes about three minutes.
+Twelve hundred fire ants drift over a drowned meadow as their own boat, with their young heaped on top. Bright walkers join the edge, while dark ants below pull free and climb up. Arms grow and shrink until one holds a bank, and the colony files ashore into a trembling tower. Then the rain comes back, the tower melts into a raft, and they set off again. Left alone, a voyage usually takes about three minutes.
 
 | Key | Tool | What it does |
 |-|-|-|
@@ -12,40 +12,50 @@ Twelve hundred fire ants drift over a drowned meadow as their own boat, with the
 
 It's written in Stet, and needs a browser that has WebGPU.
 
-    stet run      # serves it at http://127.0.0.1:8080
-    stet prove    # proves the claims
-    stet test     # runs the tests, some of them in Chromium
+    stet run               # serves it at http://127.0.0.1:8080
+    stet prove             # proves the claims
+    stet test --scripts    # runs the tests, some of them in Chromium
 
 ## The rules
-[colony.stet](site/src/colony.stet) records each ant's role, who holds whom, and where each of the young is, all in whole numbers. Other modules can only change that record through its methods. These rules are **proved** of it:
+A spacing is the usual gap between two ants of the hull.
 
-- **Every ant is part of the hull, riding, swimming or ashore,** and the four counts always add up to 1,200. An ant on a stem counts as ashore.
-- **An ant leaves the hull only if the ants that it's holding have room for all its riders.** Those riders then step to ants that it held, and no other ant's role changes. An ant that has one of the young on its back can't leave.
-- Every rider is on an ant of the hull, and none of those bears more than two riders, adult or young. Grips are mutual, and join only ants of the hull. No ant holds more than seven others.
+### Proved
+[colony.stet](site/src/colony.stet) records each ant's role, who holds whom, and where each of the young is, all in whole numbers. These rules are proved of that record:
+
+- **Every ant is part of the hull, riding, swimming or ashore,** and the four counts always add up to 1,200.
+- **An ant leaves the hull only if the ants that it's holding have room for all its riders.** Those riders then step to ants that it held. It lets go of all its grips, and no other grip or role changes. An ant that has one of the young on its back can't leave.
+- Every rider is on an ant of the hull, and none of those bears more than two riders, adult or young. Grips are mutual, and join only ants of the hull. No ant holds more than seven others. Taking hold or letting go changes just that one grip, and lifting or laying down the young changes none.
 - **Young move only when an adult carries them.** Each of the 72 stays on the same back, or the same spot of ground, until an adult picks it up. It then stays in those jaws until that adult lays it down. An adult carries one at a time, and reaches only its own back, the one that it's riding, or the ground if it's ashore. A swimmer never lets go. Young on deck do drift with the raft.
 
-One rule about positions is **proved** too, of the step in [world.stet](site/src/world.stet). A spacing is the usual gap between two ants of the hull.
+They hold all through a step of the world. Other modules can only change the record through its methods, and the compiler refuses a step that copies it or makes another. [laws.stet](site/src/laws.stet) has the rules for leaving the hull and for moving the young, which every method has to keep, including any that's added later. Only a plain function that's added to colony.stet itself could get round those two.
 
-- **An ant is only held or borne by ants that are near it, whatever the viewer does.** After every step, ants that hold each other are under 5 spacings apart, and so are a rider and the back that bears it. That's because each step ends by parting any that have been pulled 4 apart, and such a rider falls in the water. That the rest keep their hold is only tested.
+These rules about positions are proved too, in [ants.stet](site/src/ants.stet) and [world.stet](site/src/world.stet):
 
-The proofs don't cover the rest of the motion, or the drawing. These are **only tested**:
+- **An ant is only held or borne by ants that are near it, whatever the viewer does.** After every step, ants that hold each other are under 5 spacings apart, and so are a rider and the back that bears it.
+- That's because each step ends by parting any that have been pulled 4 apart, and such a rider falls in the water. That ending keeps every other grip and rider, and moves no ant. What the rest of a step lets go of is only tested.
+- An ant stays in the hull while one of its riders is 4 spacings from an ant that it holds, so riders are only handed to backs that they can reach.
 
+The proofs stop there. They don't say that the ants ever choose to do anything, or that a step always ends and never panics. Nor do they cover the rest of the motion, or the drawing.
+
+### Only tested
+- **No rider is dropped.** When an ant leaves the hull, its riders are still out of the water at the end of that step, unless the leaf has struck them or they've stepped off for the bank.
 - **The hull stays a sheet.** More than 15 of its ants never stay within one spacing of one ant for longer than a second, through dragged stems, ten minutes of rain, or random gestures with any tool. Crowded ants push each other apart, and one that's badly squeezed climbs on deck if it may leave the hull. Two seconds after a stem is dragged through it, the hull covers at least two thirds as much water for each ant as before.
+- **A drag through the raft takes at most three times the work of a calm raft.** [test/work.stet](test/work.stet) counts the work of each of the eight seconds after the press, for ten drags. The worst is about 1.25 times. That leaves out the drawing.
 - **The young never jump:** none moves as much as 3 spacings in a step. So an ant ashore walks to one before lifting it, and neither a stem nor stirred water goes faster than 40 spacings a second. None is left lying under the flood.
-- A stem that's drawn away at 3 spacings a second keeps its hold and tows the raft, even by an arm. Above 15 a second, it slips free.
-- Arms grow and shrink, a cut raft joins up again, and a stem on any side is caught. The whole colony reaches a tower, even after a drag, a flick or a spell of random meddling.
-- The picture shows the raft, its riders, arms and young, the tower and its shadow, the stem, the leaf, rings, the meadow and the rising water. The tally and some of the headlines are read back.
+- A stem that's drawn away at 3 spacings a second keeps its hold and tows the raft, even by an arm. Above 15 a second, it slips free. An ant on a stem counts as ashore.
+- Arms grow and shrink, a cut raft joins up again, and a stem on any side is caught.
+- **The whole colony reaches a tower,** on each of 16 voyages with no help, and also after a flood, a drag, a flick or a spell of random meddling. An arm finds a bank by luck, so there's no limit on how long that may take. Of 400 voyages that were run by hand, half were ashore within 114 seconds, nine in ten within 174, and all within 335.
+- The tower sways and shivers at its top and stands still at its foot. Raindrops ring the water, and flecks follow the current.
+- The picture shows the raft, its riders, arms and young, the swaying tower and its shadow, the stem, the leaf, rings, raindrops, flecks, the meadow and the rising water. The tally and most of the headlines are read back.
 
-The work of a step was measured by hand, with `stet eval --cost`. During and after a drag through the raft, it was at most about 1.25 times that of a calm raft.
-
-The raindrops, the floating flecks and the tower's sway have only been looked at. It has only been run on a software GPU, so its frame rate on a real one hasn't been measured.
+It has only been run on a software GPU, so its frame rate on a real one hasn't been measured.
 
 ## The code
 It's all in site/src. Start with world.stet, which moves everything, and scene.stet, which draws it. The ants move on the CPU. There are no images, since each shape is cut out of a quad by its shader.
 
 | Part | Modules |
 |-|-|
-| The rules | colony, grips |
+| The rules | colony, grips, laws |
 | The ants' bodies, and finding their way | ants, crowd, trail |
 | Afloat | raft, which ties together hull, deck, treadmill, arms, brood, swimmers and moorings, and launch for the first raft |
 | Ashore | shore, chores, tower |
