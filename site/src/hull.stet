@@ -1,5 +1,4 @@
 // How the hull moves. Each grip is a spring, so the raft bends in the current, and can tear.
-import shading { Vec2 }
 import ./ants { Ants, step_seconds }
 import ./grips { AntId, ant_count }
 

@@ -1,4 +1,4 @@
-import shading { vec2 }
+import shading { Vec2, vec2 }
 import ./launch
 
 fn run(edit ants: Ants, steps: Int, water: fn(Vec2) -> Vec2) {
