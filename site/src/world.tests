@@ -130,6 +130,14 @@ test "the leaf cuts the raft in two and spills riders, and they all find each ot
   expect strays(world) < 10 and world.ants.census.swimming == 0
 }
 
+test "choosing the leaf in the middle of a drag doesn't cut from where the leaf was last used" {
+  var world = World.new(1)
+  tap(edit world, vec2(0.2, 0.5), :leaf)
+  sweep(edit world, vec2(0.8, 0.5), vec2(0.8, 0.5), tool: :stir)
+  sweep(edit world, vec2(0.81, 0.5), vec2(0.85, 0.5), tool: :leaf)
+  expect world.ants.census.swimming == 0
+}
+
 // Runs until `is_done`, and fails if that takes longer than it should.
 fn run_until(edit world: World, seconds: Int, is_done: fn(World) -> Bool) {
   deadline = world.time + F64(seconds)
