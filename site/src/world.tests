@@ -103,6 +103,9 @@ fn sweep(edit world: World, from: Vec2, to: Vec2, tool: Tool = :stir, is_pressed
   }
 }
 
+// Works the tools for a step while everything else stands still.
+pub fn handle(edit world: World, pointer: Pointer) { world.obey(pointer) }
+
 pub fn center_of(world: World) -> Vec2 { world.ants.hull_center() else panic("there's a hull") }
 
 test "stirring carries the raft along, and moving without pressing doesn't" {

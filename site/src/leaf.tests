@@ -1,0 +1,45 @@
+import random { Rng }
+import ./hand { Pointer, Tool }
+import ./world { World, handle }
+
+// A straight line across the window.
+data Line { from: Vec2, to: Vec2 }
+
+fn any_place(edit rng: Rng) -> Vec2 {
+  (x, y) = rng.float32_pair()
+  vec2(x, y)
+}
+
+fn Line.draw(self, edit world: World, steps: Int, pointer: Pointer) {
+  for k in 1..=steps {
+    handle(edit world, Pointer { ..pointer, uv: @from.mix(@to, F32(k) / F32(steps)) })
+  }
+}
+
+// The distance is in spacings.
+fn Line.distance_to(self, world: World, ant: AntId) -> F32 {
+  view = world.camera.view()
+  away = world.ants.bodies[ant].at - view.top_left - @from * view.size
+  way = (@to - @from) * view.size
+  (away - way * saturate(away.dot(way) / max(way.length_squared(), 0.0001))).length()
+}
+
+// The leaf's tip is 3 spacings ahead of the pointer, and it strikes 2 to each side.
+test "no ant is struck unless the pointer was dragged past it" (seed: u16) {
+  set_time_limit(5m)
+  var rng = random.new(seed)
+  var world = World.new(1), at = any_place(edit rng), drags = List<Line>()
+  for _ in 0..4 {
+    line = Line { from: at, to: any_place(edit rng) }
+    tool = Tool.all[rng.below(Tool.all.size)]
+    pointer = Pointer { uv: line.to, is_pressed: rng.chance(0.7), tool }
+    line.draw(edit world, 10, pointer)
+    for _ in 0..20 { handle(edit world, pointer) }  // Without a pause, the hand rounds the corner.
+    if pointer.is_pressed { drags.push(line) }
+    at = line.to
+  }
+
+  for ant, body in world.ants.bodies {
+    if body.daze > 0 { expect drags.any(drag => drag.distance_to(world, ant) < 3.7) }
+  }
+}
