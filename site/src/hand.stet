@@ -8,23 +8,26 @@ pub type Tool = stir | grass | leaf
 pub data Pointer { uv: Vec2 = Vec2.zero(), is_pressed: Bool = false, tool: Tool = :stir }
 
 // The hand follows the pointer smoothly. Its velocity leaves out the camera's own, so a hand that's
-// held still stirs nothing.
+// held still stirs nothing. It keeps the tool that it was pressed with until it's lifted.
 pub type Hand {
   pub readonly at: Vec2 = Vec2.zero(),
   pub readonly velocity: Vec2 = Vec2.zero(),
   pub readonly is_pressed: Bool = false,
   pub readonly has_just_pressed: Bool = false,
+  tool: Tool = :stir,
   uv: Vec2 = Vec2.zero(),
 }
 
 pub fn Hand.new() -> Hand { Hand {} }
+
+pub fn Hand.is_using(self, tool: Tool) -> Bool { @is_pressed and @tool == tool }
 
 pub fn Hand.follow(edit self, pointer: Pointer, view: Camera2d) {
   @has_just_pressed = pointer.is_pressed and not @is_pressed
   @is_pressed = pointer.is_pressed
 
   // A finger that lands somewhere new hasn't swept through the water on its way there.
-  if @has_just_pressed { @uv = pointer.uv }
+  if @has_just_pressed { (@uv, @tool) = (pointer.uv, pointer.tool) }
 
   move = (pointer.uv - @uv) * 0.3
   @uv += move

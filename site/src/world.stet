@@ -76,8 +76,8 @@ pub fn World.step(edit self, pointer: Pointer = Pointer {}) {
 
 fn World.obey(edit self, pointer: Pointer) {
   @hand.follow(pointer, @camera.view())
-  @leaf.step(@hand, @hand.is_pressed and pointer.tool == :leaf, edit @ants, edit @flow)
-  @handle_stems(@hand.is_pressed and pointer.tool == :grass)
+  @leaf.step(@hand, @hand.is_using(:leaf), edit @ants, edit @flow)
+  @handle_stems(@hand.is_using(:grass))
   if not @hand.is_pressed { return }
   if @hand.has_just_pressed { @surface.splash(@hand.at, 11) }
   @shore.jostle(@hand.at)
@@ -85,7 +85,7 @@ fn World.obey(edit self, pointer: Pointer) {
   speed = @hand.velocity.length()
   if speed < 3 or @ants.steps % 4 != 0 { return }
   @surface.splash(@hand.at, 5 + min(speed, 100) / 20)
-  if pointer.tool == :stir { @flow.stir(@hand.at, @hand.velocity * (9 / (speed + 45))) }
+  if @hand.is_using(:stir) { @flow.stir(@hand.at, @hand.velocity * (9 / (speed + 45))) }
 }
 
 fn World.handle_stems(edit self, is_held: Bool) {
