@@ -133,6 +133,29 @@ test "the leaf cuts the raft in two and spills riders, and they all find each ot
   expect strays(world) < 10 and world.ants.census.swimming == 0
 }
 
+test "a quick swipe of the leaf cuts right across the raft" {
+  var world = World.new(1)
+  for k in 0..=6 {
+    uv = vec2(0.53, 0.15).mix(vec2(0.53, 0.8), F32(k) / 6)
+    watched_step(edit world, Pointer { uv, is_pressed: true, tool: :leaf })
+  }
+
+  run(edit world, 1)
+  expect strays(world) > 150
+}
+
+test "a leaf that's drawn slowly through a close-up spills riders" {
+  var world = World.new(1)
+  world.set_view(1.6, true)
+  run(edit world, 1)
+  for k in 0..360 {
+    uv = vec2(0.53, F32(k) / 720)
+    watched_step(edit world, Pointer { uv, is_pressed: true, tool: :leaf })
+  }
+
+  expect world.ants.census.swimming > 10
+}
+
 test "choosing the leaf in the middle of a drag doesn't cut from where the leaf was last used" {
   var world = World.new(1)
   tap(edit world, vec2(0.2, 0.5), :leaf)
