@@ -43,3 +43,22 @@ test "no ant is struck unless the pointer was dragged past it" (seed: u16) {
     if body.daze > 0 { expect drags.any(drag => drag.distance_to(world, ant) < 3.7) }
   }
 }
+
+test "the leaf strikes every ant on its way, at any speed, even if it's lifted at once" (
+  seed: u16,
+) {
+  set_time_limit(5m)
+  var rng = random.new(seed)
+  var world = World.new(1)
+  line = Line { from: any_place(edit rng), to: any_place(edit rng) }
+  spacings_a_second = F32(1 << rng.below(13))
+  seconds = ((line.to - line.from) * world.camera.view().size).length() / spacings_a_second
+  pointer = Pointer { uv: line.from, is_pressed: true, tool: :leaf }
+  handle(edit world, pointer)
+  line.draw(edit world, (seconds * 60).ceil().to_int_clamped(), pointer)
+  handle(edit world, Pointer {})
+
+  for ant, body in world.ants.bodies {
+    if line.distance_to(world, ant) < 0.9 { expect body.daze > 0 }
+  }
+}
