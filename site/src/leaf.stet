@@ -10,6 +10,9 @@ import ./water { Moment, shadow_fall }
 
 const half_length: F32 = 7
 
+// The hand eases to a stop, and below this speed it counts as still.
+const resting_speed: F32 = 0.1
+
 // `dip` goes from 0 to 1 as it's lowered into the water.
 pub data Leaf { at: Vec2 = Vec2.zero(), facing: Vec2 = Vec2 { x: 0.6, y: -0.8 }, dip: F32 = 0 }
 
@@ -20,7 +23,7 @@ pub fn Leaf.step(edit self, hand: Hand, is_held: Bool, edit ants: Ants, edit flo
 
   from = if hand.has_just_pressed { hand.at } else { @at }
   @at = hand.at
-  if hand.velocity.length() < 3 { return }
+  if hand.velocity.length() < resting_speed { return }
 
   heading = hand.velocity.normalize_or_zero()
   @facing = @facing.mix(heading, 0.35).normalize_or_zero()
