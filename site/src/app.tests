@@ -108,6 +108,48 @@ test "the leaf shows under the pointer, and opens a channel through the raft" {
   expect tally(tab)[2] > 10 and tally(tab)[4] == 1200
 }
 
+test "two fingers on opposite sides of the raft don't cut it" {
+  set_time_limit(8m)
+  tab = open_world()
+  tab.click("Leaf")
+  for finger in 1..=2 {
+    tab.finger_down(css("canvas"), F64(finger * 420 - 220), 250.0, finger: finger)
+    wait(500ms)
+  }
+
+  tab.finger_move(css("canvas"), 190.0, 250.0, finger: 1)
+  wait(500ms)
+  expect tally(tab)[2] == 0
+}
+
+// On a slow machine, a good deal can happen between two frames.
+test "between two frames, a whole swipe cuts the raft, but lifting the leaf over it doesn't" {
+  set_time_limit(8m)
+  tab = open_world()
+  tab.click("Leaf")
+  is_lifted = each(true, false)
+  tab.point_at(css("canvas"), 200.0, 250.0)
+  tab.pointer_down()
+  if is_lifted {
+    wait(300ms)
+    tab.pointer_up()
+  }
+
+  tab.point_at(css("canvas"), 620.0, 250.0)
+  if is_lifted { tab.pointer_down() } else { tab.pointer_up() }
+  wait(500ms)
+  expect if is_lifted { tally(tab)[2] == 0 } else { tally(tab)[2] > 10 }
+}
+
+test "a right click is left to the browser, and offers no stem" {
+  set_time_limit(8m)
+  tab = open_world()
+  tab.click("Grass")
+  tab.right_click(css("canvas"))
+  wait(2s)
+  expect tab.is_visible("Adrift, and reaching for a bank.")
+}
+
 test "the number keys choose a tool" {
   tab = open_tab("/")
   expect tab.attribute("Stir", "aria-pressed") == "true"
