@@ -2,14 +2,15 @@
 import browser
 import gpu
 import graphics
-import shading { vec2 }
+import shading { Vec2, vec2 }
 import widgets/shortcuts
 import widgets/tooltips { Tooltips }
 import ./ants { step_seconds }
-import ./hand { Pointer, Tool }
+import ./hand { Tool }
 import ./news { News }
 import ./panels { Tally, Toolbar }
 import ./scene
+import ./strokes { Strokes }
 import ./world { World }
 
 // Water is costly to shade, so a very large screen gets fewer pixels than it has.
@@ -19,8 +20,7 @@ var screen: HTMLCanvasElement? = none
 var has_gpu: Bool? = none
 var tool = Tool.stir
 var is_close_up = false
-var pointer = Pointer {}
-var was_pressed = false
+var strokes = Strokes()
 var wants_rain = false
 var news: News? = none
 
@@ -44,10 +44,8 @@ fn obey(order: Order) {
   }
 }
 
-fn follow(event: PointerEvent, is_pressed: Bool) {
-  uv = vec2(F32(event.x / max(event.width, 1.0)), F32(event.y / max(event.height, 1.0)))
-  @pointer = Pointer { uv, is_pressed, tool: @tool }
-  if is_pressed { @was_pressed = true }
+fn uv_of(event: PointerEvent) -> Vec2 {
+  vec2(F32(event.x / max(event.width, 1.0)), F32(event.y / max(event.height, 1.0)))
 }
 
 // A browser may take its GPU away, as after a long sleep, and then have none for a while.
@@ -82,9 +80,7 @@ task play {
     world.set_view(F32(canvas.width) / F32(max(canvas.height, 1)), @is_close_up)
     if replace(edit @wants_rain, false) { world.start_rain() }
     while unspent >= step_seconds {
-      // A tap can begin and end between two steps, and still has to count.
-      world.step(Pointer { ..@pointer, is_pressed: @pointer.is_pressed or @was_pressed })
-      @was_pressed = false
+      world.step(@strokes.next())
       if world.ants.steps % 12 == 1 { @news = News.of(world) }
       unspent -= step_seconds
     }
@@ -99,10 +95,10 @@ view Page() {
       role="img"
       aria-label="A raft of fire ants drifts down a flooded meadow, seen from above."
       on.mount={@screen = element}
-      on.pointerdown={follow(event, true)}
-      on.pointermove={follow(event, @pointer.is_pressed)}
-      on.pointerup={follow(event, false)}
-      on.pointercancel={follow(event, false)}
+      on.pointerdown={@strokes.press(event.id, uv_of(event), @tool)}
+      on.pointermove={@strokes.move(event.id, uv_of(event))}
+      on.pointerup={@strokes.lift(event.id)}
+      on.pointercancel={@strokes.lift(event.id)}
     ></canvas>
     <header>
       <hgroup>
