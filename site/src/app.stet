@@ -48,6 +48,11 @@ fn uv_of(event: PointerEvent) -> Vec2 {
   vec2(F32(event.x / max(event.width, 1.0)), F32(event.y / max(event.height, 1.0)))
 }
 
+// The world waits while there's no GPU, and strokes mustn't pile up for it.
+fn press(id: Int, uv: Vec2) {
+  if @has_gpu == true { @strokes.press(id, uv, @tool) }
+}
+
 // A browser may take its GPU away, as after a long sleep, and then have none for a while.
 task find_gpu {
   loop {
@@ -95,7 +100,7 @@ view Page() {
       role="img"
       aria-label="A raft of fire ants drifts down a flooded meadow, seen from above."
       on.mount={@screen = element}
-      on.pointerdown={@strokes.press(event.id, uv_of(event), @tool)}
+      on.pointerdown={if event.button == 0 { press(event.id, uv_of(event)) }}
       on.pointermove={@strokes.move(event.id, uv_of(event))}
       on.pointerup={@strokes.lift(event.id)}
       on.pointercancel={@strokes.lift(event.id)}
