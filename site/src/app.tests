@@ -173,6 +173,15 @@ test "2 chooses the grass, Z turns the close-up on and off, and R brings the rai
   expect tab.is_visible("The rain raises the water.")
 }
 
+test "holding Z down changes the close-up once" {
+  tab = open_tab("/")
+  tab.key_down("z")
+  for _ in 0..3 {
+    tab.key_repeat("z")
+    expect tab.attribute("Close-up", "aria-pressed") == "true"
+  }
+}
+
 fn brightness_at(tab: BrowserTab, x: Int, y: Int) -> Int {
   color = tab.color_at(css("canvas"), F64(x), F64(y))
   Int(color.r) + color.g + color.b
