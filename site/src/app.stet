@@ -44,6 +44,10 @@ fn obey(order: Order) {
   }
 }
 
+fn hear_key(event: KeyEvent) {
+  if @keys.press(event, commands) is some(order) and not event.repeat { obey(order) }
+}
+
 fn uv_of(event: PointerEvent) -> Vec2 {
   vec2(F32(event.x / max(event.width, 1.0)), F32(event.y / max(event.height, 1.0)))
 }
@@ -95,7 +99,7 @@ task play {
 }
 
 view Page() {
-  <main class="dark" on.keydown={if @keys.press(event, commands) is some(order) { obey(order) }}>
+  <main class="dark" on.keydown={hear_key(event)}>
     <canvas
       role="img"
       aria-label="A raft of fire ants drifts down a flooded meadow, seen from above."
