@@ -182,6 +182,23 @@ test "holding Z down changes the close-up once" {
   }
 }
 
+test "the raft can be cut from the keyboard" {
+  set_time_limit(8m)
+  tab = open_world()
+  tab.focus("Leaf")
+  tab.press("space")
+  for _ in 0..10 { tab.press("up") }
+  wait(500ms)
+  expect tally(tab)[2] == 0
+
+  tab.key_down("space")
+  tab.key_down("down")
+  for _ in 0..20 { tab.key_repeat("down") }
+  tab.key_up("space")
+  wait(1s)
+  expect tab.is_visible("The raft has parted, and the pieces paddle back.")
+}
+
 fn brightness_at(tab: BrowserTab, x: Int, y: Int) -> Int {
   color = tab.color_at(css("canvas"), F64(x), F64(y))
   Int(color.r) + color.g + color.b
