@@ -199,6 +199,30 @@ test "the raft can be cut from the keyboard" {
   expect tab.is_visible("The raft has parted, and the pieces paddle back.")
 }
 
+test "every tool does its job from the keyboard" {
+  set_time_limit(8m)
+  tab = open_world()
+  choice = each(Tool.all)
+  tab.press("{Int(choice) + 1}")
+  for _ in 0..3 { tab.press("right") }
+  for _ in 0..6 {
+    for _ in 0..6 { tab.press("left") }
+    tab.key_down("space")
+    for _ in 0..6 {
+      tab.press("right")
+      wait(70ms)
+    }
+
+    tab.key_up("space")
+  }
+
+  expect becomes_true(5s, () => match choice {
+    :stir => tab.is_visible("An arm holds! They climb ashore.")  // It's been swept to the bank.
+    :grass => tab.is_visible("They've caught your stem!")
+    :leaf => tally(tab)[2] > 10
+  })
+}
+
 fn brightness_at(tab: BrowserTab, x: Int, y: Int) -> Int {
   color = tab.color_at(css("canvas"), F64(x), F64(y))
   Int(color.r) + color.g + color.b
