@@ -7,6 +7,7 @@ Twelve hundred fire ants drift over a drowned meadow as their own boat, with the
 | 1 | Stir | Drag through the water to push the raft, spin it or tear it from its hold. |
 | 2 | Grass | Touch the water to bend a stem down from the bank. An arm reaches for it, and the colony crosses. Drag gently to tow them. A stem that's dragged fast lags behind the pointer, and slips from their hold. |
 | 3 | Leaf | Cut the raft and spill its riders, or knock ants off the tower. They find each other again. |
+| Arrows, Space | | Aim the tool with the arrows, and hold Space to press. |
 | R | Rain | Bring the flood now. |
 | Z | Close-up | Look at the ants one by one. |
 

@@ -37,6 +37,10 @@ hgroup p { margin: 0; font-size: 0.85rem; color: #ffd9a0; }
 
 .tools button:disabled { opacity: 0.45; }
 
+/* The aim shows that the water has the focus. */
+canvas:focus-visible { outline: none; }
+.aim { position: fixed; width: 1.5rem; height: 1.5rem; translate: -50% -50%; border: 2px solid var(--cream); border-radius: 50%; box-shadow: 0 0 0 2px var(--glass), inset 0 0 0 2px var(--glass); pointer-events: none; }
+
 .alert { position: fixed; top: 45%; left: 50%; translate: -50%; }
 
 @media (max-width: 44rem) {

@@ -2,13 +2,13 @@
 import browser
 import gpu
 import graphics
-import shading { Vec2, vec2 }
+import shading { Vec2, saturate, vec2 }
 import widgets/shortcuts
 import widgets/tooltips { Tooltips }
 import ./ants { step_seconds }
 import ./hand { Tool }
 import ./news { News }
-import ./panels { Tally, Toolbar }
+import ./panels { Aim, Tally, Toolbar }
 import ./scene
 import ./strokes { Strokes }
 import ./world { World }
@@ -16,11 +16,19 @@ import ./world { World }
 // Water is costly to shade, so a very large screen gets fewer pixels than it has.
 const most_pixels = 2_600_000
 
+// The keyboard is one more pointer, with an id that the browser gives to no mouse or finger.
+const keyboard = -1
+
+// An arrow key moves the aim this much of the way across the window.
+const aim_step: F32 = 0.03
+
 var screen: HTMLCanvasElement? = none
 var has_gpu: Bool? = none
 var tool = Tool.stir
 var is_close_up = false
 var strokes = Strokes()
+var aim: Vec2 = vec2(0.5, 0.5)
+var shows_aim = false
 var wants_rain = false
 var news: News? = none
 
@@ -46,6 +54,22 @@ fn obey(order: Order) {
 
 fn hear_key(event: KeyEvent) {
   if @keys.press(event, commands) is some(order) and not event.repeat { obey(order) }
+  if event.ctrl or event.alt or event.meta { return }
+
+  way = way_of(event.key) else return
+  event.prevent_default()
+  @aim = (@aim + way * aim_step).map(saturate)
+  @shows_aim = true
+  @strokes.move(keyboard, @aim)
+  Window.focus("water")  // Or else Space would press whichever button has the focus.
+}
+
+table way_of(key: Str) -> Vec2? {
+  "ArrowLeft"  => vec2(-1, 0)
+  "ArrowRight" => vec2(1, 0)
+  "ArrowUp"    => vec2(0, -1)
+  "ArrowDown"  => vec2(0, 1)
+  else         => none
 }
 
 fn uv_of(event: PointerEvent) -> Vec2 {
@@ -101,14 +125,32 @@ task play {
 view Page() {
   <main class="dark" on.keydown={hear_key(event)}>
     <canvas
-      role="img"
+      id="water"
+      role="application"
+      tabindex="0"
       aria-label="A raft of fire ants drifts down a flooded meadow, seen from above."
       on.mount={@screen = element}
-      on.pointerdown={if event.button == 0 { press(event.id, uv_of(event)) }}
+      on.pointerdown={
+        @shows_aim = false
+        if event.button == 0 { press(event.id, uv_of(event)) }
+      }
       on.pointermove={@strokes.move(event.id, uv_of(event))}
       on.pointerup={@strokes.lift(event.id)}
       on.pointercancel={@strokes.lift(event.id)}
+      on.keydown.space.prevent={
+        @shows_aim = true
+        if not event.repeat { press(keyboard, @aim) }
+      }
+      on.keyup={
+        if event.key == "Tab" { @shows_aim = true }
+        if event.key == " " { @strokes.lift(keyboard) }
+      }
+      on.blur={
+        @shows_aim = false
+        @strokes.lift(keyboard)
+      }
     ></canvas>
+    if @shows_aim { <Aim uv={@aim}/> }
     <header>
       <hgroup>
         <h1>"The Raft Looks for Land"</h1><p role="status">{@news?.headline else ""}</p>
@@ -118,6 +160,7 @@ view Page() {
     <Toolbar
       tool={edit @tool}
       is_close_up={edit @is_close_up}
+      shows_keys={@shows_aim}
       is_raining={@news?.is_raining == true}
       on.rain={obey(:rain)}
     />

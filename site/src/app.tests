@@ -223,6 +223,25 @@ test "every tool does its job from the keyboard" {
   })
 }
 
+test "a ring shows the keyboard's aim, which stays in the window, and lifts when the focus leaves" {
+  set_time_limit(8m)
+  tab = open_world()
+  tab.press("3")
+  expect not tab.is_visible(css(".aim"))
+  tab.press("tab")
+  expect tab.has_text(css(".hint"), "Aim with the arrow keys, and hold Space to press.")
+  for _ in 0..20 { tab.press("up") }
+  ring = tab.bounding_box(css(".aim"))
+  expect (ring.x + ring.width / 2.0, ring.y + ring.height / 2.0) == (400.0, 0.0)
+
+  tab.key_down("space")
+  tab.focus("Leaf")
+  expect not tab.is_visible(css(".aim"))
+  for _ in 0..30 { tab.press("down") }
+  wait(500ms)
+  expect tally(tab)[2] == 0
+}
+
 fn brightness_at(tab: BrowserTab, x: Int, y: Int) -> Int {
   color = tab.color_at(css("canvas"), F64(x), F64(y))
   Int(color.r) + color.g + color.b

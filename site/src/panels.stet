@@ -1,5 +1,6 @@
 // The words and buttons that lie over the picture.
 import icons { Icon }
+import shading { Vec2 }
 import ./colony { Census }
 import ./hand { Tool }
 
@@ -15,6 +16,11 @@ pub view Tally(census: Census) {
 
 view Count(label: Str, count: Int) {
   <div class.zero={count == 0}><dt>{label}</dt><dd>{count.with_commas()}</dd></div>
+}
+
+// A ring that shows where the keyboard will press.
+pub view Aim(uv: Vec2) {
+  <div class="aim" style.left="{F64(uv.x) * 100}%" style.top="{F64(uv.y) * 100}%"></div>
 }
 
 table label_of(tool: Tool) -> Str {
@@ -37,12 +43,12 @@ fn icon_of(tool: Tool) -> icons.Drawing {
   }
 }
 
-pub view Toolbar(edit tool: Tool, edit is_close_up: Bool, is_raining: Bool, on.rain) {
+pub view Toolbar(edit tool: Tool, edit is_close_up: Bool, shows_keys: Bool, is_raining: Bool, on.rain) {
   var shows_hint = true
 
   // A hint is only needed for a while, and would hide the foot of the tower.
   task fade_hint {
-    restart on @tool
+    restart on @tool, shows_keys
 
     @shows_hint = true
     await sleep(12s)
@@ -50,7 +56,10 @@ pub view Toolbar(edit tool: Tool, edit is_close_up: Bool, is_raining: Bool, on.r
   }
 
   <footer>
-    <p class="hint" class.faded={not @shows_hint}>{hint_for(@tool)}</p>
+    <p class="hint" class.faded={not @shows_hint}>
+      {hint_for(@tool)}
+      if shows_keys { " Aim with the arrow keys, and hold Space to press." }
+    </p>
     <div class="tools" role="group" aria-label="Tools">
       for k, choice in Tool.all key k {
         <button
