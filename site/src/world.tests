@@ -203,6 +203,13 @@ test "left alone, voyage after voyage ends with every ant and all the young on l
   expect world.shore.tower is not none and not world.weather.is_raining()
 }
 
+test "nobody falls in while the colony climbs a steep bank" {
+  set_time_limit(5m)
+  var world = World.new(1)
+  run_until(edit world, 180, now => now.ants.census.swimming > 0 or now.ants.census.ashore > 600)
+  expect world.ants.census.swimming == 0
+}
+
 fn finds_a_bank(seed: Int, seconds: F64) -> Bool {
   var world = World.new(seed)
   while not world.raft.is_moored() and world.time < seconds { world.step() }
