@@ -24,13 +24,10 @@ pub fn watched_step(edit world: World, pointer: Pointer = Pointer {}) {
   expect_no_rider_is_dropped(roles, world)
 }
 
-// When an ant leaves the hull, its riders stay out of the water, unless the leaf has struck them,
-// or they've stepped off for the bank and found themselves out of their depth.
+// A rider stays out of the water unless the leaf has struck it.
 fn expect_no_rider_is_dropped(before: [Role], world: World) {
   for ant, role in world.ants.colony.roles {
-    if role is :swimming and before[ant] is :riding(host) and not world.ants.is_hull(host) {
-      expect world.ants.bodies[ant].daze > 0 or world.raft.moorings.way_ashore.steps[host] <= 1
-    }
+    if role is :swimming and before[ant] is :riding(_) { expect world.ants.bodies[ant].daze > 0 }
   }
 }
 
