@@ -28,6 +28,7 @@ pub fn Shore.receive(
 ) {
   if not ants.colony.become(ant, :ashore) { return }
   @chores[ant] = if stem is some(id) { :crossing(id, 1) } else { :marching }
+  if stem is none { ants.bodies[ant].hop_to(landing) }
   ants.bodies[ant].arm = none
   if @tower is none { @tower = Tower.near(landing, level) }
 }
