@@ -142,6 +142,21 @@ spec fn Ants.has_parted_before(self, next: Int, before: Colony) -> Bool {
   }
 }
 
+// As well as for the colony's own reasons, a ride is refused on a back that's too far to stay on.
+pub fn Ants.become(edit self, ant: AntId, role: Role) -> Bool {
+  spec can_board = if role is :riding(host) {
+    (old self).are_in_reach(ant, host) and (old @colony).room(host) > 0
+  }
+
+  claim result == ((old @colony).roles[ant] != :hull and can_board)
+  claim if result { @colony.roles == (old @colony).roles.with_item_at(ant, role) }
+  claim if not result { identical(self, old self) }
+  claim identical(@bodies, old @bodies)
+
+  if role is :riding(host) and not @can_reach(ant, host) { return false }
+  @colony.become(ant, role)
+}
+
 // The colony's rule counts each grip as support, however far it's been stretched. So an ant also
 // stays while one of its riders couldn't reach a back that it might be handed to.
 pub fn Ants.leave_hull(edit self, ant: AntId) -> Bool {

@@ -49,6 +49,9 @@ pub fn World.step(edit self, pointer: Pointer = Pointer {}) {
   // So an ant's riders can always reach the backs that it leaves them to.
   claim never uses Colony.leave_hull except [Ants.leave_hull]
 
+  // So no ant steps to a back that it can't reach.
+  claim never uses Colony.become except [Ants.become, Ants.leave_hull, Ants.end_step]
+
   // Whatever the viewer does, an ant is only held or borne by ants that are near it.
   claim every a: AntId, b: AntId {
     if @ants.colony.grips.holds(a, b) { @ants.are_near(a, b) }
