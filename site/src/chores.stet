@@ -53,7 +53,7 @@ pub fn carry_on(
 
 // An ant that's knocked down rolls to a stop, and starts again from wherever that is.
 fn tumble(edit ants: Ants, ant: AntId, chore: Chore) -> Chore {
-  if chore is :crossing(..) { _ = ants.colony.become(ant, :swimming) }
+  if chore is :crossing(..) { _ = ants.become(ant, :swimming) }
 
   edit body = ants.bodies[ant]
   body.at += body.velocity * step_seconds
@@ -70,7 +70,7 @@ fn sinking_speed(tower: Tower, weather: Weather) -> F32 {
 // Ants weave along a stem, and fall in if it's taken from under them.
 fn cross(edit ants: Ants, ant: AntId, stems: Stems, id: Int, along: F32) -> Chore {
   blade = stems.find(id)?.blade() else {
-    _ = ants.colony.become(ant, :swimming)
+    _ = ants.become(ant, :swimming)
     return :marching
   }
 
@@ -96,7 +96,7 @@ fn march(edit ants: Ants, ant: AntId, tower: Tower, weather: Weather) -> Chore {
   wading_depth: F32 = if weather.is_raining() { 0.5 } else { 2.5 }
   is_out_of_depth = river.height(ants.bodies[ant].at) < weather.level - wading_depth
   if is_out_of_depth and may_swim(ants, ant) {
-    _ = ants.colony.become(ant, :swimming)
+    _ = ants.become(ant, :swimming)
     return :marching
   }
 

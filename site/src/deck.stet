@@ -61,7 +61,7 @@ fn step_toward(edit ants: Ants, ant: AntId, host: AntId, heading: Vec2) -> Bool 
     if score > best_score and ants.colony.room(other) > 0 { (best, best_score) = (other, score) }
   }
 
-  best is some(next) and ants.colony.become(ant, :riding(next))
+  best is some(next) and ants.become(ant, :riding(next))
 }
 
 // Steps to a back that's nearer to the trail's source, or sideways if those are full.
@@ -75,7 +75,7 @@ pub fn follow(edit ants: Ants, ant: AntId, host: AntId, trail: Trail) {
     if score > best_score { (best, best_score) = (other, score) }
   }
 
-  if best is some(next) { _ = ants.colony.become(ant, :riding(next)) }
+  if best is some(next) { _ = ants.become(ant, :riding(next)) }
 }
 
 // A rider steps off the edge and becomes hull, if there's open water ahead.

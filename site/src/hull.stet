@@ -111,7 +111,7 @@ pub fn take_hold(edit ants: Ants, ant: AntId) {
 
 // An ant that isn't in the hull becomes part of it where it is.
 pub fn join(edit ants: Ants, ant: AntId) {
-  if not ants.colony.become(ant, :hull) { return }
+  if not ants.become(ant, :hull) { return }
   take_hold(edit ants, ant)
   ants.hull.add(ant, ants.bodies[ant].at)
 }

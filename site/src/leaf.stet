@@ -65,7 +65,7 @@ fn strike(edit ants: Ants, ant: AntId, offset: Vec2) {
   } else if ants.colony.roles[ant] is :ashore {
     tumble = ants.any_direction() * 12
     (ants.bodies[ant].daze, ants.bodies[ant].velocity) = (1.4, tumble)
-  } else if offset.length() < 1.2 and ants.colony.become(ant, :swimming) {
+  } else if offset.length() < 1.2 and ants.become(ant, :swimming) {
     (daze, splash) = (2 + ants.roll() * 4, ants.any_direction() * 7)
     (ants.bodies[ant].daze, ants.bodies[ant].velocity) = (daze, splash)
   }

@@ -43,7 +43,13 @@ fn icon_of(tool: Tool) -> icons.Drawing {
   }
 }
 
-pub view Toolbar(edit tool: Tool, edit is_close_up: Bool, shows_keys: Bool, is_raining: Bool, on.rain) {
+pub view Toolbar(
+  edit tool: Tool,
+  edit is_close_up: Bool,
+  shows_keys: Bool,
+  is_raining: Bool,
+  on.rain,
+) {
   var shows_hint = true
 
   // A hint is only needed for a while, and would hide the foot of the tower.

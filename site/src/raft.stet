@@ -131,8 +131,8 @@ fn Raft.paddling(self, ants: Ants, ant: AntId) -> Vec2 {
   if is_stray { (@center - at).normalize_or_zero() * 1.6 } else { Vec2.zero() }
 }
 
-// Riders step ashore one at a time, at every other step. A hold lasts a few steps into the rain, but
-// nobody would wade from it then.
+// Riders step ashore one at a time, at every other step. A hold lasts a few steps into the rain,
+// but nobody would wade from it then.
 fn Raft.move_riders(self, edit ants: Ants, edit shore: Shore, around: Surroundings) {
   var is_way_clear = ants.steps % 2 == 0 and around.weather.allows_landing()
   deck.step(edit ants, @moorings.way_ashore, (edit all, ant, host) => {

@@ -26,7 +26,7 @@ pub fn Shore.receive(
   stem: Int?,
   level: F32,
 ) {
-  if not ants.colony.become(ant, :ashore) { return }
+  if not ants.become(ant, :ashore) { return }
   @chores[ant] = if stem is some(id) { :crossing(id, 1) } else { :marching }
   if stem is none { ants.bodies[ant].hop_to(landing) }
   ants.bodies[ant].arm = none

@@ -27,7 +27,7 @@ fn paddle(edit ants: Ants, ant: AntId, home: Vec2) {
 
 fn cling(edit ants: Ants, ant: AntId, home: Vec2) {
   touched = ants.hull.near(ants.bodies[ant].at, 1.2)
-  if touched.any(host => ants.colony.become(ant, :riding(host))) { return }
+  if touched.any(host => ants.become(ant, :riding(host))) { return }
 
   // If there's no room on deck it adds to the hull, and if there's no hull it starts one.
   is_home = (ants.bodies[ant].at - home).length() < 1

@@ -53,5 +53,5 @@ pub fn climb_up(edit ants: Ants, ant: AntId) -> Bool {
   if not can_climb(ants, ant) or not ants.leave_hull(ant) { return false }
 
   ants.bodies[ant].arm = none
-  around.any(host => ants.colony.become(ant, :riding(host)))
+  around.any(host => ants.become(ant, :riding(host)))
 }
