@@ -22,6 +22,28 @@ pub fn watched_step(edit world: World, pointer: Pointer = Pointer {}) {
 
   expect_support_is_local(world.ants)
   expect_no_rider_is_dropped(roles, world)
+  expect_only_nurses_wade(world)
+}
+
+// Each of the young on land has an adult to fetch it. Only if none can be spared does one march
+// out of its depth.
+fn expect_only_nurses_wade(world: World) {
+  (colony, chores) = (world.ants.colony, world.shore.chores)
+  var on_ground = List.filled(ant_count, false), deepest: F32 = 0
+  for ant, role in colony.roles {
+    if role is not :ashore or chores[ant] is :crossing(..) { continue }
+    on_ground[ant] = true
+    if chores[ant] is :marching {
+      deepest = max(deepest, world.weather.level - river.height(world.ants.bodies[ant].at))
+    }
+  }
+
+  needed = colony.young.count(
+    cradle => cradle is :on_land(_) or (cradle is :carried(ant) and on_ground[ant])
+  )
+  spare = on_ground.count(is_there => is_there) - needed
+  expect spare >= 0
+  if spare > 0 { expect deepest < 2.501 }
 }
 
 // A rider stays out of the water unless the leaf has struck it.
