@@ -6,7 +6,6 @@ import ./ants { Ants, Body, pace, step_seconds }
 import ./brood
 import ./colony { Spot, YoungId }
 import ./grips { AntId }
-import ./river
 import ./stems { Stems }
 import ./tower { Tower }
 import ./weather { Weather }
@@ -93,13 +92,6 @@ fn fetch(edit ants: Ants, ant: AntId, young: YoungId) -> Chore {
 }
 
 fn march(edit ants: Ants, ant: AntId, tower: Tower, weather: Weather) -> Chore {
-  wading_depth: F32 = if weather.is_raining() { 0.5 } else { 2.5 }
-  is_out_of_depth = river.height(ants.bodies[ant].at) < weather.level - wading_depth
-  if is_out_of_depth and may_swim(ants, ant) {
-    _ = ants.become(ant, :swimming)
-    return :marching
-  }
-
   // In the rain, the young are taken up the tower instead of being put to bed.
   if ants.colony.carried_by(ant) is some(young) and not weather.is_raining() {
     if walk(edit ants, ant, tower.bed_of(young), 1) { lay_down(edit ants, ant, young) }
@@ -113,13 +105,6 @@ fn march(edit ants: Ants, ant: AntId, tower: Tower, weather: Weather) -> Chore {
   // Few go to the top, since the tower is thin there.
   goal = if ants.roll() < 0.04 { 1 } else { 1 - ants.roll().pow(0.42) }
   :climbing(0, goal, angle)
-}
-
-// Nobody leaves empty-jawed while young lie on land, so there are always enough adults to fetch
-// them.
-fn may_swim(ants: Ants, ant: AntId) -> Bool {
-  ants.colony.carried_by(ant) is not none
-    or not ants.colony.young.any(cradle => cradle is :on_land(_))
 }
 
 fn lay_down(edit ants: Ants, ant: AntId, young: YoungId) {

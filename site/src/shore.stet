@@ -4,6 +4,7 @@ import ./ants { Ants, step_seconds }
 import ./chores { Chore, carry_on }
 import ./colony { young_count }
 import ./grips { AntId, ant_count }
+import ./river
 import ./stems { Stems }
 import ./tower { Tower, size_for }
 import ./weather { Weather }
@@ -49,11 +50,42 @@ pub fn Shore.step(edit self, edit ants: Ants, stems: Stems, weather: Weather) {
     if @chores[ant] is :climbing(..) | :bearing(..) { builders += 1 }
   }
 
+  @float_marchers(edit ants, weather)
   tower.age += step_seconds
   tower.size = mix(tower.size, size_for(builders), 0.03)
   tower.alarm = mix(tower.alarm, weather.gloom * 0.6, step_seconds)
   is_deserted = not ants.colony.roles.has(:ashore)
   @tower = if is_deserted { none } else { tower }
+}
+
+// A marcher that's out of its depth swims, unless the young on land need it to fetch them.
+fn Shore.float_marchers(self, edit ants: Ants, weather: Weather) {
+  wading_depth: F32 = if weather.is_raining() { 0.5 } else { 2.5 }
+  for ant in 0..ant_count {
+    if ants.colony.roles[ant] is not :ashore or @chores[ant] is not :marching { continue }
+    if river.height(ants.bodies[ant].at) >= weather.level - wading_depth { continue }
+    if ants.colony.carried_by(ant) is not none or @has_spare_adult(ants) {
+      _ = ants.become(ant, :swimming)
+    }
+  }
+}
+
+// Whether the adults on the ground outnumber the young that are lying there or in their jaws.
+fn Shore.has_spare_adult(self, ants: Ants) -> Bool {
+  var adults = 0
+  for ant in 0..ant_count {
+    if @is_on_ground(ants, ant) { adults += 1 }
+  }
+
+  young = ants.colony.young.count(
+    cradle => cradle is :on_land(_) or (cradle is :carried(ant) and @is_on_ground(ants, ant))
+  )
+  adults > young
+}
+
+// An ant that's on a stem may yet fall in.
+fn Shore.is_on_ground(self, ants: Ants, ant: AntId) -> Bool {
+  ants.colony.roles[ant] is :ashore and @chores[ant] is not :crossing(..)
 }
 
 // Sends the lowest free ant for one of the young that nobody is fetching yet.
@@ -71,7 +103,5 @@ fn Shore.send_nurse(edit self, ants: Ants) {
 }
 
 fn Shore.is_free(self, ants: Ants, ant: AntId) -> Bool {
-  ants.colony.roles[ant] is :ashore
-    and @chores[ant] is not :fetching(_) | :crossing(..)
-    and ants.is_idle(ant)
+  @is_on_ground(ants, ant) and @chores[ant] is not :fetching(_) and ants.is_idle(ant)
 }

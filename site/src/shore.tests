@@ -34,3 +34,10 @@ test "an ant that's on the far bank swims for the tower, though young lie in the
   camp.wait(5)
   expect camp.ants.colony.roles[500] == :swimming
 }
+
+test "if they're all knocked into deep water, just one adult stays for each of the young" {
+  var camp = Camp()
+  for ant in 0..ant_count { camp.strand(ant, river.midstream(0)) }
+  camp.wait(1)
+  expect camp.ants.colony.census().ashore == 72
+}
