@@ -278,6 +278,16 @@ test "the whole colony can cross a stem" {
   expect world.ants.bodies.all(body => river.height(body.at) > 0)
 }
 
+test "more stems elsewhere don't take away the one that the colony is crossing" {
+  var world = World.new(3)
+  tap(edit world, vec2(0.55, 0.45), :grass)
+  run_until(edit world, 15, now => now.ants.census.ashore > 100)
+  for _ in 0..3 { tap(edit world, vec2(0.2, 0.2), :grass) }
+  run(edit world, 1)
+  expect world.ants.census.swimming == 0
+  expect world.stems.sound().map(stem => stem.id) == [1, 3, 4]
+}
+
 test "drops ring the water once it's raining, and the flecks move all the while" {
   var world = World.new(1)
   run(edit world, 1)
