@@ -10,6 +10,7 @@ import ./tower { Tremor }
 pub fn watched_step(edit world: World, pointer: Pointer = Pointer {}) {
   cradles: List<Cradle> = copy world.ants.colony.young
   roles: List<Role> = copy world.ants.colony.roles
+  were_on_stems = world.shore.chores.map(chore => chore is :crossing(..))
   places = List.filled_by(young_count, young => brood.place_of(world.ants, young))
   world.step(pointer)
 
@@ -22,7 +23,17 @@ pub fn watched_step(edit world: World, pointer: Pointer = Pointer {}) {
 
   expect_support_is_local(world.ants)
   expect_no_rider_is_dropped(roles, world)
+  expect_stems_hold(were_on_stems, world)
   expect_only_nurses_wade(world)
+}
+
+// Only the leaf or the rain knocks an ant off a stem.
+fn expect_stems_hold(were_on_stems: [Bool], world: World) {
+  for ant, role in world.ants.colony.roles {
+    if role is :swimming and were_on_stems[ant] {
+      expect world.ants.bodies[ant].daze > 0 or world.weather.is_raining()
+    }
+  }
 }
 
 // Each of the young on land has an adult to fetch it. Only if none can be spared does one march
