@@ -8,7 +8,7 @@ const most_stems = 3
 const idle_seconds: F32 = 40
 
 // `extent` eases to 1 as it bends down to `goal`, and back to 0 once its `seconds_left` are up.
-// `velocity` is how fast the viewer is moving that goal.
+// `velocity` is how fast the viewer is moving that goal. It's in use while ants hold or cross it.
 pub type Stem {
   pub readonly id: Int,
   pub readonly root: Vec2,
@@ -17,6 +17,7 @@ pub type Stem {
   extent: F32 = 0,
   age: F32 = 0,
   seconds_left: F32 = idle_seconds,
+  is_in_use: Bool = false,
 }
 
 pub fn Stem.tip(self) -> Vec2 { @root.mix(@goal, @extent) + direction(@age * 1.3) * 0.2 }
@@ -32,8 +33,14 @@ pub type Stems { pub readonly all: List<Stem> = [], offered: Int = 0 }
 
 pub fn Stems.new() -> Stems { Stems {} }
 
-// The stem is rooted on the nearer bank, or by the tower if there is one.
+// The stem is rooted on the nearer bank, or by the tower if there is one. If there are too many,
+// the oldest idle one gives way, and if they're all in use, no more is offered.
 pub fn Stems.offer(edit self, goal: Vec2, tower_foot: Vec2?, level: F32) {
+  if @all.count(stem => stem.seconds_left > 0) >= most_stems {
+    idle = @all.find_where(stem => stem.seconds_left > 0 and not stem.is_in_use) else return
+    @all[idle].seconds_left = 0
+  }
+
   var root = goal
   for _ in 0..150 {
     if river.height(root) > level + 8 and (root - goal).length() > 9 { break }
@@ -44,7 +51,6 @@ pub fn Stems.offer(edit self, goal: Vec2, tower_foot: Vec2?, level: F32) {
     }
   }
 
-  if @all.size >= most_stems { @all[@all.size - most_stems].seconds_left = 0 }
   @offered += 1
   @all.push(Stem { id: @offered, root, goal })
 }
@@ -62,13 +68,14 @@ pub fn Stems.lead(edit self, place: Vec2?) {
 pub fn Stems.step(edit self, is_raining: Bool, is_in_use: fn(Int) -> Bool) {
   for edit stem in @all {
     stem.age += step_seconds
-    stem.seconds_left -= step_seconds
+    stem.is_in_use = is_in_use(stem.id)
     if is_raining {
       stem.seconds_left = min(stem.seconds_left, 2)
-    } else if stem.seconds_left > 0 and is_in_use(stem.id) {
+    } else if stem.seconds_left > 0 and stem.is_in_use {
       stem.seconds_left = max(stem.seconds_left, 12)
     }
 
+    stem.seconds_left -= step_seconds
     stem.extent = mix(stem.extent, if stem.seconds_left > 0 { 1 } else { 0 }, 0.07)
   }
 

@@ -14,3 +14,15 @@ test "a stem follows the pointer, but never faster than 40 spacings a second" (
     if (place - from).length() > 0.1 { expect (place - to).length() < (place - from).length() }
   }
 }
+
+test "there are never more than three stems, and one lasts for just as long as it's needed" {
+  var stems = Stems()
+  for _ in 0..4 {
+    stems.offer(river.midstream(0), none, 0)
+    for _ in 0..60 { stems.step(false, _ => true) }
+  }
+
+  expect stems.all.map(stem => stem.id) == [1, 2, 3]
+  for _ in 0..60 * 60 { stems.step(false, id => id == 2) }
+  expect stems.all.map(stem => stem.id) == [2]
+}

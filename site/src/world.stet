@@ -63,12 +63,16 @@ pub fn World.step(edit self, pointer: Pointer = Pointer {}) {
 
   @time += step_seconds
   @ants.begin_step()
+  @stems.step(@weather.is_raining(), id => {
+    @raft.moorings.holds.any(hold => hold.stem == id)
+      or @shore.chores.any(chore => chore is :crossing(stem, _) and stem == id)
+  })
+
   @obey(pointer)
   @flow.step()
   @surface.step(@flow, @camera.view(), @ants.steps)
   @weather.step(@ants, @shore.tower)
   @surface.rain(@weather.gloom, @camera.view(), @ants.steps)
-  @stems.step(@weather.is_raining(), id => @raft.moorings.holds.any(hold => hold.stem == id))
 
   around = Surroundings { flow: @flow, stems: @stems, weather: @weather }
   @raft.step(edit @ants, edit @shore, around)
