@@ -5,11 +5,13 @@ Twelve hundred fire ants drift over a drowned meadow as their own boat, with the
 | Key | Tool | What it does |
 |-|-|-|
 | 1 | Stir | Drag through the water to push the raft, spin it or tear it from its hold. |
-| 2 | Grass | Touch the water to bend a stem down from the bank. An arm reaches for it, and the colony crosses. Drag gently to tow them. A stem that's dragged fast lags behind the pointer, and slips from their hold. |
+| 2 | Grass | Touch the water to bend a stem down from the bank. An arm reaches for it, and the colony crosses. Drag gently to tow them. A stem that's dragged fast lags behind the pointer, and slips from their hold. There are three at most. The oldest idle one gives way to a fourth, and if the ants are using all three, a touch pulls at the newest. |
 | 3 | Leaf | Cut the raft and spill its riders, or knock ants off the tower. They find each other again. |
 | Arrows, Space | | Aim the tool with the arrows, and hold Space to press. |
 | R | Rain | Bring the flood now. |
 | Z | Close-up | Look at the ants one by one. |
+
+A drag keeps the tool that it began with. With several fingers down, the newest one works the tool.
 
 It's written in Stet, and needs a browser that has WebGPU.
 
@@ -26,7 +28,7 @@ A spacing is the usual gap between two ants of the hull.
 - **Every ant is part of the hull, riding, swimming or ashore,** and the four counts always add up to 1,200.
 - **An ant leaves the hull only if the ants that it's holding have room for all its riders.** Those riders then step to ants that it held. It lets go of all its grips, and no other grip or role changes. An ant that has one of the young on its back can't leave.
 - Every rider is on an ant of the hull, and none of those bears more than two riders, adult or young. Grips are mutual, and join only ants of the hull. No ant holds more than seven others. Taking hold or letting go changes just that one grip, and lifting or laying down the young changes none.
-- **Young move only when an adult carries them.** Each of the 72 stays on the same back, or the same spot of ground, until an adult picks it up. It then stays in those jaws until that adult lays it down. An adult carries one at a time, and reaches only its own back, the one that it's riding, or the ground if it's ashore. A swimmer never lets go. Young on deck do drift with the raft.
+- **Young move only when an adult carries them.** Each of the 72 stays on the same back, or the same spot of ground, until an adult picks it up. It then stays in those jaws until that adult lays it down. An adult carries one at a time, and reaches only its own back, the one that it's riding, or the ground if it's ashore. That it's near that spot of ground is only tested. A swimmer never lets go. Young on deck do drift with the raft.
 
 They hold all through a step of the world. Other modules can only change the record through its methods, and the compiler refuses a step that copies it or makes another. [laws.stet](site/src/laws.stet) has the rules for leaving the hull and for moving the young, which every method has to keep, including any that's added later. Only a plain function that's added to colony.stet itself could get round those two.
 
@@ -35,17 +37,20 @@ These rules about positions are proved too, in [ants.stet](site/src/ants.stet) a
 - **An ant is only held or borne by ants that are near it, whatever the viewer does.** After every step, ants that hold each other are under 5 spacings apart, and so are a rider and the back that bears it.
 - That's because each step ends by parting any that have been pulled 4 apart, and such a rider falls in the water. That ending keeps every other grip and rider, and moves no ant. What the rest of a step lets go of is only tested.
 - An ant stays in the hull while one of its riders is 4 spacings from an ant that it holds, so riders are only handed to backs that they can reach.
+- No ant steps on to a back that's 4 spacings or more away.
 
 The proofs stop there. They don't say that the ants ever choose to do anything, or that a step always ends and never panics. Nor do they cover the rest of the motion, or the drawing.
 
 ### Only tested
-- **No rider is dropped.** When an ant leaves the hull, its riders are still out of the water at the end of that step, unless the leaf has struck them or they've stepped off for the bank.
+- **No rider is dropped.** Only the leaf puts a rider in the water, and only the leaf or the rain knocks an ant off a stem.
+- **A marching ant swims once it's out of its depth,** unless that would leave fewer adults than young on land. The tower does stand in the flood, and a nurse wades from it to fetch the young.
+- **The leaf cuts where it's drawn, and nowhere else,** at any speed from one spacing a second up. A stroke that falls between two frames still counts, and every tool works from the keyboard.
 - **The hull stays a sheet.** More than 15 of its ants never stay within one spacing of one ant for longer than a second, through dragged stems, ten minutes of rain, or random gestures with any tool. Crowded ants push each other apart, and one that's badly squeezed climbs on deck if it may leave the hull. Two seconds after a stem is dragged through it, the hull covers at least two thirds as much water for each ant as before.
 - **A drag through the raft takes at most three times the work of a calm raft.** [test/work.stet](test/work.stet) counts the work of each of the eight seconds after the press, for ten drags. The worst is about 1.25 times. That leaves out the drawing.
 - **The young never jump:** none moves as much as 3 spacings in a step. So an ant ashore walks to one before lifting it, and neither a stem nor stirred water goes faster than 40 spacings a second. None is left lying under the flood.
 - A stem that's drawn away at 3 spacings a second keeps its hold and tows the raft, even by an arm. Above 15 a second, it slips free. An ant on a stem counts as ashore.
 - Arms grow and shrink, a cut raft joins up again, and a stem on any side is caught.
-- **The whole colony reaches a tower,** on each of 16 voyages with no help, and also after a flood, a drag, a flick or a spell of random meddling. An arm finds a bank by luck, so there's no limit on how long that may take. Of 400 voyages that were run by hand, half were ashore within 114 seconds, nine in ten within 174, and all within 335.
+- **The whole colony reaches a tower,** on each of 16 voyages with no help, and also after a flood, a drag, a flick or a spell of random meddling. An arm finds a bank by luck, so there's no limit on how long that may take. Of 400 voyages that were run by hand, half were ashore within 115 seconds, nine in ten within 174, and all within 335.
 - The tower sways and shivers at its top and stands still at its foot. Raindrops ring the water, and flecks follow the current.
 - The picture shows the raft, its riders, arms and young, the swaying tower and its shadow, the stem, the leaf, rings, raindrops, flecks, the meadow and the rising water. The tally and most of the headlines are read back.
 
@@ -61,7 +66,7 @@ It's all in site/src. Start with world.stet, which moves everything, and scene.s
 | Afloat | raft, which ties together hull, deck, treadmill, arms, brood, swimmers and moorings, and launch for the first raft |
 | Ashore | shore, chores, tower |
 | The place | river, flow, weather, surface |
-| The viewer | hand, stems, leaf, camera |
+| The viewer | strokes, hand, stems, leaf, camera |
 | Drawing | water, meadow, blades, figures, anatomy, tower_shade, sky |
 | The page | app, panels, news |
 
