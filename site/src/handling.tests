@@ -4,27 +4,33 @@ import random { Rng }
 import shading { Vec2, direction, vec2 }
 import ./ants { Ants }
 import ./crowd { Crowd }
-import ./grips { ant_count }
+import ./grips { AntId, ant_count }
 import ./hand { Pointer, Tool }
 import ./river
 import ./world { World, center_of, uv_of, watched_step }
 
 // A world that's watched for heaps, as well as for all that `watched_step` checks. `heaps_seen` is
 // how many looks in a row have found one.
-type Voyage { world: World, heaps_seen: Int = 0 }
+pub type Voyage { pub world: World, heaps_seen: Int = 0 }
 
-fn Voyage.new(seed: Int, seconds: Int) -> Voyage {
+pub fn Voyage.new(seed: Int, seconds: Int) -> Voyage {
   var world = World.new(seed)
   for _ in 0..seconds * 60 { world.step() }
   Voyage { world }
 }
 
 // It looks six times a second, so no heap can last for a second without failing.
-fn Voyage.step(edit self, pointer: Pointer = Pointer {}) {
+pub fn Voyage.step(edit self, pointer: Pointer = Pointer {}) {
   watched_step(edit @world, pointer)
   if @world.ants.steps % 10 != 0 { return }
   @heaps_seen = if thickest_heap(@world.ants) > 15 { @heaps_seen + 1 } else { 0 }
   expect @heaps_seen < 6
+}
+
+// Whether it's in the hull or swimming, on ground that's more than 2 spacings above the water.
+pub fn is_aground(world: World, ant: AntId) -> Bool {
+  world.ants.colony.roles[ant] is :hull | :swimming
+    and river.height(world.ants.bodies[ant].at) > world.weather.level + 2
 }
 
 // The most ants of the hull that are within one spacing of any one ant.
@@ -48,22 +54,25 @@ fn cover(ants: Ants) -> F32 {
   F32(squares.size) / F32(ants.colony.census().hull)
 }
 
-fn Voyage.wait(edit self, seconds: Int) {
+pub fn Voyage.wait(edit self, seconds: Int) {
   for _ in 0..seconds * 60 { @step() }
 }
 
-fn Voyage.drag_stem(edit self, from: Vec2, to: Vec2, steps: Int) {
+pub fn Voyage.drag_stem(edit self, from: Vec2, to: Vec2, steps: Int) {
   for k in 1..=steps {
     @step(Pointer { uv: from.mix(to, F32(k) / F32(steps)), is_pressed: true, tool: :grass })
   }
 }
 
-// Left alone, every ant reaches a tower, and the young are laid at its foot.
-fn Voyage.expect_landing(edit self) {
-  deadline = @world.time + 400.0
-  while not has_landed(@world) and @world.time < deadline { @step() }
-  expect has_landed(@world)
+// Leaves it alone until `is_done`, and fails if that takes more than `seconds`.
+pub fn Voyage.wait_until(edit self, seconds: Int, is_done: fn(World) -> Bool) {
+  deadline = @world.ants.steps + seconds * 60
+  while not is_done(@world) and @world.ants.steps < deadline { @step() }
+  expect is_done(@world)
 }
+
+// Left alone, every ant reaches a tower, and the young are laid at its foot.
+pub fn Voyage.expect_landing(edit self) { @wait_until(400, has_landed) }
 
 fn has_landed(world: World) -> Bool {
   world.ants.census.ashore == ant_count
@@ -193,7 +202,7 @@ test "an ant whose grips are being torn doesn't leave its rider to a back that's
 }
 
 // The camera is moving too, so the pointer is aimed at a place in the world.
-fn Voyage.hold_stem_at(edit self, place: Vec2) {
+pub fn Voyage.hold_stem_at(edit self, place: Vec2) {
   @step(Pointer { uv: uv_of(@world, place), is_pressed: true, tool: :grass })
 }
 
