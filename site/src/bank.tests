@@ -1,9 +1,12 @@
-// The raft at the water's edge.
-import shading { Vec2, vec2 }
+// The raft at the water's edge. A Voyage fails if an ant stays aground, or the hull heaps up.
+import math { tau }
+import random { Rng }
+import shading { Vec2, direction, vec2 }
 import ./grips { ant_count }
+import ./hand { Pointer }
 import ./handling { Voyage, is_aground }
 import ./river
-import ./world { World }
+import ./world { World, uv_of }
 
 fn count_aground(world: World) -> Int {
   List.filled_by(ant_count, ant => is_aground(world, ant)).count(is_so => is_so)
@@ -38,6 +41,20 @@ test "a quick drag on to the meadow leaves the raft in the water, and the colony
   voyage.expect_landing()
 }
 
+test "a melting tower makes its raft on the water, with every ant and all the young" {
+  set_time_limit(10m)
+  var voyage = Voyage(each(2, 3, 5, 7), 0)
+  voyage.expect_landing()
+  voyage.wait_until(30, now => now.weather.is_raining())
+  voyage.wait_until(60, now => not now.weather.is_raining())
+  voyage.wait_until(30, now => now.weather.allows_landing())
+
+  world = voyage.world
+  expect world.ants.census.hull + world.ants.census.riding == ant_count
+  expect world.raft.strays(world.ants) < 10
+  expect not world.ants.colony.young.any(cradle => cradle is :on_land(_))
+}
+
 // The ants that are on a stem, at least this far above the water.
 fn crossing_above(world: World, height: F32) -> List<Int> {
   List.filled_by(ant_count, ant => ant).filter(ant => {
@@ -65,4 +82,79 @@ test "ants that the rain knocks off a stem don't swim on the grass, or lose thei
 
   voyage.wait_until(70, now => not now.weather.is_raining())
   voyage.expect_landing()
+}
+
+// Stirs toward the bank again and again. Each stroke takes `period` steps, and starts `behind` the
+// middle of the raft.
+data Ram { period: Int, behind: F32, length: F32, slant: F32 = 0 }
+
+fn Ram.step(self, edit voyage: Voyage) {
+  middle = voyage.world.ants.hull_center() else voyage.world.camera.center
+  k = voyage.world.ants.steps % @period
+  along = @length * F32(k) / F32(@period) - @behind
+  uv = uv_of(voyage.world, middle + river.landward(middle).rotate(direction(@slant)) * along)
+  voyage.step(Pointer { uv, is_pressed: k != @period - 1, tool: :stir })
+}
+
+fn touches_bank(world: World) -> Bool {
+  List.filled_by(ant_count, ant => ant).any(ant => {
+    world.ants.is_hull(ant) and river.height(world.ants.bodies[ant].at) > world.weather.level - 1
+  })
+}
+
+test "a raft that's stirred hard against a bank, or into a cove, stays a sheet on the water" {
+  set_time_limit(10m)
+  (seed, ram) = each(
+    (1, Ram { period: 16, behind: 14, length: 24 }),
+    (4, Ram { period: 30, behind: 14, length: 24 }),
+    (28, Ram { period: 4, behind: 3, length: 36, slant: -0.25 }),
+  )
+
+  var voyage = Voyage(seed, 2), has_touched = false
+  is_raining = each(false, true)
+  for _ in 0..20 * 60 {
+    if is_raining { voyage.world.start_rain() }
+    ram.step(edit voyage)
+    has_touched = has_touched or touches_bank(voyage.world)
+  }
+
+  expect has_touched
+}
+
+type Trouble = towed | rammed | cut | flooded
+
+fn Trouble.make(self, edit voyage: Voyage, edit rng: Rng) {
+  (size, turn) = rng.float32_pair()
+  match self {
+    :towed => {
+      middle = voyage.world.ants.hull_center() else voyage.world.camera.center
+      for _ in 0..90 { voyage.hold_stem_at(middle) }
+      tow(edit voyage, middle, direction(turn * tau) * (3 + size * 12), 8)
+    }
+    :rammed => {
+      period = 3 + rng.below(28)
+      ram = Ram { period, behind: F32(rng.below(25)), length: 10 + size * 50, slant: turn * 2 - 1 }
+      for _ in 0..8 * 60 { ram.step(edit voyage) }
+    }
+    :cut => voyage.gesture(edit rng, :leaf)
+    :flooded => {
+      voyage.world.start_rain()
+      voyage.wait(rng.below(25))
+    }
+  }
+}
+
+fn make_trouble(seed: u16, times: Int) -> Voyage {
+  var rng = random.new(seed)
+  var voyage = Voyage(seed, 0)
+  for _ in 0..times {
+    Trouble.all[rng.below(Trouble.all.size)].make(edit voyage, edit rng)
+  }
+
+  voyage
+}
+
+test "the limits hold at the bank, through any towing, stirring, cutting and rain" (seed: u16) {
+  set_time_limit(20m)
+  _ = make_trouble(seed, 4)
 }

@@ -9,9 +9,14 @@ import ./hand { Pointer, Tool }
 import ./river
 import ./world { World, center_of, uv_of, watched_step }
 
-// A world that's watched for heaps, as well as for all that `watched_step` checks. `heaps_seen` is
-// how many looks in a row have found one.
-pub type Voyage { pub world: World, heaps_seen: Int = 0 }
+// A world that's watched for heaps and for ants that are aground, as well as for all that
+// `watched_step` checks. `heaps_seen` is how many looks in a row have found a heap, and
+// `seen_aground` is the same for each ant.
+pub type Voyage {
+  pub world: World,
+  heaps_seen: Int = 0,
+  seen_aground: List<Int> = List.filled(ant_count, 0),
+}
 
 pub fn Voyage.new(seed: Int, seconds: Int) -> Voyage {
   var world = World.new(seed)
@@ -19,12 +24,18 @@ pub fn Voyage.new(seed: Int, seconds: Int) -> Voyage {
   Voyage { world }
 }
 
-// It looks six times a second, so no heap can last for a second without failing.
+// It looks six times a second, so no heap can last for a second without failing, and no ant can
+// stay aground for two.
 pub fn Voyage.step(edit self, pointer: Pointer = Pointer {}) {
   watched_step(edit @world, pointer)
   if @world.ants.steps % 10 != 0 { return }
   @heaps_seen = if thickest_heap(@world.ants) > 15 { @heaps_seen + 1 } else { 0 }
   expect @heaps_seen < 6
+
+  for ant, edit looks in @seen_aground {
+    looks = if is_aground(@world, ant) { looks + 1 } else { 0 }
+    expect looks < 12
+  }
 }
 
 // Whether it's in the hull or swimming, on ground that's more than 2 spacings above the water.
@@ -160,7 +171,7 @@ fn Motion.offset(self, turns: F32) -> Vec2 {
 }
 
 // A gesture that starts on or near the raft. It may be slow, or faster than any hand.
-fn Voyage.gesture(edit self, edit rng: Rng, tool: Tool) {
+pub fn Voyage.gesture(edit self, edit rng: Rng, tool: Tool) {
   (x, y) = rng.float32_pair()
   (size, angle) = rng.float32_pair()
   middle = @world.ants.hull_center() else @world.camera.center
