@@ -4,8 +4,8 @@ Twelve hundred fire ants drift over a drowned meadow as their own boat, with the
 
 | Key | Tool | What it does |
 |-|-|-|
-| 1 | Stir | Drag through the water to push the raft, spin it or tear it from its hold. |
-| 2 | Grass | Touch the water to bend a stem down from the bank. An arm reaches for it, and the colony crosses. Drag gently to tow them. A stem that's dragged fast lags behind the pointer, and slips from their hold. There are three at most. The oldest idle one gives way to a fourth, and if the ants are using all three, a touch pulls at the newest. |
+| 1 | Stir | Drag through the water to push the raft, spin it or tear it from its hold. Shallow water stirs more slowly. |
+| 2 | Grass | Touch the water to bend a stem down from the bank. An arm reaches for it, and the colony crosses. Drag gently to tow them, as far as the water's edge. A stem that's dragged fast lags behind the pointer, and slips from their hold. There are three at most. The oldest idle one gives way to a fourth, and if the ants are using all three, a touch pulls at the newest. |
 | 3 | Leaf | Cut the raft and spill its riders, or knock ants off the tower. They find each other again. |
 | Arrows, Space | | Aim the tool with the arrows, and hold Space to press. |
 | R | Rain | Bring the flood now. |
@@ -45,7 +45,8 @@ The proofs stop there. They don't say that the ants ever choose to do anything, 
 - **No rider is dropped.** Only the leaf puts a rider in the water, and only the leaf or the rain knocks an ant off a stem.
 - **A marching ant swims once it's out of its depth,** unless that would leave fewer adults than young on land. The tower does stand in the flood, and a nurse wades from it to fetch the young.
 - **The leaf cuts where it's drawn, and nowhere else,** at any speed from one spacing a second up. A stroke that falls between two frames still counts, and every tool works from the keyboard.
-- **The hull stays a sheet.** More than 15 of its ants never stay within one spacing of one ant for longer than a second, through dragged stems, ten minutes of rain, or random gestures with any tool. Crowded ants push each other apart, and one that's badly squeezed climbs on deck if it may leave the hull. Two seconds after a stem is dragged through it, the hull covers at least two thirds as much water for each ant as before.
+- **The bank stops the raft.** No ant of the hull, and no swimmer, stays for longer than two seconds on dry ground, which is more than 2 spacings above the water as it is then. That holds when the raft is towed, stirred or cut, as the tower melts, and as the flood goes down. A stem can be led over land, but the ants let go of it at the water's edge.
+- **The hull stays a sheet.** More than 15 of its ants never stay within one spacing of one ant for longer than a second, through dragged stems, ramming against a bank, ten minutes of rain, or random gestures with any tool. Crowded ants push each other apart, and one that's badly squeezed climbs on deck if it may leave the hull. Two seconds after a stem is dragged through it, the hull covers at least two thirds as much water for each ant as before.
 - **A drag through the raft takes at most three times the work of a calm raft.** [test/work.stet](test/work.stet) counts the work of each of the eight seconds after the press, for ten drags. The worst is about 1.25 times. That leaves out the drawing.
 - **The young never jump:** none moves as much as 3 spacings in a step. So an ant ashore walks to one before lifting it, and neither a stem nor stirred water goes faster than 40 spacings a second. None is left lying under the flood.
 - A stem that's drawn away at 3 spacings a second keeps its hold and tows the raft, even by an arm. Above 15 a second, it slips free. An ant on a stem counts as ashore.
@@ -63,7 +64,7 @@ It's all in site/src. Start with world.stet, which moves everything, and scene.s
 |-|-|
 | The rules | colony, grips, laws |
 | The ants' bodies, and finding their way | ants, crowd, trail |
-| Afloat | raft, which ties together hull, deck, treadmill, arms, brood, swimmers and moorings, and launch for the first raft |
+| Afloat | raft, which ties together hull, deck, treadmill, arms, brood, swimmers, bank and moorings, and launch for the first raft |
 | Ashore | shore, chores, tower |
 | The place | river, flow, weather, surface |
 | The viewer | strokes, hand, stems, leaf, camera |

@@ -25,6 +25,8 @@ pub data Body {
   velocity: Vec2 = Vec2.zero(),
   // The velocity of the water under it, when it last felt for that.
   water: Vec2 = Vec2.zero(),
+  // Whether that water was shallow, or not there at all.
+  is_near_land: Bool = false,
   // The way that it means to wander.
   heading: Vec2 = Vec2 { x: 1, y: 0 },
   // The arm that it's marching to, or is part of.

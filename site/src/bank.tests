@@ -112,7 +112,7 @@ test "a raft that's stirred hard against a bank, or into a cove, stays a sheet o
 
   var voyage = Voyage(seed, 2), has_touched = false
   is_raining = each(false, true)
-  for _ in 0..20 * 60 {
+  for _ in 0..35 * 60 {  // In the rain, the glancing strokes take 29 seconds to get there.
     if is_raining { voyage.world.start_rain() }
     ram.step(edit voyage)
     has_touched = has_touched or touches_bank(voyage.world)
@@ -157,4 +157,9 @@ fn make_trouble(seed: u16, times: Int) -> Voyage {
 test "the limits hold at the bank, through any towing, stirring, cutting and rain" (seed: u16) {
   set_time_limit(20m)
   _ = make_trouble(seed, 4)
+}
+
+test "a raft that's rammed at speed into shallow water isn't crushed into a heap" {
+  set_time_limit(10m)
+  _ = make_trouble(each(163, 233), 7)
 }

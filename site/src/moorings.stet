@@ -16,6 +16,9 @@ const bridge_steps = 16
 // A stem that's moving faster than this slips from the ants' hold.
 const slipping_speed: F32 = 15
 
+// An ant lets go rather than be held this far above the water, by a stem or as the flood goes down.
+const highest_hold: F32 = 1
+
 // If the ant is holding a stem, `at` is measured from the stem's tip.
 pub data Hold { ant: AntId, at: Vec2, stem: Int? = none }
 
@@ -49,21 +52,21 @@ pub fn Moorings.look_for_land(
 ) {
   for hold in replace(edit @holds, []) {
     if can_hold(ants, hold.ant) and hold.landing(stems) is some(at) and is_welcome(at) {
-      @add(ants, hold)
+      @add(ants, hold, level)
     }
   }
 
   for ant in 0..ant_count {
     if not can_hold(ants, ant) or ants.colony.grips.of(ant).size > 5 { continue }
     at = ants.bodies[ant].at
-    if river.height(at) > level - 0.7 and is_welcome(at) { @add(ants, Hold { ant, at }) }
+    if river.height(at) > level - 0.7 and is_welcome(at) { @add(ants, Hold { ant, at }, level) }
   }
 
   for stem in stems.sound() {
     for ant in ants.hull.near(stem.tip(), 1.7) {
       hold = Hold { ant, at: ants.bodies[ant].at - stem.tip(), stem: stem.id }
       if can_hold(ants, ant) and is_welcome(stem.root) and not hold.slips(stems) {
-        @add(ants, hold)
+        @add(ants, hold, level)
       }
     }
   }
@@ -78,7 +81,8 @@ fn Moorings.find_way_ashore(edit self, ants: Ants) {
 fn can_hold(ants: Ants, ant: AntId) -> Bool { ants.is_hull(ant) and ants.bodies[ant].daze == 0 }
 
 // An ant that's holding on can't be pushed aside, so there's no hold for another that's in its way.
-fn Moorings.add(edit self, ants: Ants, hold: Hold) {
+fn Moorings.add(edit self, ants: Ants, hold: Hold, level: F32) {
+  if river.height(ants.bodies[hold.ant].at) > level + highest_hold { return }
   is_clear = @holds.all(other => ants.offset(other.ant, hold.ant).length() >= hull.girth)
   if is_clear { @holds.push(hold) }
 }

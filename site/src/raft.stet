@@ -2,6 +2,7 @@
 import shading { Vec2 }
 import ./ants { Ants, no_faster_than, step_seconds }
 import ./arms { Arms }
+import ./bank
 import ./brood
 import ./deck
 import ./flow { Flow }
@@ -69,6 +70,7 @@ pub fn Raft.step(edit self, edit ants: Ants, edit shore: Shore, around: Surround
   }
 
   hull.step(edit ants)
+  bank.step(edit ants, around.weather.level)
   @moorings.pin(edit ants, around.stems)
   swimmers.step(edit ants, @tower_foot else @center)
   @move_riders(edit ants, edit shore, around)
@@ -105,8 +107,11 @@ fn Raft.feel_water(self, edit ants: Ants, edit shore: Shore, ant: AntId, around:
   if ants.colony.roles[ant] is not :hull | :swimming { return }
 
   (at, level) = (ants.bodies[ant].at, around.weather.level)
-  if river.height(at) <= level {
-    ants.bodies[ant].water = @current(at, level) + around.flow.stirred(at) + @paddling(ants, ant)
+  depth = level - river.height(at)
+  ants.bodies[ant].is_near_land = depth < bank.shallows
+  if depth >= 0 {
+    stirred = bank.slow_in_shallows(around.flow.stirred(at), depth)
+    ants.bodies[ant].water = @current(at, level) + stirred + @paddling(ants, ant)
   } else if not ants.is_hull(ant) and @tower_foot is not none and not around.weather.is_raining() {
     shore.receive(edit ants, ant, at, none, level)
   } else {
