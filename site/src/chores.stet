@@ -6,6 +6,7 @@ import ./ants { Ants, Body, pace, step_seconds }
 import ./brood
 import ./colony { Spot, YoungId }
 import ./grips { AntId }
+import ./river
 import ./stems { Stems }
 import ./tower { Tower }
 import ./weather { Weather }
@@ -30,10 +31,10 @@ pub fn carry_on(
   stems: Stems,
   weather: Weather,
 ) -> Chore {
-  if ants.bodies[ant].daze > 0 { return tumble(edit ants, ant, chore) }
+  if ants.bodies[ant].daze > 0 { return tumble(edit ants, ant, chore, weather.level) }
 
   match chore {
-    :crossing(stem, along) => cross(edit ants, ant, stems, stem, along)
+    :crossing(stem, along) => cross(edit ants, ant, stems, stem, along, weather.level)
     :marching => march(edit ants, ant, tower, weather)
     :fetching(young) => fetch(edit ants, ant, young)
     :climbing(storey, goal, angle) => {
@@ -51,8 +52,8 @@ pub fn carry_on(
 }
 
 // An ant that's knocked down rolls to a stop, and starts again from wherever that is.
-fn tumble(edit ants: Ants, ant: AntId, chore: Chore) -> Chore {
-  if chore is :crossing(..) { _ = ants.become(ant, :swimming) }
+fn tumble(edit ants: Ants, ant: AntId, chore: Chore, level: F32) -> Chore {
+  if chore is :crossing(..) { fall_off_stem(edit ants, ant, level) }
 
   edit body = ants.bodies[ant]
   body.at += body.velocity * step_seconds
@@ -66,10 +67,10 @@ fn sinking_speed(tower: Tower, weather: Weather) -> F32 {
   if weather.level > tower.ground_height { 0.03 / max(tower.size, 0.15) } else { 0.012 }
 }
 
-// Ants weave along a stem, and fall in if it's taken from under them.
-fn cross(edit ants: Ants, ant: AntId, stems: Stems, id: Int, along: F32) -> Chore {
+// Ants weave along a stem, and fall off if it's taken from under them.
+fn cross(edit ants: Ants, ant: AntId, stems: Stems, id: Int, along: F32, level: F32) -> Chore {
   blade = stems.find(id)?.blade() else {
-    _ = ants.become(ant, :swimming)
+    fall_off_stem(edit ants, ant, level)
     return :marching
   }
 
@@ -82,6 +83,11 @@ fn cross(edit ants: Ants, ant: AntId, stems: Stems, id: Int, along: F32) -> Chor
   body.turn_toward(way, 12)
   body.stride += 30 * step_seconds
   if further > 0 { :crossing(id, further) } else { :marching }
+}
+
+// One that lands on the ground is still ashore.
+fn fall_off_stem(edit ants: Ants, ant: AntId, level: F32) {
+  if river.height(ants.bodies[ant].at) <= level { _ = ants.become(ant, :swimming) }
 }
 
 fn fetch(edit ants: Ants, ant: AntId, young: YoungId) -> Chore {
