@@ -28,7 +28,7 @@ pub type Arms { pub readonly growing: List<Arm> = [], sprouted: Int = 0 }
 
 pub fn Arms.new() -> Arms { Arms {} }
 
-// `reach` is about how far a new arm will go, and `lure` is the tip of a stem that's on offer.
+// `reach` is about how far a new arm will go, and `lure` is a stem's tip or a bank to reach for.
 pub fn Arms.tend(edit self, edit ants: Ants, center: Vec2, reach: F32, lure: Vec2?) {
   @growing.retain(arm => not arm.gives_up(ants, center))
   if lure is some(tip) {
@@ -54,7 +54,7 @@ fn Arm.gives_up(self, ants: Ants, center: Vec2) -> Bool {
   not ants.is_hull(@tip) or @age > most_seconds or (ants.bodies[@tip].at - center).length() > @reach
 }
 
-// An arm doesn't sprout beside another. One more than usual is allowed, to answer a stem.
+// An arm doesn't sprout beside another. One more than usual is allowed, to answer a lure.
 fn Arms.sprout(edit self, ants: Ants, center: Vec2, heading: Vec2, reach: F32) {
   is_taken =
     @growing.any(arm => (ants.bodies[arm.tip].at - center).normalize_or_zero().dot(heading) > 0.55)
@@ -78,7 +78,7 @@ fn Arm.advance(edit self, ants: Ants, center: Vec2, lure: Vec2?) {
   @trail = Trail.to([@tip], ants.colony.grips)
 }
 
-// Only an arm that's already heading roughly for a stem is drawn to it.
+// Only an arm that's already heading roughly for a lure is drawn to it.
 fn attraction(at: Vec2, heading: Vec2, lure: Vec2?) -> Vec2 {
   toward_lure = ((lure else at) - at).normalize_or_zero()
   if toward_lure.dot(heading) > 0.1 { toward_lure * 0.3 } else { river.landward(at) * 0.012 }

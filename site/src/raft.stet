@@ -1,5 +1,5 @@
 // What the colony does afloat. This ties together the hull, the riders, the arms and the moorings.
-import shading { Vec2 }
+import shading { Vec2, smoothstep }
 import ./ants { Ants, no_faster_than, step_seconds }
 import ./arms { Arms }
 import ./bank
@@ -22,6 +22,9 @@ const landing_range: F32 = 34
 
 // The ants notice a stem whose tip is this near to the middle of the raft.
 const lure_range: F32 = 55
+
+// For this many seconds, a search is left to luck. Then the ants make for the nearer bank.
+const patience: F32 = 60
 
 // The hull paddles after a stem that's towing it, at up to this speed. An arm alone would tear.
 const following_speed: F32 = 3
@@ -100,8 +103,13 @@ fn is_welcome(landing: Vec2, tower_foot: Vec2?, weather: Weather) -> Bool {
 // The longer the raft drifts, the farther it reaches.
 fn Raft.tend_arms(edit self, edit ants: Ants) {
   if @is_moored() or (@tower_foot is not none and @lure is none) { return @arms.give_up() }
-  @arms.tend(edit ants, @center, min(29 + @seconds_adrift * 0.3, 50), @lure)
+
+  // This is farther off than any arm can reach.
+  inland = if @is_impatient() { @center + river.landward(@center) * 60 } else { none }
+  @arms.tend(edit ants, @center, min(29 + @seconds_adrift * 0.3, 50), @lure else inland)
 }
+
+fn Raft.is_impatient(self) -> Bool { @seconds_adrift > patience }
 
 fn Raft.feel_water(self, edit ants: Ants, edit shore: Shore, ant: AntId, around: Surroundings) {
   if ants.colony.roles[ant] is not :hull | :swimming { return }
@@ -125,7 +133,8 @@ fn Raft.current(self, at: Vec2, level: F32) -> Vec2 {
   river.current(at) - river.landward(at) * (level * 0.1)
 }
 
-// Each piece of the hull paddles for a stem or the tower, or else for the rest of the raft.
+// Each piece of the hull paddles for a stem or the tower, or else for the rest of the raft. In a
+// long search, the raft eases into paddling for the bank.
 fn Raft.paddling(self, ants: Ants, ant: AntId) -> Vec2 {
   if not ants.is_hull(ant) { return Vec2.zero() }
   if @moorings.way_ashore.reaches(ant) { return @following }
@@ -133,7 +142,9 @@ fn Raft.paddling(self, ants: Ants, ant: AntId) -> Vec2 {
   (at, is_stray) = (ants.bodies[ant].at, not @heart.reaches(ant))
   if @lure is some(tip) and not is_stray { return (tip - @center).normalize_or_zero() * 0.9 }
   if @tower_foot is some(foot) { return (foot - at).normalize_or_zero() * 1.6 }
-  if is_stray { (@center - at).normalize_or_zero() * 1.6 } else { Vec2.zero() }
+  if is_stray { return (@center - at).normalize_or_zero() * 1.6 }
+  if not @is_impatient() { return Vec2.zero() }
+  river.landward(@center) * (smoothstep(patience, patience + 20, @seconds_adrift) * 1.2)
 }
 
 // Riders step ashore one at a time, at every other step. A hold lasts a few steps into the rain,

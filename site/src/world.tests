@@ -195,7 +195,7 @@ test "choosing the leaf in the middle of a drag doesn't cut from where the leaf 
 }
 
 // Runs until `is_done`, and fails if that takes longer than it should.
-fn run_until(edit world: World, seconds: Int, is_done: fn(World) -> Bool) {
+pub fn run_until(edit world: World, seconds: Int, is_done: fn(World) -> Bool) {
   deadline = world.time + F64(seconds)
   while not is_done(world) and world.time < deadline { watched_step(edit world) }
   expect is_done(world)
@@ -223,11 +223,10 @@ test "left alone, the colony lands with its young, builds a tower, and is floode
   run_until(edit world, 400, now => now.ants.census.ashore == ant_count)
 }
 
-// An arm finds a bank by luck. Of the first 400 voyages, seed 4 drifted longest, for 271 seconds.
 test "left alone, voyage after voyage ends with every ant and all the young on land" {
   set_time_limit(10m)
   var world = World.new(each(1..=16))
-  run_until(edit world, 300, now => now.raft.is_moored())
+  run_until(edit world, 120, now => now.raft.is_moored())
   run_until(edit world, 100, now => now.ants.census.ashore == ant_count)
   run_until(edit world, 10, now => now.ants.colony.young.all(cradle => cradle is :on_land(_)))
   expect world.shore.tower is not none and not world.weather.is_raining()
@@ -246,7 +245,6 @@ fn finds_a_bank(seed: Int, seconds: F64) -> Bool {
   world.raft.is_moored()
 }
 
-// Of the first 400 voyages, 85% did.
 test "most voyages find a bank within 100 seconds" {
   set_time_limit(10m)
   expect List.filled_by(16, k => 17 + k).count(seed => finds_a_bank(seed, 100.0)) >= 10

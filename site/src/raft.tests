@@ -1,0 +1,58 @@
+// The search for a bank, when the raft is left alone.
+import ./river
+import ./world { World, center_of, run, run_until }
+
+// A drifting raft covers up to 3.5 spacings in a second, and its bulk is about 17 in radius.
+fn expect_an_arm_holds_in_time(edit world: World) {
+  for _ in 0..120 {
+    (before, next_second) = (center_of(world), world.ants.steps + 60)
+    run_until(edit world, 2, now => now.raft.is_moored() or now.ants.steps == next_second)
+    expect (center_of(world) - before).length() < 4
+    if world.raft.is_moored() { break }
+  }
+
+  expect world.raft.is_moored()
+  expect world.raft.moorings.holds.all(hold => (hold.at - center_of(world)).length() > 20)
+}
+
+test "an arm holds a bank within two minutes, and the raft doesn't rush there" {
+  set_time_limit(10m)
+  var world = World.new(each(0..=15))
+  expect_an_arm_holds_in_time(edit world)
+}
+
+test "after each flood, an arm holds within two minutes again" {
+  set_time_limit(10m)
+  var world = World.new(each(1, 5))
+  expect_an_arm_holds_in_time(edit world)
+  for _ in 0..2 {
+    run_until(edit world, 170, now => now.weather.is_raining())
+    run_until(edit world, 100, now => now.weather.allows_landing())
+    expect_an_arm_holds_in_time(edit world)
+  }
+}
+
+// How fast the ant in the middle of the raft is paddling for the nearer bank.
+fn paddling_speed(world: World) -> F32 {
+  ant = world.ants.nearest_hull(center_of(world)) else panic("there's a hull")
+  body = world.ants.bodies[ant]
+  (body.water - river.current(body.at)).dot(river.landward(body.at))
+}
+
+test "the raft only drifts for the first minute, and then eases into paddling" {
+  set_time_limit(5m)
+  var world = World.new(4)
+  for _ in 0..60 {
+    expect world.raft.arms.growing.size <= 3  // A fourth only grows to answer a lure.
+    run(edit world, 1)
+    expect paddling_speed(world).abs() < 0.05
+  }
+
+  for _ in 0..12 {
+    before = paddling_speed(world)
+    run(edit world, 1)
+    expect (paddling_speed(world) - before).abs() < 0.15
+  }
+
+  expect paddling_speed(world) > 0.5
+}
