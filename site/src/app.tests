@@ -364,6 +364,28 @@ test "a stem that's dragged across the raft leaves a broad raft in the picture" 
   expect count_around(tab, 385, 225, :ant, gap: 60) >= 7
 }
 
+test "a raft that's towed toward the meadow stops in the water, while the stem goes on" {
+  set_time_limit(8m)
+  tab = open_world()
+  tab.click("Grass")
+  wait(2s)
+  tab.point_at(css("canvas"), 480.0, 250.0)
+  tab.pointer_down()
+  wait(2s)
+  expect tab.is_visible("They've caught your stem!")
+  for k in 1..=100 {
+    tab.point_at(css("canvas"), 480.0 - F64(k) * 4.0, 250.0 + F64(k) * 1.2)
+    wait(200ms)
+  }
+
+  draw(tab)
+
+  // The waterline is 125 pixels from the left here, and the stem's ear lies on the sand.
+  expect count_around(tab, 160, 335, :ant, gap: 15) >= 8
+  expect count_around(tab, 95, 330, :ant, gap: 15) == 0
+  expect count_around(tab, 100, 405, :ant, gap: 15) == 0
+}
+
 // The middle of the ants that are in one row of the tower's picture.
 fn middle_of_row(tab: BrowserTab, y: Int) -> Int {
   columns = List.filled_by(100, k => 300 + k * 2).filter(x => paint_at(tab, x, y) == :ant)
