@@ -49,12 +49,12 @@ The proofs stop there. They don't say that the ants ever choose to do anything, 
 - **The hull stays a sheet.** More than 15 of its ants never stay within one spacing of one ant for longer than a second, through dragged stems, ramming against a bank, ten minutes of rain, or random gestures with any tool. Crowded ants push each other apart, and one that's badly squeezed climbs on deck if it may leave the hull. Two seconds after a stem is dragged through it, the hull covers at least two thirds as much water for each ant as before.
 - **A drag through the raft takes at most three times the work of a calm raft.** [test/work.stet](test/work.stet) counts the work of each of the eight seconds after the press, for ten drags. The worst is about 1.25 times. That leaves out the drawing.
 - **The young never jump:** none moves as much as 3 spacings in a step. So an ant ashore walks to one before lifting it, and neither a stem nor stirred water goes faster than 40 spacings a second. None is left lying under the flood.
-- A stem that's drawn away at 3 spacings a second keeps its hold and tows the raft, even by an arm. Above 15 a second, it slips free. An ant on a stem counts as ashore, and so does one that falls from it on to the ground.
+- In open water, a stem that's drawn away at 3 spacings a second keeps its hold and tows the raft, even by an arm. Above 15 a second, it slips free. An ant on a stem counts as ashore, and so does one that falls from it on to the ground.
 - Arms grow and shrink, a cut raft joins up again, and a stem on any side is caught.
-- **Left alone, an arm holds a bank within 120 seconds of a search beginning.** A search begins at the start, and again whenever the flood has gone down enough for landing. For 60 seconds it's left to luck. Then the arms reach for the nearer bank, and the hull eases into paddling after them, with no jump or rush.
-- **The whole colony reaches a tower,** on each of 16 voyages with no help, and also after a flood, a drag, a flick or a spell of random meddling. Of 400 voyages that were run by hand, half were ashore within 115 seconds, nine in ten within 174, and all within 335.
+- **Left alone, an arm holds a bank within 120 seconds of a search beginning.** A search begins at the start, and again whenever the flood has gone down enough for landing. For 60 seconds it's left to luck. Then the arms reach for the nearer bank, and the hull eases into paddling after them, with no jump or rush. The tests try this on 21 voyages. It was also tried by hand on 480, which were three on each of seeds 0 to 159, and the longest search took 90 seconds.
+- **The whole colony reaches a tower,** on each of 16 voyages with no help, and also after a flood, a drag, a flick or a spell of random meddling. Of those 480 voyages, half were ashore within 110 seconds, nine in ten within 130, and all within 170.
 - The tower sways and shivers at its top and stands still at its foot. Raindrops ring the water, and flecks follow the current.
-- The picture shows the raft, its riders, arms and young, the swaying tower and its shadow, the stem, the leaf, rings, raindrops, flecks, the meadow and the rising water. The tally and most of the headlines are read back.
+- The picture shows the raft, its riders, arms and young, the swaying tower and its shadow, the stem, a towed raft stopping at the bank, the leaf, rings, raindrops, flecks, the meadow and the rising water. The tally and most of the headlines are read back.
 
 It has only been run on a software GPU, so its frame rate on a real one hasn't been measured.
 
