@@ -7,6 +7,7 @@ Twelve hundred fire ants drift over a drowned meadow as their own boat, with the
 | 1 | Stir | Drag through the water to push the raft, spin it or tear it from its hold. Shallow water stirs more slowly. |
 | 2 | Grass | Touch the water to bend a stem down from the bank. An arm reaches for it, and the colony crosses. Drag gently to tow them, as far as the water's edge. A stem that's dragged fast lags behind the pointer, and slips from their hold. There are three at most. The oldest idle one gives way to a fourth, and if the ants are using all three, a touch pulls at the newest. |
 | 3 | Leaf | Cut the raft and spill its riders, or knock ants off the tower. They find each other again. |
+| 4 | Stone | Press to drop a stone, 10 spacings across and 5 high. It acts like the others, but sinks after 40 seconds. There are three at most, and a fourth makes the oldest sink. Nothing drops within 3 spacings of an ant, a bank or another stone, and the hint then says why. |
 | Arrows, Space | | Aim the tool with the arrows, and hold Space to press. |
 | R | Rain | Bring the flood now. |
 | Z | Close-up | Look at the ants one by one. |
@@ -53,6 +54,13 @@ The proofs stop there. They don't say that the ants ever choose to do anything, 
 - Arms grow and shrink, a cut raft joins up again, and a stem on any side is caught.
 - **Left alone, an arm holds a bank within 120 seconds of a search beginning.** A search begins at the start, and again whenever the flood has gone down enough for landing. For 60 seconds it's left to luck. Then the arms reach for the nearer bank, and the hull eases into paddling after them, with no jump or rush. The tests try this on 21 voyages. It was also tried by hand on 480, which were three on each of seeds 0 to 159, and the longest search took 90 seconds.
 - **The whole colony reaches a tower,** on each of 16 voyages with no help, and also after a flood, a drag, a flick or a spell of random meddling. Of those 480 voyages, half were ashore within 110 seconds, nine in ten within 130, and all within 170.
+- **Stones stand all round the river,** one to every 40 to 80 spacings, placed by the seed. They're 8 to 16 spacings across, and rise 3 to 8 above the usual water. Each is at least 6 from the banks, leaves a channel of 35 on one side, and starts clear of the raft. The current and its flecks part round them.
+- **No ant of the hull, and no swimmer, is ever more than one spacing inside the dry part of a stone,** whatever the viewer or the weather does.
+- **The raft gets past a stone.** It slides by, wraps round it, or tears and joins up below. Left alone, it's clear within 40 seconds of first touching, unless it's holding a bank or a stem. Swimmers go round. A stem may be led over a stone, but the raft doesn't follow it there.
+- **A stone is never home.** An arm that touches a dry one holds it, and 5 to 30 scouts climb up, look about and come back. They count as ashore meanwhile. The raft lets go within 12 seconds, and doesn't try that stone again in this search. No tower is built on a stone, and none of the young is laid there. An ant that's left on one, or falls there from a stem, takes to the water within 5 seconds.
+- **A bank or a stem comes first.** The ants don't scout in a flood, while there's a tower, or after 60 seconds of a search. Holding a stone neither ends a search nor restarts it.
+- **The flood shrinks a stone, and then covers it.** The raft floats over a covered stone, and one that comes up under the raft parts it gently.
+- **The view** keeps a torn raft's pieces in sight, and the tower clear of the panels.
 - The tower sways and shivers at its top and stands still at its foot. Raindrops ring the water, and flecks follow the current.
 - The picture shows the raft, its riders, arms and young, the swaying tower and its shadow, the stem, a towed raft stopping at the bank, the leaf, rings, raindrops, flecks, the meadow and the rising water. The tally and most of the headlines are read back.
 
