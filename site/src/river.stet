@@ -1,5 +1,6 @@
 // The shape of the flood. It runs in a great winding ring, so the raft can drift for ever.
 // Distances are in units of the gap between two ants of the hull, and y runs down the screen.
+import math { tau }
 import shading { Vec2, direction, noise, sin, smoothstep, vec2 }
 
 const ring_radius: F32 = 170
@@ -7,6 +8,21 @@ const top_speed: F32 = 2.6
 
 // The middle of the stream, at an angle around the ring.
 pub fn midstream(angle: F32) -> Vec2 { direction(angle) * middle_radius(angle) }
+
+// The middle of the stream is measured in steps of this angle, which are about half a unit long.
+const pacing: F32 = tau / 2000
+
+fn pace_length(angle: F32) -> F32 { (midstream(angle + pacing) - midstream(angle)).length() }
+
+// How far it is right round the ring, along the middle of the stream.
+pub fn length() -> F32 { List.filled_by(2000, k => pace_length(F32(k) * pacing)).sum() }
+
+// The angle that's `distance` downstream of another.
+pub fn onward(start: F32, distance: F32) -> F32 {
+  var angle = start, left = distance
+  while left > pace_length(angle) { (angle, left) = (angle + pacing, left - pace_length(angle)) }
+  angle + pacing * left / pace_length(angle)
+}
 
 fn middle_radius(angle: F32) -> F32 { ring_radius + 14 * sin(3 * angle) + 5 * sin(7 * angle + 1) }
 
@@ -19,6 +35,22 @@ fn off_middle(at: Vec2) -> F32 { at.length() - middle_radius(at.y.atan2(at.x)) }
 pub fn height(at: Vec2) -> F32 {
   coves = (noise(at / 15) - 0.5) * 9 + (noise(at.rotate(vec2(0.8, 0.6)) / 5) - 0.5) * 2
   off_middle(at).abs() - half_width(at.y.atan2(at.x)) + coves
+}
+
+// Whether there's no bank within `radius` of a place, at the usual water. It takes soundings about a
+// unit apart, and starts a little farther out, for any spit that lies between two of them.
+pub fn is_open(at: Vec2, radius: F32) -> Bool {
+  var reach = radius + 0.25
+  while reach > 0 {
+    soundings = (reach * tau).ceil().to_int_clamped()
+    for k in 0..soundings {
+      if height(at + direction(F32(k) * tau / F32(soundings)) * reach) >= 0 { return false }
+    }
+
+    reach -= 1
+  }
+
+  true
 }
 
 // The direction that leads straight across the stream, toward the outer bank.

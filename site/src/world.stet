@@ -11,14 +11,19 @@ import ./raft { Raft, Surroundings }
 import ./river
 import ./shore { Shore }
 import ./stems { Stems }
+import ./stones { Stones }
 import ./surface { Surface }
 import ./weather { Weather }
+
+// The raft starts at this angle around the river.
+const launch_angle: F32 = -0.55
 
 pub type World {
   pub readonly ants: Ants,
   pub readonly raft: Raft,
   pub readonly shore: Shore = Shore(),
   pub readonly stems: Stems = Stems(),
+  pub readonly stones: Stones,
   pub readonly weather: Weather = Weather(),
   pub readonly camera: Camera,
   pub readonly surface: Surface = Surface(),
@@ -31,8 +36,10 @@ pub type World {
 pub fn World.new(seed: Int) -> World {
   claim Colony.new.calls.size <= 1  // So there's no spare one for a step to swap in.
 
-  center = river.midstream(-0.55)
-  World { ants: launch.raft(seed, center), raft: Raft(center), camera: Camera { center } }
+  center = river.midstream(launch_angle)
+  ants = launch.raft(seed, center)
+  stones = Stones.scatter(seed, launch_angle, ants)
+  World { ants, stones, raft: Raft(center), camera: Camera { center } }
 }
 
 // `aspect` is the window's width over its height.
