@@ -13,7 +13,7 @@ fn count_aground(world: World) -> Int {
 }
 
 // Draws the newest stem along, and lets go.
-fn tow(edit voyage: Voyage, start: Vec2, velocity: Vec2, seconds: Int) {
+pub fn tow(edit voyage: Voyage, start: Vec2, velocity: Vec2, seconds: Int) {
   for k in 0..seconds * 60 { voyage.hold_stem_at(start + velocity * (F32(k) / 60)) }
   voyage.step()
 }

@@ -34,6 +34,11 @@ pub fn lift(edit ants: Ants, ant: AntId, young: YoungId) -> Bool {
   can_touch(ants, ant, place_of(ants, young)) and ants.colony.pick_up(ant, young)
 }
 
+// An ant of the hull has to lift the young from its own back before it can leave.
+pub fn lift_own(edit ants: Ants, ant: AntId) {
+  if ants.colony.young_on(ant) is some(young) { _ = ants.colony.pick_up(ant, young) }
+}
+
 // Has a rider carry its young a step toward the nursery, or lift one that has strayed. It's false
 // if the rider is free to do something else.
 pub fn nurse(edit ants: Ants, ant: AntId, host: AntId, heart: Trail) -> Bool {

@@ -5,6 +5,7 @@ import ./brood
 import ./deck
 import ./grips { AntId, ant_count }
 import ./hull
+import ./islets { Islets }
 import ./river
 import ./stems { Stems }
 import ./trail { Trail }
@@ -33,6 +34,16 @@ fn Hold.velocity(self, stems: Stems) -> Vec2 {
 }
 
 fn Hold.slips(self, stems: Stems) -> Bool { @velocity(stems).length() > slipping_speed }
+
+// Where it keeps its ant, unless its stem has gone.
+fn Hold.place(self, stems: Stems) -> Vec2? {
+  if @stem is some(id) { (try stems.find(id)).tip() + @at } else { @at }
+}
+
+// An ant also lets go rather than be drawn on to a stone.
+fn Hold.is_lost(self, stems: Stems, islets: Islets) -> Bool {
+  @slips(stems) or (@place(stems) is some(at) and islets.under(at) is not none)
+}
 
 // `way_ashore` leads to the nearest hold.
 pub type Moorings {
@@ -87,17 +98,16 @@ fn Moorings.add(edit self, ants: Ants, hold: Hold, level: F32) {
   if is_clear { @holds.push(hold) }
 }
 
-pub fn Moorings.pin(edit self, edit ants: Ants, stems: Stems) {
-  if @holds.any(hold => hold.slips(stems)) {
-    @holds.retain(hold => not hold.slips(stems))
+pub fn Moorings.pin(edit self, edit ants: Ants, stems: Stems, islets: Islets) {
+  if @holds.any(hold => hold.is_lost(stems, islets)) {
+    @holds.retain(hold => not hold.is_lost(stems, islets))
     @find_way_ashore(ants)  // Or else riders would leap for a hold that's far off.
   }
 
   for hold in @holds {
-    if not ants.is_hull(hold.ant) { continue }
-    origin = if hold.stem is some(id) { (stems.find(id) else continue).tip() } else { Vec2.zero() }
-    (ants.bodies[hold.ant].at, ants.bodies[hold.ant].velocity) =
-      (origin + hold.at, hold.velocity(stems))
+    if ants.is_hull(hold.ant) and hold.place(stems) is some(at) {
+      (ants.bodies[hold.ant].at, ants.bodies[hold.ant].velocity) = (at, hold.velocity(stems))
+    }
   }
 }
 
@@ -143,7 +153,7 @@ pub fn Moorings.dismantle(self, edit ants: Ants) {
   }
 
   ant = farthest else return
-  lift_own_young(edit ants, ant)
+  brood.lift_own(edit ants, ant)
   _ = treadmill.climb_up(edit ants, ant)
 }
 
@@ -154,13 +164,9 @@ pub fn Moorings.release_one(self, edit ants: Ants) -> Hold? {
       continue
     }
 
-    lift_own_young(edit ants, hold.ant)
+    brood.lift_own(edit ants, hold.ant)
     if ants.leave_hull(hold.ant) { return hold }
   }
 
   none
-}
-
-fn lift_own_young(edit ants: Ants, ant: AntId) {
-  if ants.colony.young_on(ant) is some(young) { _ = ants.colony.pick_up(ant, young) }
 }

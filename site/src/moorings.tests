@@ -12,7 +12,7 @@ test "a hold moves with its stem at up to 15 spacings a second, and slips above 
   (pull, keeps_hold) = each((3.1, true), (3.15, false))
   stems.lead(place + Vec2 { x: F32(pull), y: 0 })
   expect (stems.all[0].velocity.length() - 15).abs() < 0.2
-  moorings.pin(edit ants, stems)
+  moorings.pin(edit ants, stems, Islets {})
   expect moorings.holds.size == Int(keeps_hold) and moorings.way_ashore.reaches(0) == keeps_hold
   expect (ants.bodies[0].at.x > place.x + 0.2) == keeps_hold
 }

@@ -8,6 +8,7 @@ import ./deck
 import ./flow { Flow }
 import ./grips { AntId, ant_count }
 import ./hull
+import ./islets { Islets }
 import ./moorings { Hold, Moorings }
 import ./river
 import ./shore { Shore }
@@ -29,11 +30,19 @@ const patience: F32 = 60
 // The hull paddles after a stem that's towing it, at up to this speed. An arm alone would tear.
 const following_speed: F32 = 3
 
-pub data Surroundings { flow: read Flow, stems: read Stems, weather: read Weather }
+const shying_speed: F32 = 1.5
+
+pub data Surroundings {
+  flow: read Flow,
+  islets: read Islets,
+  stems: read Stems,
+  weather: read Weather,
+}
 
 // `heart` is the trail to `center`, which is the middle of the hull. `lure` is the tip of the
 // nearest stem, and `tower_foot` is where the ants that have landed are gathering. `following` is
-// the velocity at which the hull is paddling after a stem.
+// the velocity at which the hull is paddling after a stem, and `shying` is the same away from a
+// stone.
 pub type Raft {
   pub readonly center: Vec2,
   pub readonly heart: Trail = Trail.nowhere(),
@@ -42,6 +51,7 @@ pub type Raft {
   pub readonly lure: Vec2? = none,
   tower_foot: Vec2? = none,
   following: Vec2 = Vec2.zero(),
+  shying: Vec2 = Vec2.zero(),
   seconds_adrift: F32 = 0,
 }
 
@@ -63,6 +73,7 @@ pub fn Raft.step(edit self, edit ants: Ants, edit shore: Shore, around: Surround
   match ants.steps % arms.period {
     1 => @find_heart(ants)
     2 => @look_for_land(ants, around)
+    3 => @shy_from_stones(ants, around)
     4 => @tend_arms(edit ants)
     else => {}
   }
@@ -74,8 +85,9 @@ pub fn Raft.step(edit self, edit ants: Ants, edit shore: Shore, around: Surround
 
   hull.step(edit ants)
   bank.step(edit ants, around.weather.level)
-  @moorings.pin(edit ants, around.stems)
-  swimmers.step(edit ants, @tower_foot else @center)
+  @moorings.pin(edit ants, around.stems, around.islets)
+  swimmers.step(edit ants, @tower_foot else @center, around.islets)
+  around.islets.keep_out(edit ants)
   @move_riders(edit ants, edit shore, around)
   @reshape(edit ants, edit shore, around)
 }
@@ -92,7 +104,7 @@ fn Raft.look_for_land(edit self, ants: Ants, around: Surroundings) {
   @lure = around.stems.sound()
     .filter(stem => is_welcome(stem.root, foot, weather))
     .map(stem => stem.tip())
-    .filter(tip => (tip - @center).length() < lure_range)
+    .filter(tip => (tip - @center).length() < lure_range and around.islets.under(tip) is none)
     .min_by(tip => (tip - @center).length())
 }
 
@@ -118,8 +130,9 @@ fn Raft.feel_water(self, edit ants: Ants, edit shore: Shore, ant: AntId, around:
   depth = level - river.height(at)
   ants.bodies[ant].is_near_land = depth < bank.shallows
   if depth >= 0 {
-    stirred = bank.slow_in_shallows(around.flow.stirred(at), depth)
-    ants.bodies[ant].water = @current(at, level) + stirred + @paddling(ants, ant)
+    stirred = bank.slow_in_shallows(around.islets.cushion(at, around.flow.stirred(at)), depth)
+    water = around.islets.part(at, @current(at, level)) + stirred + @paddling(ants, ant)
+    ants.bodies[ant].water = around.islets.skirt(at, water)
   } else if not ants.is_hull(ant) and @tower_foot is not none and not around.weather.is_raining() {
     shore.receive(edit ants, ant, at, none, level)
   } else {
@@ -133,18 +146,37 @@ fn Raft.current(self, at: Vec2, level: F32) -> Vec2 {
   river.current(at) - river.landward(at) * (level * 0.1)
 }
 
-// Each piece of the hull paddles for a stem or the tower, or else for the rest of the raft. In a
-// long search, the raft eases into paddling for the bank.
+// Each piece of the hull paddles for the tower, or else for the rest of the raft.
 fn Raft.paddling(self, ants: Ants, ant: AntId) -> Vec2 {
   if not ants.is_hull(ant) { return Vec2.zero() }
   if @moorings.way_ashore.reaches(ant) { return @following }
 
-  (at, is_stray) = (ants.bodies[ant].at, not @heart.reaches(ant))
-  if @lure is some(tip) and not is_stray { return (tip - @center).normalize_or_zero() * 0.9 }
+  at = ants.bodies[ant].at
+  if @heart.reaches(ant) { return @course(at) + @shying }
+  ((@tower_foot else @center) - at).normalize_or_zero() * 1.6
+}
+
+// The main piece paddles for a stem or the tower. In a long search, it eases into paddling for the
+// bank.
+fn Raft.course(self, at: Vec2) -> Vec2 {
+  if @lure is some(tip) { return (tip - @center).normalize_or_zero() * 0.9 }
   if @tower_foot is some(foot) { return (foot - at).normalize_or_zero() * 1.6 }
-  if is_stray { return (@center - at).normalize_or_zero() * 1.6 }
   if not @is_impatient() { return Vec2.zero() }
   river.landward(@center) * (smoothstep(patience, patience + 20, @seconds_adrift) * 1.2)
+}
+
+// The raft paddles away from a stone that it's touching, but never back the way that it came.
+fn Raft.shy_from_stones(edit self, ants: Ants, around: Surroundings) {
+  var away = Vec2.zero()
+  for ant, body in ants.bodies {
+    if @heart.reaches(ant) and around.islets.touching(body.at) is some(islet) {
+      away += islet.outward(@center)
+    }
+  }
+
+  ahead = (@current(@center, around.weather.level) + @course(@center)).normalize_or_zero()
+  aside = (away - ahead * min(away.dot(ahead), 0)).normalize_or_zero()
+  @shying = @shying.mix(aside * shying_speed, 0.08)
 }
 
 // Riders step ashore one at a time, at every other step. A hold lasts a few steps into the rain,
@@ -173,6 +205,7 @@ fn Raft.direct(self, edit ants: Ants, ant: AntId, host: AntId) -> Hold? {
 }
 
 fn Raft.reshape(self, edit ants: Ants, edit shore: Shore, around: Surroundings) {
+  treadmill.wear_against(edit ants, around.islets)
   if not @is_moored() { return treadmill.step(edit ants, @heart, @arms) }
 
   if ants.steps % 2 == 0 { @moorings.dismantle(edit ants) }

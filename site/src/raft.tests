@@ -1,10 +1,11 @@
 // The search for a bank, when the raft is left alone.
 import ./river
-import ./world { World, center_of, run, run_until }
+import ./world { World, center_of, run, run_until, without_stones }
 
 // A drifting raft covers up to 3.5 spacings in a second, and its bulk is about 17 in radius.
 fn expect_an_arm_holds_in_time(edit world: World) {
-  for _ in 0..120 {
+  for second in 0..120 {
+    if second < 60 { expect world.raft.course(world.raft.center) == Vec2.zero() }
     (before, next_second) = (center_of(world), world.ants.steps + 60)
     run_until(edit world, 2, now => now.raft.is_moored() or now.ants.steps == next_second)
     expect (center_of(world) - before).length() < 4
@@ -39,9 +40,9 @@ fn paddling_speed(world: World) -> F32 {
   (body.water - river.current(body.at)).dot(river.landward(body.at))
 }
 
-test "the raft only drifts for the first minute, and then eases into paddling" {
+test "in open water, the raft only drifts for the first minute, and then eases into paddling" {
   set_time_limit(5m)
-  var world = World.new(4)
+  var world = without_stones(4)
   for _ in 0..60 {
     expect world.raft.arms.growing.size <= 3  // A fourth only grows to answer a lure.
     run(edit world, 1)

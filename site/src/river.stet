@@ -15,7 +15,9 @@ const pacing: F32 = tau / 2000
 fn pace_length(angle: F32) -> F32 { (midstream(angle + pacing) - midstream(angle)).length() }
 
 // How far it is right round the ring, along the middle of the stream.
-pub fn length() -> F32 { List.filled_by(2000, k => pace_length(F32(k) * pacing)).sum() }
+pub fn length() -> F32 {
+  List.filled_by(2000, k => pace_length(F32(k) * pacing)).sum()
+}
 
 // The angle that's `distance` downstream of another.
 pub fn onward(start: F32, distance: F32) -> F32 {
@@ -37,8 +39,8 @@ pub fn height(at: Vec2) -> F32 {
   off_middle(at).abs() - half_width(at.y.atan2(at.x)) + coves
 }
 
-// Whether there's no bank within `radius` of a place, at the usual water. It takes soundings about a
-// unit apart, and starts a little farther out, for any spit that lies between two of them.
+// Whether there's no bank within `radius` of a place, at the usual water. It takes soundings about
+// a unit apart, and starts a little farther out, for any spit that lies between two of them.
 pub fn is_open(at: Vec2, radius: F32) -> Bool {
   var reach = radius + 0.25
   while reach > 0 {

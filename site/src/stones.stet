@@ -2,6 +2,7 @@
 import random { Rng }
 import shading { Vec2, direction, mix }
 import ./ants { Ants }
+import ./islets { Islet, Islets }
 import ./river
 
 const stone_count = 18
@@ -14,6 +15,9 @@ const raft_gap: F32 = 5
 
 // It's a dome, which is `radius` wide at the usual waterline and rises `height` above it.
 pub data Stone { id: Int, at: Vec2, radius: F32, height: F32 }
+
+// Rising water shrinks its dry part, and then covers it.
+pub fn Stone.dry_radius(self, level: F32) -> F32 { @radius * max(1 - level / @height, 0).sqrt() }
 
 // How far it is from the stone's edge to the nearest ant.
 fn Stone.gap_to_ants(self, ants: Ants) -> F32 {
@@ -53,4 +57,9 @@ fn any_stone(edit rng: Rng, id: Int, from: F32, to: F32) -> Stone {
   angle = mix(from, to, along)
   at = river.midstream(angle) + direction(angle) * mix(-28, 28, across)
   Stone { id, at, radius: mix(4, 8, size), height: mix(3, 8, (size + steepness) / 2) }
+}
+
+pub fn Stones.islets(self, level: F32) -> Islets {
+  all = @all.map(stone => Islet { stone: stone.id, at: stone.at, radius: stone.dry_radius(level) })
+  Islets { all: all.filter(islet => islet.radius > 0) }
 }

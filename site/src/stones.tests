@@ -1,6 +1,8 @@
 import math { tau }
 import ./world { World }
 
+pub fn no_stones() -> Stones { Stones {} }
+
 // How far it is from a stone's edge to dry land, in a straight line.
 fn water_beyond(stone: Stone, way: Vec2) -> F32 {
   var distance: F32 = 0
@@ -41,6 +43,13 @@ test "on seeds 0 to 15, the stones are within their sizes and gaps, and clear of
 test "on any other seed, they are too" (seed: u32) {
   set_time_limit(2m)
   expect_stones_are_well_placed(seed)
+}
+
+test "rising water shrinks a stone, and then covers it" {
+  stone = Stone { id: 0, at: Vec2.zero(), radius: 5, height: 4 }
+  radii = List.filled_by(6, level => stone.dry_radius(F32(level)))
+  expect radii[0] == 5 and radii[3] == 2.5 and radii[4] == 0 and radii[5] == 0
+  expect radii[0] > radii[1] > radii[2] > radii[3]
 }
 
 test "each seed has its own stones, and always the same ones" {

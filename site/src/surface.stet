@@ -6,6 +6,7 @@ import shading {
 }
 import ./ants { step_seconds }
 import ./flow { Flow }
+import ./islets { Islets }
 import ./river
 import ./water { Moment }
 
@@ -46,7 +47,7 @@ pub fn Surface.rain(edit self, heaviness: F32, view: Camera2d, steps: Int) {
   @splash(view.top_left + uv * view.size, 2.5 + random(steps * 4 + 3) * 4)
 }
 
-pub fn Surface.step(edit self, flow: Flow, view: Camera2d, steps: Int) {
+pub fn Surface.step(edit self, flow: Flow, islets: Islets, view: Camera2d, steps: Int) {
   for edit ring in @rings { ring.age += step_seconds * 1.5 / ring.reach.sqrt() }
   @rings.retain(ring => ring.age < 1)
 
@@ -54,7 +55,8 @@ pub fn Surface.step(edit self, flow: Flow, view: Camera2d, steps: Int) {
   (corner, size) = (view.top_left - 3, view.size + 6)
   for k, edit fleck in @flecks {
     if (k + steps) % 8 == 0 {
-      fleck.water = river.downstream(fleck.at) * (0.9 + fleck.kind * 0.5) + flow.stirred(fleck.at)
+      water = river.downstream(fleck.at) * (0.9 + fleck.kind * 0.5) + flow.stirred(fleck.at)
+      fleck.water = islets.part(fleck.at, water)
     }
 
     fleck.velocity = fleck.velocity.mix(fleck.water, 0.12)

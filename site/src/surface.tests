@@ -1,3 +1,5 @@
+import ./islets { Islet }
+
 // This looks at the middle of the stream.
 fn window() -> Camera2d {
   Camera2d { top_left: river.midstream(0) - vec2(50, 30), size: vec2(100, 60) }
@@ -30,8 +32,8 @@ test "raindrops land all over the window, more of them in heavier rain, and none
   expect quarters(drops(1)).all(count => count > 100)
 }
 
-fn Surface.drift(edit self, flow: Flow, from: Int, to: Int) {
-  for step in from..to { @step(flow, window(), step) }
+fn Surface.drift(edit self, flow: Flow, from: Int, to: Int, islets: Islets = Islets {}) {
+  for step in from..to { @step(flow, islets, window(), step) }
 }
 
 test "a drop's ring spreads for a while, and is gone within two seconds" {
@@ -83,4 +85,23 @@ test "flecks show where the water has been stirred, and are drawn out into strea
   expect calm.all(fleck => fleck.velocity.length() < 4)
   expect stirred.any(fleck => fleck.quad().across.length() > 0.7)
   expect calm.all(fleck => fleck.quad().across.length() < 0.7)
+}
+
+test "flecks part round a stone, and don't drift on to it" {
+  islet = Islet { stone: 0, at: river.midstream(0), radius: 8 }
+  has_stone = each(true, false)
+  islets = Islets { all: if has_stone { [islet] } else { [] } }
+  var surface = Surface(), crossings = 0
+  for second in 0..30 {
+    before = copy surface.flecks
+    surface.drift(Flow(), second * 60, second * 60 + 60, islets: islets)
+    for k, fleck in surface.flecks {
+      is_same = second > 0 and fleck.age > before[k].age and before[k].age > 0.1
+      if is_same and islet.gap_to(before[k].at) > 0 and islet.gap_to(fleck.at) < -0.5 {
+        crossings += 1
+      }
+    }
+  }
+
+  expect if has_stone { crossings == 0 } else { crossings > 50 }
 }

@@ -3,25 +3,27 @@ import shading { Vec2 }
 import ./ants { Ants, pace, step_seconds }
 import ./grips { AntId, ant_count }
 import ./hull
+import ./islets { Islets }
 
 const swimming_speed: F32 = 3.4
 
-pub fn step(edit ants: Ants, home: Vec2) {
+pub fn step(edit ants: Ants, goal: Vec2, islets: Islets) {
+  home = islets.touching(goal)?.rim(goal) else goal
   for ant in 0..ant_count {
     if ants.colony.roles[ant] is not :swimming { continue }
-    paddle(edit ants, ant, home)
+    paddle(edit ants, ant, home, islets)
     if ants.is_turn_of(ant, 6) and ants.bodies[ant].daze == 0 { cling(edit ants, ant, home) }
   }
 }
 
-fn paddle(edit ants: Ants, ant: AntId, home: Vec2) {
+fn paddle(edit ants: Ants, ant: AntId, home: Vec2, islets: Islets) {
   edit body = ants.bodies[ant]
   body.velocity = body.velocity.mix(body.water, 3 * step_seconds)
   body.at += body.velocity * step_seconds
   if body.daze > 0 {
     body.stride += 30 * step_seconds
   } else {
-    body.walk_toward(home, swimming_speed * pace(ant))
+    body.walk_toward(body.at + islets.skirt(body.at, home - body.at), swimming_speed * pace(ant))
   }
 }
 

@@ -1,11 +1,16 @@
 // Ants pull free of the hull and climb on deck, and the hull closes up behind them.
 import ./ants { Ants }
 import ./arms { Arms }
+import ./brood
 import ./grips { AntId, ant_count }
+import ./islets { Islets }
 import ./trail { Trail }
 
 // Nobody leaves a hull that's this small.
 const least_hull = 740
+
+// A stone wears it smaller, but leaves room on deck for any ants that are squeezed out.
+const least_worn_hull = 660
 
 // `heart` is the trail to the middle of the raft.
 pub fn step(edit ants: Ants, heart: Trail, arms: Arms) {
@@ -40,6 +45,17 @@ fn peel_farthest(edit ants: Ants, heart: Trail, arms: Arms) {
   }
 
   if farthest is some(ant) { _ = climb_up(edit ants, ant) }
+}
+
+// Ants that meet a stone climb on deck, so the raft flows round it and isn't caught there.
+pub fn wear_against(edit ants: Ants, islets: Islets) {
+  if ants.census.hull <= least_worn_hull { return }
+  for ant in 0..ant_count {
+    if not ants.is_turn_of(ant, 15) or not ants.is_hull(ant) { continue }
+    if islets.touching(ants.bodies[ant].at) is none { continue }
+    brood.lift_own(edit ants, ant)
+    _ = climb_up(edit ants, ant)
+  }
 }
 
 // Whether its neighbors have room for it, as well as for all its riders.

@@ -77,13 +77,15 @@ pub fn World.step(edit self, pointer: Pointer = Pointer {}) {
 
   @obey(pointer)
   @flow.step()
-  @surface.step(@flow, @camera.view(), @ants.steps)
   @weather.step(@ants, @shore.tower)
+  islets = @stones.islets(@weather.level)
+  @surface.step(@flow, islets, @camera.view(), @ants.steps)
   @surface.rain(@weather.gloom, @camera.view(), @ants.steps)
 
-  around = Surroundings { flow: @flow, stems: @stems, weather: @weather }
+  around = Surroundings { flow: @flow, islets, stems: @stems, weather: @weather }
   @raft.step(edit @ants, edit @shore, around)
   @shore.step(edit @ants, @stems, @weather)
+  islets.keep_out(edit @ants)
   @ants.end_step()
   @camera.follow(@ants)
 }

@@ -4,6 +4,7 @@ import ./brood
 import ./colony { Cradle, Role, young_count }
 import ./grips { ant_count }
 import ./hand { Tool }
+import ./stones { Stone, no_stones }
 import ./tower { Tremor }
 
 // The colony's rules are proved of its records. This checks that the bodies agree with them.
@@ -25,6 +26,30 @@ pub fn watched_step(edit world: World, pointer: Pointer = Pointer {}) {
   expect_no_rider_is_dropped(roles, world)
   expect_stems_hold(were_on_stems, world)
   expect_only_nurses_wade(world)
+  expect_stones_are_bare(world)
+}
+
+// The stones that any ant could be near.
+pub fn stones_nearby(world: World) -> List<Stone> {
+  var low = world.ants.bodies[0].at, high = low
+  for body in world.ants.bodies { (low, high) = (low.min(body.at), high.max(body.at)) }
+  world.stones.all.filter(stone => (stone.at.max(low).min(high) - stone.at).length() < 10)
+}
+
+// How far a place is inside the dry part of a stone. It's negative outside, or if there's none.
+pub fn depth_in(world: World, stone: Stone, place: Vec2) -> F32 {
+  radius = stone.dry_radius(world.weather.level)
+  if radius == 0 { -F32.infinity() } else { radius - (place - stone.at).length() }
+}
+
+fn expect_stones_are_bare(world: World) {
+  for stone in stones_nearby(world) {
+    for ant, role in world.ants.colony.roles {
+      if role is :hull | :swimming {
+        expect depth_in(world, stone, world.ants.bodies[ant].at) <= 1
+      }
+    }
+  }
 }
 
 // Only the leaf or the rain knocks an ant off a stem.
@@ -396,19 +421,39 @@ test "dragging a stem tows the raft that's holding it" {
   expect towed.raft.is_moored() and center_of(towed).y < center_of(left_alone).y - 3
 }
 
+// A world for the rules that are about open water.
+pub fn without_stones(seed: Int) -> World {
+  var world = World.new(seed)
+  world.stones = no_stones()
+  world
+}
+
+// Stirs away from the bank, and says whether that has torn the raft from its hold.
+fn tears_free(edit world: World, away: Vec2) -> Bool {
+  (from, to) =
+    (uv_of(world, center_of(world) - away * 12), uv_of(world, center_of(world) + away * 22))
+  sweep(edit world, from, to)
+  watched_step(edit world)
+  middle_ant = world.ants.nearest_hull(center_of(world)) else panic("there's a hull")
+  not world.raft.moorings.way_ashore.reaches(middle_ant)
+}
+
 test "hard stirring tears the raft from the bank" {
   set_time_limit(5m)
-  var world = World.new(2)
+  var world = without_stones(2)
   run_until(edit world, 180, now => now.raft.is_moored())
   away = -river.landward(world.raft.moorings.holds[0].at)
+  for _ in 0..3 { _ = tears_free(edit world, away) }
+  expect tears_free(edit world, away)
+}
 
-  for _ in 0..4 {
-    (from, to) =
-      (uv_of(world, center_of(world) - away * 12), uv_of(world, center_of(world) + away * 22))
-    sweep(edit world, from, to)
-    watched_step(edit world)
+test "among the stones too, a few hard strokes tear the raft from the bank" {
+  set_time_limit(5m)
+  var world = World.new(each(0..4)), strokes = 1
+  run_until(edit world, 120, now => now.raft.is_moored())
+  away = -river.landward(world.raft.moorings.holds[0].at)
+  while not tears_free(edit world, away) {
+    strokes += 1
+    expect strokes <= 10
   }
-
-  middle_ant = world.ants.nearest_hull(center_of(world)) else panic("there's a hull")
-  expect not world.raft.moorings.way_ashore.reaches(middle_ant)
 }

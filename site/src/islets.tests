@@ -1,0 +1,150 @@
+// The raft among the stones. Every watched step fails if an ant is afloat inside one, a rider is
+// dropped or one of the young jumps, and a Voyage also fails if the hull heaps up.
+import ./bank { tow }
+import ./hand { Pointer }
+import ./handling { Voyage }
+import ./river
+import ./stones { Stone }
+import ./swimmers
+import ./world { World, center_of, depth_in, stones_nearby, uv_of }
+
+pub fn touches(world: World, stone: Stone) -> Bool {
+  for ant, body in world.ants.bodies {
+    if world.ants.is_hull(ant) and depth_in(world, stone, body.at) > -1 { return true }
+  }
+
+  false
+}
+
+// Leaves the raft alone until it holds a bank, and fails if it's still touching a stone 40 seconds
+// after it first did. It returns when it first touched each one. `look` is called ten times a
+// second.
+pub fn drift_to_bank(edit voyage: Voyage, look: fn(World)) -> Map<Int, F64> {
+  var touched = Map<Int, F64>()
+  deadline = voyage.world.time + 120
+  while not voyage.world.raft.is_moored() {
+    for _ in 0..6 { voyage.step() }
+    world = voyage.world
+    expect world.time < deadline
+    look(world)
+    for stone in stones_nearby(world) {
+      if touches(world, stone) {
+        expect world.time - touched.get_or_insert(stone.id, world.time) < 40
+      }
+    }
+  }
+
+  touched
+}
+
+test "left alone, most rafts meet a stone in the first minute, and all get clear within 40 seconds" {
+  set_time_limit(15m)
+  var met = 0
+  for seed in 0..=15 {
+    var voyage = Voyage(seed, 0)
+    if drift_to_bank(edit voyage, _ => {}).any((_, time) => time < 60) { met += 1 }
+  }
+
+  expect met >= 12
+}
+
+// Stirs the raft toward a place. Each stroke takes `period` steps, and passes through its middle.
+fn stir_toward(edit voyage: Voyage, place: Vec2, period: Int, length: F32) {
+  (middle, k) = (center_of(voyage.world), voyage.world.ants.steps % period)
+  along = length * (F32(k) / F32(period) - 0.5)
+  uv = uv_of(voyage.world, middle + (place - middle).normalize_or_zero() * along)
+  voyage.step(Pointer { uv, is_pressed: k != period - 1, tool: :stir })
+}
+
+test "a raft that's stirred on to a stone as hard as can be stays a sheet, and off the stone" {
+  set_time_limit(10m)
+  (seed, period, length) = each((1, 9, 36), (6, 16, 24), (8, 4, 60), (13, 30, 60))
+  var voyage = Voyage(seed, 2), steps_touching = 0
+  stone = voyage.world.stones.all[0]
+  for _ in 0..20 * 60 {
+    stir_toward(edit voyage, stone.at, period, F32(length))
+    if touches(voyage.world, stone) { steps_touching += 1 }
+  }
+
+  expect steps_touching > 5 * 60
+  voyage.expect_landing()
+}
+
+test "stirring steers the raft clear of a stone that it would have met" {
+  set_time_limit(5m)
+  var voyage = Voyage(12, 0), has_touched = false
+  stone = voyage.world.stones.all[0]
+  is_steered = each(true, false)
+  for k in 0..25 * 60 {
+    if is_steered and k < 6 * 60 {
+      stir_toward(edit voyage, center_of(voyage.world) - river.landward(stone.at), 30, 20)
+    } else {
+      voyage.step()
+    }
+
+    has_touched = has_touched or touches(voyage.world, stone)
+  }
+
+  expect has_touched != is_steered
+}
+
+test "a stem can be led over a stone, but the ants let go of it there" {
+  set_time_limit(10m)
+  var voyage = Voyage(each(1, 6), 2)
+  (stone, speed) = (voyage.world.stones.all[0], each(3, 12))
+  way = (stone.at - center_of(voyage.world)).normalize_or_zero()
+  start = center_of(voyage.world) + way * 10
+  for _ in 0..90 { voyage.hold_stem_at(start) }
+  expect voyage.world.raft.is_moored()
+
+  // It's drawn to the top of the stone, and rests there.
+  var place = start, has_touched = false
+  while (place - stone.at).dot(way) < 0 {
+    place += way * (F32(speed) / 60)
+    voyage.hold_stem_at(place)
+    has_touched = has_touched or touches(voyage.world, stone)
+  }
+
+  for _ in 0..60 { voyage.hold_stem_at(stone.at) }
+  expect has_touched and (voyage.world.stems.all[0].tip() - stone.at).length() < 1
+  expect not voyage.world.raft.is_moored() and voyage.world.raft.lure is none
+  tow(edit voyage, stone.at, way * F32(speed), 2)
+  voyage.expect_landing()
+}
+
+test "the flood covers every stone, and one that comes up under the raft parts it" {
+  set_time_limit(10m)
+  var voyage = Voyage(each(3, 7, 11, 15), 0)
+  stone = voyage.world.stones.all[0]
+  voyage.world.start_rain()
+  while voyage.world.weather.is_raining() or voyage.world.weather.level > stone.height + 0.02 {
+    // It allows for the way that the raft is already going.
+    middle = voyage.world.ants.nearest_hull(center_of(voyage.world)) else panic("there's a hull")
+    aim = stone.at - voyage.world.ants.bodies[middle].velocity * 2
+    stir_toward(edit voyage, aim, 30, min((aim - center_of(voyage.world)).length(), 12))
+    if voyage.world.weather.level > 8.5 {
+      expect voyage.world.stones.islets(voyage.world.weather.level).all.is_empty()
+    }
+  }
+
+  expect voyage.world.ants.hull.near(stone.at, 2).size > 5
+  touched = drift_to_bank(edit voyage, _ => {})
+  expect touched.has(stone.id)
+  voyage.expect_landing()
+}
+
+test "a swimmer goes round a stone that's straight in its way" {
+  islet = Islet { stone: 0, at: Vec2.zero(), radius: 8 }
+  var ants = Ants.new(1, vec2(-12, 0))
+  expect ants.colony.become(100, :swimming)
+
+  // If home is on the stone, the swimmer starts a raft beside it.
+  home = each(vec2(12, 0), vec2(1, 0))
+  for _ in 0..15 * 60 {
+    ants.begin_step()
+    swimmers.step(edit ants, home, Islets { all: [islet] })
+    expect islet.gap_to(ants.bodies[100].at) > 0
+  }
+
+  expect ants.is_hull(100) and ants.bodies[100].at.x > 7
+}
