@@ -251,6 +251,12 @@ pub fn Body.walk_toward(edit self, goal: Vec2, speed: F32) {
   @turn_toward(way, 9)
 }
 
+pub fn Body.tumble(edit self) {
+  @at += @velocity * step_seconds
+  @velocity = @velocity * 0.97
+  @facing = @facing.rotate(direction(@daze * 0.2))
+}
+
 pub fn Body.turn_toward(edit self, heading: Vec2, rate: F32) {
   sine = @facing.cross(heading)
   turn = if @facing.dot(heading) > 0 { sine } else if sine < 0 { -1 } else { 1 }

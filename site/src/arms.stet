@@ -48,6 +48,11 @@ pub fn Arms.tend(edit self, edit ants: Ants, center: Vec2, reach: F32, lure: Vec
 
 pub fn Arms.give_up(edit self) { @growing.clear() }
 
+// An arm grows no farther once its tip is somewhere that leads nowhere.
+pub fn Arms.stop_at(edit self, ants: Ants, is_dead_end: fn(Vec2) -> Bool) {
+  @growing.retain(arm => not is_dead_end(ants.bodies[arm.tip].at))
+}
+
 pub fn Arms.is_growing(self, id: Int?) -> Bool { @growing.any(arm => id == arm.id) }
 
 fn Arm.gives_up(self, ants: Ants, center: Vec2) -> Bool {

@@ -5,9 +5,11 @@ import shading { Vec2, direction, sin, vec2 }
 import ./ants { Ants, Body, pace, step_seconds }
 import ./brood
 import ./colony { Spot, YoungId }
+import ./errands { Errand }
 import ./grips { AntId }
+import ./islets { Islets }
 import ./river
-import ./stems { Stems }
+import ./stems { Stem, Stems }
 import ./tower { Tower }
 import ./weather { Weather }
 
@@ -21,6 +23,7 @@ pub type Chore =
   | fetching(young: YoungId)
   | climbing(storey: F32, goal: F32, angle: F32)
   | bearing(storey: F32, angle: F32)
+  | on_stone(errand: Errand)
 
 // Does one step of a chore, and returns what's left of it, or the next one.
 pub fn carry_on(
@@ -30,11 +33,17 @@ pub fn carry_on(
   tower: Tower,
   stems: Stems,
   weather: Weather,
+  islets: Islets,
 ) -> Chore {
-  if ants.bodies[ant].daze > 0 { return tumble(edit ants, ant, chore, weather.level) }
+  if ants.bodies[ant].daze > 0 { return tumble(edit ants, ant, chore, weather.level, islets) }
 
   match chore {
-    :crossing(stem, along) => cross(edit ants, ant, stems, stem, along, weather.level)
+    :on_stone(_) => chore  // An errand goes on whether or not there's a tower.
+    :crossing(stem, along) => if stems.find(stem) is some(found) {
+      cross(edit ants, ant, found, along)
+    } else {
+      fall_off_stem(edit ants, ant, weather.level, islets)
+    }
     :marching => march(edit ants, ant, tower, weather)
     :fetching(young) => fetch(edit ants, ant, young)
     :climbing(storey, goal, angle) => {
@@ -52,14 +61,16 @@ pub fn carry_on(
 }
 
 // An ant that's knocked down rolls to a stop, and starts again from wherever that is.
-fn tumble(edit ants: Ants, ant: AntId, chore: Chore, level: F32) -> Chore {
-  if chore is :crossing(..) { fall_off_stem(edit ants, ant, level) }
+fn tumble(edit ants: Ants, ant: AntId, chore: Chore, level: F32, islets: Islets) -> Chore {
+  next: Chore = match chore {
+    :on_stone(_) => return chore
+    :crossing(..) => fall_off_stem(edit ants, ant, level, islets)
+    :fetching(_) => chore
+    else => :marching
+  }
 
-  edit body = ants.bodies[ant]
-  body.at += body.velocity * step_seconds
-  body.velocity = body.velocity * 0.97
-  body.facing = body.facing.rotate(direction(body.daze * 0.2))
-  if chore is :fetching(_) { chore } else { :marching }
+  ants.bodies[ant].tumble()
+  next
 }
 
 // Once the water is at its foot, the tower melts into a raft.
@@ -67,13 +78,9 @@ fn sinking_speed(tower: Tower, weather: Weather) -> F32 {
   if weather.level > tower.ground_height { 0.03 / max(tower.size, 0.15) } else { 0.012 }
 }
 
-// Ants weave along a stem, and fall off if it's taken from under them.
-fn cross(edit ants: Ants, ant: AntId, stems: Stems, id: Int, along: F32, level: F32) -> Chore {
-  blade = stems.find(id)?.blade() else {
-    fall_off_stem(edit ants, ant, level)
-    return :marching
-  }
-
+// Ants weave along a stem.
+fn cross(edit ants: Ants, ant: AntId, stem: Stem, along: F32) -> Chore {
+  blade = stem.blade()
   further =
     along - crossing_speed * pace(ant) * step_seconds / max((blade.tip - blade.root).length(), 1)
   way = (blade.point(further) - blade.point(along)).normalize_or_zero()
@@ -82,12 +89,19 @@ fn cross(edit ants: Ants, ant: AntId, stems: Stems, id: Int, along: F32, level: 
   if along == 1 { body.hop_to(place) } else { body.at = place }
   body.turn_toward(way, 12)
   body.stride += 30 * step_seconds
-  if further > 0 { :crossing(id, further) } else { :marching }
+  if further > 0 { :crossing(stem.id, further) } else { :marching }
 }
 
-// One that lands on the ground is still ashore.
-fn fall_off_stem(edit ants: Ants, ant: AntId, level: F32) {
-  if river.height(ants.bodies[ant].at) <= level { _ = ants.become(ant, :swimming) }
+// One that lands on the ground, or on a stone, is still ashore.
+fn fall_off_stem(edit ants: Ants, ant: AntId, level: F32, islets: Islets) -> Chore {
+  if river.height(ants.bodies[ant].at) > level { :marching } else { fall_in(edit ants, ant, islets) }
+}
+
+// An ant that's out in the stream swims, unless there's a stone under it.
+pub fn fall_in(edit ants: Ants, ant: AntId, islets: Islets) -> Chore {
+  if errands.stranded_at(ants.bodies[ant].at, islets) is some(errand) { return :on_stone(errand) }
+  _ = ants.become(ant, :swimming)
+  :marching
 }
 
 fn fetch(edit ants: Ants, ant: AntId, young: YoungId) -> Chore {

@@ -7,15 +7,17 @@ import ./crowd { Crowd }
 import ./grips { AntId, ant_count }
 import ./hand { Pointer, Tool }
 import ./river
+import ./scouts { Watch }
 import ./world { World, center_of, uv_of, watched_step }
 
-// A world that's watched for heaps and for ants that are aground, as well as for all that
+// A world that's watched for heaps, for ants that are aground and for scouts, as well as for all that
 // `watched_step` checks. `heaps_seen` is how many looks in a row have found a heap, and
 // `seen_aground` is the same for each ant.
 pub type Voyage {
   pub world: World,
   heaps_seen: Int = 0,
   seen_aground: List<Int> = List.filled(ant_count, 0),
+  watch: Watch = Watch {},
 }
 
 pub fn Voyage.new(seed: Int, seconds: Int) -> Voyage {
@@ -28,6 +30,7 @@ pub fn Voyage.new(seed: Int, seconds: Int) -> Voyage {
 // stay aground for two.
 pub fn Voyage.step(edit self, pointer: Pointer = Pointer {}) {
   watched_step(edit @world, pointer)
+  @watch.look(@world)
   if @world.ants.steps % 10 != 0 { return }
   @heaps_seen = if thickest_heap(@world.ants) > 15 { @heaps_seen + 1 } else { 0 }
   expect @heaps_seen < 6

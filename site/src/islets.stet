@@ -17,6 +17,8 @@ pub data Islet { stone: Int, at: Vec2, radius: F32 }
 // How far a place is from its edge, which is negative inside it.
 pub fn Islet.gap_to(self, place: Vec2) -> F32 { (place - @at).length() - @radius }
 
+pub fn Islet.is_touching(self, place: Vec2) -> Bool { @gap_to(place) < touching_gap }
+
 pub fn Islet.outward(self, place: Vec2) -> Vec2 { (place - @at).normalize() else vec2(1, 0) }
 
 // Where an ant floats against it, on the side that's nearest to a place.
@@ -24,7 +26,7 @@ pub fn Islet.rim(self, place: Vec2) -> Vec2 { @at + @outward(place) * (@radius +
 
 pub data Islets { all: List<Islet> = [] }
 
-fn Islets.within(self, gap: F32, place: Vec2) -> Islet? {
+pub fn Islets.within(self, gap: F32, place: Vec2) -> Islet? {
   @all.first_where(islet => (place - islet.at).length_squared() < (islet.radius + gap).powi(2))
 }
 

@@ -1,6 +1,7 @@
 // The raft among the stones. Every watched step fails if an ant is afloat inside one, a rider is
 // dropped or one of the young jumps, and a Voyage also fails if the hull heaps up.
 import ./bank { tow }
+import ./errands { on_stones }
 import ./hand { Pointer }
 import ./handling { Voyage }
 import ./river
@@ -37,15 +38,20 @@ pub fn drift_to_bank(edit voyage: Voyage, look: fn(World)) -> Map<Int, F64> {
   touched
 }
 
-test "left alone, most rafts meet a stone in the first minute, and all get clear within 40 seconds" {
-  set_time_limit(15m)
-  var met = 0
+test "left alone, most rafts meet a stone and scout one, and all get clear, hold a bank and land" {
+  set_time_limit(20m)
+  var met = 0, scouted = 0
   for seed in 0..=15 {
-    var voyage = Voyage(seed, 0)
-    if drift_to_bank(edit voyage, _ => {}).any((_, time) => time < 60) { met += 1 }
+    var voyage = Voyage(seed, 0), has_scouted = false
+    touched =
+      drift_to_bank(edit voyage, now => { has_scouted = has_scouted or on_stones(now).size >= 5 })
+
+    if touched.any((_, time) => time < 60) { met += 1 }
+    if has_scouted { scouted += 1 }
+    voyage.expect_landing()
   }
 
-  expect met >= 12
+  expect met >= 12 and scouted >= 8
 }
 
 // Stirs the raft toward a place. Each stroke takes `period` steps, and passes through its middle.

@@ -89,7 +89,7 @@ fn Moorings.find_way_ashore(edit self, ants: Ants) {
   @way_ashore = Trail.to(@holds.map(hold => hold.ant), ants.colony.grips)
 }
 
-fn can_hold(ants: Ants, ant: AntId) -> Bool { ants.is_hull(ant) and ants.bodies[ant].daze == 0 }
+pub fn can_hold(ants: Ants, ant: AntId) -> Bool { ants.is_hull(ant) and ants.bodies[ant].daze == 0 }
 
 // An ant that's holding on can't be pushed aside, so there's no hold for another that's in its way.
 fn Moorings.add(edit self, ants: Ants, hold: Hold, level: F32) {

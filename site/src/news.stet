@@ -39,6 +39,7 @@ fn headline(world: World) -> Str {
     }
   }
 
+  if world.raft.scouts.visit is not none { return "Only a stone. They look further." }
   if world.raft.strays(world.ants) > 30 {
     return "The raft has parted, and the pieces paddle back."
   }

@@ -16,6 +16,7 @@ test "the headlines tell a voyage in order, and the tally is the colony's as eac
 
   expect story == [
     "Adrift, and reaching for a bank.",
+    "Only a stone. They look further.",
     "An arm holds! They climb ashore.",
     "Ashore, in a trembling tower.",
     "Rain! They gather up their young.",

@@ -11,6 +11,7 @@ import ./hull
 import ./islets { Islets }
 import ./moorings { Hold, Moorings }
 import ./river
+import ./scouts { Scouts }
 import ./shore { Shore }
 import ./stems { Stems }
 import ./swimmers
@@ -26,6 +27,9 @@ const lure_range: F32 = 55
 
 // For this many seconds, a search is left to luck. Then the ants make for the nearer bank.
 const patience: F32 = 60
+
+// The bulk of the raft reaches about this far from its middle, and what's beyond is an arm.
+const bulk_radius: F32 = 17
 
 // The hull paddles after a stem that's towing it, at up to this speed. An arm alone would tear.
 const following_speed: F32 = 3
@@ -48,6 +52,7 @@ pub type Raft {
   pub readonly heart: Trail = Trail.nowhere(),
   pub readonly arms: Arms = Arms(),
   pub readonly moorings: Moorings = Moorings(),
+  pub readonly scouts: Scouts = Scouts(),
   pub readonly lure: Vec2? = none,
   tower_foot: Vec2? = none,
   following: Vec2 = Vec2.zero(),
@@ -68,13 +73,15 @@ pub fn Raft.step(edit self, edit ants: Ants, edit shore: Shore, around: Surround
   @tower_foot = shore.tower?.foot
   is_searching = @tower_foot is none and around.weather.allows_landing()
   @seconds_adrift = if is_searching { @seconds_adrift + step_seconds } else { 0 }
+  if not is_searching { @scouts.forget() }
 
   // The slower jobs take turns.
   match ants.steps % arms.period {
     1 => @find_heart(ants)
     2 => @look_for_land(ants, around)
-    3 => @shy_from_stones(ants, around)
-    4 => @tend_arms(edit ants)
+    3 => @scout(ants, edit shore, around)
+    4 => @tend_arms(edit ants, around.islets)
+    5 => @shy_from_stones(ants, around)
     else => {}
   }
 
@@ -86,8 +93,10 @@ pub fn Raft.step(edit self, edit ants: Ants, edit shore: Shore, around: Surround
   hull.step(edit ants)
   bank.step(edit ants, around.weather.level)
   @moorings.pin(edit ants, around.stems, around.islets)
+  @scouts.pin(edit ants)
   swimmers.step(edit ants, @tower_foot else @center, around.islets)
   around.islets.keep_out(edit ants)
+  @scouts.climb(edit ants, edit shore)
   @move_riders(edit ants, edit shore, around)
   @reshape(edit ants, edit shore, around)
 }
@@ -112,9 +121,28 @@ fn is_welcome(landing: Vec2, tower_foot: Vec2?, weather: Weather) -> Bool {
   weather.allows_landing() and (landing - (tower_foot else landing)).length() < landing_range
 }
 
+// A bank or a stem comes first, and a long search has no time for stones.
+fn Raft.scout(edit self, ants: Ants, edit shore: Shore, around: Surroundings) {
+  is_flooded = around.weather.is_raining() or around.weather.level > 0
+  has_better = @is_moored() or @lure is not none or @tower_foot is not none
+  if is_flooded or has_better or @is_impatient() { return @scouts.let_go(ants, edit shore) }
+
+  @scouts.tend(ants, edit shore, around.islets, @heart, ant => {
+    body = ants.bodies[ant]
+    @heart.reaches(ant)
+      and (@arms.is_growing(body.arm) or (body.at - @center).length() > bulk_radius)
+  })
+}
+
+fn Raft.is_scouting(self) -> Bool { @scouts.visit is not none }
+
 // The longer the raft drifts, the farther it reaches.
-fn Raft.tend_arms(edit self, edit ants: Ants) {
+fn Raft.tend_arms(edit self, edit ants: Ants, islets: Islets) {
   if @is_moored() or (@tower_foot is not none and @lure is none) { return @arms.give_up() }
+
+  // Arms keep away from a stone that has been tried, unless there's a stem to reach.
+  shunned = if @lure is none { @scouts.tried_among(islets) } else { Islets {} }
+  @arms.stop_at(ants, tip => islets.touching(tip) is not none or shunned.within(6, tip) is not none)
 
   // This is farther off than any arm can reach.
   inland = if @is_impatient() { @center + river.landward(@center) * 60 } else { none }
@@ -142,7 +170,8 @@ fn Raft.feel_water(self, edit ants: Ants, edit shore: Shore, ant: AntId, around:
 
 // The raft hangs back when it has somewhere to go. Otherwise high water sweeps it off the bank.
 fn Raft.current(self, at: Vec2, level: F32) -> Vec2 {
-  if @is_moored() or @tower_foot is not none or @lure is not none { return river.current(at) * 0.2 }
+  is_holding = @is_moored() or @is_scouting()
+  if is_holding or @tower_foot is not none or @lure is not none { return river.current(at) * 0.2 }
   river.current(at) - river.landward(at) * (level * 0.1)
 }
 
@@ -157,19 +186,22 @@ fn Raft.paddling(self, ants: Ants, ant: AntId) -> Vec2 {
 }
 
 // The main piece paddles for a stem or the tower. In a long search, it eases into paddling for the
-// bank.
+// bank, and paddles harder still if stones have kept it from there.
 fn Raft.course(self, at: Vec2) -> Vec2 {
   if @lure is some(tip) { return (tip - @center).normalize_or_zero() * 0.9 }
   if @tower_foot is some(foot) { return (foot - at).normalize_or_zero() * 1.6 }
   if not @is_impatient() { return Vec2.zero() }
-  river.landward(@center) * (smoothstep(patience, patience + 20, @seconds_adrift) * 1.2)
+  late = @seconds_adrift - patience
+  river.landward(@center) * (smoothstep(0, 20, late) * 1.2 + smoothstep(20, 35, late) * 0.8)
 }
 
 // The raft paddles away from a stone that it's touching, but never back the way that it came.
 fn Raft.shy_from_stones(edit self, ants: Ants, around: Surroundings) {
   var away = Vec2.zero()
   for ant, body in ants.bodies {
-    if @heart.reaches(ant) and around.islets.touching(body.at) is some(islet) {
+    if not @is_scouting()
+        and @heart.reaches(ant)
+        and around.islets.touching(body.at) is some(islet) {
       away += islet.outward(@center)
     }
   }
@@ -192,6 +224,7 @@ fn Raft.move_riders(self, edit ants: Ants, edit shore: Shore, around: Surroundin
 // Chooses what a rider does next. If that's to step ashore, this returns the hold to do it by.
 fn Raft.direct(self, edit ants: Ants, ant: AntId, host: AntId) -> Hold? {
   if @moorings.way_ashore.reaches(host) { return @moorings.usher(edit ants, ant, host) }
+  if @scouts.guide(edit ants, ant, host) { return none }
   if brood.nurse(edit ants, ant, host, @heart) or @arms.guide(edit ants, ant, host) { return none }
 
   // Idle ants keep off the arms, which leaves the way clear for scouts.
@@ -205,8 +238,11 @@ fn Raft.direct(self, edit ants: Ants, ant: AntId, host: AntId) -> Hold? {
 }
 
 fn Raft.reshape(self, edit ants: Ants, edit shore: Shore, around: Surroundings) {
-  treadmill.wear_against(edit ants, around.islets)
-  if not @is_moored() { return treadmill.step(edit ants, @heart, @arms) }
+  treadmill.wear_against(edit ants, around.islets, ant => {
+    @moorings.way_ashore.reaches(ant) or @scouts.needs(ant, @heart)
+  })
+
+  if not @is_moored() { return treadmill.step(edit ants, @heart, @arms, @scouts) }
 
   if ants.steps % 2 == 0 { @moorings.dismantle(edit ants) }
   if ants.steps % 6 == 2 and @moorings.release_one(edit ants) is some(hold) {

@@ -2,6 +2,8 @@
 import ./river
 import ./world { World, center_of, run, run_until, without_stones }
 
+pub fn search_seconds(raft: Raft) -> F32 { raft.seconds_adrift }
+
 // A drifting raft covers up to 3.5 spacings in a second, and its bulk is about 17 in radius.
 fn expect_an_arm_holds_in_time(edit world: World) {
   for second in 0..120 {

@@ -20,7 +20,7 @@ fn Camp.new() -> Camp {
 fn Camp.wait(edit self, seconds: Int) {
   for _ in 0..seconds * 60 {
     @ants.begin_step()
-    @shore.step(edit @ants, Stems(), Weather())
+    @shore.step(edit @ants, Stems(), Weather(), Islets {})
   }
 }
 

@@ -4,19 +4,17 @@ import ./arms { Arms }
 import ./brood
 import ./grips { AntId, ant_count }
 import ./islets { Islets }
+import ./scouts { Scouts }
 import ./trail { Trail }
 
 // Nobody leaves a hull that's this small.
 const least_hull = 740
 
-// A stone wears it smaller, but leaves room on deck for any ants that are squeezed out.
-const least_worn_hull = 660
-
 // `heart` is the trail to the middle of the raft.
-pub fn step(edit ants: Ants, heart: Trail, arms: Arms) {
+pub fn step(edit ants: Ants, heart: Trail, arms: Arms, scouts: Scouts) {
   if ants.census.hull <= least_hull { return }
   if ants.steps % 9 == 0 { rise_from_inside(edit ants) }
-  if ants.steps % 5 == 0 { peel_farthest(edit ants, heart, arms) }
+  if ants.steps % 5 == 0 { peel_farthest(edit ants, heart, arms, scouts) }
 }
 
 fn rise_from_inside(edit ants: Ants) {
@@ -32,13 +30,14 @@ fn rise_from_inside(edit ants: Ants) {
   }
 }
 
-// Whatever sticks out farthest is worn away from its tip, unless it's a growing arm.
-fn peel_farthest(edit ants: Ants, heart: Trail, arms: Arms) {
+// Whatever sticks out farthest is worn away from its tip, unless it's an arm that's growing or holding a stone.
+fn peel_farthest(edit ants: Ants, heart: Trail, arms: Arms, scouts: Scouts) {
   center = ants.hull_center() else return
   var farthest: AntId? = none, distance: F32 = 0
   for ant in 0..ant_count {
     if not ants.is_hull(ant) or not heart.ends_at(ant, ants.colony.grips) { continue }
     if arms.is_growing(ants.bodies[ant].arm) or not can_climb(ants, ant) { continue }
+    if scouts.needs(ant, heart) { continue }
     grips = F32(ants.colony.grips.of(ant).size)
     exposure = (ants.bodies[ant].at - center).length() - grips * 0.8 + ants.roll() * 2
     if exposure > distance { (farthest, distance) = (ant, exposure) }
@@ -48,10 +47,12 @@ fn peel_farthest(edit ants: Ants, heart: Trail, arms: Arms) {
 }
 
 // Ants that meet a stone climb on deck, so the raft flows round it and isn't caught there.
-pub fn wear_against(edit ants: Ants, islets: Islets) {
-  if ants.census.hull <= least_worn_hull { return }
+pub fn wear_against(edit ants: Ants, islets: Islets, is_needed: fn(AntId) -> Bool) {
+  // This leaves room on deck for any ants that are squeezed out.
+  if ants.census.riding > ants.census.hull * 4 / 5 { return }
+
   for ant in 0..ant_count {
-    if not ants.is_turn_of(ant, 15) or not ants.is_hull(ant) { continue }
+    if not ants.is_turn_of(ant, 15) or not ants.is_hull(ant) or is_needed(ant) { continue }
     if islets.touching(ants.bodies[ant].at) is none { continue }
     brood.lift_own(edit ants, ant)
     _ = climb_up(edit ants, ant)

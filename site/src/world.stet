@@ -84,7 +84,7 @@ pub fn World.step(edit self, pointer: Pointer = Pointer {}) {
 
   around = Surroundings { flow: @flow, islets, stems: @stems, weather: @weather }
   @raft.step(edit @ants, edit @shore, around)
-  @shore.step(edit @ants, @stems, @weather)
+  @shore.step(edit @ants, @stems, @weather, islets)
   islets.keep_out(edit @ants)
   @ants.end_step()
   @camera.follow(@ants)

@@ -22,6 +22,8 @@ pub fn watched_step(edit world: World, pointer: Pointer = Pointer {}) {
     if cradle is :on_land(_) { expect river.height(place) > world.weather.level }
   }
 
+  if world.shore.tower is some(tower) { expect river.height(tower.foot) > 0 }
+
   expect_support_is_local(world.ants)
   expect_no_rider_is_dropped(roles, world)
   expect_stems_hold(were_on_stems, world)
@@ -67,7 +69,7 @@ fn expect_only_nurses_wade(world: World) {
   (colony, chores) = (world.ants.colony, world.shore.chores)
   var on_ground = List.filled(ant_count, false), deepest: F32 = 0
   for ant, role in colony.roles {
-    if role is not :ashore or chores[ant] is :crossing(..) { continue }
+    if role is not :ashore or chores[ant] is :crossing(..) | :on_stone(_) { continue }
     on_ground[ant] = true
     if chores[ant] is :marching {
       deepest = max(deepest, world.weather.level - river.height(world.ants.bodies[ant].at))
