@@ -449,3 +449,45 @@ test "a close-up makes the raft fill more of the window, and the toolbar fits a 
   toolbar = tab.bounding_box(css(".tools"))
   expect toolbar.x >= 0.0 and toolbar.x + toolbar.width <= 360.0
 }
+
+// How many of nine points around a place are bare, gray stone.
+fn stone_around(tab: BrowserTab, x: Int, y: Int, gap: Int = 8) -> Int {
+  List
+    .filled_by(9, k => {
+      color = tab.color_at(css("canvas"), F64(x + (k % 3 - 1) * gap), F64(y + (k / 3 - 1) * gap))
+      color.r > 70 and (color.r - color.g).abs() < 18 and (color.r - color.b).abs() < 30
+    })
+    .count(is_gray => is_gray)
+}
+
+test "a stone has a wet rim, a shadow and a wake, and shows dimly once the flood covers it" {
+  set_time_limit(8m)
+  tab = open_world()
+  wait(19s)
+  draw(tab)
+  expect stone_around(tab, 222, 303) >= 8
+  expect brightness_at(tab, 244, 318) < brightness_at(tab, 232, 312) - 100
+  expect brightness_at(tab, 252, 322) < brightness_at(tab, 300, 380) - 30
+  expect most_red(tab, 215, 350) > 90 and most_red(tab, 240, 265) < 60
+
+  tab.click("Rain")
+  wait(9s)
+  draw(tab)
+  expect count_around(tab, 126, 162, :water) == 9
+  expect 20 < brightness_at(tab, 124, 160) - brightness_at(tab, 175, 200) < 120
+}
+
+test "scouts stand on a stone, and are counted ashore until the raft lets go" {
+  set_time_limit(8m)
+  tab = open_world()
+  expect becomes_true(40s, () => tab.is_visible("Only a stone. They look further."))
+  wait(3s)
+  draw(tab)
+  expect 5 <= tally(tab)[3] <= 30 and tally(tab)[4] == 1200
+  gaps = [6, 11, 16, 20]
+  expect gaps.sum(gap => stone_around(tab, 192, 192, gap: gap)) >= 10
+  expect gaps.sum(gap => count_around(tab, 192, 192, :ant, gap: gap)) >= 5
+
+  expect becomes_true(9s, () => tab.is_visible("Adrift, and reaching for a bank."))
+  expect tally(tab)[3] == 0
+}

@@ -94,7 +94,11 @@ fn cross(edit ants: Ants, ant: AntId, stem: Stem, along: F32) -> Chore {
 
 // One that lands on the ground, or on a stone, is still ashore.
 fn fall_off_stem(edit ants: Ants, ant: AntId, level: F32, islets: Islets) -> Chore {
-  if river.height(ants.bodies[ant].at) > level { :marching } else { fall_in(edit ants, ant, islets) }
+  if river.height(ants.bodies[ant].at) > level {
+    :marching
+  } else {
+    fall_in(edit ants, ant, islets)
+  }
 }
 
 // An ant that's out in the stream swims, unless there's a stone under it.

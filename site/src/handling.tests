@@ -10,8 +10,8 @@ import ./river
 import ./scouts { Watch }
 import ./world { World, center_of, uv_of, watched_step }
 
-// A world that's watched for heaps, for ants that are aground and for scouts, as well as for all that
-// `watched_step` checks. `heaps_seen` is how many looks in a row have found a heap, and
+// A world that's watched for heaps, for ants that are aground and for scouts, as well as for all
+// that `watched_step` checks. `heaps_seen` is how many looks in a row have found a heap, and
 // `seen_aground` is the same for each ant.
 pub type Voyage {
   pub world: World,

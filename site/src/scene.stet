@@ -5,6 +5,7 @@ import graphics { Frame, RenderPass, Texture }
 import shading { Quad, black, transparent }
 import ./anatomy { Figure }
 import ./blades { Blade }
+import ./boulders { Boulder }
 import ./figures
 import ./meadow
 import ./sky
@@ -25,6 +26,7 @@ pub fn draw(world: World, canvas: HTMLCanvasElement) {
   }
 
   blots = gpu.Buffer.of(tower_shade.blots(world.ants, world.shore))
+  boulders = gpu.Buffer.of(world.stones.all.map(stone => Boulder.of(stone, moment.level)))
   plants = meadow.visible(moment)
   bed = frame.render_to_texture(frame.width, frame.height, transparent, (edit pass) => {
     pass.camera = view
@@ -36,12 +38,15 @@ pub fn draw(world: World, canvas: HTMLCanvasElement) {
   relief = frame.render_to_texture(width, height, transparent, (edit pass) => {
     pass.camera = view
     draw_relief(edit pass, world, blots)
+    draw_wakes(edit pass, boulders, moment)
   })
 
   frame.render_to_screen(black, (edit pass) => {
     pass.camera = view
     pass.fill(pixel => water.over_ground(pixel, bed, relief, moment))
+    draw_drowned_stones(edit pass, boulders, relief, moment)
     draw_flecks(edit pass, world, relief, moment)
+    draw_dry_stones(edit pass, boulders, moment)
     draw_figures(edit pass, figures.on_water(world.ants), moment)
     draw_blades(edit pass, gpu.Buffer.of(stem_blades(world)), moment)
     draw_tower_core(edit pass, blots)
@@ -72,6 +77,44 @@ fn draw_relief(edit pass: RenderPass, world: World, blots: gpu.Buffer<Blot>) {
     :sum,
     blot => blot.shadow_quad(),
     (pixel, _) => tower_shade.shadow_at(pixel),
+  )
+}
+
+fn draw_wakes(edit pass: RenderPass, boulders: gpu.Buffer<Boulder>, moment: Moment) {
+  pass.draw_quads(
+    boulders,
+    :sum,
+    boulder => boulder.wake_quad(),
+    (pixel, boulder) => boulder.relief_at(pixel.position_2d(), moment.time),
+  )
+}
+
+fn draw_drowned_stones(
+  edit pass: RenderPass,
+  boulders: gpu.Buffer<Boulder>,
+  relief: Texture,
+  moment: Moment,
+) {
+  pass.draw_quads(
+    boulders,
+    :premultiplied,
+    boulder => boulder.quad(),
+    (pixel, boulder) => boulder.drowned_at(pixel, relief, moment),
+  )
+  pass.draw_quads(
+    boulders,
+    :premultiplied,
+    boulder => boulder.wake_quad(),
+    (pixel, boulder) => boulder.foam_at(pixel.position_2d(), relief, moment),
+  )
+}
+
+fn draw_dry_stones(edit pass: RenderPass, boulders: gpu.Buffer<Boulder>, moment: Moment) {
+  pass.draw_quads(
+    boulders,
+    :premultiplied,
+    boulder => boulder.quad(),
+    (pixel, boulder) => boulder.dry_at(pixel, moment),
   )
 }
 

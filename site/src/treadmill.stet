@@ -30,7 +30,8 @@ fn rise_from_inside(edit ants: Ants) {
   }
 }
 
-// Whatever sticks out farthest is worn away from its tip, unless it's an arm that's growing or holding a stone.
+// Whatever sticks out farthest is worn away from its tip, unless it's an arm that's growing or
+// holding a stone.
 fn peel_farthest(edit ants: Ants, heart: Trail, arms: Arms, scouts: Scouts) {
   center = ants.hull_center() else return
   var farthest: AntId? = none, distance: F32 = 0

@@ -13,7 +13,7 @@ pub const shadow_fall: Vec2 = vec2(0.62, 0.36)
 const under_raft: Rgb = rgb(0.03, 0.012, 0.008)
 
 // Noise at three scales. Each is turned, to hide the noise's grid.
-fn mottle(at: Vec2) -> F32 {
+pub fn mottle(at: Vec2) -> F32 {
   noise(at) * 0.55 + noise(at.rotate(vec2(2.1, 1.3))) * 0.3 + noise(at.rotate(vec2(3, 5))) * 0.15
 }
 
@@ -68,7 +68,7 @@ pub fn over_ground(pixel: Fragment, bed: Texture, relief: Texture, moment: Momen
 }
 
 // Water soaks up red light first, and adds a color of its own as it deepens.
-fn through_water(color: Rgb, depth: F32) -> Rgb {
+pub fn through_water(color: Rgb, depth: F32) -> Rgb {
   murk = 1 - exp(-depth / 13)
   tint = rgb(exp(-depth * 0.13), exp(-depth * 0.025), exp(-depth * 0.02)) * 0.78
   own = rgb(0.02, 0.24, 0.2).mix(rgb(0.004, 0.085, 0.125), murk)
