@@ -50,3 +50,8 @@ canvas:focus-visible { outline: none; }
   .tally div { min-width: 0; flex: 1; }
   .tools button { padding-inline: 0.55rem; }
 }
+
+/* On a phone, each button's word goes under its icon. */
+@media (max-width: 30rem) {
+  .tools button { flex-direction: column; gap: 0.1rem; min-width: 3rem; padding: 0.3rem 0.4rem; font-size: 0.75rem; }
+}

@@ -38,6 +38,7 @@ const commands = [
   shortcuts.Command { id: Order.choose(:stir), label: "Stir", keys: "1" },
   shortcuts.Command { id: Order.choose(:grass), label: "Grass", keys: "2" },
   shortcuts.Command { id: Order.choose(:leaf), label: "Leaf", keys: "3" },
+  shortcuts.Command { id: Order.choose(:stone), label: "Stone", keys: "4" },
   shortcuts.Command { id: Order.rain, label: "Rain", keys: "r" },
   shortcuts.Command { id: Order.zoom, label: "Close-up", keys: "z" },
 ]
@@ -162,6 +163,7 @@ view Page() {
       is_close_up={edit @is_close_up}
       shows_keys={@shows_aim}
       is_raining={@news?.is_raining == true}
+      refusal={@news?.refusal}
       on.rain={obey(:rain)}
     />
     <Tooltips/>

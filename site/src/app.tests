@@ -220,6 +220,7 @@ test "every tool does its job from the keyboard" {
     :stir => tab.is_visible("An arm holds! They climb ashore.")  // It's been swept to the bank.
     :grass => tab.is_visible("They've caught your stem!")
     :leaf => tally(tab)[2] > 10
+    :stone => tab.has_text(css(".hint"), "too near the ants")  // A later test drops one.
   })
 }
 
@@ -450,12 +451,12 @@ test "a close-up makes the raft fill more of the window, and the toolbar fits a 
   expect toolbar.x >= 0.0 and toolbar.x + toolbar.width <= 360.0
 }
 
-// How many of nine points around a place are bare, gray stone.
+// How many of nine points around a place are bare stone, which is gray or has lichen on it.
 fn stone_around(tab: BrowserTab, x: Int, y: Int, gap: Int = 8) -> Int {
   List
     .filled_by(9, k => {
       color = tab.color_at(css("canvas"), F64(x + (k % 3 - 1) * gap), F64(y + (k / 3 - 1) * gap))
-      color.r > 70 and (color.r - color.g).abs() < 18 and (color.r - color.b).abs() < 30
+      color.r > 70 and (color.r - color.g).abs() < 18 and -30 < color.r - color.b < 55
     })
     .count(is_gray => is_gray)
 }
@@ -490,4 +491,68 @@ test "scouts stand on a stone, and are counted ashore until the raft lets go" {
 
   expect becomes_true(9s, () => tab.is_visible("Adrift, and reaching for a bank."))
   expect tally(tab)[3] == 0
+}
+
+fn press_at(tab: BrowserTab, x: Int, y: Int) {
+  tab.point_at(css("canvas"), F64(x), F64(y))
+  tab.pointer_down()
+  tab.pointer_up()
+  wait(400ms)
+}
+
+test "a press with Stone on the raft, the meadow or a stone drops nothing, and the hint says why" {
+  set_time_limit(8m)
+  tab = open_world()
+  tab.click("Stone")
+  wait(13s)
+  expect tab.count(css(".hint.faded")) == 1
+  for (x, y, why) in [(400, 250, "the ants"), (30, 250, "the bank"), (275, 395, "another stone")] {
+    press_at(tab, x, y)
+    expect tab.has_text(css(".hint"), "too near {why}") and tab.count(css(".hint.faded")) == 0
+  }
+
+  draw(tab)
+  expect stone_around(tab, 400, 200) == 0 and stone_around(tab, 20, 235) <= 1
+  tab.press("1")
+  expect tab.is_visible("Drag through the water to stir the current.")
+}
+
+test "four stones drop, one by the keyboard, the first sinks, and the raft goes round the rest" {
+  set_time_limit(8m)
+  tab = open_world()
+  tab.press("4")
+  for (x, y) in [(274, 366), (571, 297), (295, 90)] { press_at(tab, x, y) }
+  draw(tab)
+  expect [(274, 344), (570, 284), (295, 84)].all(((x, y)) => stone_around(tab, x, y) >= 5)
+  expect brightness_at(tab, 252, 84) > 480  // The newest is still splashing.
+
+  for _ in 0..5 { tab.press("right") }
+  for _ in 0..11 { tab.press("down") }
+  tab.press("space")
+  wait(2s)
+  draw(tab)
+  expect [(562, 250), (286, 50), (512, 378)].all(((x, y)) => stone_around(tab, x, y) >= 5)
+  expect count_around(tab, 266, 315, :water) >= 8
+
+  wait(12s)
+  draw(tab)
+  expect count_around(tab, 512, 300, :ant, gap: 18) == 0 and stone_around(tab, 512, 300) >= 5
+  expect count_around(tab, 455, 285, :ant) >= 7 and count_around(tab, 505, 250, :ant, gap: 4) >= 7
+}
+
+test "in a window 380 pixels wide, every button is whole and in view" {
+  tab = open_tab("/")
+  tab.resize(380, 700)
+  buttons = tab.bounding_boxes(css(".tools button"))
+  expect buttons.size == 6 and not tab.overflows_horizontally(css(".tools"))
+  for k, button in buttons {
+    expect button.x >= 0.0
+      and button.x + button.width <= 380.0
+      and button.y + button.height <= 700.0
+    expect button.width >= 44.0 and (k == 0 or not button.overlaps(buttons[k - 1]))
+  }
+
+  for label in ["Stir", "Grass", "Leaf", "Stone", "Rain"] {
+    expect not tab.overflows_horizontally(label)
+  }
 }

@@ -5,7 +5,7 @@ import shading {
   vec3,
 }
 import ./river
-import ./stones { Stone }
+import ./stones { Stone, hidden_depth }
 import ./water { Moment, mottle, shadow_fall, through_water }
 
 // A wake is this many radii long.
@@ -15,7 +15,8 @@ const shade: Rgba = rgb(0, 0.012, 0.018).opaque()
 const foam: Rgba = rgb(0.75, 0.85, 0.8).opaque()
 
 // `level` is how far the water has risen up it, `stream` is the way that the water runs past it,
-// and `luck` is a random number from 0 to 1.
+// and `luck` is a random number from 0 to 1. `splash` runs from 0 to 1 in the second after it's
+// dropped.
 pub data Boulder {
   at: Vec2,
   radius: F32,
@@ -24,6 +25,7 @@ pub data Boulder {
   level: F32,
   stream: Vec2,
   luck: F32,
+  splash: F32,
 }
 
 pub fn Boulder.of(stone: Stone, level: F32) -> Boulder {
@@ -32,9 +34,10 @@ pub fn Boulder.of(stone: Stone, level: F32) -> Boulder {
     radius: stone.radius,
     height: stone.height,
     dry_radius: stone.dry_radius(level),
-    level,
+    level: stone.waterline(level),
     stream: river.downstream(stone.at).normalize_or_zero(),
     luck: random((stone.at.x * 100).to_int_clamped()),
+    splash: saturate(stone.drop?.age else 1),
   }
 }
 
@@ -112,8 +115,7 @@ pub fn Boulder.quad(self) -> Quad { Quad.square(@at, @radius * 1.4 + @height * 0
 fn Boulder.rock(self, at: Vec2) -> Rgb {
   place = at - @at + @luck * 70
   (patches, grain) = (mottle(place / 3.5), noise(place.rotate(vec2(4, 3))))
-  base =
-    rgb(0.3, 0.3, 0.31).mix(rgb(0.54, 0.46, 0.34), saturate(patches * 1.3 + @luck * 0.5 - 0.4))
+  base = rgb(0.3, 0.3, 0.31).mix(rgb(0.54, 0.46, 0.34), saturate(patches * 1.3 + @luck * 0.5 - 0.4))
   vein = smoothstep(0.02, 0, (noise(place / 11) - 0.5 + (patches - 0.5) * 0.12).abs())
   lichen = smoothstep(0.6, 0.66, mottle(place / 1.7 + 9) + (grain - 0.5) * 0.1)
     * smoothstep(0.9, 0.5, (at - @at).length() / @radius)
@@ -134,6 +136,14 @@ fn sunlight(normal: Vec3) -> F32 {
   max(normal.dot(Vec3.of(-shadow_fall * 1.3, 1).normalize_or_zero()), 0)
 }
 
+// White water bursts out from a stone that has just been dropped.
+fn Boulder.spray_at(self, at: Vec2) -> F32 {
+  away = at - @at
+  reach = @splash.sqrt() * (1.5 + noise(away.normalize_or_zero() * 5 + @luck * 70) * 3)
+  smoothstep(0, -0.8, away.length() - @radius - reach)
+    * smoothstep(@splash - 0.1, @splash + 0.3, mottle(at * 1.5) + 0.1) * (1 - @splash)
+}
+
 // The part that's under water, and the shadow of the part that isn't. Like the rest of these
 // colors, it's premultiplied by its alpha.
 pub fn Boulder.drowned_at(self, pixel: Fragment, relief: Texture, moment: Moment) -> Rgba {
@@ -145,15 +155,16 @@ pub fn Boulder.drowned_at(self, pixel: Fragment, relief: Texture, moment: Moment
   distance = @distance(seen)
   depth = max(-@rise(distance), 0)
   color = through_water(@rock(seen) * (0.35 + sunlight(@normal(seen)) * 0.9), depth + 2)
-  shown = smoothstep(1.3, 1.05, distance / @radius) * smoothstep(20, 2, depth) * 0.85
+  shown = smoothstep(1.3, 1.05, distance / @radius) * smoothstep(hidden_depth, 2, depth) * 0.85
 
   fall = shadow_fall * (max(@rise(0), 0) * 0.5 + min(@dry_radius * 0.45, 1.8))
   shadow =
     smoothstep(0.7, -0.7, @distance(seen - fall) - @dry_radius) * smoothstep(0, 1.5, @dry_radius)
 
+  shaded = (color.opaque() * shown).mix(shade, shadow * (0.7 - moment.gloom * 0.45))
+
   // The raft hides it, since the water under the raft is drawn dark.
-  (color.opaque() * shown).mix(shade, shadow * (0.7 - moment.gloom * 0.45))
-    * smoothstep(1, 0.45, surface.b)
+  shaded.mix(foam, @spray_at(at)) * smoothstep(1, 0.45, surface.b)
 }
 
 // The dry part, which is dark and glossy where the water laps it, and has a collar of foam.
@@ -167,9 +178,8 @@ pub fn Boulder.dry_at(self, pixel: Fragment, moment: Moment) -> Rgba? {
   normal = @normal(at)
   light = sunlight(normal)
   gloss = max(normal.dot(Vec3.of(-shadow_fall * 2.4, 1).normalize_or_zero()), 0).powi(30) * wet
-  color = @rock(at) * (rgb(0.24, 0.31, 0.38) + rgb(1.05, 0.96, 0.78) * light.powi(2))
-      * rgb(1, 1, 1).mix(rgb(0.4, 0.47, 0.38), wet)
-    + rgb(0.3, 0.32, 0.3) * gloss
+  lit = @rock(at) * (rgb(0.24, 0.31, 0.38) + rgb(1.05, 0.96, 0.78) * light.powi(2))
+  color = lit.mix(lit * rgb(0.4, 0.47, 0.38), wet) + rgb(0.3, 0.32, 0.3) * gloss
 
   upstream = saturate(0.55 - (at - @at).normalize_or_zero().dot(@stream) * 0.45)
   collar = smoothstep(0.1 + upstream * lapping * 1.3, 0, outside) * smoothstep(0.1, 0.9, lapping)

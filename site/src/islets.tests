@@ -55,7 +55,7 @@ test "left alone, most rafts meet a stone and scout one, and all get clear, hold
 }
 
 // Stirs the raft toward a place. Each stroke takes `period` steps, and passes through its middle.
-fn stir_toward(edit voyage: Voyage, place: Vec2, period: Int, length: F32) {
+pub fn stir_toward(edit voyage: Voyage, place: Vec2, period: Int, length: F32) {
   (middle, k) = (center_of(voyage.world), voyage.world.ants.steps % period)
   along = length * (F32(k) / F32(period) - 0.5)
   uv = uv_of(voyage.world, middle + (place - middle).normalize_or_zero() * along)

@@ -1,14 +1,16 @@
 // What the page says about the world.
 import ./colony { Census }
+import ./stones { Obstacle }
 import ./world { World }
 
-pub data News { headline: Text, census: Census, is_raining: Bool }
+pub data News { headline: Text, census: Census, is_raining: Bool, refusal: Obstacle? }
 
 pub fn News.of(world: World) -> News {
   News {
     headline: headline(world),
     census: world.ants.census,
     is_raining: world.weather.is_raining(),
+    refusal: world.stones.refusal,
   }
 }
 

@@ -3,6 +3,7 @@ import icons { Icon }
 import shading { Vec2 }
 import ./colony { Census }
 import ./hand { Tool }
+import ./stones { Obstacle }
 
 pub view Tally(census: Census) {
   <dl class="tally" aria-label="Where the ants are">
@@ -27,12 +28,20 @@ table label_of(tool: Tool) -> Str {
   :stir  => "Stir"
   :grass => "Grass"
   :leaf  => "Leaf"
+  :stone => "Stone"
 }
 
 table hint_for(tool: Tool) -> Str {
   :stir  => "Drag through the water to stir the current."
   :grass => "Touch the water near the raft to offer a stem."
   :leaf  => "Draw the leaf across the raft to cut it."
+  :stone => "Touch open water to drop a stone in the raft's way."
+}
+
+table excuse_for(obstacle: Obstacle) -> Str {
+  :ant   => "That's too near the ants to drop a stone."
+  :bank  => "That's too near the bank to drop a stone."
+  :stone => "That's too near another stone to drop one."
 }
 
 fn icon_of(tool: Tool) -> icons.Drawing {
@@ -40,6 +49,7 @@ fn icon_of(tool: Tool) -> icons.Drawing {
     :stir => icons.waves
     :grass => icons.wheat
     :leaf => icons.leaf
+    :stone => icons.stone
   }
 }
 
@@ -48,9 +58,11 @@ pub view Toolbar(
   edit is_close_up: Bool,
   shows_keys: Bool,
   is_raining: Bool,
+  refusal: Obstacle?,
   on.rain,
 ) {
   var shows_hint = true
+  live obstacle = if @tool == :stone { refusal } else { none }
 
   // A hint is only needed for a while, and would hide the foot of the tower.
   task fade_hint {
@@ -62,8 +74,8 @@ pub view Toolbar(
   }
 
   <footer>
-    <p class="hint" class.faded={not @shows_hint}>
-      {hint_for(@tool)}
+    <p class="hint" class.faded={not @shows_hint and @obstacle is none} aria-live="polite">
+      if @obstacle is some(obstacle) { {excuse_for(obstacle)} } else { {hint_for(@tool)} }
       if shows_keys { " Aim with the arrow keys, and hold Space to press." }
     </p>
     <div class="tools" role="group" aria-label="Tools">

@@ -53,7 +53,9 @@ pub fn Scouts.tend(
 ) {
   if @visit is none { @reach_out(ants, islets, is_in_arm) }
   edit visit = @visit else return
-  is_holding = visit.renew_holds(ants, heart)
+
+  // Nobody keeps hold of a stone that's sinking.
+  is_holding = islets.all.has(visit.islet) and visit.renew_holds(ants, heart)
   visit.call_scouts(ants)
   is_over = visit.seconds > looking_seconds and not shore.has_ants_on_stones(ants)
   if not is_holding or is_over or visit.seconds > longest_hold {

@@ -1,5 +1,11 @@
 import math { tau }
-import ./world { World }
+import shading { vec2 }
+import ./bank { tow }
+import ./errands { on_stones }
+import ./hand { Pointer }
+import ./handling { Voyage }
+import ./islets { stir_toward, touches }
+import ./world { World, center_of, uv_of, without_stones }
 
 pub fn no_stones() -> Stones { Stones {} }
 
@@ -58,4 +64,173 @@ test "each seed has its own stones, and always the same ones" {
     expect World.new(seed).stones.all == stones
     expect layouts.count(others => others.any(other => stones.has(other))) == 1
   }
+}
+
+// It's true if a stone dropped.
+fn press_at(edit voyage: Voyage, place: Vec2) -> Bool {
+  before = voyage.world.stones.next_id
+  voyage.step(Pointer { uv: uv_of(voyage.world, place), is_pressed: true, tool: :stone })
+  voyage.step()
+  voyage.step()
+  voyage.world.stones.next_id > before
+}
+
+fn dry_dropped(stones: Stones) -> List<Int> {
+  stones.islets(0).all.map(islet => islet.stone).filter(id => id >= stone_count)
+}
+
+test "a stone drops just where it's 3 spacings clear of every ant, bank and stone" (x: i8, y: i8) {
+  set_time_limit(5m)
+  world = World.new(3)
+  var stones = copy world.stones
+  at = world.stones.all[0].at + vec2(F32(x), F32(y)) / 3
+  has_dropped = stones.drop(at, world.ants)
+
+  stone = Stone { id: 0, at, radius: 5, height: 5 }
+  to_bank = List.filled_by(
+    120,
+    turn => water_beyond(Stone { ..stone, radius: 0 }, direction(F32(turn) * tau / 120)) - 5,
+  )
+  is_near_ant = world.ants.bodies.any(body => (body.at - at).length() < 8)
+  is_near_stone = world.stones.all.any(other => (other.at - at).length() < other.radius + 8)
+  expect has_dropped == (stones.refusal is none)
+    and stones.all.size == stone_count + Int(has_dropped)
+  expect match stones.refusal {
+    some(:ant) => is_near_ant
+    some(:stone) => is_near_stone
+    some(:bank) => to_bank.any(gap => gap < 3.4)
+    none => not is_near_ant and not is_near_stone and to_bank.all(gap => gap >= 3)
+  }
+}
+
+test "a press on the raft, the meadow or a stone drops nothing, even in the flood, and says why" {
+  var voyage = Voyage(3, 0)
+  if each(false, true) {
+    voyage.world.start_rain()
+    voyage.wait(9)
+  }
+
+  middle = center_of(voyage.world)
+  (place, obstacle) = each(
+    (middle, Obstacle.ant),
+    (middle + river.landward(middle) * 50, Obstacle.bank),
+    (voyage.world.stones.all[0].at, Obstacle.stone),
+  )
+  expect not press_at(edit voyage, place) and voyage.world.stones.refusal == obstacle
+  voyage.wait(5)
+  expect voyage.world.stones.refusal is none
+}
+
+test "a dropped stone lasts for 40 seconds, and a fourth makes the oldest sink" {
+  world = without_stones(1)
+  var stones = copy world.stones
+  for k in 0..4 {
+    expect dry_dropped(stones).size == k
+    expect stones.drop(river.midstream(F32(k)), world.ants)
+    for _ in 0..90 { stones.step() }
+  }
+
+  expect stones.all.all(stone => stone.radius == 5 and stone.height == 5)
+  expect dry_dropped(stones) == [19, 20, 21]
+  for _ in 0..38 * 60 + 25 { stones.step() }
+  expect dry_dropped(stones) == [21] and stones.all.last()?.dry_radius(0) == 5
+  for _ in 0..5 * 60 { stones.step() }
+  expect stones.all.is_empty()
+}
+
+test "holding the press down drops one stone, with a splash" {
+  var world = without_stones(1)
+  for k in 0..60 {
+    world.step(Pointer { uv: vec2(0.3, 0.1 + F32(k) * 0.01), is_pressed: true, tool: :stone })
+    if k == 0 { expect world.surface.rings.any(ring => ring.reach > 20) }
+  }
+
+  expect world.stones.all.size == 1
+}
+
+// Drops a stone straight downstream of the raft's middle, with 8 spacings of water between them.
+fn drop_ahead(edit voyage: Voyage) -> Bool {
+  (middle, ants) = (center_of(voyage.world), voyage.world.ants)
+  var stone = Stone { id: 0, at: middle, radius: 5, height: 5 }
+  while stone.gap_to_ants(ants) < 8 { stone.at += river.downstream(middle) * 0.1 }
+  press_at(edit voyage, stone.at)
+}
+
+test "the raft gets round a stone that's dropped in its way, and is whole once the stone has gone" {
+  set_time_limit(10m)
+  var voyage = Voyage(each(0..6), 3), has_touched = false
+  while not drop_ahead(edit voyage) { voyage.wait(1) }  // Another stone may be there already.
+  stone = voyage.world.stones.all[stone_count]
+  for _ in 0..60 * 6 {
+    for _ in 0..10 { voyage.step() }
+    has_touched = has_touched or touches(voyage.world, stone)
+  }
+
+  world = voyage.world
+  expect has_touched and world.stones.all.size == stone_count
+  apart = world.raft.strays(world.ants) + world.ants.census.swimming
+  expect apart < 30 or world.shore.tower is not none
+}
+
+test "the raft lets go of a stone that sinks under its scouts" {
+  set_time_limit(5m)
+  var voyage = Voyage(1, 0)
+  voyage.world = without_stones(1)
+  expect drop_ahead(edit voyage)
+  voyage.wait_until(20, now => on_stones(now).size >= 5)
+  for k in 1..=3 { expect press_at(edit voyage, river.midstream(F32(k))) }
+  voyage.wait_until(1, now => now.raft.scouts.visit is none)
+  voyage.wait_until(2, now => now.ants.census.ashore == 0)
+  voyage.expect_landing()
+}
+
+type Trouble = penned | rammed | towed | cut | flooded | left_alone
+
+// The trouble is made at whichever stone is nearest to the raft.
+fn Trouble.make(self, edit voyage: Voyage, edit rng: Rng) {
+  middle = voyage.world.ants.hull_center() else return voyage.wait(5)
+  stone = voyage.world.stones.all.min_by(stone => (stone.at - middle).length())
+    else panic("there are stones")
+  (size, turn) = rng.float32_pair()
+  match self {
+    :penned => for k in 0..12 {
+      _ = press_at(edit voyage, middle + direction((turn + F32(k) / 12) * tau) * (23 + size * 8))
+    }
+    :rammed => {
+      period = 3 + rng.below(28)
+      for _ in 0..6 * 60 {
+        if voyage.world.ants.census.hull > 30 {
+          stir_toward(edit voyage, stone.at, period, 10 + size * 50)
+        }
+      }
+    }
+    :towed => {
+      for _ in 0..90 { voyage.hold_stem_at(middle) }
+      way = (stone.at - middle).normalize_or_zero().rotate(direction(turn - 0.5))
+      tow(edit voyage, middle, way * (3 + size * 12), 6)
+    }
+    :cut => voyage.gesture(edit rng, :leaf)
+    :flooded => {
+      voyage.world.start_rain()
+      voyage.wait(rng.below(25))
+    }
+    :left_alone => voyage.wait(rng.below(12))
+  }
+}
+
+fn make_trouble(seed: u16, times: Int) -> Voyage {
+  var rng = random.new(seed)
+  var voyage = Voyage(seed, 2)
+  for _ in 0..times {
+    Trouble.all[rng.below(Trouble.all.size)].make(edit voyage, edit rng)
+  }
+
+  voyage
+}
+
+test "the limits hold among stones, through any dropping, stirring, towing, cutting and rain" (
+  seed: u16,
+) {
+  set_time_limit(20m)
+  _ = make_trouble(seed, 4)
 }

@@ -75,6 +75,7 @@ pub fn World.step(edit self, pointer: Pointer = Pointer {}) {
       or @shore.chores.any(chore => chore is :crossing(stem, _) and stem == id)
   })
 
+  @stones.step()
   @obey(pointer)
   @flow.step()
   @weather.step(@ants, @shore.tower)
@@ -96,6 +97,7 @@ fn World.obey(edit self, pointer: Pointer) {
   @handle_stems(@hand.is_using(:grass))
   if not @hand.is_pressed { return }
   if @hand.has_just_pressed { @surface.splash(@hand.at, 11) }
+  if @hand.has_just_pressed and @hand.is_using(:stone) { @drop_stone() }
   @shore.jostle(@hand.at)
 
   speed = @hand.velocity.length()
@@ -110,4 +112,9 @@ fn World.handle_stems(edit self, is_held: Bool) {
   }
 
   @stems.lead(if is_held { @hand.at } else { none })
+}
+
+fn World.drop_stone(edit self) {
+  if not @stones.drop(@hand.at, @ants) { return }
+  for reach in [16, 22, 30] { @surface.splash(@hand.at, F32(reach)) }
 }
