@@ -111,7 +111,11 @@ task play {
     if @has_gpu != true { continue }
 
     graphics.resize_to_display(canvas, most_pixels)
-    world.set_view(F32(canvas.width) / F32(max(canvas.height, 1)), @is_close_up)
+    world.set_view(
+      F32(canvas.width) / F32(max(canvas.height, 1)),
+      @is_close_up,
+      panels: panels.measure(),
+    )
     if replace(edit @wants_rain, false) { world.start_rain() }
     while unspent >= step_seconds {
       world.step(@strokes.next())

@@ -381,10 +381,10 @@ test "a raft that's towed toward the meadow stops in the water, while the stem g
 
   draw(tab)
 
-  // The waterline is 125 pixels from the left here, and the stem's ear lies on the sand.
-  expect count_around(tab, 160, 335, :ant, gap: 15) >= 8
-  expect count_around(tab, 95, 330, :ant, gap: 15) == 0
-  expect count_around(tab, 100, 405, :ant, gap: 15) == 0
+  // The waterline is 100 to 125 pixels from the left here, and the stem's ear lies on the sand.
+  expect count_around(tab, 150, 340, :ant, gap: 15) >= 8
+  expect count_around(tab, 72, 330, :ant, gap: 15) == 0
+  expect count_around(tab, 92, 420, :ant, gap: 15) == 0
 }
 
 // The middle of the ants that are in one row of the tower's picture.
@@ -410,18 +410,18 @@ test "the colony crosses a stem and stands in a swaying tower, with its young at
   expect tally(tab) == [0, 0, 0, 1200, 1200]
 
   // It's wide at the foot and narrow higher up, and its shadow falls down to the right.
-  expect count_around(tab, 400, 325, :ant, gap: 22) >= 8 and most_red(tab, 360, 310) > 180
-  expect count_around(tab, 400, 200, :ant, gap: 4) >= 7 and count_around(tab, 455, 180, :ant) == 0
-  expect most_green(tab, 480, 392) < most_green(tab, 560, 250) - 15
-  expect count_around(tab, 408, 392, :young, gap: 6) >= 4
+  expect count_around(tab, 402, 345, :ant, gap: 22) >= 8 and most_red(tab, 365, 325) > 180
+  expect count_around(tab, 402, 225, :ant, gap: 4) >= 7 and count_around(tab, 450, 205, :ant) == 0
+  expect most_green(tab, 478, 385) < most_green(tab, 560, 250) - 15
+  expect count_around(tab, 408, 403, :young, gap: 6) >= 4
 
   // It leans to and fro about once in seven seconds.
   var tops = List<Int>(), feet = List<Int>()
   for _ in 0..5 {
     wait(1400ms)
     draw(tab)
-    tops.push(middle_of_row(tab, 115))
-    feet.push(middle_of_row(tab, 345))
+    tops.push(middle_of_row(tab, 156))
+    feet.push(middle_of_row(tab, 368))
   }
 
   expect spread(tops) >= 12 and spread(feet) <= 5
@@ -486,8 +486,8 @@ test "scouts stand on a stone, and are counted ashore until the raft lets go" {
   draw(tab)
   expect 5 <= tally(tab)[3] <= 30 and tally(tab)[4] == 1200
   gaps = [6, 11, 16, 20]
-  expect gaps.sum(gap => stone_around(tab, 192, 192, gap: gap)) >= 10
-  expect gaps.sum(gap => count_around(tab, 192, 192, :ant, gap: gap)) >= 5
+  expect gaps.sum(gap => stone_around(tab, 148, 192, gap: gap)) >= 10
+  expect gaps.sum(gap => count_around(tab, 148, 192, :ant, gap: gap)) >= 5
 
   expect becomes_true(9s, () => tab.is_visible("Adrift, and reaching for a bank."))
   expect tally(tab)[3] == 0
@@ -555,4 +555,38 @@ test "in a window 380 pixels wide, every button is whole and in view" {
   for label in ["Stir", "Grass", "Leaf", "Stone", "Rain"] {
     expect not tab.overflows_horizontally(label)
   }
+}
+
+// Lets the raft catch a stem, and flicks it toward the top right once a few dozen have crossed.
+fn flick_stem(tab: BrowserTab) {
+  tab.resize(1000, 625)
+  tab.click("Grass")
+  tab.point_at(css("canvas"), 560.0, 312.0)
+  tab.pointer_down()
+  expect becomes_true(20s, () => tally(tab)[3] >= 150)  // The rest of these are on the stem.
+  for k in 1..=4 {
+    tab.point_at(css("canvas"), 560.0 + F64(k) * 100.0, 312.0 - F64(k) * 72.0)
+    wait(67ms)
+  }
+
+  wait(1s)
+  tab.pointer_up()
+}
+
+test "after a flick of the stem, the small tower is in view, and no panel covers any of it" {
+  set_time_limit(8m)
+  tab = open_world()
+  flick_stem(tab)
+  wait(5s)
+  draw(tab)
+  expect count_around(tab, 620, 220, :ant, gap: 12) >= 8
+
+  // The ear of seeds at its top is well below the panels, and its young are well above the rest.
+  expect most_red(tab, 600, 112) > 190 and count_around(tab, 620, 70, :ant) == 0
+  for panel in ["hgroup", ".tally"] {
+    box = tab.bounding_box(css(panel))
+    expect box.y + box.height < 90.0
+  }
+
+  expect count_around(tab, 635, 298, :young) >= 3 and tab.bounding_box(css(".hint")).y > 400.0
 }

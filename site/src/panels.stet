@@ -1,9 +1,22 @@
 // The words and buttons that lie over the picture.
 import icons { Icon }
+import page
 import shading { Vec2 }
+import ./camera { Panels }
 import ./colony { Census }
 import ./hand { Tool }
 import ./stones { Obstacle }
+
+// How much of the window the panels cover just now. However small it is, the camera is left a
+// fifth.
+pub fn measure() -> Panels {
+  height = max(page.rect("#water")?.height else 0.0, 1.0)
+  top = max(bottom_of("hgroup"), bottom_of(".tally"))
+  bottom = height - ((page.rect(".hint:not(.faded)") else page.rect(".tools"))?.y else height)
+  Panels { top: F32(min(top / height, 0.4)), bottom: F32(min(bottom / height, 0.4)) }
+}
+
+fn bottom_of(selector: Str) -> F64 { page.rect(selector).map(box => box.y + box.height) else 0.0 }
 
 pub view Tally(census: Census) {
   <dl class="tally" aria-label="Where the ants are">

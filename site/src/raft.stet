@@ -69,6 +69,10 @@ pub fn Raft.strays(self, ants: Ants) -> Int {
   ants.census.hull - @heart.steps.count(steps => steps != trail.out_of_reach)
 }
 
+// A few ants always seem to be strays, having joined the hull since its trail was laid, and
+// before the first trail they all do.
+pub fn Raft.is_torn(self, ants: Ants) -> Bool { 10 <= @strays(ants) < ants.census.hull }
+
 pub fn Raft.step(edit self, edit ants: Ants, edit shore: Shore, around: Surroundings) {
   @tower_foot = shore.tower?.foot
   is_searching = @tower_foot is none and around.weather.allows_landing()

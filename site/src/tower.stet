@@ -41,6 +41,12 @@ pub fn Tower.covers(self, at: Vec2) -> Bool {
   (at.x - @foot.x).abs() < full_radius and -5 < @foot.y - at.y < full_height * @size
 }
 
+// The top left and bottom right of its picture, from the seeds on its stalk down to its nursery.
+pub fn Tower.corners(self) -> (Vec2, Vec2) {
+  top = @stalk().tip.y - 2
+  (vec2(@foot.x - full_radius - 4, min(top, @foot.y - 4)), @nursery() + vec2(full_radius + 2, 3.5))
+}
+
 // It leans slowly, and shivers quickly.
 fn Tower.sway(self, storey: F32) -> F32 {
   lean = sin(@age * 0.9) * 1.3 + sin(@age * 2.1 - storey * 3) * 0.5

@@ -1,6 +1,6 @@
 // Everything that moves. It needs no GPU, and scene.stet draws it.
 import ./ants { Ants, step_seconds }
-import ./camera { Camera }
+import ./camera { Camera, Panels }
 import ./colony { Colony }
 import ./flow { Flow }
 import ./grips { AntId }
@@ -43,8 +43,8 @@ pub fn World.new(seed: Int) -> World {
 }
 
 // `aspect` is the window's width over its height.
-pub fn World.set_view(edit self, aspect: F32, is_close_up: Bool) {
-  (@camera.aspect, @camera.is_close_up) = (aspect, is_close_up)
+pub fn World.set_view(edit self, aspect: F32, is_close_up: Bool, panels: Panels = Panels {}) {
+  (@camera.aspect, @camera.is_close_up, @camera.panels) = (aspect, is_close_up, panels)
 }
 
 pub fn World.start_rain(edit self) { @weather.start_rain() }
@@ -88,7 +88,7 @@ pub fn World.step(edit self, pointer: Pointer = Pointer {}) {
   @shore.step(edit @ants, @stems, @weather, islets)
   islets.keep_out(edit @ants)
   @ants.end_step()
-  @camera.follow(@ants)
+  @camera.follow(@ants, @shore.tower, @raft.is_torn(@ants))
 }
 
 fn World.obey(edit self, pointer: Pointer) {
