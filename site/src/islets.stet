@@ -12,6 +12,9 @@ const skirting_gap: F32 = 1.5
 // A stone turns the water aside out to this many times its radius.
 const sway_radii: F32 = 4
 
+// Beyond this gap, even the widest stone neither turns the water nor slows it.
+const farthest_felt: F32 = 28
+
 pub data Islet { stone: Int, at: Vec2, radius: F32 }
 
 // How far a place is from its edge, which is negative inside it.
@@ -68,13 +71,19 @@ pub fn Islets.skirt(self, place: Vec2, velocity: Vec2) -> Vec2 {
   outward.perpendicular() * (if outward.cross(velocity) < 0 { -1 } else { 1 }) * velocity.length()
 }
 
-// Moves every ant that isn't ashore off the stones.
-pub fn Islets.keep_out(self, edit ants: Ants) {
+// The ones that any ant could be within `gap` of.
+fn Islets.near(self, ants: Ants, gap: F32) -> Islets {
   var low = ants.bodies[0].at, high = low
   for body in ants.bodies { (low, high) = (low.min(body.at), high.max(body.at)) }
+  Islets { all: @all.filter(islet => islet.gap_to(islet.at.max(low).min(high)) <= gap) }
+}
 
-  for islet in @all {
-    if islet.gap_to(islet.at.max(low).min(high)) > clearance { continue }
+// The ones that could make any difference to the colony.
+pub fn Islets.felt_by(self, ants: Ants) -> Islets { @near(ants, farthest_felt) }
+
+// Moves every ant that isn't ashore off the stones.
+pub fn Islets.keep_out(self, edit ants: Ants) {
+  for islet in @near(ants, clearance).all {
     for ant in 0..ant_count {
       if islet.gap_to(ants.bodies[ant].at) >= clearance { continue }
       match ants.colony.roles[ant] {

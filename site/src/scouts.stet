@@ -26,7 +26,7 @@ pub type Visit {
   seconds: F32 = 0,
 }
 
-// `tried` has the ids of the stones that have been held in this search.
+// `tried` has the ids of the stones that have been held or passed over in this search.
 pub type Scouts { pub readonly visit: Visit? = none, tried: List<Int> = [] }
 
 pub fn Scouts.new() -> Scouts { Scouts {} }
@@ -65,15 +65,24 @@ pub fn Scouts.tend(
   }
 }
 
+// A stone that the raft meets before it's clear of the last is passed over. Two holds in a row
+// could keep it on one of them for more than 40 seconds.
 fn Scouts.reach_out(edit self, ants: Ants, islets: Islets, is_in_arm: fn(AntId) -> Bool) {
+  var touched = Set<Int>(), found: Islet? = none
   for ant in 0..ant_count {
-    if not can_hold(ants, ant) or not is_in_arm(ant) { continue }
+    if not can_hold(ants, ant) { continue }
     islet = islets.touching(ants.bodies[ant].at) else continue
-    if @tried.has(islet.stone) { continue }
+    touched.add(islet.stone)
+    if is_in_arm(ant) { found = islet }
+  }
 
+  if @tried.any(stone => touched.has(stone)) {
+    for stone in touched {
+      if not @tried.has(stone) { @tried.push(stone) }
+    }
+  } else if found is some(islet) {
     @tried.push(islet.stone)
     @visit = Visit { islet }
-    return
   }
 }
 

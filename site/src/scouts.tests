@@ -129,3 +129,20 @@ test "a stone that has been tried is tried again in the next search" {
     scouts.let_go(ants, edit shore)
   }
 }
+
+test "a stone that's met before the raft is clear of the last is passed over" {
+  var scouts = Scouts(), shore = Shore(), ants = Ants.new(1, vec2(5.5, 0))
+  expect ants.colony.become(100, :hull) and ants.colony.become(101, :hull)
+  (first, second) =
+    (Islet { stone: 1, at: Vec2.zero(), radius: 5 }, Islet { stone: 2, at: vec2(40, 0), radius: 5 })
+  (islets, heart) = (Islets { all: [first, second] }, Trail.to([100, 101], ants.colony.grips))
+  scouts.tend(ants, edit shore, islets, heart, _ => true)
+  expect scouts.visit?.islet == first
+  scouts.let_go(ants, edit shore)
+
+  is_clear = each(true, false)
+  ants.bodies[101].at = vec2(34.5, 0)
+  if is_clear { ants.bodies[100].at = vec2(8, 0) }
+  scouts.tend(ants, edit shore, islets, heart, _ => true)
+  expect (scouts.visit?.islet == second) == is_clear
+}

@@ -158,7 +158,7 @@ fn drop_ahead(edit voyage: Voyage) -> Bool {
 
 test "the raft gets round a stone that's dropped in its way, and is whole once the stone has gone" {
   set_time_limit(10m)
-  var voyage = Voyage(each(0..6), 3), has_touched = false
+  var voyage = Voyage(each(0, 1, 2, 3, 4, 22), 3), has_touched = false
   while not drop_ahead(edit voyage) { voyage.wait(1) }  // Another stone may be there already.
   stone = voyage.world.stones.all[stone_count]
   for _ in 0..60 * 6 {

@@ -79,14 +79,15 @@ pub fn World.step(edit self, pointer: Pointer = Pointer {}) {
   @obey(pointer)
   @flow.step()
   @weather.step(@ants, @shore.tower)
-  islets = @stones.islets(@weather.level)
-  @surface.step(@flow, islets, @camera.view(), @ants.steps)
+  dry_stones = @stones.islets(@weather.level)
+  @surface.step(@flow, dry_stones, @camera.view(), @ants.steps)
   @surface.rain(@weather.gloom, @camera.view(), @ants.steps)
 
+  islets = dry_stones.felt_by(@ants)
   around = Surroundings { flow: @flow, islets, stems: @stems, weather: @weather }
   @raft.step(edit @ants, edit @shore, around)
   @shore.step(edit @ants, @stems, @weather, islets)
-  islets.keep_out(edit @ants)
+  dry_stones.keep_out(edit @ants)
   @ants.end_step()
   @camera.follow(@ants, @shore.tower, @raft.is_torn(@ants))
 }
