@@ -2,6 +2,7 @@
 import shading { Vec2, direction, sin }
 import ./ants { Ants, pace }
 import ./grips { AntId }
+import ./hull
 import ./islets { Islet, Islets }
 
 const running_speed: F32 = 7
@@ -51,9 +52,13 @@ pub fn look_over(edit ants: Ants, islet: Islet) -> Errand {
   :scouting(islet.at + way * (ants.roll().sqrt() * islet.radius * 0.8))
 }
 
-// It steps on to the raft if that's at hand, and otherwise swims.
+// It steps on to the raft if that's at hand, or adds to the hull if the deck is full. Otherwise it
+// swims.
 fn step_off(edit ants: Ants, ant: AntId) {
   backs = ants.hull.near(ants.bodies[ant].at, 2)
-  if ants.bodies[ant].daze == 0 and backs.any(host => ants.become(ant, :riding(host))) { return }
-  _ = ants.become(ant, :swimming)
+  if backs.is_empty() or ants.bodies[ant].daze > 0 {
+    _ = ants.become(ant, :swimming)
+  } else if not backs.any(host => ants.become(ant, :riding(host))) {
+    hull.join(edit ants, ant)
+  }
 }
