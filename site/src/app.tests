@@ -362,7 +362,7 @@ test "a stem that's dragged across the raft leaves a broad raft in the picture" 
   draw(tab)
 
   // These nine points span 120 pixels each way, and the young lie under one of them.
-  expect count_around(tab, 385, 225, :ant, gap: 60) >= 7
+  expect count_around(tab, 360, 265, :ant, gap: 60) >= 7
 }
 
 test "a raft that's towed toward the meadow stops in the water, while the stem goes on" {

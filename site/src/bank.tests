@@ -5,6 +5,7 @@ import shading { Vec2, direction, vec2 }
 import ./grips { ant_count }
 import ./hand { Pointer }
 import ./handling { Voyage, is_aground }
+import ./islets { touches }
 import ./river
 import ./world { World, uv_of }
 
@@ -51,8 +52,11 @@ test "a melting tower makes its raft on the water, with every ant and all the yo
 
   world = voyage.world
   expect world.ants.census.hull + world.ants.census.riding == ant_count
-  expect world.raft.strays(world.ants) < 10
   expect not world.ants.colony.young.any(cradle => cradle is :on_land(_))
+
+  // It's in one piece, unless a stone has just come up under it. Then it soon joins up.
+  is_on_stone = world.stones.all.any(stone => touches(world, stone))
+  voyage.wait_until(if is_on_stone { 40 } else { 0 }, now => now.raft.strays(now.ants) < 10)
 }
 
 // The ants that are on a stem, at least this far above the water.

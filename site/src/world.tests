@@ -4,6 +4,7 @@ import ./brood
 import ./colony { Cradle, Role, young_count }
 import ./grips { ant_count }
 import ./hand { Tool }
+import ./islets { touches }
 import ./stones { Stone, no_stones }
 import ./tower { Tremor }
 
@@ -454,8 +455,10 @@ test "among the stones too, a few hard strokes tear the raft from the bank" {
   var world = World.new(each(0..4)), strokes = 1
   run_until(edit world, 120, now => now.raft.is_moored())
   away = -river.landward(world.raft.moorings.holds[0].at)
+  deadline = world.time + 20
   while not tears_free(edit world, away) {
-    strokes += 1
-    expect strokes <= 10
+    // A stone that the raft is stirred on to takes the strain, until the raft has slid off it.
+    if not stones_nearby(world).any(stone => touches(world, stone)) { strokes += 1 }
+    expect strokes <= 10 and world.time < deadline
   }
 }
