@@ -212,7 +212,10 @@ fn Raft.shy_from_stones(edit self, ants: Ants, around: Surroundings) {
 
   ahead = (@current(@center, around.weather.level) + @course(@center)).normalize_or_zero()
   aside = (away - ahead * min(away.dot(ahead), 0)).normalize_or_zero()
-  @shying = @shying.mix(aside * shying_speed, 0.08)
+
+  // Late in a search it pushes past instead, or a row of stones could keep it from the bank.
+  caution = smoothstep(patience + 25, patience + 10, @seconds_adrift)
+  @shying = @shying.mix(aside * shying_speed * caution, 0.08)
 }
 
 // Riders step ashore one at a time, at every other step. A hold lasts a few steps into the rain,

@@ -24,6 +24,12 @@ test "an arm holds a bank within two minutes, and the raft doesn't rush there" {
   expect_an_arm_holds_in_time(edit world)
 }
 
+test "a row of stones doesn't keep the raft from the bank until the last moment" {
+  set_time_limit(5m)
+  var world = World.new(45)
+  run_until(edit world, 90, now => now.raft.is_moored())
+}
+
 test "after each flood, an arm holds within two minutes again" {
   set_time_limit(10m)
   var world = World.new(each(1, 5))
