@@ -1,13 +1,13 @@
 # The Raft Looks for Land
 
-Twelve hundred fire ants drift over a drowned meadow as their own boat, with their young heaped on top. Bright walkers join the edge, while dark ants below pull free and climb up. Arms grow and shrink until one holds a bank, and the colony files ashore into a trembling tower. Then the rain comes back, the tower melts into a raft, and they set off again. Left alone, a voyage usually takes about three minutes.
+Twelve hundred fire ants drift over a drowned meadow as their own boat, with their young heaped on top. Bright walkers join the edge, while dark ants below pull free and climb up. The raft flows round stones, and is fooled by them. Arms grow and shrink until one holds a bank, and the colony files ashore into a trembling tower. Then the rain comes back, the tower melts into a raft, and they set off again. Left alone, a voyage usually takes about two and a half minutes.
 
 | Key | Tool | What it does |
 |-|-|-|
-| 1 | Stir | Drag through the water to push the raft, spin it or tear it from its hold. Shallow water stirs more slowly. |
+| 1 | Stir | Drag through the water to push the raft, spin it or tear it from its hold. Shallow water stirs more slowly, and so does water that's driven at a stone. |
 | 2 | Grass | Touch the water to bend a stem down from the bank. An arm reaches for it, and the colony crosses. Drag gently to tow them, as far as the water's edge. A stem that's dragged fast lags behind the pointer, and slips from their hold. There are three at most. The oldest idle one gives way to a fourth, and if the ants are using all three, a touch pulls at the newest. |
 | 3 | Leaf | Cut the raft and spill its riders, or knock ants off the tower. They find each other again. |
-| 4 | Stone | Press to drop a stone, 10 spacings across and 5 high. It acts like the others, but sinks after 40 seconds. There are three at most, and a fourth makes the oldest sink. Nothing drops within 3 spacings of an ant, a bank or another stone, and the hint then says why. |
+| 4 | Stone | Press to drop a stone, 10 spacings across and 5 high. It acts like the others, but sinks after 40 seconds. There are three at most, and a fourth makes the oldest sink. Nothing drops within 3 spacings of an ant, a bank or another stone, and the hint then says why. A drowned bank or a covered stone counts too. |
 | Arrows, Space | | Aim the tool with the arrows, and hold Space to press. |
 | R | Rain | Bring the flood now. |
 | Z | Close-up | Look at the ants one by one. |
@@ -47,22 +47,22 @@ The proofs stop there. They don't say that the ants ever choose to do anything, 
 - **A marching ant swims once it's out of its depth,** unless that would leave fewer adults than young on land. The tower does stand in the flood, and a nurse wades from it to fetch the young.
 - **The leaf cuts where it's drawn, and nowhere else,** at any speed from one spacing a second up. A stroke that falls between two frames still counts, and every tool works from the keyboard.
 - **The bank stops the raft.** No ant of the hull, and no swimmer, stays for longer than two seconds on dry ground, which is more than 2 spacings above the water as it is then. That holds when the raft is towed, stirred or cut, as the tower melts, and as the flood goes down. A stem can be led over land, but the ants let go of it at the water's edge.
-- **The hull stays a sheet.** More than 15 of its ants never stay within one spacing of one ant for longer than a second, through dragged stems, ramming against a bank, ten minutes of rain, or random gestures with any tool. Crowded ants push each other apart, and one that's badly squeezed climbs on deck if it may leave the hull. Two seconds after a stem is dragged through it, the hull covers at least two thirds as much water for each ant as before.
-- **A drag through the raft takes at most three times the work of a calm raft.** [test/work.stet](test/work.stet) counts the work of each of the eight seconds after the press, for ten drags. The worst is about 1.25 times. That leaves out the drawing.
+- **The hull stays a sheet.** More than 15 of its ants never stay within one spacing of one ant for longer than a second, through dragged stems, ramming against a bank or a stone, ten minutes of rain, or random gestures with any tool. Crowded ants push each other apart, and one that's badly squeezed climbs on deck if it may leave the hull. Two seconds after a stem is dragged through it, the hull covers at least two thirds as much water for each ant as before.
+- **A drag through the raft, or meeting a stone, takes at most three times the work of a calm raft.** [test/work.stet](test/work.stet) counts the work of each of eight seconds, for ten drags and four meetings. The worst drag takes about 1.2 times, and stirring the raft on to a stone about 1.5. That leaves out the drawing.
 - **The young never jump:** none moves as much as 3 spacings in a step. So an ant ashore walks to one before lifting it, and neither a stem nor stirred water goes faster than 40 spacings a second. None is left lying under the flood.
 - In open water, a stem that's drawn away at 3 spacings a second keeps its hold and tows the raft, even by an arm. Above 15 a second, it slips free. An ant on a stem counts as ashore, and so does one that falls from it on to the ground.
 - Arms grow and shrink, a cut raft joins up again, and a stem on any side is caught.
-- **Left alone, an arm holds a bank within 120 seconds of a search beginning.** A search begins at the start, and again whenever the flood has gone down enough for landing. For 60 seconds it's left to luck. Then the arms reach for the nearer bank, and the hull eases into paddling after them, with no jump or rush. The tests try this on 21 voyages. It was also tried by hand on 480, which were three on each of seeds 0 to 159, and the longest search took 90 seconds.
-- **The whole colony reaches a tower,** on each of 16 voyages with no help, and also after a flood, a drag, a flick or a spell of random meddling. Of those 480 voyages, half were ashore within 110 seconds, nine in ten within 130, and all within 170.
+- **Left alone, an arm holds a bank within 120 seconds of a search beginning.** A search begins at the start, and again whenever the flood has gone down enough for landing. For 60 seconds it's left to luck. Then the arms reach for the nearer bank, and the hull eases into paddling after them, with no jump or rush. After 80 it paddles harder, and pushes past any stone. The tests try this on over 20 voyages. It was also tried by hand on 480, which were three on each of seeds 0 to 159, and the longest search took 99 seconds.
+- **The whole colony reaches a tower,** on each of 16 voyages with no help, and also after a flood, a drag, a flick or a spell of random meddling. Of those 480 voyages, half were ashore within 95 seconds, nine in ten within 120, and all within 165.
 - **Stones stand all round the river,** one to every 40 to 80 spacings, placed by the seed. They're 8 to 16 spacings across, and rise 3 to 8 above the usual water. Each is at least 6 from the banks, leaves a channel of 35 on one side, and starts clear of the raft. The current and its flecks part round them.
-- **No ant of the hull, and no swimmer, is ever more than one spacing inside the dry part of a stone,** whatever the viewer or the weather does.
-- **The raft gets past a stone.** It slides by, wraps round it, or tears and joins up below. Left alone, it's clear within 40 seconds of first touching, unless it's holding a bank or a stem. Swimmers go round. A stem may be led over a stone, but the raft doesn't follow it there.
-- **A stone is never home.** An arm that touches a dry one holds it, and 5 to 30 scouts climb up, look about and come back. They count as ashore meanwhile. The raft lets go within 12 seconds, and doesn't try that stone again in this search. No tower is built on a stone, and none of the young is laid there. An ant that's left on one, or falls there from a stem, takes to the water within 5 seconds.
-- **A bank or a stem comes first.** The ants don't scout in a flood, while there's a tower, or after 60 seconds of a search. Holding a stone neither ends a search nor restarts it.
+- **No ant of the hull, and no swimmer, is ever more than one spacing inside the dry part of a stone,** whatever the viewer or the weather does. Each step ends by moving any such ant off, and the tests check that after every step that they watch.
+- **The raft gets past a stone.** It slides by, wraps round it, or tears and joins up below. Left alone, it's clear within 40 seconds of first touching, unless it's holding a bank or a stem. In those 480 voyages, the longest took 29. Swimmers go round, and stirring steers the raft clear. A stem may be led over a stone, but the raft doesn't follow it there.
+- **A stone is never home.** An arm that touches a dry one holds it, and 5 to 30 scouts climb up, look about and come back. They count as ashore meanwhile. The raft lets go within 12 seconds, and doesn't try that stone again in this search. No tower is built on a stone, and none of the young is laid there. An ant that's left on one, or falls there from a stem, takes to the water within 5 seconds. On each of seeds 0 to 15, the raft meets a stone in its first minute and scouts climb one, and it holds a bank after 27 to 75 seconds.
+- **A bank or a stem comes first.** The ants don't scout in a flood, while there's a tower, or after 60 seconds of a search. Any of those cuts a visit short, however few have climbed, and so does a stem that's offered nearby. Holding a stone neither ends a search nor restarts it. A stone that's met before the raft is clear of the last is passed over, so that both are cleared in time.
 - **The flood shrinks a stone, and then covers it.** The raft floats over a covered stone, and one that comes up under the raft parts it gently.
-- **The view** keeps a torn raft's pieces in sight, and the tower clear of the panels.
+- **The view** keeps a torn raft's pieces in sight, and the tower clear of the panels, except in a close-up. It takes a few seconds to go over to a new tower.
 - The tower sways and shivers at its top and stands still at its foot. Raindrops ring the water, and flecks follow the current.
-- The picture shows the raft, its riders, arms and young, the swaying tower and its shadow, the stem, a towed raft stopping at the bank, the leaf, rings, raindrops, flecks, the meadow and the rising water. The tally and most of the headlines are read back.
+- The picture shows the raft, its riders, arms and young, the swaying tower and its shadow, the stem, a towed raft stopping at the bank, the leaf, rings, raindrops, flecks, the meadow and the rising water. It shows a stone's wet rim, shadow and wake, the scouts on it, a covered stone, and dropped ones splashing and sinking. The tally and most of the headlines are read back.
 
 It has only been run on a software GPU, so its frame rate on a real one hasn't been measured.
 
@@ -73,11 +73,11 @@ It's all in site/src. Start with world.stet, which moves everything, and scene.s
 |-|-|
 | The rules | colony, grips, laws |
 | The ants' bodies, and finding their way | ants, crowd, trail |
-| Afloat | raft, which ties together hull, deck, treadmill, arms, brood, swimmers, bank and moorings, and launch for the first raft |
-| Ashore | shore, chores, tower |
-| The place | river, flow, weather, surface |
+| Afloat | raft, which ties together hull, deck, treadmill, arms, brood, swimmers, bank, moorings and scouts, and launch for the first raft |
+| Ashore | shore, chores, tower, and errands for ants on a stone |
+| The place | river, flow, weather, surface, stones, and islets for their dry parts |
 | The viewer | strokes, hand, stems, leaf, camera |
-| Drawing | water, meadow, blades, figures, anatomy, tower_shade, sky |
+| Drawing | water, meadow, boulders, blades, figures, anatomy, tower_shade, sky |
 | The page | app, panels, news |
 
 The page uses Stet's look, icons, shortcuts and tooltips. It leaves out extra/zoomable and extra/gestures, because the camera follows the colony and a drag belongs to the tools. It leaves out toasts too, because the headline says how things stand and shouldn't go away.
