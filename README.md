@@ -8,9 +8,10 @@ Twelve hundred fire ants drift over a drowned meadow as their own boat, with the
 | 2 | Grass | Touch the water to bend a stem down from the bank. An arm reaches for it, and the colony crosses. Drag gently to tow them, as far as the water's edge. A stem that's dragged fast lags behind the pointer, and slips from their hold. There are three at most. The oldest idle one gives way to a fourth, and if the ants are using all three, a touch pulls at the newest. |
 | 3 | Leaf | Cut the raft and spill its riders, or knock ants off the tower. They find each other again. |
 | 4 | Stone | Press to drop a stone, 10 spacings across and 5 high. It acts like the others, but sinks after 40 seconds. There are three at most, and a fourth makes the oldest sink. Nothing drops within 3 spacings of an ant, a bank or another stone, and the hint then says why. A drowned bank or a covered stone counts too. |
+| 5 | Paint | Press to paint the adult that's drawn nearest, within 2 spacings. It gets a blue spot and a ring, and a line under the headline says where it is. One that's painted in the hull climbs on deck, as soon as there's room. A press with no adult that near takes the paint off. Dragging does nothing more. |
 | Arrows, Space | | Aim the tool with the arrows, and hold Space to press. |
 | R | Rain | Bring the flood now. |
-| Z | Close-up | Look at the ants one by one. |
+| Z | Close-up | Look at the ants one by one. If one is painted, the view follows it. |
 
 A drag keeps the tool that it began with. With several fingers down, the newest one works the tool.
 
@@ -60,7 +61,9 @@ The proofs stop there. They don't say that the ants ever choose to do anything, 
 - **A stone is never home.** An arm that touches a dry one holds it, and 5 to 30 scouts climb up, look about and come back. They count as ashore meanwhile. The raft lets go within 12 seconds, and doesn't try that stone again in this search. No tower is built on a stone, and none of the young is laid there. An ant that's left on one, or falls there from a stem, takes to the water within 5 seconds. On each of seeds 0 to 15, the raft meets a stone in its first minute and scouts climb one, and it holds a bank after 27 to 75 seconds.
 - **A bank or a stem comes first.** The ants don't scout in a flood, while there's a tower, or after 60 seconds of a search. Any of those cuts a visit short, however few have climbed, and so does a stem that's offered nearby. Holding a stone neither ends a search nor restarts it. A stone that's met before the raft is clear of the last is passed over, so that both are cleared in time.
 - **The flood shrinks a stone, and then covers it.** The raft floats over a covered stone, and one that comes up under the raft parts it gently.
-- **The view** keeps a torn raft's pieces in sight, and the tower clear of the panels, except in a close-up. It takes a few seconds to go over to a new tower.
+- **One ant at most is painted,** and the paint stays on it until the next press with Paint. The line says of it just what the tally counts it as. Paint makes no ripple, and doesn't shake the tower.
+- **An ant that's painted in the hull climbs on deck, once for each press.** The rules for leaving the hull come first. So it waits until the ants that it's holding have room for it and its riders, and it takes along any of the young that's on its back.
+- **The view** keeps a torn raft's pieces in sight, and the tower clear of the panels, except in a close-up. It takes a few seconds to go over to a new tower. A close-up follows the painted ant smoothly, and keeps it clear of the panels.
 - The tower sways and shivers at its top and stands still at its foot. Raindrops ring the water, and flecks follow the current.
 - The picture shows the raft, its riders, arms and young, the swaying tower and its shadow, the stem, a towed raft stopping at the bank, the leaf, rings, raindrops, flecks, the meadow and the rising water. It shows a stone's wet rim, shadow and wake, the scouts on it, a covered stone, and dropped ones splashing and sinking. The tally and most of the headlines are read back.
 
