@@ -52,6 +52,6 @@ canvas:focus-visible { outline: none; }
 }
 
 /* On a phone, each button's word goes under its icon. */
-@media (max-width: 30rem) {
-  .tools button { flex-direction: column; gap: 0.1rem; min-width: 3rem; padding: 0.3rem 0.4rem; font-size: 0.75rem; }
+@media (max-width: 33rem) {
+  .tools button { flex-direction: column; gap: 0.1rem; min-width: min(3rem, 12.5vw); padding: 0.3rem 0.2rem; font-size: 0.75rem; }
 }

@@ -39,6 +39,7 @@ const commands = [
   shortcuts.Command { id: Order.choose(:grass), label: "Grass", keys: "2" },
   shortcuts.Command { id: Order.choose(:leaf), label: "Leaf", keys: "3" },
   shortcuts.Command { id: Order.choose(:stone), label: "Stone", keys: "4" },
+  shortcuts.Command { id: Order.choose(:paint), label: "Paint", keys: "5" },
   shortcuts.Command { id: Order.rain, label: "Rain", keys: "r" },
   shortcuts.Command { id: Order.zoom, label: "Close-up", keys: "z" },
 ]

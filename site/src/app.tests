@@ -221,6 +221,7 @@ test "every tool does its job from the keyboard" {
     :grass => tab.is_visible("They've caught your stem!")
     :leaf => tally(tab)[2] > 10
     :stone => tab.has_text(css(".hint"), "too near the ants")  // A later test drops one.
+    :paint => tab.attribute("Paint", "aria-pressed") == "true"
   })
 }
 
@@ -544,7 +545,7 @@ test "in a window 380 pixels wide, every button is whole and in view" {
   tab = open_tab("/")
   tab.resize(380, 700)
   buttons = tab.bounding_boxes(css(".tools button"))
-  expect buttons.size == 6 and not tab.overflows_horizontally(css(".tools"))
+  expect buttons.size == 7 and not tab.overflows_horizontally(css(".tools"))
   for k, button in buttons {
     expect button.x >= 0.0
       and button.x + button.width <= 380.0
@@ -552,7 +553,7 @@ test "in a window 380 pixels wide, every button is whole and in view" {
     expect button.width >= 44.0 and (k == 0 or not button.overlaps(buttons[k - 1]))
   }
 
-  for label in ["Stir", "Grass", "Leaf", "Stone", "Rain"] {
+  for label in ["Stir", "Grass", "Leaf", "Stone", "Paint", "Rain"] {
     expect not tab.overflows_horizontally(label)
   }
 }

@@ -2,7 +2,7 @@
 import shading { Camera2d, Vec2 }
 import ./ants { step_seconds }
 
-pub type Tool = stir | grass | leaf | stone
+pub type Tool = stir | grass | leaf | stone | paint
 
 // `uv` runs from (0, 0) to (1, 1) across the window.
 pub data Pointer { uv: Vec2 = Vec2.zero(), is_pressed: Bool = false, tool: Tool = :stir }

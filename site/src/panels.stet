@@ -42,6 +42,7 @@ table label_of(tool: Tool) -> Str {
   :grass => "Grass"
   :leaf  => "Leaf"
   :stone => "Stone"
+  :paint => "Paint"
 }
 
 table hint_for(tool: Tool) -> Str {
@@ -49,6 +50,7 @@ table hint_for(tool: Tool) -> Str {
   :grass => "Touch the water near the raft to offer a stem."
   :leaf  => "Draw the leaf across the raft to cut it."
   :stone => "Touch open water to drop a stone in the raft's way."
+  :paint => "Touch an ant to paint it, and follow it in a close-up."
 }
 
 table excuse_for(obstacle: Obstacle) -> Str {
@@ -63,6 +65,7 @@ fn icon_of(tool: Tool) -> icons.Drawing {
     :grass => icons.wheat
     :leaf => icons.leaf
     :stone => icons.stone
+    :paint => icons.paintbrush
   }
 }
 

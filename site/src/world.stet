@@ -7,6 +7,7 @@ import ./grips { AntId }
 import ./hand { Hand, Pointer }
 import ./launch
 import ./leaf { Leaf }
+import ./paint { Paint }
 import ./raft { Raft, Surroundings }
 import ./river
 import ./shore { Shore }
@@ -28,6 +29,7 @@ pub type World {
   pub readonly camera: Camera,
   pub readonly surface: Surface = Surface(),
   pub readonly leaf: Leaf = Leaf {},
+  pub readonly paint: Paint? = none,
   pub readonly time: F64 = 0.0,
   hand: Hand = Hand(),
   flow: Flow = Flow(),
@@ -69,6 +71,10 @@ pub fn World.step(edit self, pointer: Pointer = Pointer {}) {
   }
 
   @time += step_seconds
+  @hand.follow(pointer, @camera.view())
+
+  // The ants haven't moved yet, so they're still where the viewer saw them.
+  if @hand.has_just_pressed and @hand.is_using(:paint) { @paint = Paint.dab(@ants, @hand.at) }
   @ants.begin_step()
   @stems.step(@weather.is_raining(), id => {
     @raft.moorings.holds.any(hold => hold.stem == id)
@@ -76,7 +82,7 @@ pub fn World.step(edit self, pointer: Pointer = Pointer {}) {
   })
 
   @stones.step()
-  @obey(pointer)
+  @obey()
   @flow.step()
   @weather.step(@ants, @shore.tower)
   dry_stones = @stones.islets(@weather.level)
@@ -92,11 +98,10 @@ pub fn World.step(edit self, pointer: Pointer = Pointer {}) {
   @camera.follow(@ants, @shore.tower, @raft.is_torn(@ants))
 }
 
-fn World.obey(edit self, pointer: Pointer) {
-  @hand.follow(pointer, @camera.view())
+fn World.obey(edit self) {
   @leaf.step(@hand, @hand.is_using(:leaf), edit @ants, edit @flow)
   @handle_stems(@hand.is_using(:grass))
-  if not @hand.is_pressed { return }
+  if not @hand.is_pressed or @hand.is_using(:paint) { return }
   if @hand.has_just_pressed { @surface.splash(@hand.at, 11) }
   if @hand.has_just_pressed and @hand.is_using(:stone) { @drop_stone() }
   @shore.jostle(@hand.at)

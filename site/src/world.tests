@@ -162,7 +162,10 @@ fn sweep(edit world: World, from: Vec2, to: Vec2, tool: Tool = :stir, is_pressed
 }
 
 // Works the tools for a step while everything else stands still.
-pub fn handle(edit world: World, pointer: Pointer) { world.obey(pointer) }
+pub fn handle(edit world: World, pointer: Pointer) {
+  world.hand.follow(pointer, world.camera.view())
+  world.obey()
+}
 
 pub fn center_of(world: World) -> Vec2 { world.ants.hull_center() else panic("there's a hull") }
 

@@ -1,0 +1,102 @@
+import random
+import shading { vec2 }
+import ./hand { Pointer, Tool }
+import ./handling { Voyage }
+import ./launch
+import ./world { World, center_of, uv_of }
+
+fn painted(voyage: Voyage) -> AntId? { voyage.world.paint?.ant }
+
+fn brush_at(world: World, place: Vec2) -> Pointer {
+  Pointer { uv: uv_of(world, place), is_pressed: true, tool: :paint }
+}
+
+// Presses with Paint, and lifts again.
+pub fn press(edit voyage: Voyage, place: Vec2) {
+  voyage.step(brush_at(voyage.world, place))
+  voyage.step()
+}
+
+pub fn paint_ant(edit voyage: Voyage, ant: AntId) {
+  place = voyage.world.ants.bodies[ant].shown_at()
+  press(edit voyage, place)
+  expect painted(voyage) == ant
+}
+
+// The rider that's nearest to a place, which is measured from the middle of the hull.
+pub fn rider_near(world: World, offset: Vec2) -> AntId {
+  place = center_of(world) + offset
+  List
+      .filled_by(ant_count, ant => ant)
+      .filter(ant => world.ants.colony.roles[ant] is :riding(_))
+      .min_by(ant => (world.ants.bodies[ant].at - place).length())
+    else panic("there are riders")
+}
+
+test "a press paints an ant that's drawn within 2 spacings, whatever it's doing" {
+  var ants = launch.raft(1, Vec2.zero())
+  expect ants.colony.become(100, :swimming) and ants.colony.become(101, :ashore)
+  ant = each(100, 101, 102, 1100)  // The last two are riding, and in the hull.
+  edit body = ants.bodies[ant]
+  (body.at, body.lag, body.height) = (vec2(60, 0), vec2(3, 0), 9)
+
+  expect Paint.dab(ants, vec2(63, -9))?.ant == ant and Paint.dab(ants, vec2(63, -7))?.ant == ant
+  expect Paint.dab(ants, vec2(63, -6.9)) is none and Paint.dab(ants, vec2(60, 0)) is none
+}
+
+test "a press paints the ant that the last picture showed nearest, afloat or in the tower" {
+  set_time_limit(5m)
+  var voyage = Voyage(2, 5), rng = random.new(1), hits = 0
+  if each(false, true) { voyage.expect_landing() }
+  for _ in 0..200 {
+    shown = voyage.world.ants.bodies.map(body => body.shown_at())
+    (x, y) = rng.float32_pair()
+    place = shown[rng.below(ant_count)] + vec2(x - 0.5, y - 0.5) * 16
+    least = shown.map(at => (at - place).length()).min() else panic("there are ants")
+    press(edit voyage, place)
+    if painted(voyage) is some(ant) {
+      expect (shown[ant] - place).length() < min(least, 2) + 0.001
+      hits += 1
+    } else {
+      expect least > 1.999
+    }
+  }
+
+  expect 100 < hits < 195
+}
+
+test "a second press moves the paint, and one on open water takes it off" {
+  var voyage = Voyage(1, 5)
+  expect painted(voyage) is none
+  for offset in [vec2(-9, 0), vec2(9, 0)] {
+    paint_ant(edit voyage, rider_near(voyage.world, offset))
+  }
+
+  press(edit voyage, center_of(voyage.world) + vec2(45, 0))
+  expect painted(voyage) is none
+}
+
+test "painting a rider and dragging across the raft changes nothing but the paint" {
+  var voyage = Voyage(1, 5), left_alone = Voyage(1, 5)
+  ant = rider_near(voyage.world, vec2(-12, 0))
+  start = voyage.world.ants.bodies[ant].shown_at()
+  for k in 0..90 {
+    voyage.step(brush_at(voyage.world, start + vec2(F32(k) / 2, 0)))
+    left_alone.step()
+    expect painted(voyage) == ant and voyage.world.surface.rings.is_empty()
+  }
+
+  expect voyage.world.ants.bodies == left_alone.world.ants.bodies
+  expect voyage.world.camera == left_alone.world.camera
+}
+
+test "the paint stays on its ant while the other tools are used" {
+  set_time_limit(5m)
+  var voyage = Voyage(1, 5), rng = random.new(1)
+  ant = rider_near(voyage.world, vec2(9, 0))
+  paint_ant(edit voyage, ant)
+  for tool in Tool.all.filter(tool => tool != :paint) {
+    voyage.gesture(edit rng, tool)
+    expect painted(voyage) == ant
+  }
+}
