@@ -19,6 +19,7 @@ hgroup, .tally, .tools, .hint { margin: 0; border-radius: 0.8rem; background: va
 hgroup { padding: 0.55rem 1rem 0.65rem; }
 h1 { margin: 0; font: italic 1.3rem/1.3 Georgia, "Times New Roman", serif; color: var(--cream); }
 hgroup p { margin: 0; font-size: 0.85rem; color: #ffd9a0; }
+hgroup .your-ant { color: #9fd4ff; }
 
 .tally { display: flex; padding: 0.55rem 0.5rem; text-align: center; }
 .tally div { min-width: 4.1rem; }

@@ -160,6 +160,7 @@ view Page() {
     <header>
       <hgroup>
         <h1>"The Raft Looks for Land"</h1><p role="status">{@news?.headline else ""}</p>
+        if @news?.your_ant is some(line) { <p class="your-ant" role="status">{line}</p> }
       </hgroup>
       if @news is some(news) { <Tally census={news.census}/> }
     </header>

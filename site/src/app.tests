@@ -221,7 +221,7 @@ test "every tool does its job from the keyboard" {
     :grass => tab.is_visible("They've caught your stem!")
     :leaf => tally(tab)[2] > 10
     :stone => tab.has_text(css(".hint"), "too near the ants")  // A later test drops one.
-    :paint => tab.attribute("Paint", "aria-pressed") == "true"
+    :paint => tab.is_visible(css(".your-ant"))
   })
 }
 

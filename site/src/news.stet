@@ -1,17 +1,26 @@
 // What the page says about the world.
-import ./colony { Census }
+import ./colony { Census, Role }
 import ./stones { Obstacle }
 import ./world { World }
 
-pub data News { headline: Text, census: Census, is_raining: Bool, refusal: Obstacle? }
+// `your_ant` says where the painted ant is, if there is one.
+pub data News { headline: Text, your_ant: Text?, census: Census, is_raining: Bool, refusal: Obstacle? }
 
 pub fn News.of(world: World) -> News {
   News {
     headline: headline(world),
+    your_ant: world.paint.map(paint => whereabouts(paint.role)),
     census: world.ants.census,
     is_raining: world.weather.is_raining(),
     refusal: world.stones.refusal,
   }
+}
+
+table whereabouts(role: Role) -> Text {
+  :hull => "Your ant is in the hull."
+  :riding(_) => "Your ant is riding."
+  :swimming => "Your ant is swimming."
+  :ashore => "Your ant is ashore."
 }
 
 fn headline(world: World) -> Str {

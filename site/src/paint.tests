@@ -3,6 +3,7 @@ import shading { vec2 }
 import ./hand { Pointer, Tool }
 import ./handling { Voyage }
 import ./launch
+import ./news { News }
 import ./world { World, center_of, uv_of }
 
 fn painted(voyage: Voyage) -> AntId? { voyage.world.paint?.ant }
@@ -21,6 +22,31 @@ pub fn paint_ant(edit voyage: Voyage, ant: AntId) {
   place = voyage.world.ants.bodies[ant].shown_at()
   press(edit voyage, place)
   expect painted(voyage) == ant
+}
+
+fn line(world: World) -> Text? { News.of(world).your_ant }
+
+// Takes a step, and checks that the paint stays put, and that the line and the tally both tell of
+// the colony as the step began.
+fn follow(edit voyage: Voyage, pointer: Pointer = Pointer {}) {
+  ant = painted(voyage) else panic("one is painted")
+  (role, census) = (copy voyage.world.ants.colony.roles[ant], voyage.world.ants.colony.census())
+  voyage.step(pointer)
+  place = match role {
+    :hull => "in the hull"
+    :riding(_) => "riding"
+    :swimming => "swimming"
+    :ashore => "ashore"
+  }
+
+  expect painted(voyage) == ant
+  expect line(voyage.world) == "Your ant is {place}." and News.of(voyage.world).census == census
+}
+
+fn follow_until(edit voyage: Voyage, seconds: Int, is_done: fn(World) -> Bool) {
+  deadline = voyage.world.ants.steps + seconds * 60
+  while not is_done(voyage.world) and voyage.world.ants.steps < deadline { follow(edit voyage) }
+  expect is_done(voyage.world)
 }
 
 // The rider that's nearest to a place, which is measured from the middle of the hull.
@@ -67,13 +93,14 @@ test "a press paints the ant that the last picture showed nearest, afloat or in 
 
 test "a second press moves the paint, and one on open water takes it off" {
   var voyage = Voyage(1, 5)
-  expect painted(voyage) is none
+  expect painted(voyage) is none and line(voyage.world) is none
   for offset in [vec2(-9, 0), vec2(9, 0)] {
     paint_ant(edit voyage, rider_near(voyage.world, offset))
+    expect line(voyage.world) == "Your ant is riding."
   }
 
   press(edit voyage, center_of(voyage.world) + vec2(45, 0))
-  expect painted(voyage) is none
+  expect painted(voyage) is none and line(voyage.world) is none
 }
 
 test "painting a rider and dragging across the raft changes nothing but the paint" {
@@ -99,4 +126,34 @@ test "the paint stays on its ant while the other tools are used" {
     voyage.gesture(edit rng, tool)
     expect painted(voyage) == ant
   }
+}
+
+test "a painted rider that's spilled by the leaf swims, and comes back with its paint" {
+  set_time_limit(5m)
+  var voyage = Voyage(each(1, 2, 3), 5)
+  ant = rider_near(voyage.world, vec2(9, 0))
+  paint_ant(edit voyage, ant)
+  start = voyage.world.ants.bodies[ant].shown_at() - vec2(0, 4)
+  for k in 0..12 {
+    uv = uv_of(voyage.world, start + vec2(0, F32(k)))
+    follow(edit voyage, Pointer { uv, is_pressed: true, tool: :leaf })
+  }
+
+  expect line(voyage.world) == "Your ant is swimming."
+  follow_until(edit voyage, 20, now => {
+    line(now) == "Your ant is riding." or line(now) == "Your ant is in the hull."
+  })
+}
+
+test "a painted rider keeps its paint in the tower, and on the next raft" {
+  set_time_limit(10m)
+  var voyage = Voyage(each(1, 2), 5)
+  ant = rider_near(voyage.world, vec2(9, 0))
+  paint_ant(edit voyage, ant)
+  follow_until(edit voyage, 200, now => now.shore.chores[ant] is :bearing(..))
+  expect line(voyage.world) == "Your ant is ashore."
+
+  follow_until(edit voyage, 200, now => now.shore.tower is none and now.weather.allows_landing())
+  expect line(voyage.world) == "Your ant is riding."
+    or line(voyage.world) == "Your ant is in the hull."
 }
