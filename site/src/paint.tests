@@ -157,3 +157,104 @@ test "a painted rider keeps its paint in the tower, and on the next raft" {
   expect line(voyage.world) == "Your ant is riding."
     or line(voyage.world) == "Your ant is in the hull."
 }
+
+// The young lie within about 5 spacings of the middle, and the edge is about 15 from it.
+fn halfway_out(world: World) -> List<AntId> {
+  center = center_of(world)
+  List.filled_by(ant_count, ant => AntId(ant)).filter(ant => {
+    world.ants.is_hull(ant) and 9.7 < (world.ants.bodies[ant].at - center).length() < 10.3
+  })
+}
+
+test "an ant that's painted in the hull is seen to be riding within two seconds" {
+  set_time_limit(5m)
+  start = Voyage(each(1, 2, 3), 5)
+  expect halfway_out(start.world).size > 20
+  for ant in halfway_out(start.world) {
+    var voyage = copy start
+    paint_ant(edit voyage, ant)
+
+    // The page only reads the news at these steps.
+    follow_until(
+      edit voyage,
+      1,
+      now => now.ants.steps % 12 == 1 and line(now) == "Your ant is riding.",
+    )
+  }
+}
+
+test "once it's on deck it does just what it would without paint, until it's painted again" {
+  set_time_limit(5m)
+  var voyage = Voyage(1, 5)
+  ant = halfway_out(voyage.world)[0]
+  paint_ant(edit voyage, ant)
+  expect not voyage.world.ants.is_hull(ant)
+
+  var washed = copy voyage
+  press(edit washed, center_of(voyage.world) + vec2(60, 0))
+  expect painted(washed) is none
+  follow_until(edit voyage, 40, now => now.ants.is_hull(ant))
+  voyage.wait(1)
+  washed.wait_until(41, now => now.ants.steps == voyage.world.ants.steps)
+  expect line(voyage.world) == "Your ant is in the hull."
+  expect voyage.world.ants.bodies == washed.world.ants.bodies
+
+  paint_ant(edit voyage, ant)
+  follow_until(edit voyage, 2, now => line(now) == "Your ant is riding.")
+}
+
+test "a painted ant stays in the hull until there's room on deck for it and its riders" {
+  var ants = launch.raft(1, Vec2.zero())
+  ant = ants.nearest_hull(vec2(10, 0)) else panic("there's a hull")
+  around: List<AntId> = copy ants.colony.grips.of(ant)
+
+  // Every back there is filled, with riders from elsewhere.
+  var extras = List<AntId>(), next: AntId = 100
+  for host in around + [ant] {
+    while ants.colony.room(host) > 0 {
+      ants.bodies[next].at = ants.bodies[host].at
+      if ants.become(next, :riding(host)) and host != ant { extras.push(next) }
+      next += 1
+    }
+  }
+
+  var paint = Paint { ant, role: :hull, wants_deck: true }
+  for rider in extras[..3] {
+    roles: List<Role> = copy ants.colony.roles
+    paint.step(edit ants)
+    expect ants.colony.roles == roles and ants.become(rider, :swimming)
+  }
+
+  paint.step(edit ants)
+  expect ants.colony.roles[ant] is :riding(host) and around.has(host)
+  expect ants.colony.census().swimming == 3
+}
+
+test "a painted ant that has one of the young on its back carries it up on deck" {
+  set_time_limit(5m)
+  start = Voyage(1, 5)
+  for young, cradle in start.world.ants.colony.young[..12] {
+    :on_deck(ant) = cradle else continue
+    var voyage = copy start
+    paint_ant(edit voyage, ant)
+    follow_until(edit voyage, 5, now => not now.ants.is_hull(ant))
+    expect voyage.world.ants.colony.young[young] == :carried(ant)
+  }
+}
+
+test "the colony still lands if the ants that hold the bank are painted, one after another" {
+  set_time_limit(10m)
+  var voyage = Voyage(each(1, 2), 0)
+  voyage.wait_until(120, now => now.raft.is_moored())
+
+  for _ in 0..20 {
+    if voyage.world.raft.moorings.holds.first() is some(hold) {
+      place = voyage.world.ants.bodies[hold.ant].shown_at()
+      press(edit voyage, place)
+    }
+
+    for _ in 0..20 { voyage.step() }
+  }
+
+  voyage.expect_landing()
+}

@@ -21,9 +21,14 @@ fn rise_from_inside(edit ants: Ants) {
   ant = ants.any_ant()
   around: List<AntId> = ants.colony.grips.of(ant)
   is_inside = around.size >= 5 and around.all(other => ants.colony.grips.of(other).size >= 5)
-  if not is_inside or not climb_up(edit ants, ant) { return }
+  if is_inside { pull_free(edit ants, ant) }
+}
 
-  // Two ants on opposite sides of the gap reach across it.
+// An ant climbs on deck if it may, and two on opposite sides of the gap reach across it.
+pub fn pull_free(edit ants: Ants, ant: AntId) {
+  around: List<AntId> = ants.colony.grips.of(ant)
+  if not climb_up(edit ants, ant) { return }
+
   one = around[0]
   if around.max_by(other => ants.offset(one, other).length()) is some(opposite) {
     ants.colony.link(one, opposite)

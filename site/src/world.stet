@@ -76,7 +76,7 @@ pub fn World.step(edit self, pointer: Pointer = Pointer {}) {
   // The ants haven't moved yet, so they're still where the viewer saw them.
   if @hand.has_just_pressed and @hand.is_using(:paint) { @paint = Paint.dab(@ants, @hand.at) }
   @ants.begin_step()
-  if edit @paint is some(paint) { paint.step(@ants) }
+  if edit @paint is some(paint) { paint.step(edit @ants) }
   @stems.step(@weather.is_raining(), id => {
     @raft.moorings.holds.any(hold => hold.stem == id)
       or @shore.chores.any(chore => chore is :crossing(stem, _) and stem == id)
