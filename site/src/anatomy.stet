@@ -1,11 +1,12 @@
 // How ants and their young look. Each is cut out of a quad by its shader.
 import graphics { Fragment }
-import shading { Quad, Rgba, Vec2, cos, rgb, saturate, sin, smoothstep, vec2 }
+import shading { Quad, Rgb, Rgba, Vec2, cos, rgb, saturate, sin, smoothstep, vec2 }
 import ./water { Moment, shadow_fall }
 
 // `light` is how brightly it's lit, and `tint` runs from 0 for a dark ant to 1 for a pale one.
 pub data Figure {
   is_young: Bool = false,
+  is_painted: Bool = false,
   at: Vec2,
   facing: Vec2,
   size: F32,
@@ -15,6 +16,7 @@ pub data Figure {
 }
 
 const half_span: F32 = 1.25
+pub const paint_blue: Rgb = rgb(0.01, 0.3, 1)
 const shade: Rgba = rgb(0.02, 0.004, 0).opaque()
 
 pub fn Figure.quad(self) -> Quad {
@@ -58,8 +60,10 @@ fn Figure.adult_color(self, at: Vec2, sun: Vec2, blur: F32) -> Rgba? {
   skin = shell.mix(shell * rgb(0.55, 0.32, 0.4), gaster) * (0.8 + sunward * 0.35)
     + rgb(1, 0.7, 0.45) * (gloss * 0.55)
 
+  // The paint is as bright in the hull as on deck.
+  spot = if @is_painted { smoothstep(blur, -blur, oval_distance(at + vec2(0.5, 0), 0.34, 0.28)) } else { 0 }
   under = (shade * shadow).mix((shell * (0.45 * @light)).opaque(), limbs)
-  under.mix((skin * @light).opaque(), trunk)
+  under.mix((skin * @light).opaque(), trunk).mix(paint_blue.opaque(), spot)
 }
 
 // The distance to the outline of the head, thorax and gaster, which is negative inside them.

@@ -1,3 +1,4 @@
+import shading { vec2 }
 import test_tabs { BrowserTab, becomes_true, css, open_blank_tab, open_tab, wait }
 
 with test_tabs
@@ -590,4 +591,136 @@ test "after a flick of the stem, the small tower is in view, and no panel covers
   }
 
   expect count_around(tab, 635, 298, :young) >= 3 and tab.bounding_box(css(".hint")).y > 400.0
+}
+
+// The pixels of bright blue that are within `reach` of a place, looking at one in every `gap`.
+fn blue_around(tab: BrowserTab, x: Int, y: Int, reach: Int, gap: Int = 1) -> List<(Int, Int)> {
+  var found = List<(Int, Int)>()
+  for column in x - reach..x + reach by gap {
+    for row in y - reach..y + reach by gap {
+      color = tab.color_at(css("canvas"), F64(column), F64(row))
+      if color.b > 200 and Int(color.b) - color.r > 40 { found.push((column, row)) }
+    }
+  }
+
+  found
+}
+
+// `width` is the ring's, in pixels.
+data Mark { x: Int, y: Int, width: Int, has_spot: Bool }
+
+// Reads the ring that's near a place, which has to be round, and clear inside but for the spot.
+fn mark_near(tab: BrowserTab, x: Int, y: Int, reach: Int = 36, gap: Int = 1) -> Mark? {
+  blue = blue_around(tab, x, y, reach, gap: gap)
+  (columns, rows) = (blue.map(pixel => pixel.0), blue.map(pixel => pixel.1))
+  (left, top, width) = (try columns.min(), try rows.min(), spread(columns))
+  (middle_x, middle_y) = (left + width / 2, top + width / 2)
+  distances = blue.map(
+    ((column, row)) => vec2(F32(column - middle_x), F32(row - middle_y)).length() / F32(width)
+  )
+  expect (spread(rows) - width).abs() <= 2 * gap and not distances.any(share => 0.3 < share < 0.35)
+  Mark { x: middle_x, y: middle_y, width, has_spot: distances.count(share => share < 0.3) >= 5 }
+}
+
+fn your_ant(tab: BrowserTab) -> List<Text> { tab.texts(css(".your-ant")) }
+
+// Five seconds into the voyage, with Paint chosen.
+fn open_to_paint() -> BrowserTab {
+  tab = open_world()
+  wait(4800ms)
+  tab.press("5")
+  tab
+}
+
+// Along a row of the picture, the first pixel from `x` on that's on a bright rider.
+fn rider_in_row(tab: BrowserTab, x: Int, y: Int) -> Int {
+  List
+      .filled_by(40, k => x + k)
+      .first_where(
+        column => paint_at(tab, column, y) == :ant
+          and tab.color_at(css("canvas"), F64(column), F64(y)).r > 200
+      )
+    else panic("there's a rider")
+}
+
+test "a painted rider has a spot and a ring, and a line under the headline says that it's riding" {
+  set_time_limit(8m)
+  tab = open_to_paint()
+  draw(tab)
+  expect your_ant(tab).is_empty() and mark_near(tab, 340, 240) is none
+
+  x = rider_in_row(tab, 330, 240)
+  press_at(tab, x, 240)
+  draw(tab)
+  expect mark_near(tab, x, 240) is some(mark) and mark.has_spot and 24 <= mark.width <= 30
+  expect your_ant(tab) == ["Your ant is riding."] and tally(tab)[..4].sum() == 1200
+  expect tab.bounding_box(css(".your-ant")).y > tab.bounding_boxes(css("hgroup p"))[0].y
+}
+
+test "a dark ant that's painted between the young and the edge is soon riding" {
+  set_time_limit(8m)
+  tab = open_to_paint()
+  draw(tab)
+  x = List
+      .filled_by(40, k => 390 + k)
+      .first_where(
+        column => [-3, 0, 3].all(
+          k => brightness_at(tab, column + k, 320) < 170
+            and brightness_at(tab, column, 320 + k) < 170
+        )
+      )
+    else panic("some of the hull shows")
+  tab.point_at(css("canvas"), F64(x), 320.0)
+  tab.pointer_down()
+  expect becomes_true(2s, () => your_ant(tab) == ["Your ant is riding."])
+}
+
+test "the keyboard moves the paint to a second ant, and a drag leaves it on a third" {
+  set_time_limit(8m)
+  tab = open_to_paint()
+  press_at(tab, 340, 240)
+  for _ in 0..3 { tab.press("right") }
+  tab.press("space")
+  wait(300ms)
+  draw(tab)
+  expect mark_near(tab, 472, 250) is not none
+    and mark_near(tab, 340, 240, reach: 60, gap: 2) is none
+
+  drag(tab, (400, 320), (400, 170))
+  draw(tab)
+  expect mark_near(tab, 400, 320, reach: 50) is not none
+  expect mark_near(tab, 400, 170, gap: 2) is none and mark_near(tab, 480, 240, gap: 2) is none
+}
+
+test "in the tower, the painted ant is ashore, and its ring shows" {
+  set_time_limit(8m)
+  tab = open_to_paint()
+  press_at(tab, 340, 240)
+  tab.click("Grass")
+  press_at(tab, 480, 250)
+  expect becomes_true(70s, () => tab.is_visible("Ashore, in a trembling tower."))
+  wait(10s)
+  draw(tab)
+  expect your_ant(tab) == ["Your ant is ashore."]
+
+  // It's at the foot, where other ants cover it.
+  expect mark_near(tab, 401, 377) is some(mark) and not mark.has_spot and 20 <= mark.width <= 28
+}
+
+test "in a window 380 pixels wide, the line about the painted ant is whole and in view" {
+  set_time_limit(8m)
+  tab = open_to_paint()
+  tab.resize(380, 700)
+  wait(200ms)
+  press_at(tab, 130, 330)
+  expect your_ant(tab) == ["Your ant is riding."]
+    and not tab.overflows_horizontally(css(".your-ant"))
+  line = tab.bounding_box(css(".your-ant"))
+  expect not line.overlaps(tab.bounding_box(css(".tally")))
+  for box in tab.bounding_boxes(css(".tools button")) + [line] {
+    expect box.x >= 0.0
+      and box.x + box.width <= 380.0
+      and box.y >= 0.0
+      and box.y + box.height <= 700.0
+  }
 }

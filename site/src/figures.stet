@@ -8,14 +8,21 @@ import ./grips { AntId, ant_count }
 import ./shore { Shore }
 
 // The raft and the swimmers, in the order that they're drawn, from the lowest up.
-pub fn on_water(ants: Ants) -> List<Figure> {
+pub fn on_water(ants: Ants, painted: AntId? = none) -> List<Figure> {
   var figures = List<Figure>()
   for ant in 0..ant_count {
-    if ants.is_hull(ant) { figures.push(figure_of(ants, ant)) }
+    if ants.is_hull(ant) { figures.push(figure_of(ants, ant, painted)) }
   }
 
   for ant, role in ants.colony.roles {
-    if role is :riding(_) | :swimming { figures.push(figure_of(ants, ant)) }
+    if role is :riding(_) | :swimming and ant != painted {
+      figures.push(figure_of(ants, ant, painted))
+    }
+  }
+
+  // Riders walk over one another, but none hides the painted one.
+  if painted is some(ant) and ants.colony.roles[ant] is :riding(_) | :swimming {
+    figures.push(figure_of(ants, ant, painted))
   }
 
   add_young(edit figures, ants, are_ashore: false)
@@ -31,7 +38,7 @@ fn add_young(edit figures: List<Figure>, ants: Ants, are_ashore: Bool = true) {
 }
 
 // The tower is drawn from back to front, and shaded so that it looks round.
-pub fn ashore(ants: Ants, shore: Shore) -> List<Figure> {
+pub fn ashore(ants: Ants, shore: Shore, painted: AntId? = none) -> List<Figure> {
   var layered = List<(F32, Figure)>()
   for ant, role in ants.colony.roles {
     if role is not :ashore { continue }
@@ -41,7 +48,7 @@ pub fn ashore(ants: Ants, shore: Shore) -> List<Figure> {
       else => ((ants.bodies[ant].at.y - (shore.tower?.foot.y else 0)) / 3, F32(0.9))
     }
 
-    layered.push((nearness, Figure { ..figure_of(ants, ant), light }))
+    layered.push((nearness, Figure { ..figure_of(ants, ant, painted), light }))
   }
 
   var figures = layered.sorted_by(pair => pair.0).map(pair => pair.1)
@@ -76,9 +83,10 @@ fn young_figure(ants: Ants, young: YoungId) -> Figure {
 }
 
 // Workers come in many sizes, and a few are much larger than the rest.
-fn figure_of(ants: Ants, ant: AntId) -> Figure {
+fn figure_of(ants: Ants, ant: AntId, painted: AntId?) -> Figure {
   body = ants.bodies[ant]
   Figure {
+    is_painted: ant == painted,
     at: body.shown_at(),
     facing: body.facing,
     size: 0.95 + random(ant).powi(5) * 0.4,

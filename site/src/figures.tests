@@ -28,3 +28,12 @@ test "riders are drawn over the hull, and more brightly" {
   expect figures[..hull].all(figure => figure.light < 0.3)
   expect figures[hull..].all(figure => figure.light > 0.9)
 }
+
+test "the painted ant alone has a spot, and it's still drawn once, whatever it's doing" {
+  (ants, ant) = (mixed_colony(), each(100, 101, 102, 1100))
+  all = on_water(ants, painted: ant) + ashore(ants, Shore(), painted: ant)
+  expect all.size == ant_count + young_count
+  expect all.filter(figure => figure.is_painted).map(figure => figure.at)
+    == [ants.bodies[ant].shown_at()]
+  expect not (on_water(ants) + ashore(ants, Shore())).any(figure => figure.is_painted)
+}

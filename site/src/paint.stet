@@ -1,10 +1,12 @@
 // The dab of paint by which the viewer follows one ant.
-import shading { Vec2 }
+import shading { Quad, Rgba, Vec2, smoothstep, white }
+import ./anatomy { paint_blue }
 import ./ants { Ants }
 import ./brood
 import ./colony { Role }
 import ./grips { AntId, ant_count }
 import ./treadmill
+import ./water { Moment }
 
 // A press paints an ant that's drawn no farther than this from it.
 const brush_reach: F32 = 2
@@ -36,4 +38,20 @@ pub fn Paint.step(edit self, edit ants: Ants) {
   }
 
   @wants_deck = @wants_deck and ants.is_hull(@ant)
+}
+
+// ## Shaders
+
+// The ring clears the ant's legs, and stays easy to find when the view draws back.
+fn ring_radius(moment: Moment) -> F32 { max(moment.view.size.y / 45, 1.7) }
+
+pub fn ring_quad(at: Vec2, moment: Moment) -> Quad { Quad.square(at, ring_radius(moment) * 1.5) }
+
+// A white line with blue edges shows against ants, water and grass alike. `offset` leads from the
+// ant to the pixel, and the color is premultiplied by its alpha.
+pub fn ring_at(offset: Vec2, moment: Moment) -> Rgba {
+  (width, blur) = (max(moment.view.size.y / 700, moment.pixel * 0.6), moment.pixel * 0.6)
+  away = (offset.length() - ring_radius(moment)).abs()
+  color = paint_blue.mix(white, smoothstep(blur, -blur, away - width * 0.6))
+  color.opaque() * smoothstep(blur, -blur, away - width * 2)
 }

@@ -2,12 +2,13 @@
 import browser
 import gpu
 import graphics { Frame, RenderPass, Texture }
-import shading { Quad, black, transparent }
+import shading { Quad, Vec2, black, transparent }
 import ./anatomy { Figure }
 import ./blades { Blade }
 import ./boulders { Boulder }
 import ./figures
 import ./meadow
+import ./paint
 import ./sky
 import ./surface
 import ./tower_shade { Blot }
@@ -47,15 +48,17 @@ pub fn draw(world: World, canvas: HTMLCanvasElement) {
     draw_drowned_stones(edit pass, boulders, relief, moment)
     draw_flecks(edit pass, world, relief, moment)
     draw_dry_stones(edit pass, boulders, moment)
-    draw_figures(edit pass, figures.on_water(world.ants), moment)
+    draw_figures(edit pass, figures.on_water(world.ants, painted: world.paint?.ant), moment)
     draw_blades(edit pass, gpu.Buffer.of(stem_blades(world)), moment)
     draw_tower_core(edit pass, blots)
-    draw_figures(edit pass, figures.ashore(world.ants, world.shore), moment)
+    draw_figures(edit pass, figures.ashore(world.ants, world.shore, painted: world.paint?.ant), moment)
     draw_leaf(edit pass, world, moment)
     pass.fill_with_alpha(:multiply, pixel => sky.light_at(pixel, moment).opaque())
     if moment.gloom > 0.01 {
       pass.fill_with_alpha(:alpha, pixel => sky.rain_at(pixel, moment))
     }
+
+    draw_paint_ring(edit pass, world, moment)
   })
 }
 
@@ -171,5 +174,15 @@ fn draw_leaf(edit pass: RenderPass, world: World, moment: Moment) {
     :premultiplied,
     leaf => leaf.quad(),
     (pixel, leaf) => leaf.color_at(pixel, moment),
+  )
+}
+
+// It's drawn over everything, so that neither other ants nor the rain can hide it.
+fn draw_paint_ring(edit pass: RenderPass, world: World, moment: Moment) {
+  pass.draw_quads(
+    gpu.Buffer.of(if world.painted_at() is some(at) { [at] } else { List<Vec2>() }),
+    :premultiplied,
+    at => paint.ring_quad(at, moment),
+    (pixel, at) => paint.ring_at(pixel.position_2d() - at, moment),
   )
 }

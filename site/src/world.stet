@@ -1,4 +1,5 @@
 // Everything that moves. It needs no GPU, and scene.stet draws it.
+import shading { Vec2 }
 import ./ants { Ants, step_seconds }
 import ./camera { Camera, Panels }
 import ./colony { Colony }
@@ -48,6 +49,9 @@ pub fn World.new(seed: Int) -> World {
 pub fn World.set_view(edit self, aspect: F32, is_close_up: Bool, panels: Panels = Panels {}) {
   (@camera.aspect, @camera.is_close_up, @camera.panels) = (aspect, is_close_up, panels)
 }
+
+// Where the painted ant is drawn.
+pub fn World.painted_at(self) -> Vec2? { @ants.bodies[(try @paint).ant].shown_at() }
 
 pub fn World.start_rain(edit self) { @weather.start_rain() }
 
