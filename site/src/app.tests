@@ -724,3 +724,27 @@ test "in a window 380 pixels wide, the line about the painted ant is whole and i
       and box.y + box.height <= 700.0
   }
 }
+
+test "a close-up keeps the painted ant in the clear, until a press on open water takes the paint off" {
+  set_time_limit(8m)
+  tab = open_to_paint()
+  press_at(tab, 340, 240)
+  tab.press("z")
+  wait(3s)
+
+  // Between them, the panels leave the rows from 100 to 400 clear.
+  for k in 0..4 {
+    if k > 0 { wait(10s) }
+    draw(tab)
+    expect mark_near(tab, 400, 260, reach: 90, gap: 2) is some(mark) and mark.width > 50
+  }
+
+  // The young are in the middle of the colony, which is now above the ant and to its left.
+  expect count_around(tab, 445, 215, :young, gap: 16) <= 2
+  press_at(tab, 720, 330)
+  draw(tab)
+  expect your_ant(tab).is_empty() and mark_near(tab, 400, 260, reach: 90, gap: 2) is none
+  wait(4s)
+  draw(tab)
+  expect count_around(tab, 445, 215, :young, gap: 16) >= 5
+}

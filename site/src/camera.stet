@@ -1,6 +1,6 @@
 // The part of the world that the window shows.
 import shading { Camera2d, Vec2, mix, smoothstep, vec2 }
-import ./ants { Ants, step_seconds }
+import ./ants { Ants, no_faster_than, step_seconds, top_speed }
 import ./brood
 import ./colony { young_count }
 import ./grips { ant_count }
@@ -26,7 +26,8 @@ pub data Panels { top: F32 = 0.13, bottom: F32 = 0.16 }
 data Bounds { low: Vec2, high: Vec2 }
 
 // `aspect` is the window's width over its height. `span` is what suits the colony, and `zoom`
-// magnifies that for a close-up. `haste` is how many times faster than usual it's moving.
+// magnifies that for a close-up. `haste` is how many times faster than usual it's moving. `glide`
+// is its velocity while it's following the painted ant.
 pub data Camera {
   center: Vec2,
   aspect: F32 = 1.6,
@@ -35,6 +36,7 @@ pub data Camera {
   zoom: F32 = 1,
   panels: Panels = Panels {},
   haste: F32 = 1,
+  glide: Vec2 = Vec2.zero(),
 }
 
 pub fn Camera.view(self) -> Camera2d {
@@ -43,8 +45,9 @@ pub fn Camera.view(self) -> Camera2d {
   Camera2d { top_left: @center - size / 2, size }
 }
 
-// Drifts after the colony, and draws back if it's spread too widely to fit.
-pub fn Camera.follow(edit self, ants: Ants, tower: Tower?, is_torn: Bool) {
+// Drifts after the colony, and draws back if it's spread too widely to fit. A close-up follows the
+// `painted` ant instead, if there is one.
+pub fn Camera.follow(edit self, ants: Ants, tower: Tower?, is_torn: Bool, painted: Vec2? = none) {
   var low = ants.bodies[0].shown_at(), high = low, sum = Vec2.zero()
   for body in ants.bodies {
     // The tower's stalk stands a little higher than its ants.
@@ -73,8 +76,19 @@ pub fn Camera.follow(edit self, ants: Ants, tower: Tower?, is_torn: Bool) {
   }
 
   @haste = mix(@haste, 1 + min(hidden * 2, 5), step_seconds * 4)
-  @center = @center.mix(goal.center, step_seconds * @haste)
   @span = mix(@span, goal.span, step_seconds * 0.5 * @haste)
+  if @is_close_up and painted is some(at) { return @glide_after(at) }
+  (@center, @glide) = (@center.mix(goal.center, step_seconds * @haste), Vec2.zero())
+}
+
+// Brings a place to the middle of the clear view. It's lazy about an ant's small turns, and quick
+// once the ant nears a panel or an edge.
+fn Camera.glide_after(edit self, place: Vec2) {
+  clear = @clear_view()
+  gap = place - (clear.low + clear.high) / 2
+  urgency = min((gap / (clear.high - clear.low)).length() * 2, 1)
+  @glide = @glide.mix(no_faster_than(top_speed * 1.5, gap * (1.5 + urgency * 9)), step_seconds * 15)
+  @center += @glide * step_seconds
 }
 
 // Once there's a tower or the raft is torn, that and all of the hull have to be seen, however far

@@ -1,6 +1,8 @@
-import ./hand { Pointer }
+import random
+import ./hand { Pointer, Tool }
 import ./handling { Voyage }
 import ./launch
+import ./paint { paint_ant, press, rider_near }
 import ./river
 import ./world { World, center_of, uv_of }
 
@@ -9,6 +11,13 @@ data Screen { width: F32, height: F32, top: F32, bottom: F32 }
 
 const laptop = Screen { width: 1000, height: 625, top: 80, bottom: 97 }
 const phone = Screen { width: 380, height: 700, top: 117, bottom: 99 }
+
+// The line about a painted ant makes the top panel taller.
+const painted_screens = [
+  Screen { ..laptop, top: 99 },
+  Screen { ..phone, top: 136 },
+  Screen { width: 740, height: 360, top: 99, bottom: 97 },
+]
 
 fn Screen.open(self, seed: Int) -> Voyage {
   var voyage = Voyage(seed, 0)
@@ -99,4 +108,75 @@ test "scouts on a stone don't move the view" {
   ants.census = ants.colony.census()
   after.follow(ants, none, false)
   expect after == before
+}
+
+fn set_close_up(edit voyage: Voyage, is_close_up: Bool) {
+  camera = copy voyage.world.camera
+  voyage.world.set_view(camera.aspect, is_close_up, panels: camera.panels)
+}
+
+// Five seconds into a voyage, a rider near the edge is painted, and the close-up is turned on.
+fn Screen.follow_rider(self, seed: Int) -> Voyage {
+  var voyage = @open(seed)
+  voyage.wait(5)
+  paint_ant(edit voyage, rider_near(voyage.world, vec2(12, 6)))
+  set_close_up(edit voyage, true)
+  voyage
+}
+
+// `margin` is how far round the ant has to be clear too.
+fn Screen.shows_painted(self, world: World, margin: F32) -> Bool {
+  at = world.painted_at() else panic("one is painted")
+  @shows(world, at - margin) and @shows(world, at + margin)
+}
+
+test "a close-up follows the painted ant smoothly, up the tower and on to the next raft" {
+  set_time_limit(10m)
+  screen = each(painted_screens)
+  var voyage = screen.follow_rider(each(1, 2)), velocity = Vec2.zero(), has_landed = false
+  while not has_landed or voyage.world.shore.tower is not none {
+    before = voyage.world.camera.center
+    voyage.world.step()
+    has_landed = has_landed or voyage.world.shore.tower is not none
+    change = replace(edit velocity, (voyage.world.camera.center - before) * 60) - velocity
+    expect voyage.world.time < 300
+    if voyage.world.time > 8 {
+      expect screen.shows_painted(voyage.world, 2) and change.length() < 2
+    }
+  }
+}
+
+test "a close-up keeps the painted ant clear of the panels, however it's flung about" (seed: u16) {
+  set_time_limit(10m)
+  var rng = random.new(seed)
+  screen = painted_screens[rng.below(painted_screens.size)]
+  var voyage = screen.follow_rider(seed)
+  voyage.wait(3)
+  tool = [Tool.stir, :grass, :leaf][rng.below(3)]
+  for _ in 0..4 {
+    (x, y) = rng.float32_pair()
+    (hold, steps) = (rng.below(120), 4 + rng.below(30))
+    for k in 0..hold + steps + 60 {
+      uv = vec2(0.5, 0.5).mix(vec2(x, y), (F32(k - hold) / F32(steps)).clamp(0, 1))
+      voyage.step(Pointer { uv, is_pressed: k < hold + steps + 50, tool })
+      expect screen.shows_painted(voyage.world, 0.5)
+    }
+  }
+}
+
+test "once the paint is off, a close-up eases back to where it would have been" {
+  set_time_limit(5m)
+  var voyage = painted_screens[0].follow_rider(1), unpainted = painted_screens[0].open(1)
+  set_close_up(edit unpainted, true)
+  voyage.wait_until(30, now => (now.camera.center - center_of(now)).length() > 12)
+  press(edit voyage, center_of(voyage.world) + vec2(60, 0))
+  expect voyage.world.paint is none
+  for _ in 0..6 * 60 {
+    before = voyage.world.camera.center
+    voyage.step()
+    expect (voyage.world.camera.center - before).length() < 0.4
+  }
+
+  unpainted.wait_until(50, now => now.ants.steps == voyage.world.ants.steps)
+  expect (voyage.world.camera.center - unpainted.world.camera.center).length() < 0.2
 }

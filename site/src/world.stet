@@ -100,7 +100,7 @@ pub fn World.step(edit self, pointer: Pointer = Pointer {}) {
   @shore.step(edit @ants, @stems, @weather, islets)
   dry_stones.keep_out(edit @ants)
   @ants.end_step()
-  @camera.follow(@ants, @shore.tower, @raft.is_torn(@ants))
+  @camera.follow(@ants, @shore.tower, @raft.is_torn(@ants), painted: @painted_at())
 }
 
 fn World.obey(edit self) {
