@@ -180,3 +180,34 @@ test "once the paint is off, a close-up eases back to where it would have been" 
   unpainted.wait_until(50, now => now.ants.steps == voyage.world.ants.steps)
   expect (voyage.world.camera.center - unpainted.world.camera.center).length() < 0.2
 }
+
+test "a stem that's held still isn't snatched away as a close-up follows the painted ant up it" {
+  set_time_limit(5m)
+  var voyage = painted_screens[0].follow_rider(each(1, 2))
+  voyage.wait(3)
+  uv = vec2(each(0.3, 0.55), 0.5)
+  ant = voyage.world.paint?.ant else panic("one is painted")
+  while voyage.world.shore.chores[ant] is not :climbing(..) {
+    voyage.drag_stem(uv, uv, 1)
+    expect voyage.world.stems.all[0].velocity.length() < 8 and voyage.world.time < 80
+  }
+}
+
+test "a held stem catches up with the pointer, once a close-up has reached the painted ant" {
+  set_time_limit(5m)
+  var voyage = painted_screens[0].open(1)
+  voyage.drag_stem(vec2(0.56, 0.5), vec2(0.56, 0.5), 1)
+  voyage.expect_landing()
+
+  // This one is high in the tower, and hardly moves.
+  ant = voyage.world.shore.chores.find_where(chore => chore is :bearing(storey, _) and storey > 0.8)
+    else panic("some go to the top")
+  paint_ant(edit voyage, ant)
+  set_close_up(edit voyage, true)
+  uv = vec2(0.2, 0.5)
+  for (seconds, is_there) in [(2, false), (6, true)] {
+    voyage.drag_stem(uv, uv, seconds * 60)
+    tip = voyage.world.stems.all.last()?.tip() else panic("one is held")
+    expect ((uv_of(voyage.world, tip) - uv).length() < 0.03) == is_there
+  }
+}

@@ -1,6 +1,6 @@
 // Everything that moves. It needs no GPU, and scene.stet draws it.
 import shading { Vec2 }
-import ./ants { Ants, step_seconds }
+import ./ants { Ants, no_faster_than, step_seconds }
 import ./camera { Camera, Panels }
 import ./colony { Colony }
 import ./flow { Flow }
@@ -20,6 +20,10 @@ import ./weather { Weather }
 // The raft starts at this angle around the river.
 const launch_angle: F32 = -0.55
 
+// The raft can be towed at this speed.
+const gentle_speed: F32 = 3
+
+// `stem_slack` is how far the view has carried the pointer ahead of the stem that it's holding.
 pub type World {
   pub readonly ants: Ants,
   pub readonly raft: Raft,
@@ -34,6 +38,7 @@ pub type World {
   pub readonly time: F64 = 0.0,
   hand: Hand = Hand(),
   flow: Flow = Flow(),
+  stem_slack: Vec2 = Vec2.zero(),
 }
 
 pub fn World.new(seed: Int) -> World {
@@ -122,7 +127,11 @@ fn World.handle_stems(edit self, is_held: Bool) {
     @stems.offer(@hand.at, @shore.tower?.foot, @weather.level)
   }
 
-  @stems.lead(if is_held { @hand.at } else { none })
+  // The view may dash after the painted ant. A stem only follows gently, or it would be snatched
+  // from the ants by a hand that's held still.
+  slack = if @hand.has_just_pressed { Vec2.zero() } else { @stem_slack + @camera.glide * step_seconds }
+  @stem_slack = slack - no_faster_than(gentle_speed * step_seconds, slack)
+  @stems.lead(if is_held { @hand.at - @stem_slack } else { none })
 }
 
 fn World.drop_stone(edit self) {
