@@ -61,7 +61,12 @@ fn Figure.adult_color(self, at: Vec2, sun: Vec2, blur: F32) -> Rgba? {
     + rgb(1, 0.7, 0.45) * (gloss * 0.55)
 
   // The paint is as bright in the hull as on deck.
-  spot = if @is_painted { smoothstep(blur, -blur, oval_distance(at + vec2(0.5, 0), 0.34, 0.28)) } else { 0 }
+  spot = if @is_painted {
+    smoothstep(blur, -blur, oval_distance(at + vec2(0.5, 0), 0.34, 0.28))
+  } else {
+    0
+  }
+
   under = (shade * shadow).mix((shell * (0.45 * @light)).opaque(), limbs)
   under.mix((skin * @light).opaque(), trunk).mix(paint_blue.opaque(), spot)
 }

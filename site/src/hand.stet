@@ -24,6 +24,10 @@ pub fn Hand.new() -> Hand { Hand {} }
 
 pub fn Hand.is_using(self, tool: Tool) -> Bool { @is_pressed and @tool == tool }
 
+pub spec fn Hand.is_new_press(self, pointer: Pointer) -> Bool {
+  pointer.is_pressed and not @last.is_pressed
+}
+
 pub fn Hand.follow(edit self, pointer: Pointer, view: Camera2d) {
   last = replace(edit @last, pointer)
   @has_just_pressed = pointer.is_pressed and not last.is_pressed

@@ -4,7 +4,13 @@ import ./stones { Obstacle }
 import ./world { World }
 
 // `your_ant` says where the painted ant is, if there is one.
-pub data News { headline: Text, your_ant: Text?, census: Census, is_raining: Bool, refusal: Obstacle? }
+pub data News {
+  headline: Text,
+  your_ant: Text?,
+  census: Census,
+  is_raining: Bool,
+  refusal: Obstacle?,
+}
 
 pub fn News.of(world: World) -> News {
   News {
@@ -17,10 +23,10 @@ pub fn News.of(world: World) -> News {
 }
 
 table whereabouts(role: Role) -> Text {
-  :hull => "Your ant is in the hull."
+  :hull      => "Your ant is in the hull."
   :riding(_) => "Your ant is riding."
-  :swimming => "Your ant is swimming."
-  :ashore => "Your ant is ashore."
+  :swimming  => "Your ant is swimming."
+  :ashore    => "Your ant is ashore."
 }
 
 fn headline(world: World) -> Str {

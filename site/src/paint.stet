@@ -15,10 +15,30 @@ const brush_reach: F32 = 2
 // `wants_deck` is whether it was painted in the hull, and has yet to leave.
 pub type Paint { pub readonly ant: AntId, pub readonly role: Role, wants_deck: Bool }
 
+spec fn gap(ants: Ants, ant: AntId, press: Vec2) -> F32 {
+  (ants.bodies[ant].shown_at() - press).length()
+}
+
 // Paints the adult that's drawn nearest to a press, if any is near enough.
 pub fn Paint.dab(ants: Ants, press: Vec2) -> Paint? {
+  claim (result is not none) == any ant: AntId { gap(ants, ant, press) <= 2 }
+  claim if result is some(paint) {
+    gap(ants, paint.ant, press) <= 2
+      and every ant: AntId { not (gap(ants, ant, press) < gap(ants, paint.ant, press)) }
+  }
+
   var nearest: AntId? = none, least = brush_reach
   for ant in 0..ant_count {
+    invariant if nearest is some(found) {
+      least == gap(ants, found, press) and least <= 2
+    } else {
+      least == 2
+    }
+
+    invariant every other in 0..ant {
+      if gap(ants, other, press) <= 2 { nearest is not none and least <= gap(ants, other, press) }
+    }
+
     distance = (ants.bodies[ant].shown_at() - press).length()
     if distance <= least { (nearest, least) = (ant, distance) }
   }

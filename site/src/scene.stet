@@ -51,7 +51,11 @@ pub fn draw(world: World, canvas: HTMLCanvasElement) {
     draw_figures(edit pass, figures.on_water(world.ants, painted: world.paint?.ant), moment)
     draw_blades(edit pass, gpu.Buffer.of(stem_blades(world)), moment)
     draw_tower_core(edit pass, blots)
-    draw_figures(edit pass, figures.ashore(world.ants, world.shore, painted: world.paint?.ant), moment)
+    draw_figures(
+      edit pass,
+      figures.ashore(world.ants, world.shore, painted: world.paint?.ant),
+      moment,
+    )
     draw_leaf(edit pass, world, moment)
     pass.fill_with_alpha(:multiply, pixel => sky.light_at(pixel, moment).opaque())
     if moment.gloom > 0.01 {

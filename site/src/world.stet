@@ -79,6 +79,14 @@ pub fn World.step(edit self, pointer: Pointer = Pointer {}) {
     if @ants.colony.roles[ant] is :riding(host) { @ants.are_near(ant, host) }
   }
 
+  // The paint stays on the same ant until the next press with Paint, and only that puts any on.
+  spec is_dab = pointer.tool == :paint and (old @hand).is_new_press(pointer)
+  claim if not is_dab { @paint?.ant == (old @paint)?.ant }
+
+  // The painted ant's role and the census are both the colony's as the step began.
+  claim if @paint is some(paint) { paint.role == (old @ants).colony.roles[paint.ant] }
+  claim @ants.census == (old @ants).colony.census()
+
   @time += step_seconds
   @hand.follow(pointer, @camera.view())
 
@@ -129,7 +137,12 @@ fn World.handle_stems(edit self, is_held: Bool) {
 
   // The view may dash after the painted ant. A stem only follows gently, or it would be snatched
   // from the ants by a hand that's held still.
-  slack = if @hand.has_just_pressed { Vec2.zero() } else { @stem_slack + @camera.glide * step_seconds }
+  slack = if @hand.has_just_pressed {
+    Vec2.zero()
+  } else {
+    @stem_slack + @camera.glide * step_seconds
+  }
+
   @stem_slack = slack - no_faster_than(gentle_speed * step_seconds, slack)
   @stems.lead(if is_held { @hand.at - @stem_slack } else { none })
 }
