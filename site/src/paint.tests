@@ -258,3 +258,16 @@ test "the colony still lands if the ants that hold the bank are painted, one aft
 
   voyage.expect_landing()
 }
+
+test "painting the hull as fast as presses can come drops no rider, and the colony still lands" {
+  set_time_limit(10m)
+  var voyage = Voyage(each(1, 2, 3), each(0, 40)), rng = random.new(1)
+  for _ in 0..30 * 30 {
+    near = voyage.world.ants.bodies[rng.below(ant_count)].at
+    ant = voyage.world.ants.nearest_hull(near) else break
+    place = voyage.world.ants.bodies[ant].shown_at()
+    press(edit voyage, place)
+  }
+
+  voyage.expect_landing()
+}
