@@ -41,6 +41,12 @@ These rules about positions are proved too, in [ants.stet](site/src/ants.stet) a
 - An ant stays in the hull while one of its riders is 4 spacings from an ant that it holds, so riders are only handed to backs that they can reach.
 - No ant steps on to a back that's 4 spacings or more away.
 
+So are these about the paint, in [paint.stet](site/src/paint.stet) and world.stet:
+
+- **One ant at most is painted.** The paint stays on that same ant, wherever it goes and whichever tool is used, until the next press with Paint.
+- The ant that's chosen for a press is a nearest one, and there's none just when no adult is within 2 spacings. That a press does paint it, going by where the pointer and the ants are drawn, is only tested.
+- The painted ant's role and the tally's counts are both taken from the colony as it was when the step began. Putting that role into the line's words is only tested.
+
 The proofs stop there. They don't say that the ants ever choose to do anything, or that a step always ends and never panics. Nor do they cover the rest of the motion, or the drawing.
 
 ### Only tested
@@ -61,11 +67,11 @@ The proofs stop there. They don't say that the ants ever choose to do anything, 
 - **A stone is never home.** An arm that touches a dry one holds it, and 5 to 30 scouts climb up, look about and come back. They count as ashore meanwhile. The raft lets go within 12 seconds, and doesn't try that stone again in this search. No tower is built on a stone, and none of the young is laid there. An ant that's left on one, or falls there from a stem, takes to the water within 5 seconds. On each of seeds 0 to 15, the raft meets a stone in its first minute and scouts climb one, and it holds a bank after 27 to 75 seconds.
 - **A bank or a stem comes first.** The ants don't scout in a flood, while there's a tower, or after 60 seconds of a search. Any of those cuts a visit short, however few have climbed, and so does a stem that's offered nearby. Holding a stone neither ends a search nor restarts it. A stone that's met before the raft is clear of the last is passed over, so that both are cleared in time.
 - **The flood shrinks a stone, and then covers it.** The raft floats over a covered stone, and one that comes up under the raft parts it gently.
-- **One ant at most is painted,** and the paint stays on it until the next press with Paint. The line says of it just what the tally counts it as. Paint makes no ripple, and doesn't shake the tower.
-- **An ant that's painted in the hull climbs on deck, once for each press.** The rules for leaving the hull come first. So it waits until the ants that it's holding have room for it and its riders, and it takes along any of the young that's on its back.
-- **The view** keeps a torn raft's pieces in sight, and the tower clear of the panels, except in a close-up. It takes a few seconds to go over to a new tower. A close-up follows the painted ant smoothly, and keeps it clear of the panels.
+- **The line says of the painted ant just what the tally counts it as.** Paint makes no ripple, and doesn't shake the tower.
+- **An ant that's painted in the hull climbs on deck, once for each press.** The rules for leaving the hull come first. So it waits until the ants that it's holding have room for it and its riders, and it takes along any of the young that's on its back. On a calm raft, one that's halfway to the edge is riding within two seconds. On the packed deck of a landing, waits of up to 31 seconds were seen. If it was the only ant holding a bank, a stem or a stone, the raft may lose that hold.
+- **The view** keeps a torn raft's pieces in sight, and the tower clear of the panels, except in a close-up. It takes a few seconds to go over to a new tower. A close-up follows the painted ant smoothly, and keeps it clear of the panels, whichever tool flings it about. A held stem follows that movement of the view at only 3 spacings a second, so it can trail the pointer, but isn't snatched from the ants.
 - The tower sways and shivers at its top and stands still at its foot. Raindrops ring the water, and flecks follow the current.
-- The picture shows the raft, its riders, arms and young, the swaying tower and its shadow, the stem, a towed raft stopping at the bank, the leaf, rings, raindrops, flecks, the meadow and the rising water. It shows a stone's wet rim, shadow and wake, the scouts on it, a covered stone, and dropped ones splashing and sinking. The tally and most of the headlines are read back.
+- The picture shows the raft, its riders, arms and young, the swaying tower and its shadow, the stem, a towed raft stopping at the bank, the leaf, rings, raindrops, flecks, the meadow and the rising water. It shows a stone's wet rim, shadow and wake, the scouts on it, a covered stone, and dropped ones splashing and sinking. It shows the painted ant's spot, and its ring even when other ants cover it. The tally and most of the headlines are read back.
 
 It has only been run on a software GPU, so its frame rate on a real one hasn't been measured.
 
@@ -79,7 +85,7 @@ It's all in site/src. Start with world.stet, which moves everything, and scene.s
 | Afloat | raft, which ties together hull, deck, treadmill, arms, brood, swimmers, bank, moorings and scouts, and launch for the first raft |
 | Ashore | shore, chores, tower, and errands for ants on a stone |
 | The place | river, flow, weather, surface, stones, and islets for their dry parts |
-| The viewer | strokes, hand, stems, leaf, camera |
+| The viewer | strokes, hand, stems, leaf, paint, camera |
 | Drawing | water, meadow, boulders, blades, figures, anatomy, tower_shade, sky |
 | The page | app, panels, news |
 
