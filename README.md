@@ -25,29 +25,32 @@ It's written in Stet, and needs a browser that has WebGPU.
 A spacing is the usual gap between two ants of the hull.
 
 ### Proved
-[colony.stet](site/src/colony.stet) records each ant's role, who holds whom, and where each of the young is, all in whole numbers. These rules are proved of that record:
+These hold whatever the viewer does.
+
+**The colony,** in [colony.stet](site/src/colony.stet) and [laws.stet](site/src/laws.stet):
 
 - **Every ant is part of the hull, riding, swimming or ashore,** and the four counts always add up to 1,200.
 - **An ant leaves the hull only if the ants that it's holding have room for all its riders.** Those riders then step to ants that it held. It lets go of all its grips, and no other grip or role changes. An ant that has one of the young on its back can't leave.
-- Every rider is on an ant of the hull, and none of those bears more than two riders, adult or young. Grips are mutual, and join only ants of the hull. No ant holds more than seven others. Taking hold or letting go changes just that one grip, and lifting or laying down the young changes none.
-- **Young move only when an adult carries them.** Each of the 72 stays on the same back, or the same spot of ground, until an adult picks it up. It then stays in those jaws until that adult lays it down. An adult carries one at a time, and reaches only its own back, the one that it's riding, or the ground if it's ashore. That it's near that spot of ground is only tested. A swimmer never lets go. Young on deck do drift with the raft.
+- Every rider is on an ant of the hull, and none of those bears more than two riders, adult or young.
+- Grips are mutual, and join only ants of the hull. No ant holds more than seven others. Taking hold or letting go changes just that one grip, and lifting or laying down the young changes none.
+- **Young move only when an adult carries them.** Each of the 72 stays on the same back, or the same spot of ground, until an adult picks it up. It then stays in those jaws until that adult lays it down. Young on deck do drift with the raft.
+- An adult carries one of the young at a time, and never lets go while it's swimming. It can reach only its own back, the one that it's riding, or the ground if it's ashore. That it's near that spot of ground is only tested.
 
-They hold all through a step of the world. Other modules can only change the record through its methods, and the compiler refuses a step that copies it or makes another. [laws.stet](site/src/laws.stet) has the rules for leaving the hull and for moving the young, which every method has to keep, including any that's added later. Only a plain function that's added to colony.stet itself could get round those two.
+**Distances,** in [ants.stet](site/src/ants.stet) and [world.stet](site/src/world.stet). The world moves in steps, 60 to a second.
 
-These rules about positions are proved too, in [ants.stet](site/src/ants.stet) and [world.stet](site/src/world.stet):
+- **An ant is only held or borne by ants that are near it.** After every step, ants that hold each other are under 5 spacings apart, and so are a rider and the back that bears it.
+- That's because each step ends by parting any that have been pulled 4 apart, and such a rider falls in the water. The parting moves no ant, and keeps every other grip and rider. That riders don't fall in at other times is only tested.
+- No rider steps, or is handed, to a back that's 4 spacings or more away. An ant stays in the hull if one of its riders is that far from an ant that it holds.
 
-- **An ant is only held or borne by ants that are near it, whatever the viewer does.** After every step, ants that hold each other are under 5 spacings apart, and so are a rider and the back that bears it.
-- That's because each step ends by parting any that have been pulled 4 apart, and such a rider falls in the water. That ending keeps every other grip and rider, and moves no ant. What the rest of a step lets go of is only tested.
-- An ant stays in the hull while one of its riders is 4 spacings from an ant that it holds, so riders are only handed to backs that they can reach.
-- No ant steps on to a back that's 4 spacings or more away.
+**The paint,** in [paint.stet](site/src/paint.stet) and world.stet:
 
-So are these about the paint, in [paint.stet](site/src/paint.stet) and world.stet:
+- **One ant at most is painted, and the paint stays on that same ant until the next press with Paint.** That's proved of each step, wherever the ant goes and whichever tool is used. Telling a new press from a drag is only tested. Rain and Close-up are switched on between steps, so the proof doesn't cover that.
+- The ant that's chosen for a press is a nearest one, and one is chosen exactly when there's an adult within 2 spacings. That a press does paint it, going by where the pointer and the ants are drawn, is only tested.
+- The painted ant's role is noted at the same moment as the tally is counted.
 
-- **One ant at most is painted.** The paint stays on that same ant, wherever it goes and whichever tool is used, until the next press with Paint.
-- The ant that's chosen for a press is a nearest one, and there's none just when no adult is within 2 spacings. That a press does paint it, going by where the pointer and the ants are drawn, is only tested.
-- The painted ant's role and the tally's counts are both taken from the colony as it was when the step began. Putting that role into the line's words is only tested.
+The proofs stop there. That each count is under the right label, and that the line has the right words, are only tested. So are the drawing, the rest of the motion, and that the ants ever choose to do anything. It isn't proved that a step always ends and never panics.
 
-The proofs stop there. They don't say that the ants ever choose to do anything, or that a step always ends and never panics. Nor do they cover the rest of the motion, or the drawing.
+If you add code, the colony's rules bind it too. The one way round the rules for leaving the hull and moving the young is a plain function in colony.stet, so add methods there instead.
 
 ### Only tested
 - **No rider is dropped.** Only the leaf puts a rider in the water, and only the leaf or the rain knocks an ant off a stem.
