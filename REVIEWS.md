@@ -39,16 +39,16 @@ test "a raft that's stirred far from its tower still lands" {
 ### For the owner to decide
 README.md names each of these gaps. This is what they come to.
 
-- **During a landing, a painted ant of the hull is often slow to climb on deck.** The ticket says that it pulls free, but SPEC.md's rule on support comes first. In the middle of a landing, 6 to 13 of 30 waited over two seconds, and the longest 29. The line reads "Your ant is in the hull." all that time, with nothing to say why. A few never rode, and went straight ashore or into the water.
+- **During a landing, a painted ant of the hull is often slow to climb on deck.** The ticket says that it pulls free, but SPEC.md's rule on support comes first. At moments in the middle of seed 3's landings, 6 to 13 of 30 waited over two seconds, and the longest 29. The line reads "Your ant is in the hull." all that time, with nothing to say why. A few never rode, and went straight ashore or into the water.
 - **Paint can cost the colony its landing.** I painted the first ant to hold a bank, on seeds 0 to 15. On 13 the raft lost its hold for a while, and on 4 of those nobody was ashore 20 seconds later.
-- **While a close-up follows the painted ant, a held stem can leave the window.** README.md says only that it trails the pointer, and the ticket says that the other tools don't change. With the pointer held still for a minute in a window 1000 by 625, the tip was up to 1,060 pixels from it. In 16 of 24 runs it was out of the window for a second or more, and in one for 18 seconds.
+- **While a close-up follows the painted ant, a held stem can leave the window.** README.md says only that it trails the pointer, and the ticket says that the other tools don't change. With the pointer held still for a minute in a window 1000 by 625, the tip was up to 1,060 pixels from it. In 17 of 24 runs it was out of the window for a second or more, and in one for 18 seconds.
 
 ### What else I tried
-None of this found a bug.
+None of this showed a further bug.
 
-- The ticket's case 2 on 5,813 ants, over 40 seeds. Nearer the young or the edge, about one in 400 isn't read as riding within two seconds.
+- The ticket's case 2 on 5,813 ants, over 40 seeds. Over the whole hull, about one in 400 isn't read as riding within two seconds.
 - 240 sessions of 40 random gestures, with every tool, rain and close-ups, in three windows, begun at any time in a voyage. I watched the young, riders, stems, heaps, ants aground or left on stones, the view and the landing.
 - 686 voyages left alone, on 100 new seeds. Every tower had all 1,200 ants, the longest search took 91 seconds, and the longest meeting with a stone 31.
-- Stems rooted far inland, which bring floods of up to 85 spacings. In 2 of 72 such landings the whole colony took about 400 seconds or more to get ashore. I didn't follow those up.
+- Stems rooted far inland, which bring floods of up to 85 spacings. In one of 72 tries, the colony wasn't all ashore within 400 seconds. I didn't follow that up.
 - The proved rules on roles, loads, grips, nearness, the young and the paint, checked at each step of a Wasm build through 480 gestures.
 - In Chromium: keys after Rain is disabled, a drag that ends on the toolbar, painting by keyboard, losing the GPU with an ant painted, and the toolbar at widths from 320 to 720.
