@@ -26,6 +26,8 @@ pub fn Voyage.new(seed: Int, seconds: Int) -> Voyage {
   Voyage { world }
 }
 
+pub fn Voyage.of(take world: World) -> Voyage { Voyage { world } }
+
 // It looks six times a second, so no heap can last for a second without failing, and no ant can
 // stay aground for two.
 pub fn Voyage.step(edit self, pointer: Pointer = Pointer {}) {

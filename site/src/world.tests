@@ -434,6 +434,13 @@ pub fn without_stones(seed: Int) -> World {
   world
 }
 
+// A world with these ants in it, where ant 100 has just come ashore at `landing`.
+pub fn with_colony(take ants: Ants, landing: Vec2) -> World {
+  var world = World { ants, stones: no_stones(), raft: Raft(landing), camera: Camera { center: landing } }
+  world.shore.receive(edit world.ants, 100, landing, none, 0)
+  world
+}
+
 // Stirs away from the bank, and says whether that has torn the raft from its hold.
 fn tears_free(edit world: World, away: Vec2) -> Bool {
   (from, to) =

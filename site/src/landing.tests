@@ -1,0 +1,55 @@
+// The last of a raft, as it empties on to the bank.
+import shading { Vec2, vec2 }
+import ./ants { Ants }
+import ./colony { YoungId }
+import ./grips { AntId, ant_count }
+import ./handling { Voyage }
+import ./world { with_colony }
+
+// The last ants of the colony make a hull at these places, and all the rest are ashore.
+fn remnant(places: [Vec2]) -> Ants {
+  var ants = Ants.new(1, places[0] + vec2(-8, -10))
+  for k, place in places {
+    ants.bodies[hull_ant(k)].at = place
+    expect ants.become(hull_ant(k), :hull)
+  }
+
+  ants
+}
+
+fn hull_ant(k: Int) -> AntId { ant_count - 1 - k }
+
+// Each of the young begins in the jaws of the ant that has its number.
+fn lay(edit ants: Ants, young: YoungId, host: AntId) {
+  ants.bodies[young].at = ants.bodies[host].at
+  expect ants.become(young, :riding(host)) and ants.colony.put_down(young, :on_deck(host))
+  expect ants.become(young, :ashore)
+  ants.bodies[young].at = ants.bodies[100].at
+}
+
+// This is how seed 1026 was left at 3,178 seconds: a string of ants with one hold on the bank.
+const last_twenty = [
+  vec2(123.49, 78.00), vec2(124.00, 78.87), vec2(124.54, 79.71), vec2(125.18, 80.49),
+  vec2(125.86, 81.23), vec2(126.52, 81.99), vec2(127.14, 82.77), vec2(127.77, 83.55),
+  vec2(128.41, 84.32), vec2(129.06, 85.08), vec2(129.71, 85.85), vec2(130.34, 86.63),
+  vec2(130.99, 87.39), vec2(131.68, 88.12), vec2(132.45, 88.75), vec2(133.29, 88.20),
+  vec2(133.35, 89.20), vec2(134.18, 88.65), vec2(135.00, 89.22), vec2(135.57, 90.05),
+]
+
+test "the last 20 ants climb ashore, though the two at the far end have young on their backs" {
+  var ants = remnant(last_twenty)
+  for k in 1..20 { ants.colony.link(hull_ant(k - 1), hull_ant(k)) }
+  for k in [14, 15] { ants.colony.link(hull_ant(k), hull_ant(k + 2)) }
+  lay(edit ants, 52, hull_ant(19))
+  lay(edit ants, 62, hull_ant(18))
+
+  var voyage = Voyage.of(with_colony(ants, last_twenty[0]))
+  voyage.wait_until(1, now => now.raft.is_moored())
+  expect voyage.world.raft.moorings.holds.size == 1
+  while voyage.world.ants.census.ashore < ant_count {
+    before = voyage.world.ants.census.ashore
+    voyage.wait_until(10, now => now.ants.census.ashore > before)
+  }
+
+  voyage.expect_landing()
+}
