@@ -10,13 +10,15 @@ import ./river
 import ./scouts { Watch }
 import ./world { World, center_of, uv_of, watched_step }
 
-// A world that's watched for heaps, for ants that are aground and for scouts, as well as for all
-// that `watched_step` checks. `heaps_seen` is how many looks in a row have found a heap, and
-// `seen_aground` is the same for each ant.
+// A world that's watched for heaps, for ants that are aground, for stalled landings and for scouts,
+// as well as for all that `watched_step` checks. `heaps_seen` is how many looks in a row have found
+// a heap, and `seen_aground` is the same for each ant. `steps_stalled` is how long the raft has been
+// left alone with a hold, and no ant has landed.
 pub type Voyage {
   pub world: World,
   heaps_seen: Int = 0,
   seen_aground: List<Int> = List.filled(ant_count, 0),
+  steps_stalled: Int = 0,
   watch: Watch = Watch {},
 }
 
@@ -33,6 +35,11 @@ pub fn Voyage.of(take world: World) -> Voyage { Voyage { world } }
 pub fn Voyage.step(edit self, pointer: Pointer = Pointer {}) {
   watched_step(edit @world, pointer)
   @watch.look(@world)
+  has_landed_one = @world.ants.colony.census().ashore > @world.ants.census.ashore
+  is_stalled = @world.raft.is_moored() and not has_landed_one and not pointer.is_pressed
+  @steps_stalled = if is_stalled { @steps_stalled + 1 } else { 0 }
+  expect @steps_stalled < 10 * 60
+
   if @world.ants.steps % 10 != 0 { return }
   @heaps_seen = if thickest_heap(@world.ants) > 15 { @heaps_seen + 1 } else { 0 }
   expect @heaps_seen < 6

@@ -1,9 +1,12 @@
-// The last of a raft, as it empties on to the bank.
-import shading { Vec2, vec2 }
+// The last of a raft, as it empties on to the bank. A Voyage fails if that stalls for 10 seconds.
+import math { tau }
+import random { Rng }
+import shading { Vec2, direction, vec2 }
 import ./ants { Ants }
-import ./colony { YoungId }
+import ./colony { YoungId, young_count }
 import ./grips { AntId, ant_count }
 import ./handling { Voyage }
+import ./river
 import ./world { with_colony }
 
 // The last ants of the colony make a hull at these places, and all the rest are ashore.
@@ -52,4 +55,61 @@ test "the last 20 ants climb ashore, though the two at the far end have young on
   }
 
   voyage.expect_landing()
+}
+
+// Places for a hull that grows out into the stream from `start`. It's a string if `branching` is 0,
+// and a clump if it's 1.
+fn any_shape(edit rng: Rng, start: Vec2, size: Int, branching: F64) -> List<Vec2> {
+  var places: List<Vec2> = [start]
+  while places.size < size {
+    from = places[if rng.chance(branching) { rng.below(places.size) } else { places.size - 1 }]
+    place = from + direction(F32(rng.below(6)) * tau / 6)
+    is_free = places.all(other => (other - place).length() > 0.9)
+    if is_free and river.height(place) < river.height(from) + 0.3 {
+      places.push(place)
+    } else if rng.chance(0.02) {
+      places.swap(rng.below(places.size), places.size - 1)  // It may have walled itself in.
+    }
+  }
+
+  places
+}
+
+// Any small hull holds the bank, with young and riders on any of its backs. A piece that has been
+// torn from it may be on its way, with a full deck.
+fn any_remnant(seed: Int) -> Voyage {
+  var rng = random.new(seed)
+  (start, size) = (last_twenty[0], 1 + rng.below(30))
+  var places = any_shape(edit rng, start, size, [0.0, 0.2, 1.0][rng.below(3)])
+  if rng.chance(0.3) {
+    places.append(any_shape(edit rng, start + vec2(30, 25), 150, 1.0))
+  }
+
+  var ants = remnant(places)
+  for a, here in places {
+    for b, there in places {
+      if (here - there).length() < 1.1 { ants.colony.link(hull_ant(a), hull_ant(b)) }
+    }
+  }
+
+  (laden, crowded) = (rng.float(), rng.float() * F64(rng.below(2)))
+  for k, place in places {
+    if k < min(size, young_count) and rng.chance(laden) { lay(edit ants, k, hull_ant(k)) }
+    for rider in [200 + k, 400 + k] {
+      if ants.colony.room(hull_ant(k)) == 0 or (k < size and not rng.chance(crowded)) { continue }
+      ants.bodies[rider].at = place
+      expect ants.become(rider, :riding(hull_ant(k)))
+    }
+  }
+
+  Voyage.of(with_colony(ants, start))
+}
+
+test "whatever shape the last of a raft has, and whatever it bears, it all gets ashore" (
+  seed: u16,
+) {
+  set_time_limit(10m)
+  var voyage = any_remnant(seed)
+  voyage.wait_until(1, now => now.raft.is_moored())
+  voyage.wait_until(90, now => now.ants.census.ashore == ant_count)
 }
