@@ -12,8 +12,8 @@ import ./world { World, center_of, uv_of, watched_step }
 
 // A world that's watched for heaps, for ants that are aground, for stalled landings and for scouts,
 // as well as for all that `watched_step` checks. `heaps_seen` is how many looks in a row have found
-// a heap, and `seen_aground` is the same for each ant. `steps_stalled` is how long the raft has been
-// left alone with a hold, and no ant has landed.
+// a heap, and `seen_aground` is the same for each ant. `steps_stalled` is how long the raft has
+// been left alone with a hold, and no ant has landed.
 pub type Voyage {
   pub world: World,
   heaps_seen: Int = 0,

@@ -144,7 +144,9 @@ pub fn Moorings.dismantle(self, edit ants: Ants) {
   var farthest: AntId? = none, most_steps: F32 = 0
   for ant in 0..ant_count {
     if not ants.is_hull(ant) or @way_ashore.steps[ant] == 0 { continue }
-    if not @way_ashore.ends_at(ant, ants.colony.grips) or not can_climb_laden(ants, ant) { continue }
+    if not @way_ashore.ends_at(ant, ants.colony.grips) or not can_climb_laden(ants, ant) {
+      continue
+    }
 
     steps = F32(@way_ashore.steps[ant]) + ants.roll() * 2
     if steps > most_steps { (farthest, most_steps) = (ant, steps) }
