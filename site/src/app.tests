@@ -346,6 +346,29 @@ test "a stem bends down from the bank to where the water is touched" {
   expect most_red(tab, 585, 254) > 180 and most_red(tab, 585, 300) < 120
 }
 
+test "the ants keep hold of a stem that's held still, by the pointer or by Space" {
+  set_time_limit(8m)
+  tab = open_world()
+  wait(4800ms)
+  tab.click("Grass")
+  if each(true, false) {
+    tab.point_at(css("canvas"), 500.0, 160.0)
+    tab.pointer_down()
+  } else {
+    for _ in 0..4 { tab.press("right") }
+    for _ in 0..6 { tab.press("up") }
+    tab.key_down("space")
+  }
+
+  expect becomes_true(10s, () => tab.is_visible("They've caught your stem!"))
+  for _ in 0..75 {
+    wait(200ms)
+    expect tab.is_visible("They've caught your stem!")
+  }
+
+  expect tally(tab)[3] > 300
+}
+
 test "a stem that's dragged across the raft leaves a broad raft in the picture" {
   set_time_limit(8m)
   tab = open_world()
