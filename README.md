@@ -60,7 +60,8 @@ If you add code, the colony's rules bind it too. The one way round the rules for
 - **The hull stays a sheet.** More than 15 of its ants never stay within one spacing of one ant for longer than a second, through dragged stems, ramming against a bank or a stone, ten minutes of rain, or random gestures with any tool. Crowded ants push each other apart, and one that's badly squeezed climbs on deck if it may leave the hull. Two seconds after a stem is dragged through it, the hull covers at least two thirds as much water for each ant as before.
 - **A drag through the raft, or meeting a stone, takes at most three times the work of a calm raft.** [test/work.stet](test/work.stet) counts the work of each of eight seconds, for ten drags and four meetings. The worst drag takes about 1.2 times, and stirring the raft on to a stone about 1.5. That leaves out the drawing.
 - **The young never jump:** none moves as much as 3 spacings in a step. So an ant ashore walks to one before lifting it, and neither a stem nor stirred water goes faster than 40 spacings a second. None is left lying under the flood.
-- In open water, a stem that's drawn away at 3 spacings a second keeps its hold and tows the raft, even by an arm. Above 15 a second, it slips free. An ant on a stem counts as ashore, and so does one that falls from it on to the ground.
+- **The view's own movement never takes a stem from the ants.** While they're holding or crossing it, a held stem moves only as the pointer moves across the window. So its tip may sit well off the pointer, and may leave a close-up. Once they've done with it, it goes back to the pointer at 3 spacings a second.
+- In open water, a pointer that crosses the window at up to 3 spacings a second tows the raft, even by an arm, and any arm that's holding a bank lets go. A caught stem eases through a jump as long as an arrow key's, so the keyboard tows too, at about one press a second. Above 15 spacings a second, the stem slips free. An ant on a stem counts as ashore, and so does one that falls from it on to the ground.
 - Arms grow and shrink, a cut raft joins up again, and a stem on any side is caught.
 - **Left alone, an arm holds a bank within 120 seconds of a search beginning.** A search begins at the start, and again whenever the flood has gone down enough for landing. For 60 seconds it's left to luck. Then the arms reach for the nearer bank, and the hull eases into paddling after them, with no jump or rush. After 80 it paddles harder, and pushes past any stone. The tests try this on over 20 voyages. It was also tried by hand on 480, which were three on each of seeds 0 to 159, and the longest search took 99 seconds.
 - **The whole colony reaches a tower,** on each of 16 voyages with no help, and also after a flood, a drag, a flick or a spell of random meddling. Of those 480 voyages, half were ashore within 95 seconds, nine in ten within 120, and all within 165.
@@ -73,7 +74,7 @@ If you add code, the colony's rules bind it too. The one way round the rules for
 - **The flood shrinks a stone, and then covers it.** The raft floats over a covered stone, and one that comes up under the raft parts it gently.
 - **The line says of the painted ant just what the tally counts it as.** Paint makes no ripple, and doesn't shake the tower.
 - **An ant that's painted in the hull climbs on deck, once for each press.** The rules for leaving the hull come first. So it waits until the ants that it's holding have room for it and its riders, and it takes along any of the young that's on its back. On a calm raft, one that's halfway to the edge is riding within two seconds. On the packed deck of a landing, waits of up to 31 seconds were seen. If it was the only ant holding a bank, a stem or a stone, the raft may lose that hold.
-- **The view** keeps a torn raft's pieces in sight, and the tower clear of the panels, except in a close-up. It takes a few seconds to go over to a new tower. A close-up follows the painted ant smoothly, and keeps it clear of the panels, whichever tool flings it about. A held stem follows that movement of the view at only 3 spacings a second, so it can trail the pointer, but isn't snatched from the ants.
+- **The view** keeps a torn raft's pieces in sight, and the tower clear of the panels, except in a close-up. It takes a few seconds to go over to a new tower. A close-up follows the painted ant smoothly, and keeps it clear of the panels, whichever tool flings it about. A held stem that isn't caught yet follows that movement of the view at only 3 spacings a second, so it can trail the pointer.
 - The tower sways and shivers at its top and stands still at its foot. Raindrops ring the water, and flecks follow the current.
 - The picture shows the raft, its riders, arms and young, the swaying tower and its shadow, the stem, a towed raft stopping at the bank, the leaf, rings, raindrops, flecks, the meadow and the rising water. It shows a stone's wet rim, shadow and wake, the scouts on it, a covered stone, and dropped ones splashing and sinking. It shows the painted ant's spot, and its ring even when other ants cover it. The tally and most of the headlines are read back.
 
@@ -89,7 +90,7 @@ It's all in site/src. Start with world.stet, which moves everything, and scene.s
 | Afloat | raft, which ties together hull, deck, treadmill, arms, brood, swimmers, bank, moorings and scouts, and launch for the first raft |
 | Ashore | shore, chores, tower, and errands for ants on a stone |
 | The place | river, flow, weather, surface, stones, and islets for their dry parts |
-| The viewer | strokes, hand, stems, leaf, paint, camera |
+| The viewer | strokes, hand, stems, lead for where a held stem goes, leaf, paint, camera |
 | Drawing | water, meadow, boulders, blades, figures, anatomy, tower_shade, sky |
 | The page | app, panels, news |
 

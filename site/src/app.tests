@@ -406,10 +406,10 @@ test "a raft that's towed toward the meadow stops in the water, while the stem g
 
   draw(tab)
 
-  // The waterline is 100 to 125 pixels from the left here, and the stem's ear lies on the sand.
-  expect count_around(tab, 150, 340, :ant, gap: 15) >= 8
-  expect count_around(tab, 72, 330, :ant, gap: 15) == 0
-  expect count_around(tab, 92, 420, :ant, gap: 15) == 0
+  // The waterline is about 175 pixels from the left here, and the stem's ear lies on the meadow.
+  expect count_around(tab, 215, 335, :ant, gap: 15) >= 8
+  expect count_around(tab, 147, 330, :ant, gap: 15) == 0
+  expect count_around(tab, 147, 415, :ant, gap: 15) == 0
 }
 
 // The middle of the ants that are in one row of the tower's picture.
@@ -604,16 +604,16 @@ test "after a flick of the stem, the small tower is in view, and no panel covers
   flick_stem(tab)
   wait(5s)
   draw(tab)
-  expect count_around(tab, 620, 220, :ant, gap: 12) >= 8
+  expect count_around(tab, 697, 230, :ant, gap: 12) >= 8
 
   // The ear of seeds at its top is well below the panels, and its young are well above the rest.
-  expect most_red(tab, 600, 112) > 190 and count_around(tab, 620, 70, :ant) == 0
+  expect most_red(tab, 672, 112) > 190 and count_around(tab, 692, 70, :ant) == 0
   for panel in ["hgroup", ".tally"] {
     box = tab.bounding_box(css(panel))
     expect box.y + box.height < 90.0
   }
 
-  expect count_around(tab, 635, 298, :young) >= 3 and tab.bounding_box(css(".hint")).y > 400.0
+  expect count_around(tab, 705, 312, :young) >= 3 and tab.bounding_box(css(".hint")).y > 400.0
 }
 
 // The pixels of bright blue that are within `reach` of a place, looking at one in every `gap`.

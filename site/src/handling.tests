@@ -8,7 +8,7 @@ import ./grips { AntId, ant_count }
 import ./hand { Pointer, Tool }
 import ./river
 import ./scouts { Watch }
-import ./world { World, center_of, uv_of, watched_step }
+import ./world { World, center_of, uv_of, uv_to_lead_to, watched_step }
 
 // A world that's watched for heaps, for ants that are aground, for stalled landings and for scouts,
 // as well as for all that `watched_step` checks. `heaps_seen` is how many looks in a row have found
@@ -224,9 +224,9 @@ test "an ant whose grips are being torn doesn't leave its rider to a back that's
   make_gestures(69, [:stir, :grass, :leaf, :stone])
 }
 
-// The camera is moving too, so the pointer is aimed at a place in the world.
+// Leads the stem to a place in the world, however the view has moved under the pointer.
 pub fn Voyage.hold_stem_at(edit self, place: Vec2) {
-  @step(Pointer { uv: uv_of(@world, place), is_pressed: true, tool: :grass })
+  @step(Pointer { uv: uv_to_lead_to(@world, place), is_pressed: true, tool: :grass })
 }
 
 test "a gentle drag tows the raft any way, whether it holds the stem by its bulk or by an arm" {

@@ -111,7 +111,7 @@ test "a stem can be led over a stone, but the ants let go of it there" {
     has_touched = has_touched or touches(voyage.world, stone)
   }
 
-  for _ in 0..60 { voyage.hold_stem_at(stone.at) }
+  for _ in 0..120 { voyage.hold_stem_at(stone.at) }
   expect has_touched and (voyage.world.stems.all[0].tip() - stone.at).length() < 1
   expect not voyage.world.raft.is_moored() and voyage.world.raft.lure is none
   tow(edit voyage, stone.at, way * F32(speed), 2)

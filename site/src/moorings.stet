@@ -17,6 +17,9 @@ const bridge_steps = 16
 // A stem that's moving faster than this slips from the ants' hold.
 const slipping_speed: F32 = 15
 
+// One that's slower than this isn't towing them.
+const resting_speed: F32 = 0.3
+
 // An ant lets go rather than be held this far above the water, by a stem or as the flood goes down.
 const highest_hold: F32 = 1
 
@@ -80,6 +83,11 @@ pub fn Moorings.look_for_land(
         @add(ants, hold, level)
       }
     }
+  }
+
+  // An arm that caught the bank in passing would tear the raft from a stem that's towing it.
+  if @holds.any(hold => hold.velocity(stems).length() > resting_speed) {
+    @holds.retain(hold => hold.stem is not none)
   }
 
   @find_way_ashore(ants)

@@ -89,7 +89,7 @@ pub fn Raft.step(edit self, edit ants: Ants, edit shore: Shore, around: Surround
     else => {}
   }
 
-  @following = no_faster_than(following_speed, @moorings.tow(around.stems))
+  @follow_stem(edit ants, around.stems)
   for ant in 0..ant_count {
     if ants.is_turn_of(ant, 6) { @feel_water(edit ants, edit shore, ant, around) }
   }
@@ -155,6 +155,16 @@ fn Raft.tend_arms(edit self, edit ants: Ants, islets: Islets) {
 
 fn Raft.is_impatient(self) -> Bool { @seconds_adrift > patience }
 
+// The whole hull sets off with the stem that's towing it, or the ant that holds on would be torn
+// away.
+fn Raft.follow_stem(edit self, edit ants: Ants, stems: Stems) {
+  before = replace(edit @following, no_faster_than(following_speed, @moorings.tow(stems)))
+  if @following == before { return }
+  for ant, edit body in ants.bodies {
+    if @moorings.way_ashore.reaches(ant) { body.velocity += @following - before }
+  }
+}
+
 fn Raft.feel_water(self, edit ants: Ants, edit shore: Shore, ant: AntId, around: Surroundings) {
   if ants.colony.roles[ant] is not :hull | :swimming { return }
 
@@ -182,9 +192,13 @@ fn Raft.current(self, at: Vec2, level: F32) -> Vec2 {
 // Each piece of the hull paddles for the tower, or else for the rest of the raft.
 fn Raft.paddling(self, ants: Ants, ant: AntId) -> Vec2 {
   if not ants.is_hull(ant) { return Vec2.zero() }
-  if @moorings.way_ashore.reaches(ant) { return @following }
 
+  // In tow it makes up for the current too, which would be too much for a thin arm to bear.
   at = ants.bodies[ant].at
+  if @moorings.way_ashore.reaches(ant) {
+    return @following - @current(at, 0) * (@following.length() / following_speed)
+  }
+
   if @heart.reaches(ant) { return @course(at) + @shying }
   ((@tower_foot else @center) - at).normalize_or_zero() * 1.6
 }

@@ -64,6 +64,10 @@ pub fn Stems.lead(edit self, place: Vec2?) {
   }
 }
 
+pub fn Stems.is_newest_in_use(self) -> Bool {
+  @all.any(stem => stem.id == @offered and stem.is_in_use)
+}
+
 // A stem lasts for as long as it's in use, unless the rain beats it down.
 pub fn Stems.step(edit self, is_raining: Bool, is_in_use: fn(Int) -> Bool) {
   for edit stem in @all {

@@ -1,12 +1,13 @@
 // Everything that moves. It needs no GPU, and scene.stet draws it.
 import shading { Vec2 }
-import ./ants { Ants, no_faster_than, step_seconds }
+import ./ants { Ants, step_seconds }
 import ./camera { Camera, Panels }
 import ./colony { Colony }
 import ./flow { Flow }
 import ./grips { AntId }
 import ./hand { Hand, Pointer }
 import ./launch
+import ./lead { Lead }
 import ./leaf { Leaf }
 import ./paint { Paint }
 import ./raft { Raft, Surroundings }
@@ -20,10 +21,6 @@ import ./weather { Weather }
 // The raft starts at this angle around the river.
 const launch_angle: F32 = -0.55
 
-// The raft can be towed at this speed.
-const gentle_speed: F32 = 3
-
-// `stem_slack` is how far the view has carried the pointer ahead of the stem that it's holding.
 pub type World {
   pub readonly ants: Ants,
   pub readonly raft: Raft,
@@ -38,7 +35,7 @@ pub type World {
   pub readonly time: F64 = 0.0,
   hand: Hand = Hand(),
   flow: Flow = Flow(),
-  stem_slack: Vec2 = Vec2.zero(),
+  lead: Lead = Lead(Vec2.zero()),
 }
 
 pub fn World.new(seed: Int) -> World {
@@ -131,20 +128,18 @@ fn World.obey(edit self) {
 }
 
 fn World.handle_stems(edit self, is_held: Bool) {
-  if is_held and @hand.has_just_pressed {
+  if not is_held { return @stems.lead(none) }
+
+  if @hand.has_just_pressed {
     @stems.offer(@hand.at, @shore.tower?.foot, @weather.level)
-  }
-
-  // The view may dash after the painted ant. A stem only follows gently, or it would be snatched
-  // from the ants by a hand that's held still.
-  slack = if @hand.has_just_pressed {
-    Vec2.zero()
+    @lead = Lead(@hand.at)
+  } else if @stems.is_newest_in_use() {
+    @lead.tow(@hand, @camera)
   } else {
-    @stem_slack + @camera.glide * step_seconds
+    @lead.follow(@hand, @camera)
   }
 
-  @stem_slack = slack - no_faster_than(gentle_speed * step_seconds, slack)
-  @stems.lead(if is_held { @hand.at - @stem_slack } else { none })
+  @stems.lead(@lead.at)
 }
 
 fn World.drop_stone(edit self) {

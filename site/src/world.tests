@@ -5,6 +5,7 @@ import ./colony { Cradle, Role, young_count }
 import ./grips { ant_count }
 import ./hand { Tool }
 import ./islets { touches }
+import ./lead { left_behind }
 import ./stones { Stone, no_stones }
 import ./tower { Tremor }
 
@@ -408,6 +409,11 @@ pub fn uv_of(world: World, place: Vec2) -> Vec2 {
   (place - world.camera.view().top_left) / world.camera.view().size
 }
 
+// A held stem may be some way off the pointer, and this allows for that.
+pub fn uv_to_lead_to(world: World, place: Vec2) -> Vec2 {
+  uv_of(world, if world.hand.is_using(:grass) { place + left_behind(world.lead) } else { place })
+}
+
 test "dragging a stem tows the raft that's holding it" {
   var towed = World.new(3), left_alone = World.new(3)
   for _ in 0..90 {
@@ -416,10 +422,8 @@ test "dragging a stem tows the raft that's holding it" {
     watched_step(edit left_alone, pointer)
   }
 
-  // The camera is moving too, so the pointer is aimed at places in the world.
-  start = towed.stems.all[0].tip()
   for k in 0..180 {
-    uv = uv_of(towed, start - vec2(0, F32(k) * 0.05))
+    uv = vec2(0.56, 0.5 - F32(k) * 0.05 / 68)  // The window is about 68 spacings high.
     watched_step(edit towed, Pointer { uv, is_pressed: true, tool: :grass })
     watched_step(edit left_alone)
   }
