@@ -1,0 +1,73 @@
+// A colony that has been split, and has to find its way back into one tower.
+import shading { Vec2 }
+import ./grips { ant_count }
+import ./hand { Pointer }
+import ./handling { Voyage }
+import ./river
+import ./world { World, center_of, uv_of }
+
+pub fn begin_landing(seed: Int) -> Voyage {
+  var voyage = Voyage(seed, 0)
+  voyage.wait_until(150, now => now.shore.tower is not none and now.ants.census.ashore >= 100)
+  voyage
+}
+
+// Makes one stroke a second, downstream if `sign` is 1 and upstream if it's -1.
+fn stir_away(edit voyage: Voyage, strokes: Int, sign: F32) {
+  for _ in 0..strokes {
+    ant = voyage.world.ants.nearest_hull(center_of(voyage.world)) else panic("there's a hull")
+    at = voyage.world.ants.bodies[ant].at
+    inward = river.landward(at) * (if river.height(at) > -25 { 1 } else { 0.2 })
+    way = (river.downstream(at).normalize_or_zero() * sign - inward).normalize_or_zero()
+    for k in 0..60 {
+      uv = uv_of(voyage.world, at + way * (F32(k) * 1.5 - 15)).map(share => share.clamp(0, 1))
+      voyage.step(Pointer { uv, is_pressed: k < 30 })
+    }
+  }
+}
+
+pub fn is_in_one_tower(world: World) -> Bool {
+  tower = world.shore.tower else return false
+  world.ants.census.ashore == ant_count
+    and world.ants.colony.young.all(cradle => cradle is :on_land(_))
+    and world.ants.bodies.all(body => (body.at - tower.foot).length() < 15)
+}
+
+// How far the ants that are still in the hull have moved, on average.
+fn hull_travel(before: [Vec2?], world: World) -> F32 {
+  var sum: F32 = 0, count: F32 = 0
+  for ant, was in before {
+    if was is some(at) and world.ants.is_hull(ant) {
+      (sum, count) = (sum + (world.ants.bodies[ant].at - at).length(), count + 1)
+    }
+  }
+
+  sum / max(count, 1)
+}
+
+// Once the stirring has died away, the hull is hardly faster than a drifting raft, except in a
+// flood.
+fn expect_reunion(edit voyage: Voyage) {
+  for second in 0..400 {
+    if is_in_one_tower(voyage.world) { return }
+    ants = voyage.world.ants
+    before =
+      List.filled_by(ant_count, ant => if ants.is_hull(ant) { ants.bodies[ant].at } else { none })
+    voyage.wait(1)
+    if second > 15 and voyage.world.weather.level == 0 {
+      expect hull_travel(before, voyage.world) < 4.5
+    }
+  }
+
+  expect is_in_one_tower(voyage.world)
+}
+
+test "a raft that's stirred far from its tower comes back to it" {
+  set_time_limit(20m)
+  var voyage = begin_landing(each(16, 7, 3))
+  (strokes, sign, ends_in_rain) =
+    each((60, 1, false), (45, 1, false), (25, 1, false), (60, -1, false), (60, 1, true))
+  stir_away(edit voyage, strokes, F32(sign))
+  if ends_in_rain { voyage.world.start_rain() }
+  expect_reunion(edit voyage)
+}
