@@ -1,10 +1,13 @@
 // A colony that has been split, and has to find its way back into one tower.
-import shading { Vec2 }
+import math { tau }
+import random
+import shading { Vec2, direction, vec2 }
 import ./grips { ant_count }
 import ./hand { Pointer }
 import ./handling { Voyage }
+import ./launch
 import ./river
-import ./world { World, center_of, uv_of }
+import ./world { World, center_of, uv_of, with_colony }
 
 pub fn begin_landing(seed: Int) -> Voyage {
   var voyage = Voyage(seed, 0)
@@ -69,5 +72,57 @@ test "a raft that's stirred far from its tower comes back to it" {
     each((60, 1, false), (45, 1, false), (25, 1, false), (60, -1, false), (60, 1, true))
   stir_away(edit voyage, strokes, F32(sign))
   if ends_in_rain { voyage.world.start_rain() }
+  expect_reunion(edit voyage)
+}
+
+// A raft lies anywhere on the river, among that seed's stones. Some of its riders have landed
+// anywhere on either bank, and perhaps well inland.
+pub fn any_split(seed: Int) -> Voyage {
+  var rng = random.new(seed)
+  (along, across) = rng.float32_pair()
+  (around, inland) = rng.float32_pair()
+  (angle, side) = (along * tau, F32(rng.below(2) * 2 - 1))
+  var landing = river.midstream(around * tau)
+  while river.height(landing) < inland.powi(3) * 55 { landing += direction(around * tau) * side }
+
+  var ants = launch.raft(seed, river.midstream(angle) + direction(angle) * (across * 30 - 15))
+  for ant in 100..[101, 200, 380][rng.below(3)] {
+    expect ants.become(ant, :ashore)
+    ants.bodies[ant].at = landing
+  }
+
+  // It may have been put down on a stone, and is given a moment to slide off.
+  var world = with_colony(ants, landing, stones: World.new(seed).stones)
+  for _ in 0..3 * 60 { world.step() }
+  Voyage.of(world)
+}
+
+test "wherever the raft and the tower are, and whenever it rains, the colony is reunited" {
+  set_time_limit(20m)
+  seed = each(0..24)
+  var voyage = any_split(seed)
+  if seed % 3 == 0 {
+    voyage.wait(seed * 2)
+    voyage.world.start_rain()
+  }
+
+  expect_reunion(edit voyage)
+}
+
+test "the colony is reunited after a landing by a stem that was offered far inland" {
+  set_time_limit(20m)
+  var voyage = Voyage(each(1, 2), 0)
+  voyage.world.set_view(4.6, false)
+  (inland, middle) = (vec2(0.98, 0.5), vec2(0.5, 0.5))
+  voyage.drag_stem(inland, inland, 1)
+  while voyage.world.ants.census.ashore < 200 {
+    voyage.hold_stem_at(center_of(voyage.world))
+    expect voyage.world.time < 40
+  }
+
+  voyage.drag_stem(middle, inland, 15)
+  voyage.drag_stem(inland, inland, 3 * 60)
+  voyage.wait(30)
+  if each(false, true) { voyage.world.start_rain() }
   expect_reunion(edit voyage)
 }

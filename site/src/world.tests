@@ -439,13 +439,8 @@ pub fn without_stones(seed: Int) -> World {
 }
 
 // A world with these ants in it, where ant 100 has just come ashore at `landing`.
-pub fn with_colony(take ants: Ants, landing: Vec2) -> World {
-  var world = World {
-    ants,
-    stones: no_stones(),
-    raft: Raft(landing),
-    camera: Camera { center: landing },
-  }
+pub fn with_colony(take ants: Ants, landing: Vec2, stones: Stones = no_stones()) -> World {
+  var world = World { ants, stones, raft: Raft(landing), camera: Camera { center: landing } }
 
   world.shore.receive(edit world.ants, 100, landing, none, 0)
   world
