@@ -7,20 +7,19 @@ import ./brood
 import ./deck
 import ./flow { Flow }
 import ./grips { AntId, ant_count }
+import ./homing
 import ./hull
-import ./islets { Islets }
+import ./islets { Islet, Islets }
 import ./moorings { Hold, Moorings }
 import ./river
 import ./scouts { Scouts }
 import ./shore { Shore }
 import ./stems { Stems }
 import ./swimmers
+import ./tower
 import ./trail { Trail }
 import ./treadmill
 import ./weather { Weather }
-
-// Once there's a tower, the raft only lands this near to it.
-const landing_range: F32 = 34
 
 // The ants notice a stem whose tip is this near to the middle of the raft.
 const lure_range: F32 = 55
@@ -46,7 +45,7 @@ pub data Surroundings {
 // `heart` is the trail to `center`, which is the middle of the hull. `lure` is the tip of the
 // nearest stem, and `tower_foot` is where the ants that have landed are gathering. `following` is
 // the velocity at which the hull is paddling after a stem, and `shying` is the same away from a
-// stone.
+// stone. It's scattered if some of the hull is a long way up or down the river.
 pub type Raft {
   pub readonly center: Vec2,
   pub readonly heart: Trail = Trail.nowhere(),
@@ -58,6 +57,7 @@ pub type Raft {
   following: Vec2 = Vec2.zero(),
   shying: Vec2 = Vec2.zero(),
   seconds_adrift: F32 = 0,
+  is_scattered: Bool = false,
 }
 
 pub fn Raft.new(center: Vec2) -> Raft { Raft { center } }
@@ -109,6 +109,12 @@ pub fn Raft.find_heart(edit self, ants: Ants) {
   @center = ants.hull_center() else @center
   middle: List<AntId> = if ants.nearest_hull(@center) is some(ant) { [ant] } else { [] }
   @heart = Trail.to(middle, ants.colony.grips)
+  @is_scattered = false
+  for ant, body in ants.bodies {
+    if ants.is_hull(ant) and not @heart.reaches(ant) and homing.remoteness(body.at, @center) > 0 {
+      @is_scattered = true
+    }
+  }
 }
 
 fn Raft.look_for_land(edit self, ants: Ants, around: Surroundings) {
@@ -122,7 +128,7 @@ fn Raft.look_for_land(edit self, ants: Ants, around: Surroundings) {
 }
 
 fn is_welcome(landing: Vec2, tower_foot: Vec2?, weather: Weather) -> Bool {
-  weather.allows_landing() and (landing - (tower_foot else landing)).length() < landing_range
+  weather.allows_landing() and tower.is_in_range(tower_foot else landing, landing)
 }
 
 // A bank or a stem comes first, and a long search has no time for stones.
@@ -186,7 +192,7 @@ fn Raft.feel_water(self, edit ants: Ants, edit shore: Shore, ant: AntId, around:
 fn Raft.current(self, at: Vec2, level: F32) -> Vec2 {
   is_holding = @is_moored() or @is_scouting()
   if is_holding or @tower_foot is not none or @lure is not none { return river.current(at) * 0.2 }
-  river.current(at) - river.landward(at) * (level * 0.1)
+  river.current(at) * (if @is_scattered { 0.2 } else { 1 }) - river.landward(at) * (level * 0.1)
 }
 
 // Each piece of the hull paddles for the tower, or else for the rest of the raft.
@@ -199,18 +205,29 @@ fn Raft.paddling(self, ants: Ants, ant: AntId) -> Vec2 {
     return @following - @current(at, 0) * (@following.length() / following_speed)
   }
 
-  if @heart.reaches(ant) { return @course(at) + @shying }
-  ((@tower_foot else @center) - at).normalize_or_zero() * 1.6
+  if @heart.reaches(ant) {
+    return no_faster_than(homing.journey_speed, @course(at) + @shying)
+  }
+
+  homing.paddling(at, @tower_foot else @center)
 }
 
-// The main piece paddles for a stem or the tower. In a long search, it eases into paddling for the
-// bank, and paddles harder still if stones have kept it from there.
+// The main piece paddles for a stem or the tower, or to meet a piece that's far off. In a long
+// search, it eases into paddling for the bank, and paddles harder still if stones have kept it from
+// there.
 fn Raft.course(self, at: Vec2) -> Vec2 {
   if @lure is some(tip) { return (tip - @center).normalize_or_zero() * 0.9 }
-  if @tower_foot is some(foot) { return (foot - at).normalize_or_zero() * 1.6 }
-  if not @is_impatient() { return Vec2.zero() }
+  if @tower_foot is some(foot) { return homing.paddling(at, foot) }
+  rejoining = if @is_scattered {
+    homing.paddling(at, @center) * homing.remoteness(at, @center)
+  } else {
+    Vec2.zero()
+  }
+
+  if not @is_impatient() { return rejoining }
   late = @seconds_adrift - patience
-  river.landward(@center) * (smoothstep(0, 20, late) * 1.2 + smoothstep(20, 35, late) * 0.8)
+  rejoining
+    + river.landward(@center) * (smoothstep(0, 20, late) * 1.2 + smoothstep(20, 35, late) * 0.8)
 }
 
 // The raft paddles away from a stone that it's touching, but never back the way that it came.
@@ -220,7 +237,7 @@ fn Raft.shy_from_stones(edit self, ants: Ants, around: Surroundings) {
     if not @is_scouting()
         and @heart.reaches(ant)
         and around.islets.touching(body.at) is some(islet) {
-      away += islet.outward(@center)
+      away += @way_round(islet, body.at, ants)
     }
   }
 
@@ -230,6 +247,14 @@ fn Raft.shy_from_stones(edit self, ants: Ants, around: Surroundings) {
   // Late in a search it pushes past instead, or a row of stones could keep it from the bank.
   caution = smoothstep(patience + 25, patience + 10, @seconds_adrift)
   @shying = @shying.mix(aside * shying_speed * caution, 0.08)
+}
+
+// On its way home, the raft goes round by the channel if it would be wedged against the bank.
+fn Raft.way_round(self, islet: Islet, at: Vec2, ants: Ants) -> Vec2 {
+  is_journeying =
+    (@tower_foot is not none or @is_scattered) and homing.detour(at, @tower_foot else @center) > 0
+  is_narrow = -river.height(islet.at) - islet.radius < F32(ants.census.hull).sqrt()
+  if is_journeying and is_narrow { -river.landward(islet.at) } else { islet.outward(@center) }
 }
 
 // Riders step ashore one at a time, at every other step. A hold lasts a few steps into the rain,

@@ -74,3 +74,11 @@ pub fn downstream(at: Vec2) -> Vec2 {
 
 // The same for something as large as a raft, which is also drawn gently toward the middle.
 pub fn current(at: Vec2) -> Vec2 { downstream(at) - outward(at) * (off_middle(at) * 0.025) }
+
+// The angle round the ring from one place to another, which is positive downstream.
+pub fn turn(from: Vec2, to: Vec2) -> F32 { from.cross(to).atan2(from.dot(to)) }
+
+// The direction that follows the stream, up or down, and keeps toward its middle.
+pub fn fairway(at: Vec2, is_upstream: Bool) -> Vec2 {
+  (current(at) - downstream(at) * (if is_upstream { 2 } else { 0 })).normalize_or_zero()
+}

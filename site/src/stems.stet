@@ -7,6 +7,9 @@ import ./river
 const most_stems = 3
 const idle_seconds: F32 = 40
 
+// A tower by a root that's farther inland would bring a flood that took many minutes to pass.
+const farthest_inland: F32 = 40
+
 // `extent` eases to 1 as it bends down to `goal`, and back to 0 once its `seconds_left` are up.
 // `velocity` is how fast the viewer is moving that goal. It's in use while ants hold or cross it.
 pub type Stem {
@@ -42,6 +45,7 @@ pub fn Stems.offer(edit self, goal: Vec2, tower_foot: Vec2?, level: F32) {
   }
 
   var root = goal
+  while river.height(root) > farthest_inland { root -= river.landward(root) }
   for _ in 0..150 {
     if river.height(root) > level + 8 and (root - goal).length() > 9 { break }
     root += if tower_foot is some(foot) and river.height(goal) < level {

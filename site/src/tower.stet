@@ -24,6 +24,12 @@ pub fn Tower.near(landing: Vec2, level: F32) -> Tower {
   Tower { ..tower, ground_height: river.height(tower.foot) }
 }
 
+// Once there's a tower, the raft only lands near it. One that's far inland still takes in a stretch
+// of the bank.
+pub fn is_in_range(foot: Vec2, landing: Vec2) -> Bool {
+  (landing - foot).length() < max(34, river.height(foot) + 15)
+}
+
 // The size that suits this many ants.
 pub fn size_for(count: Int) -> F32 { (F32(count) / F32(ant_count)).sqrt() }
 

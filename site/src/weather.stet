@@ -2,12 +2,16 @@
 import shading { mix }
 import ./ants { Ants, step_seconds }
 import ./brood
+import ./grips { ant_count }
 import ./river
 import ./tower { Tower }
 
 // How long a finished tower is left in peace, and how long an unfinished one is.
 const respite_seconds: F32 = 24
 const longest_stay: F32 = 170
+
+// Neither time begins while any ant is farther than this from the tower.
+const straggling: F32 = 100
 
 const shower_seconds: F32 = 14
 const rising_speed: F32 = 1.3
@@ -18,6 +22,7 @@ pub type Weather {
   pub readonly level: F32 = 0,
   pub readonly gloom: F32 = 0,
   seconds_of_rain: F32? = none,
+  seconds_gathered: F32 = 0,
   seconds_settled: F32 = 0,
 }
 
@@ -31,9 +36,12 @@ pub fn Weather.allows_landing(self) -> Bool { not @is_raining() and @level < 5 }
 pub fn Weather.start_rain(edit self) { @seconds_of_rain = @seconds_of_rain else 0 }
 
 pub fn Weather.step(edit self, ants: Ants, tower: Tower?) {
-  is_settled = tower is not none and ants.census.hull == 0
+  is_gathered = tower is some(standing)
+    and ants.bodies.all(body => (body.at - standing.foot).length() < straggling)
+  is_settled = is_gathered and ants.census.ashore == ant_count
+  @seconds_gathered = if is_gathered { @seconds_gathered + step_seconds } else { 0 }
   @seconds_settled = if is_settled { @seconds_settled + step_seconds } else { 0 }
-  if @seconds_settled > respite_seconds or (tower?.age else 0) > longest_stay { @start_rain() }
+  if @seconds_settled > respite_seconds or @seconds_gathered > longest_stay { @start_rain() }
   @gloom = mix(@gloom, if @is_raining() { 1 } else { 0 }, step_seconds * 0.6)
 
   seconds = @seconds_of_rain else {
