@@ -1,0 +1,54 @@
+// A stem that's offered while there's a tower, however far off that is.
+import shading { Vec2 }
+import ./grips { ant_count }
+import ./hand { Pointer }
+import ./handling { Voyage }
+import ./reunion { begin_landing, is_in_one_tower }
+import ./river
+import ./world { center_of, uv_of }
+
+fn stir_downstream(edit voyage: Voyage, strokes: Int) {
+  for _ in 0..strokes {
+    at = center_of(voyage.world)
+    inward = river.landward(at) * (if river.height(at) > -25 { 0.7 } else { 0 })
+    way = (river.downstream(at).normalize_or_zero() - inward).normalize_or_zero()
+    from = uv_of(voyage.world, at - way * 15).map(share => share.clamp(0, 1))
+    to = uv_of(voyage.world, at + way * 30).map(share => share.clamp(0, 1))
+    for k in 0..60 {
+      voyage.step(Pointer { uv: from.mix(to, min(F32(k) / 30, 1)), is_pressed: k < 30 })
+    }
+  }
+}
+
+fn expect_tap_is_caught(edit voyage: Voyage, place: Vec2) {
+  voyage.step(Pointer { uv: uv_of(voyage.world, place), is_pressed: true, tool: :grass })
+  expect river.height(voyage.world.stems.all[0].root) > voyage.world.weather.level + 2
+  voyage.wait_until(2, now => now.raft.moorings.holds.any(hold => hold.stem == 1))
+}
+
+// A piece that has been torn far from the rest makes its own way, so not every ant has to cross.
+fn expect_crossing(edit voyage: Voyage) {
+  (afloat, deadline) = (ant_count - voyage.world.ants.census.ashore, voyage.world.time + 400)
+  var crossed = Set<Int>()
+  while not is_in_one_tower(voyage.world) {
+    voyage.wait(1)
+    for ant, chore in voyage.world.shore.chores {
+      if chore is :crossing(..) { crossed.add(ant) }
+    }
+
+    expect voyage.world.time < deadline and not voyage.world.weather.is_raining()
+  }
+
+  expect crossed.size > afloat * 2 / 3
+}
+
+test "a stem that's tapped on a raft far from its tower grows from a bank, and leads there" {
+  set_time_limit(20m)
+  var voyage = begin_landing(each(0..=9))
+  stir_downstream(edit voyage, each(25, 6))
+  voyage.wait(2)
+  ant = voyage.world.ants.nearest_hull(center_of(voyage.world)) else panic("there's a hull")
+  place = voyage.world.ants.bodies[ant].at
+  expect_tap_is_caught(edit voyage, place)
+  expect_crossing(edit voyage)
+}
