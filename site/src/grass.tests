@@ -1,9 +1,10 @@
 // A stem that's offered while there's a tower, however far off that is.
+import random
 import shading { Vec2 }
 import ./grips { ant_count }
 import ./hand { Pointer }
 import ./handling { Voyage }
-import ./reunion { begin_landing, is_in_one_tower }
+import ./reunion { any_split, begin_landing, is_in_one_tower }
 import ./river
 import ./world { center_of, uv_of }
 
@@ -51,4 +52,37 @@ test "a stem that's tapped on a raft far from its tower grows from a bank, and l
   place = voyage.world.ants.bodies[ant].at
   expect_tap_is_caught(edit voyage, place)
   expect_crossing(edit voyage)
+}
+
+test "wherever the raft and the tower are, a stem that's tapped on any ant of the hull is caught" {
+  set_time_limit(20m)
+  seed = each(0..24)
+  var rng = random.new(seed), start = any_split(seed)
+  start.wait(rng.below(20))
+
+  // Most are at the edge, which is soonest out from under the tip.
+  ants = start.world.ants
+  hull = List.filled_by(ant_count, ant => ant).filter(ant => ants.is_hull(ant))
+  edge = hull.filter(ant => ants.colony.grips.of(ant).size < 4)
+  for choices in [hull, edge, edge, edge] {
+    var voyage = copy start
+    expect_tap_is_caught(edit voyage, ants.bodies[choices[rng.below(choices.size)]].at)
+  }
+}
+
+test "a stem that's tapped just before the first ant lands elsewhere is caught, and leads there" {
+  set_time_limit(20m)
+  seed = each(0..6)
+  var ahead = Voyage(seed, 0).world
+  while ahead.shore.tower is none { ahead.step() }
+
+  var voyage = Voyage(seed, 0)
+  while voyage.world.ants.steps < ahead.ants.steps - 30 { voyage.world.step() }
+  foot = ahead.shore.tower?.foot else panic("there's a tower")
+  middle = center_of(voyage.world)
+  ant = voyage.world.ants.nearest_hull(middle + (middle - foot)) else panic("there's a hull")
+  place = voyage.world.ants.bodies[ant].at
+  expect_tap_is_caught(edit voyage, place)
+  voyage.wait(2)
+  expect voyage.world.shore.chores.count(chore => chore is :crossing(..)) > 0
 }

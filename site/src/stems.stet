@@ -22,6 +22,8 @@ pub type Stem {
   seconds_left: F32 = idle_seconds,
   is_in_use: Bool = false,
 }
+  // No stem is ever rooted in the stream.
+  claim river.height(@root) > 0
 
 pub fn Stem.tip(self) -> Vec2 { @root.mix(@goal, @extent) + direction(@age * 1.3) * 0.2 }
 
@@ -39,6 +41,13 @@ pub fn Stems.new() -> Stems { Stems {} }
 // The stem is rooted on the nearer bank, or by the tower if there is one. If there are too many,
 // the oldest idle one gives way, and if they're all in use, no more is offered.
 pub fn Stems.offer(edit self, goal: Vec2, tower_foot: Vec2?, level: F32) {
+  require level >= 0
+
+  // In a flood, a new stem is rooted above that too.
+  claim if @offered != old @offered {
+    @all.last() is some(stem) and river.height(stem.root) > level
+  }
+
   if @all.count(stem => stem.seconds_left > 0) >= most_stems {
     idle = @all.find_where(stem => stem.seconds_left > 0 and not stem.is_in_use) else return
     @all[idle].seconds_left = 0
