@@ -5,7 +5,7 @@ Twelve hundred fire ants drift over a drowned meadow as their own boat, with the
 | Key | Tool | What it does |
 |-|-|-|
 | 1 | Stir | Drag through the water to push the raft, spin it or tear it from its hold. Shallow water stirs more slowly, and so does water that's driven at a stone. |
-| 2 | Grass | Touch the water to bend a stem down from the bank. An arm reaches for it, and the colony crosses. Drag gently to tow them, as far as the water's edge. A stem that's dragged fast lags behind the pointer, and slips from their hold. There are three at most. The oldest idle one gives way to a fourth, and if the ants are using all three, a touch pulls at the newest. |
+| 2 | Grass | Touch the water to bend a stem down from the bank, or from beside the tower if there is one. No distance is too far. An arm reaches for it, and the colony crosses. Drag gently to tow them, as far as the water's edge. A stem that's dragged fast lags behind the pointer, and slips from their hold. There are three at most. The oldest idle one gives way to a fourth, and if the ants are using all three, a touch pulls at the newest. |
 | 3 | Leaf | Cut the raft and spill its riders, or knock ants off the tower. They find each other again. |
 | 4 | Stone | Press to drop a stone, 10 spacings across and 5 high. It acts like the others, but sinks after 40 seconds. There are three at most, and a fourth makes the oldest sink. Nothing drops within 3 spacings of an ant, a bank or another stone, and the hint then says why. A drowned bank or a covered stone counts too. |
 | 5 | Paint | Press to paint the adult that's drawn nearest, within 2 spacings. It gets a blue spot and a ring, and a line under the headline says where it is. One that's painted in the hull climbs on deck, as soon as there's room. A press with no adult that near takes the paint off. Dragging does nothing more. |
@@ -48,6 +48,10 @@ These hold whatever the viewer does.
 - The ant that's chosen for a press is a nearest one, and one is chosen exactly when there's an adult within 2 spacings. That a press does paint it, going by where the pointer and the ants are drawn, is only tested.
 - The painted ant's role is noted at the same moment as the tally is counted.
 
+**The stems,** in [stems.stet](site/src/stems.stet):
+
+- **Every stem grows from dry ground.** Its root is always above the usual water, and in a flood it's above the water as that is when the stem is offered. That the root is by the tower is only tested.
+
 The proofs stop there. That each count is under the right label, and that the line has the right words, are only tested. So are the drawing, the rest of the motion, and that the ants ever choose to do anything. It isn't proved that a step always ends and never panics.
 
 If you add code, the colony's rules bind it too. The one way round the rules for leaving the hull and moving the young is a plain function in colony.stet, so add methods there instead.
@@ -62,10 +66,11 @@ If you add code, the colony's rules bind it too. The one way round the rules for
 - **The young never jump:** none moves as much as 3 spacings in a step. So an ant ashore walks to one before lifting it, and neither a stem nor stirred water goes faster than 40 spacings a second. None is left lying under the flood.
 - **The view's own movement never takes a stem from the ants.** While they're holding or crossing it, a held stem moves only as the pointer moves across the window. So its tip may sit well off the pointer, and may leave a close-up. Once they've done with it, it goes back to the pointer at 3 spacings a second.
 - In open water, a pointer that crosses the window at up to 3 spacings a second tows the raft, even by an arm, and any arm that's holding a bank lets go. A caught stem eases through a jump as long as an arrow key's, so the keyboard tows too, at about one press a second. Above 15 spacings a second, the stem slips free. An ant on a stem counts as ashore, and so does one that falls from it on to the ground.
+- **A stem that's tapped on the hull is caught within two seconds, unless there's a flood, and leads the ants to their tower,** however far off that is. So Grass never refuses for distance. As it bends down, a stem goes after a hull that drifts from under it, and starts again from the tower if the first ant lands elsewhere just then. Other pieces of the raft come to it from up to 55 spacings, and any that are farther off paddle for the tower.
 - Arms grow and shrink, a cut raft joins up again, and a stem on any side is caught.
 - **Left alone, an arm holds a bank within 120 seconds of a search beginning.** A search begins at the start, and again whenever the flood has gone down enough for landing. For 60 seconds it's left to luck. Then the arms reach for the nearer bank, and the hull eases into paddling after them, with no jump or rush. After 80 it paddles harder, and pushes past any stone. The tests try this on over 20 voyages. It was also tried by hand on 480, which were three on each of seeds 0 to 159, and the longest search took 99 seconds.
 - **The whole colony reaches a tower,** on each of 16 voyages with no help, and also after a flood, a drag, a flick or a spell of random meddling. Of those 480 voyages, half were ashore within 95 seconds, nine in ten within 120, and all within 165.
-- **However the colony has been split, it's in one tower within 400 seconds of the viewer's last touch,** even if that was Rain. A raft that's far from the tower, or from its other pieces, follows the stream by the quicker way round. It paddles at up to 3 spacings a second, and goes round stones by the channel. The rain doesn't come by itself while any ant is over 100 spacings from the tower. A stem that's offered deep in the meadow is rooted 40 to 50 spacings inland, so that no tower needs a long flood to melt it. In 500 sessions of random meddling, the slowest colony took about 250 seconds.
+- **However the colony has been split, it's in one tower within 400 seconds of the viewer's last touch,** even if that was Rain. A raft that's far from the tower, or from its other pieces, follows the stream by the quicker way round. It paddles at up to 3 spacings a second, and goes round stones by the channel. The rain doesn't come by itself while any ant is over 100 spacings from the tower. A stem that's offered over 40 spacings inland is rooted on the river's side of that, so that no tower needs a long flood to melt it. In 500 sessions of random meddling, the slowest colony took about 250 seconds.
 - **Left alone, a raft that's holding a bank or a stem never goes 10 seconds without another ant getting ashore.** The tests try that on last remnants of many shapes, with young and riders on any backs.
 - **Stones stand all round the river,** one to every 40 to 80 spacings, placed by the seed. They're 8 to 16 spacings across, and rise 3 to 8 above the usual water. Each is at least 6 from the banks, leaves a channel of 35 on one side, and starts clear of the raft. The current and its flecks part round them.
 - **No ant of the hull, and no swimmer, is ever more than one spacing inside the dry part of a stone,** whatever the viewer or the weather does. Each step ends by moving any such ant off, and the tests check that after every step that they watch.

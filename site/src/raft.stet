@@ -209,15 +209,21 @@ fn Raft.paddling(self, ants: Ants, ant: AntId) -> Vec2 {
     return no_faster_than(homing.journey_speed, @course(at) + @shying)
   }
 
-  homing.paddling(at, @tower_foot else @center)
+  homing.paddling(at, @home(at))
+}
+
+// A stem that's at hand is the quickest way to the tower, for any piece of the hull.
+fn Raft.home(self, at: Vec2) -> Vec2 {
+  foot = @tower_foot else return @center
+  if @lure is some(tip) and (tip - at).length() < lure_range { tip } else { foot }
 }
 
 // The main piece paddles for a stem or the tower, or to meet a piece that's far off. In a long
 // search, it eases into paddling for the bank, and paddles harder still if stones have kept it from
 // there.
 fn Raft.course(self, at: Vec2) -> Vec2 {
+  if @tower_foot is not none { return homing.paddling(at, @home(at)) }
   if @lure is some(tip) { return (tip - @center).normalize_or_zero() * 0.9 }
-  if @tower_foot is some(foot) { return homing.paddling(at, foot) }
   rejoining = if @is_scattered {
     homing.paddling(at, @center) * homing.remoteness(at, @center)
   } else {
@@ -251,8 +257,7 @@ fn Raft.shy_from_stones(edit self, ants: Ants, around: Surroundings) {
 
 // On its way home, the raft goes round by the channel if it would be wedged against the bank.
 fn Raft.way_round(self, islet: Islet, at: Vec2, ants: Ants) -> Vec2 {
-  is_journeying =
-    (@tower_foot is not none or @is_scattered) and homing.detour(at, @tower_foot else @center) > 0
+  is_journeying = (@tower_foot is not none or @is_scattered) and homing.detour(at, @home(at)) > 0
   is_narrow = -river.height(islet.at) - islet.radius < F32(ants.census.hull).sqrt()
   if is_journeying and is_narrow { -river.landward(islet.at) } else { islet.outward(@center) }
 }

@@ -1,8 +1,9 @@
 // The grass stems that the viewer bends down from a bank, for the ants to catch and cross.
 import shading { Vec2, direction, mix, random, rgb, sin }
-import ./ants { no_faster_than, step_seconds, top_speed }
+import ./ants { Ants, no_faster_than, step_seconds, top_speed }
 import ./blades { Blade }
 import ./river
+import ./tower
 
 const most_stems = 3
 const idle_seconds: F32 = 40
@@ -32,14 +33,17 @@ pub fn Stem.blade(self) -> Blade {
   Blade { root: @root, tip: @tip(), width: 1.25, color: rgb(0.42, 0.62, 0.07), bow, lift: 1.5 }
 }
 
-fn Stem.is_sound(self) -> Bool { @extent > 0.95 and @seconds_left > 0 }
+// A long stem has to be more nearly down, or its tip would still be sweeping through the raft.
+fn Stem.is_sound(self) -> Bool {
+  @extent > 0.95 and (1 - @extent) * (@goal - @root).length() < 4 and @seconds_left > 0
+}
 
 pub type Stems { pub readonly all: List<Stem> = [], offered: Int = 0 }
 
 pub fn Stems.new() -> Stems { Stems {} }
 
-// The stem is rooted on the nearer bank, or by the tower if there is one. If there are too many,
-// the oldest idle one gives way, and if they're all in use, no more is offered.
+// If there are too many stems, the oldest idle one gives way, and if they're all in use, no more is
+// offered.
 pub fn Stems.offer(edit self, goal: Vec2, tower_foot: Vec2?, level: F32) {
   require level >= 0
 
@@ -53,19 +57,44 @@ pub fn Stems.offer(edit self, goal: Vec2, tower_foot: Vec2?, level: F32) {
     @all[idle].seconds_left = 0
   }
 
+  @offered += 1
+  @all.push(Stem { id: @offered, root: root_for(goal, tower_foot, level), goal })
+}
+
+// A stem is rooted by the tower if there is one, however far off that is, or else on the nearer
+// bank.
+fn root_for(goal: Vec2, tower_foot: Vec2?, level: F32) -> Vec2 {
+  claim river.height(result) > level + 8
+
   var root = goal
-  while river.height(root) > farthest_inland { root -= river.landward(root) }
-  for _ in 0..150 {
-    if river.height(root) > level + 8 and (root - goal).length() > 9 { break }
-    root += if tower_foot is some(foot) and river.height(goal) < level {
-      (foot - root).normalize_or_zero()
-    } else {
-      river.landward(root)
+  if tower_foot is some(foot) {
+    while (foot - root).length() > 1
+        and not (tower.is_in_range(foot, root) and can_root(root, goal, level)) {
+      root += (foot - root).normalize_or_zero()
     }
+  } else if river.height(goal) > farthest_inland {
+    way = (river.midstream(goal.y.atan2(goal.x)) - goal).normalize_or_zero()
+    root += way * 10
+    while river.height(root) > farthest_inland { root += way }
   }
 
-  @offered += 1
-  @all.push(Stem { id: @offered, root, goal })
+  while not can_root(root, goal, level) { root += river.landward(root) }
+  root
+}
+
+fn can_root(root: Vec2, goal: Vec2, level: F32) -> Bool {
+  river.height(root) > level + 8 and (root - goal).length() > 9
+}
+
+// The first ant may land elsewhere while a stem is bending down. It then starts again from their
+// tower.
+pub fn Stems.turn_to(edit self, tower_foot: Vec2, level: F32) {
+  require level >= 0
+
+  for edit stem in @all {
+    if stem.age > 1.1 or tower.is_in_range(tower_foot, stem.root) { continue }
+    (stem.root, stem.extent) = (root_for(stem.goal, tower_foot, level), 0)
+  }
 }
 
 // Draws the tip of the newest stem toward the place that the viewer is pulling it to, if any.
@@ -75,6 +104,15 @@ pub fn Stems.lead(edit self, place: Vec2?) {
     stem.velocity = no_faster_than(top_speed, (aim - stem.goal) * (0.08 / step_seconds))
     stem.goal += stem.velocity * step_seconds
   }
+}
+
+// A raft may drift from under the newest stem as that bends down. This is where to lead it, if so.
+pub fn Stems.after_hull(self, ants: Ants) -> Vec2? {
+  stem = try @all.last()
+  if stem.age > 2 or stem.is_in_use { return none }
+  places = ants.hull.near(stem.goal, 2).map(ant => ants.bodies[ant].at)
+  nearest = try places.min_by(at => (at - stem.goal).length())
+  if (nearest - stem.goal).length() > 0.8 { nearest } else { none }
 }
 
 pub fn Stems.is_newest_in_use(self) -> Bool {

@@ -48,7 +48,8 @@ test "wherever it's offered, and however high the flood, a stem grows from dry g
   stems.offer(vec2(F32(x), F32(y)) * 2.5, foot, F32(flood) / 4)
   root = stems.all[0].root
   expect river.height(root) > F32(flood) / 4 + 2
-  if flood < 20 {
-    expect (root - (foot else root)).length() < 34 and river.height(root) < 60
-  }
+  if flood >= 20 { return }
+
+  // It leads to the tower, or else starts one that isn't far inland.
+  expect if foot is some(at) { (root - at).length() < 34 } else { river.height(root) < 60 }
 }

@@ -96,6 +96,7 @@ pub fn World.step(edit self, pointer: Pointer = Pointer {}) {
       or @shore.chores.any(chore => chore is :crossing(stem, _) and stem == id)
   })
 
+  if @shore.tower is some(tower) { @stems.turn_to(tower.foot, @weather.level) }
   @stones.step()
   @obey()
   @flow.step()
@@ -128,7 +129,7 @@ fn World.obey(edit self) {
 }
 
 fn World.handle_stems(edit self, is_held: Bool) {
-  if not is_held { return @stems.lead(none) }
+  if not is_held { return @stems.lead(@stems.after_hull(@ants)) }
 
   if @hand.has_just_pressed {
     @stems.offer(@hand.at, @shore.tower?.foot, @weather.level)
