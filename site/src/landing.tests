@@ -113,3 +113,17 @@ test "whatever shape the last of a raft has, and whatever it bears, it all gets 
   voyage.wait_until(1, now => now.raft.is_moored())
   voyage.wait_until(90, now => now.ants.census.ashore == ant_count)
 }
+
+test "a long raft with nobody on deck starts landing before its far end could have walked there" {
+  set_time_limit(5m)
+  (width, length) = each((4, 140), (5, 130), (2, 120), (1, 100))
+  way = river.fairway(last_twenty[0], false).mix(vec2(0.6, 0.8), 0.3).normalize_or_zero()
+  places = List.filled_by(width * length, k => {
+    (along, across) = (F32(k / width) + F32(k % width % 2) / 2, F32(k % width) * 0.866)
+    last_twenty[0] + way * along - way.perpendicular() * across
+  })
+
+  var voyage = Voyage.of(with_colony(remnant(places), last_twenty[0]))
+  voyage.wait_until(2, now => now.raft.is_moored())
+  voyage.wait_until(90, now => now.ants.census.ashore == ant_count)
+}
