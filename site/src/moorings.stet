@@ -1,6 +1,6 @@
 // The ants of the hull that have caught hold of land, and the way that the raft empties past them.
 import shading { Vec2 }
-import ./ants { Ants }
+import ./ants { Ants, step_seconds }
 import ./brood
 import ./deck
 import ./grips { AntId, ant_count }
@@ -22,6 +22,9 @@ const resting_speed: F32 = 0.3
 
 // An ant lets go rather than be held this far above the water, by a stem or as the flood goes down.
 const highest_hold: F32 = 1
+
+// An ant that's holding on waits this many seconds for another to cross it.
+const longest_wait: F32 = 8
 
 // If the ant is holding a stem, `at` is measured from the stem's tip.
 pub data Hold { ant: AntId, at: Vec2, stem: Int? = none }
@@ -48,13 +51,21 @@ fn Hold.is_lost(self, stems: Stems, islets: Islets) -> Bool {
   @slips(stems) or (@place(stems) is some(at) and islets.under(at) is not none)
 }
 
-// `way_ashore` leads to the nearest hold.
+// `way_ashore` leads to the nearest hold. `seconds_unused` is how long the raft has held on with no
+// ant landing, and `ashore` is how many had landed a step ago.
 pub type Moorings {
   pub readonly holds: List<Hold> = [],
   pub readonly way_ashore: Trail = Trail.nowhere(),
+  seconds_unused: F32 = 0,
+  ashore: Int = 0,
 }
 
 pub fn Moorings.new() -> Moorings { Moorings {} }
+
+pub fn Moorings.keep_time(edit self, ants: Ants) {
+  has_landed_one = ants.census.ashore > replace(edit @ashore, ants.census.ashore)
+  @seconds_unused = if has_landed_one or @holds.is_empty() { 0 } else { @seconds_unused + step_seconds }
+}
 
 // Ants of the hull take hold of any bank or stem that they touch, if it leads to a welcome landing.
 pub fn Moorings.look_for_land(
@@ -170,12 +181,12 @@ fn can_climb_laden(ants: Ants, ant: AntId) -> Bool {
   ants.colony.support(ant) + Int(ants.colony.young_on(ant) is not none) > ants.colony.loads[ant]
 }
 
-// An ant that's holding on lets go of the hull last of all, when nobody is left to cross it.
+// An ant that's holding on lets go of the hull last of all, when nobody is left to cross it, or when
+// nobody has for a long while. The ant behind it then takes its place.
 pub fn Moorings.release_one(self, edit ants: Ants) -> Hold? {
   for hold in @holds {
-    if not ants.is_hull(hold.ant) or not @way_ashore.ends_at(hold.ant, ants.colony.grips) {
-      continue
-    }
+    is_needed = @seconds_unused < longest_wait and not @way_ashore.ends_at(hold.ant, ants.colony.grips)
+    if not ants.is_hull(hold.ant) or is_needed { continue }
 
     brood.lift_own(edit ants, hold.ant)
     if ants.leave_hull(hold.ant) { return hold }

@@ -78,6 +78,7 @@ pub fn Raft.step(edit self, edit ants: Ants, edit shore: Shore, around: Surround
   is_searching = @tower_foot is none and around.weather.allows_landing()
   @seconds_adrift = if is_searching { @seconds_adrift + step_seconds } else { 0 }
   if not is_searching { @scouts.forget() }
+  @moorings.keep_time(ants)
 
   // The slower jobs take turns.
   match ants.steps % arms.period {
