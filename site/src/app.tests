@@ -771,3 +771,64 @@ test "a close-up keeps the painted ant in the clear, until a press on open water
   draw(tab)
   expect count_around(tab, 445, 215, :young, gap: 16) >= 5
 }
+
+// The rows between the panels.
+fn clear_rows(tab: BrowserTab) -> (Int, Int) {
+  bottoms = tab.bounding_boxes(css("hgroup, .tally")).map(box => box.y + box.height)
+  (
+    (bottoms.max() else 0.0).ceil().to_int_clamped(),
+    tab.bounding_boxes(css(".hint:not(.faded), .tools"))[0].y.to_int_clamped(),
+  )
+}
+
+fn is_seed(tab: BrowserTab, x: Int, y: Int) -> Bool {
+  color = tab.color_at(css("canvas"), F64(x), F64(y))
+  color.r > 170 and 10 < Int(color.r) - color.g < 45 and color.b < color.g - 35
+}
+
+// From the top panels down, the middle of the window has to show grass, and then the seeds, the
+// tower and the young, and then no more of those before the bottom panels.
+fn expect_tower_between_panels(tab: BrowserTab, middle: Int) {
+  draw(tab)
+  (top, bottom) = clear_rows(tab)
+  columns = List.filled_by(16, k => middle - 8 + k)
+  rows = List.filled_by(bottom - top, k => top + k)
+  seeds = rows.filter(y => columns.any(x => is_seed(tab, x, y)))
+  ants = rows.filter(y => columns.any(x => paint_at(tab, x, y) == :ant))
+  expect seeds.first() is some(tip) and ants.first() is some(peak) and top + 1 < tip < peak - 3
+  expect ants.size > (bottom - top) / 2 and (ants.last() else bottom) < bottom - 3
+}
+
+fn expect_panels_are_whole(tab: BrowserTab, width: Int, height: Int) {
+  words = css("h1, hgroup p, .tally dt, .tally dd, .hint, .tools button")
+  boxes = tab.bounding_boxes(words)
+  expect boxes.size == 21
+  for k, box in boxes {
+    expect box.x >= 0.0 and box.x + box.width <= F64(width) and box.width > 0.0
+    expect box.y >= 0.0 and box.y + box.height <= F64(height)
+    expect boxes[..k].all(other => not other.overlaps(box))
+  }
+
+  for panel in ["hgroup", ".tally", ".hint", ".tools"] {
+    expect not tab.overflows_horizontally(css(panel))
+  }
+}
+
+test "in a short window, no panel covers the tower or the seeds on its stalk" {
+  set_time_limit(8m)
+  (width, height) = each((640, 280), (568, 320))
+  tab = open_to_paint()
+  press_at(tab, 340, 240)
+  tab.click("Grass")
+  press_at(tab, 480, 250)
+  tab.resize(width, height)
+  expect becomes_true(70s, () => tab.is_visible("Ashore, in a trembling tower."))
+  wait(10s)
+  expect_tower_between_panels(tab, width / 2)
+
+  tab.click("Leaf")
+  wait(5s)
+  expect tab.count(css(".hint.faded")) == 0 and your_ant(tab) == ["Your ant is ashore."]
+  expect_tower_between_panels(tab, width / 2)
+  expect_panels_are_whole(tab, width, height)
+}
