@@ -832,3 +832,20 @@ test "in a short window, no panel covers the tower or the seeds on its stalk" {
   expect_tower_between_panels(tab, width / 2)
   expect_panels_are_whole(tab, width, height)
 }
+
+// The sizes include both sides of each place where the style sheet changes the layout.
+test "down to 640 by 280 and 568 by 320, the panels are whole and leave the tower a third of the window" {
+  set_time_limit(8m)
+  tab = open_to_paint()
+  press_at(tab, 340, 240)
+  tab.press("left")  // This makes the longest hint.
+  for width in [568, 600, 640, 704, 705, 740, 1000] {
+    for height in [280, 320, 360, 416, 417, 500] {
+      if width < 640 and height < 320 { continue }
+      tab.resize(width, height)
+      (top, bottom) = clear_rows(tab)
+      expect bottom - top > height / 3 and tab.count(css(".hint.faded")) == 0
+      expect_panels_are_whole(tab, width, height)
+    }
+  }
+}

@@ -12,6 +12,12 @@ data Screen { width: F32, height: F32, top: F32, bottom: F32 }
 const laptop = Screen { width: 1000, height: 625, top: 80, bottom: 97 }
 const phone = Screen { width: 380, height: 700, top: 117, bottom: 99 }
 
+// The shortest windows, with the line about a painted ant and the longest hint.
+const short_screens = [
+  Screen { width: 640, height: 280, top: 59, bottom: 81 },
+  Screen { width: 568, height: 320, top: 59, bottom: 81 },
+]
+
 // The line about a painted ant makes the top panel taller.
 const painted_screens = [
   Screen { ..laptop, top: 99 },
@@ -62,7 +68,7 @@ test "a small tower is clear of the panels after its stem is flicked toward a co
 
 test "the tower is clear of the panels from its first ants to its last" {
   set_time_limit(10m)
-  screen = each(laptop, phone)
+  screen = each(laptop, phone, short_screens[0], short_screens[1])
   var voyage = screen.open(each(4, 8, 9))
   voyage.wait_until(130, now => now.shore.tower is some(tower) and tower.size > 0.15)
   while not voyage.world.weather.is_raining() {
