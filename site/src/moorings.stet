@@ -64,7 +64,11 @@ pub fn Moorings.new() -> Moorings { Moorings {} }
 
 pub fn Moorings.keep_time(edit self, ants: Ants) {
   has_landed_one = ants.census.ashore > replace(edit @ashore, ants.census.ashore)
-  @seconds_unused = if has_landed_one or @holds.is_empty() { 0 } else { @seconds_unused + step_seconds }
+  @seconds_unused = if has_landed_one or @holds.is_empty() {
+    0
+  } else {
+    @seconds_unused + step_seconds
+  }
 }
 
 // Ants of the hull take hold of any bank or stem that they touch, if it leads to a welcome landing.
@@ -181,11 +185,12 @@ fn can_climb_laden(ants: Ants, ant: AntId) -> Bool {
   ants.colony.support(ant) + Int(ants.colony.young_on(ant) is not none) > ants.colony.loads[ant]
 }
 
-// An ant that's holding on lets go of the hull last of all, when nobody is left to cross it, or when
-// nobody has for a long while. The ant behind it then takes its place.
+// An ant that's holding on lets go of the hull last of all, when nobody is left to cross it, or
+// when nobody has for a long while. The ant behind it then takes its place.
 pub fn Moorings.release_one(self, edit ants: Ants) -> Hold? {
   for hold in @holds {
-    is_needed = @seconds_unused < longest_wait and not @way_ashore.ends_at(hold.ant, ants.colony.grips)
+    is_needed =
+      @seconds_unused < longest_wait and not @way_ashore.ends_at(hold.ant, ants.colony.grips)
     if not ants.is_hull(hold.ant) or is_needed { continue }
 
     brood.lift_own(edit ants, hold.ant)
