@@ -80,7 +80,7 @@ If you add code, the colony's rules bind it too. The one way round the rules for
 - **The flood shrinks a stone, and then covers it.** The raft floats over a covered stone, and one that comes up under the raft parts it gently.
 - **The line says of the painted ant just what the tally counts it as.** Paint makes no ripple, and doesn't shake the tower.
 - **An ant that's painted in the hull climbs on deck, once for each press.** The rules for leaving the hull come first. So it waits until the ants that it's holding have room for it and its riders, and it takes along any of the young that's on its back. On a calm raft, one that's halfway to the edge is riding within two seconds. On the packed deck of a landing, waits of up to 31 seconds were seen. If it was the only ant holding a bank, a stem or a stone, the raft may lose that hold.
-- **The view** keeps a torn raft's pieces in sight, and the tower clear of the panels, except in a close-up. It takes a few seconds to go over to a new tower. A close-up follows the painted ant smoothly, and keeps it clear of the panels, whichever tool flings it about. A held stem that isn't caught yet follows that movement of the view at only 3 spacings a second, so it can trail the pointer.
+- **The view** keeps a torn raft's pieces in sight, and the whole tower and its stalk clear of the panels, except in a close-up. That holds in windows down to 640 by 280 and 568 by 320 pixels, even with the hint and the painted ant's line showing. The panels are slimmer in a window that's 416 high or less. The view takes a few seconds to go over to a new tower. A close-up follows the painted ant smoothly, and keeps it clear of the panels, whichever tool flings it about. A held stem that isn't caught yet follows that movement of the view at only 3 spacings a second, so it can trail the pointer.
 - The tower sways and shivers at its top and stands still at its foot. Raindrops ring the water, and flecks follow the current.
 - The picture shows the raft, its riders, arms and young, the swaying tower and its shadow, the stem, a towed raft stopping at the bank, the leaf, rings, raindrops, flecks, the meadow and the rising water. It shows a stone's wet rim, shadow and wake, the scouts on it, a covered stone, and dropped ones splashing and sinking. It shows the painted ant's spot, and its ring even when other ants cover it. The tally and most of the headlines are read back.
 

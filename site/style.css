@@ -56,3 +56,17 @@ canvas:focus-visible { outline: none; }
 @media (max-width: 33rem) {
   .tools button { flex-direction: column; gap: 0.1rem; min-width: min(3rem, 12.5vw); padding: 0.3rem 0.2rem; font-size: 0.75rem; }
 }
+
+/* In a short window, as on a phone that's on its side, slim panels leave room for the tower. */
+@media (max-height: 26rem) and (min-width: 33.01rem) {
+  main > header, main > footer { flex-wrap: nowrap; padding: 0.3rem; gap: 0.2rem; }
+  hgroup { flex: 0 1 auto; padding: 0.2rem 0.6rem; }
+  h1 { font-size: 0.95rem; line-height: 1.2; }
+  hgroup p, .hint { font-size: 0.75rem; line-height: 1.2; }
+  .tally { flex: none; padding: 0.25rem 0.2rem; line-height: 1.25; }
+  .tally div { flex: none; min-width: 3.5rem; }
+  .tally dt { font-size: 0.68rem; }
+  .tally dd { font-size: 0.9rem; }
+  .tools { padding: 0.15rem; }
+  .tools button { min-height: 2rem; padding-block: 0; font-size: 0.85rem; }
+}

@@ -13,7 +13,8 @@ pub fn measure() -> Panels {
   height = max(page.rect("#water")?.height else 0.0, 1.0)
   top = max(bottom_of("hgroup"), bottom_of(".tally"))
   bottom = height - ((page.rect(".hint:not(.faded)") else page.rect(".tools"))?.y else height)
-  Panels { top: F32(min(top / height, 0.4)), bottom: F32(min(bottom / height, 0.4)) }
+  whole = max(height, (top + bottom) / 0.8)
+  Panels { top: F32(top / whole), bottom: F32(bottom / whole) }
 }
 
 fn bottom_of(selector: Str) -> F64 { page.rect(selector).map(box => box.y + box.height) else 0.0 }
