@@ -3,7 +3,7 @@
 import shading { Vec2, mix, smoothstep }
 import ./river
 
-const paddling_speed: F32 = 1.6
+pub const paddling_speed: F32 = 1.6
 
 // The hull paddles harder on a long journey, but never faster than this.
 pub const journey_speed: F32 = 3

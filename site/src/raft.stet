@@ -210,8 +210,11 @@ fn Raft.paddling(self, ants: Ants, ant: AntId) -> Vec2 {
     return no_faster_than(homing.journey_speed, @course(at) + @shying)
   }
 
-  homing.paddling(at, @home(at))
+  if @is_homing() { return homing.paddling(at, @home(at)) }
+  (@center - at).normalize_or_zero() * homing.paddling_speed
 }
+
+fn Raft.is_homing(self) -> Bool { @tower_foot is not none or @is_scattered }
 
 // A stem that's at hand is the quickest way to the tower, for any piece of the hull.
 fn Raft.home(self, at: Vec2) -> Vec2 {
@@ -258,7 +261,7 @@ fn Raft.shy_from_stones(edit self, ants: Ants, around: Surroundings) {
 
 // On its way home, the raft goes round by the channel if it would be wedged against the bank.
 fn Raft.way_round(self, islet: Islet, at: Vec2, ants: Ants) -> Vec2 {
-  is_journeying = (@tower_foot is not none or @is_scattered) and homing.detour(at, @home(at)) > 0
+  is_journeying = @is_homing() and homing.detour(at, @home(at)) > 0
   is_narrow = -river.height(islet.at) - islet.radius < F32(ants.census.hull).sqrt()
   if is_journeying and is_narrow { -river.landward(islet.at) } else { islet.outward(@center) }
 }
