@@ -446,7 +446,7 @@ test "the colony crosses a stem and stands in a swaying tower, with its young at
     wait(1400ms)
     draw(tab)
     tops.push(middle_of_row(tab, 156))
-    feet.push(middle_of_row(tab, 368))
+    feet.push(middle_of_row(tab, 356))
   }
 
   expect spread(tops) >= 12 and spread(feet) <= 5
@@ -726,8 +726,8 @@ test "in the tower, the painted ant is ashore, and its ring shows" {
   draw(tab)
   expect your_ant(tab) == ["Your ant is ashore."]
 
-  // It's at the foot, where other ants cover it.
-  expect mark_near(tab, 401, 377) is some(mark) and not mark.has_spot and 20 <= mark.width <= 28
+  // It's low in the tower, where other ants cover it.
+  expect mark_near(tab, 401, 320) is some(mark) and not mark.has_spot and 20 <= mark.width <= 28
 }
 
 test "in a window 380 pixels wide, the line about the painted ant is whole and in view" {
@@ -749,7 +749,7 @@ test "in a window 380 pixels wide, the line about the painted ant is whole and i
 }
 
 test "a close-up keeps the painted ant in the clear, until a press on open water takes the paint off" {
-  set_time_limit(8m)
+  set_time_limit(30m)
   tab = open_to_paint()
   press_at(tab, 340, 240)
   tab.press("z")

@@ -139,8 +139,9 @@ test "when one of two stems is flicked away, nobody leaps across the raft for th
 
   voyage.drag_stem(middle, vec2(0.9, 0.1), 15)
 
-  // An ant that has stepped on to a stem is drawn catching up from where it was.
-  expect voyage.world.ants.bodies.all(body => body.lag.length() < 3)
+  // An ant that has stepped on to a stem is drawn catching up from where it was, which is up to 4
+  // spacings off in any crossing. The two stems are about 20 apart.
+  expect voyage.world.ants.bodies.all(body => body.lag.length() < 4)
 }
 
 test "the raft is still a sheet after ten minutes of rain" {
