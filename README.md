@@ -70,7 +70,7 @@ If you add code, the colony's rules bind it too. The one way round the rules for
 - Arms grow and shrink, a cut raft joins up again, and a stem on any side is caught.
 - **Left alone, an arm holds a bank within 120 seconds of a search beginning.** A search begins at the start, and again whenever the flood has gone down enough for landing. For 60 seconds it's left to luck. Then the arms reach for the nearer bank, and the hull eases into paddling after them, with no jump or rush. After 80 it paddles harder, and pushes past any stone. The tests try this on over 20 voyages. It was also tried by hand on 480, which were three on each of seeds 0 to 159, and the longest search took 99 seconds.
 - **The whole colony reaches a tower,** on each of 16 voyages with no help, and also after a flood, a drag, a flick or a spell of random meddling. Of those 480 voyages, half were ashore within 95 seconds, nine in ten within 120, and all within 165.
-- **However the colony has been split, it's in one tower within 400 seconds of the viewer's last touch,** even if that was Rain. A raft that's far from the tower, or from its other pieces, follows the stream by the quicker way round. It paddles at up to 3 spacings a second, and goes round stones by the channel. The rain doesn't come by itself while any ant is over 100 spacings from the tower. A stem that's offered over 40 spacings inland is rooted on the river's side of that, so that no tower needs a long flood to melt it. In 500 sessions of random meddling, the slowest colony took about 250 seconds.
+- **However the colony has been split, it's in one tower within 400 seconds of the viewer's last touch,** even if that was Rain. A raft that's far from the tower, or from its other pieces, follows the stream by the quicker way round. It paddles at up to 3 spacings a second, and goes round stones by the channel. The rain doesn't come by itself while any ant is over 100 spacings from the tower. A stem that's offered over 40 spacings inland is rooted on the river's side of that, so that no tower needs a long flood to melt it. It was also tried by hand on 300 sessions of random meddling, and the slowest colony took 261 seconds.
 - **Left alone, a raft that's holding a bank or a stem never goes 10 seconds without another ant getting ashore.** If nobody has come for 8, an ant that's holding on climbs ashore itself. The tests try last remnants of many shapes, with young and riders on any backs, and long rafts with bare decks.
 - **Stones stand all round the river,** one to every 40 to 80 spacings, placed by the seed. They're 8 to 16 spacings across, and rise 3 to 8 above the usual water. Each is at least 6 from the banks, leaves a channel of 35 on one side, and starts clear of the raft. The current and its flecks part round them.
 - **No ant of the hull, and no swimmer, is ever more than one spacing inside the dry part of a stone,** whatever the viewer or the weather does. Each step ends by moving any such ant off, and the tests check that after every step that they watch.
