@@ -1,13 +1,11 @@
 // The raft at the water's edge. A Voyage fails if an ant stays aground, or the hull heaps up.
 import math { tau }
 import random { Rng }
-import shading { Vec2, direction, vec2 }
-import ./grips { ant_count }
+import shading { direction, vec2 }
 import ./hand { Pointer }
-import ./handling { Voyage, is_aground }
-import ./islets { touches }
-import ./river
-import ./world { World, uv_of }
+import ./handling { Voyage }
+import ./testing/survey { is_aground, strays, touches, uv_of }
+import ./world { World }
 
 fn count_aground(world: World) -> Int {
   List.filled_by(ant_count, ant => is_aground(world, ant)).count(is_so => is_so)
@@ -56,7 +54,7 @@ test "a melting tower makes its raft on the water, with every ant and all the yo
 
   // It's in one piece, unless a stone has just come up under it. Then it soon joins up.
   is_on_stone = world.stones.all.any(stone => touches(world, stone))
-  voyage.wait_until(if is_on_stone { 40 } else { 0 }, now => now.raft.strays(now.ants) < 10)
+  voyage.wait_until(if is_on_stone { 40 } else { 0 }, now => strays(now) < 10)
 }
 
 // The ants that are on a stem, at least this far above the water.

@@ -2,9 +2,10 @@ import random
 import ./hand { Pointer, Tool }
 import ./handling { Voyage }
 import ./launch
-import ./paint { paint_ant, press, rider_near }
+import ./paint { paint_ant, press }
 import ./river
-import ./world { World, center_of, uv_of }
+import ./testing/survey { center_of, hull_ant_near, rider_near, uv_of }
+import ./world { World }
 
 // The window's size in pixels, and how many of them the panels take at its top and its bottom.
 data Screen { width: F32, height: F32, top: F32, bottom: F32 }
@@ -89,7 +90,7 @@ test "the pieces of a torn raft stay in sight, however far apart they're stirred
   }
 
   // One piece is driven downstream. In the rain, neither escapes ashore.
-  ant = voyage.world.ants.nearest_hull(middle + way * 8) else panic("there's a hull")
+  ant = hull_ant_near(voyage.world, middle + way * 8)
   for k in 0..25 * 60 {
     voyage.world.start_rain()
     at = voyage.world.ants.bodies[ant].at

@@ -1,18 +1,8 @@
 import shading { vec2 }
-import ./grips { ant_count }
 import ./hand { Pointer }
 import ./handling { Voyage }
-import ./world { World, center_of, depth_in, stones_nearby, uv_of }
-
-// The ants that are standing on a stone, and not on a stem that's over it.
-pub fn on_stones(world: World) -> List<Int> {
-  stones = stones_nearby(world)
-  List.filled_by(ant_count, ant => ant).filter(ant => {
-    world.ants.colony.roles[ant] is :ashore
-      and world.shore.chores[ant] is not :crossing(..)
-      and stones.any(stone => depth_in(world, stone, world.ants.bodies[ant].at) > 0)
-  })
-}
+import ./testing/survey { center_of, on_stones, uv_of }
+import ./world { World }
 
 // An ant that has just stepped on to a stem with one of the young.
 fn newest_nurse(world: World) -> AntId? {

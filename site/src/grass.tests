@@ -4,17 +4,19 @@ import shading { Vec2 }
 import ./grips { ant_count }
 import ./hand { Pointer }
 import ./handling { Voyage }
-import ./reunion { any_split, begin_landing, is_in_one_tower }
+import ./reunion { any_split, begin_landing }
 import ./river
-import ./world { center_of, uv_of }
+import ./testing/survey {
+  center_of, hull_ant_near, is_caught, is_in_one_tower, middle_ant, uv_in_window, uv_of,
+}
 
 fn stir_downstream(edit voyage: Voyage, strokes: Int) {
   for _ in 0..strokes {
     at = center_of(voyage.world)
     inward = river.landward(at) * (if river.height(at) > -25 { 0.7 } else { 0 })
     way = (river.downstream(at).normalize_or_zero() - inward).normalize_or_zero()
-    from = uv_of(voyage.world, at - way * 15).map(share => share.clamp(0, 1))
-    to = uv_of(voyage.world, at + way * 30).map(share => share.clamp(0, 1))
+    from = uv_in_window(voyage.world, at - way * 15)
+    to = uv_in_window(voyage.world, at + way * 30)
     for k in 0..60 {
       voyage.step(Pointer { uv: from.mix(to, min(F32(k) / 30, 1)), is_pressed: k < 30 })
     }
@@ -24,7 +26,7 @@ fn stir_downstream(edit voyage: Voyage, strokes: Int) {
 fn expect_tap_is_caught(edit voyage: Voyage, place: Vec2) {
   voyage.step(Pointer { uv: uv_of(voyage.world, place), is_pressed: true, tool: :grass })
   expect river.height(voyage.world.stems.all[0].root) > voyage.world.weather.level + 2
-  voyage.wait_until(2, now => now.raft.moorings.holds.any(hold => hold.stem == 1))
+  voyage.wait_until(2, now => is_caught(now))
 }
 
 // A piece that has been torn far from the rest makes its own way, so not every ant has to cross.
@@ -48,7 +50,7 @@ test "a stem that's tapped on a raft far from its tower grows from a bank, and l
   var voyage = begin_landing(each(0..=9))
   stir_downstream(edit voyage, each(25, 6))
   voyage.wait(2)
-  ant = voyage.world.ants.nearest_hull(center_of(voyage.world)) else panic("there's a hull")
+  ant = middle_ant(voyage.world)
   place = voyage.world.ants.bodies[ant].at
   expect_tap_is_caught(edit voyage, place)
   expect_crossing(edit voyage)
@@ -80,7 +82,7 @@ test "a stem that's tapped just before the first ant lands elsewhere is caught, 
   while voyage.world.ants.steps < ahead.ants.steps - 30 { voyage.world.step() }
   foot = ahead.shore.tower?.foot else panic("there's a tower")
   middle = center_of(voyage.world)
-  ant = voyage.world.ants.nearest_hull(middle + (middle - foot)) else panic("there's a hull")
+  ant = hull_ant_near(voyage.world, middle + (middle - foot))
   place = voyage.world.ants.bodies[ant].at
   expect_tap_is_caught(edit voyage, place)
   voyage.wait(2)

@@ -4,11 +4,12 @@ import random { Rng }
 import shading { Vec2, direction, vec2 }
 import ./ants { Ants }
 import ./crowd { Crowd }
-import ./grips { AntId, ant_count }
+import ./grips { ant_count }
 import ./hand { Pointer, Tool }
 import ./river
 import ./scouts { Watch }
-import ./world { World, center_of, uv_of, uv_to_lead_to, watched_step }
+import ./testing/survey { center_of, cover, is_aground, is_caught, is_in_one_tower, uv_of }
+import ./world { World, uv_to_lead_to, watched_step }
 
 // A world that's watched for heaps, for ants that are aground, for stalled landings and for scouts,
 // as well as for all that `watched_step` checks. `heaps_seen` is how many looks in a row have found
@@ -50,12 +51,6 @@ pub fn Voyage.step(edit self, pointer: Pointer = Pointer {}) {
   }
 }
 
-// Whether it's in the hull or swimming, on ground that's more than 2 spacings above the water.
-pub fn is_aground(world: World, ant: AntId) -> Bool {
-  world.ants.colony.roles[ant] is :hull | :swimming
-    and river.height(world.ants.bodies[ant].at) > world.weather.level + 2
-}
-
 // The most ants of the hull that are within one spacing of any one ant.
 fn thickest_heap(ants: Ants) -> Int {
   var hull = Crowd()
@@ -64,17 +59,6 @@ fn thickest_heap(ants: Ants) -> Int {
   }
 
   ants.bodies.map(body => hull.near(body.at, 1).size).max() else 0
-}
-
-// How much water the hull covers for each of its ants, counted in squares of one spacing.
-fn cover(ants: Ants) -> F32 {
-  var squares = Set<(Int, Int)>()
-  for ant, body in ants.bodies {
-    if not ants.is_hull(ant) { continue }
-    squares.add((body.at.x.floor().to_int_clamped(), body.at.y.floor().to_int_clamped()))
-  }
-
-  F32(squares.size) / F32(ants.colony.census().hull)
 }
 
 pub fn Voyage.wait(edit self, seconds: Int) {
@@ -95,13 +79,7 @@ pub fn Voyage.wait_until(edit self, seconds: Int, is_done: fn(World) -> Bool) {
 }
 
 // Left alone, every ant reaches a tower, and the young are laid at its foot.
-pub fn Voyage.expect_landing(edit self) { @wait_until(400, has_landed) }
-
-fn has_landed(world: World) -> Bool {
-  world.ants.census.ashore == ant_count
-    and world.shore.tower is not none
-    and world.ants.colony.young.all(cradle => cradle is :on_land(_))
-}
+pub fn Voyage.expect_landing(edit self) { @wait_until(400, is_in_one_tower) }
 
 test "a stem that's dragged through the raft leaves it broad, and the colony still lands" {
   set_time_limit(20m)
@@ -133,9 +111,7 @@ test "when one of two stems is flicked away, nobody leaps across the raft for th
   voyage.drag_stem(left, left, 1)
   voyage.wait(1)
   voyage.drag_stem(middle, middle, each(90, 92, 94, 120, 122, 124))
-  for id in 1..=2 {
-    expect voyage.world.raft.moorings.holds.any(hold => hold.stem == id)
-  }
+  for id in 1..=2 { expect is_caught(voyage.world, stem: id) }
 
   voyage.drag_stem(middle, vec2(0.9, 0.1), 15)
 
@@ -163,7 +139,7 @@ test "stirring that keeps ramming the raft against a bank doesn't heap it up" {
   is_raining = each(false, true)  // In the rain, nobody escapes ashore.
   for k in 0..20 * 60 {
     if is_raining { voyage.world.start_rain() }
-    middle = voyage.world.ants.hull_center() else panic("there's a hull")
+    middle = center_of(voyage.world)
     place = middle + river.landward(middle) * (F32(k % 4) * 6 - 10)
     voyage.step(Pointer { uv: uv_of(voyage.world, place), is_pressed: k % 4 != 3, tool: :stir })
   }
@@ -244,7 +220,7 @@ test "a gentle drag tows the raft any way, whether it holds the stem by its bulk
   for k in 0..3 * 60 {
     voyage.hold_stem_at(start + way * (F32(k) * 3 / 60))
     left_alone.step()
-    expect voyage.world.raft.moorings.holds.any(hold => hold.stem == 1)
+    expect is_caught(voyage.world)
   }
 
   expect (center_of(voyage.world) - center_of(left_alone)).dot(way) > 3

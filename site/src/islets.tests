@@ -1,21 +1,12 @@
 // The raft among the stones. Every watched step fails if an ant is afloat inside one, a rider is
 // dropped or one of the young jumps, and a Voyage also fails if the hull heaps up.
 import ./bank { tow }
-import ./errands { on_stones }
 import ./hand { Pointer }
 import ./handling { Voyage }
 import ./river
-import ./stones { Stone }
 import ./swimmers
-import ./world { World, center_of, depth_in, stones_nearby, uv_of }
-
-pub fn touches(world: World, stone: Stone) -> Bool {
-  for ant, body in world.ants.bodies {
-    if world.ants.is_hull(ant) and depth_in(world, stone, body.at) > -1 { return true }
-  }
-
-  false
-}
+import ./testing/survey { center_of, middle_ant, on_stones, stones_nearby, touches, uv_of }
+import ./world { World }
 
 // Leaves the raft alone until it holds a bank, and fails if it's still touching a stone 40 seconds
 // after it first did. It returns when it first touched each one. `look` is called ten times a
@@ -125,7 +116,7 @@ test "the flood covers every stone, and one that comes up under the raft parts i
   voyage.world.start_rain()
   while voyage.world.weather.is_raining() or voyage.world.weather.level > stone.height + 0.02 {
     // It allows for the way that the raft is already going.
-    middle = voyage.world.ants.nearest_hull(center_of(voyage.world)) else panic("there's a hull")
+    middle = middle_ant(voyage.world)
     aim = stone.at - voyage.world.ants.bodies[middle].velocity * 2
     stir_toward(edit voyage, aim, 30, min((aim - center_of(voyage.world)).length(), 12))
     if voyage.world.weather.level > 8.5 {

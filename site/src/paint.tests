@@ -4,7 +4,8 @@ import ./hand { Pointer, Tool }
 import ./handling { Voyage }
 import ./launch
 import ./news { News }
-import ./world { World, center_of, uv_of }
+import ./testing/survey { center_of, rider_near, uv_of }
+import ./world { World }
 
 fn painted(voyage: Voyage) -> AntId? { voyage.world.paint?.ant }
 
@@ -47,16 +48,6 @@ fn follow_until(edit voyage: Voyage, seconds: Int, is_done: fn(World) -> Bool) {
   deadline = voyage.world.ants.steps + seconds * 60
   while not is_done(voyage.world) and voyage.world.ants.steps < deadline { follow(edit voyage) }
   expect is_done(voyage.world)
-}
-
-// The rider that's nearest to a place, which is measured from the middle of the hull.
-pub fn rider_near(world: World, offset: Vec2) -> AntId {
-  place = center_of(world) + offset
-  List
-      .filled_by(ant_count, ant => ant)
-      .filter(ant => world.ants.colony.roles[ant] is :riding(_))
-      .min_by(ant => (world.ants.bodies[ant].at - place).length())
-    else panic("there are riders")
 }
 
 test "a press paints an ant that's drawn within 2 spacings, whatever it's doing" {

@@ -1,6 +1,6 @@
 // The search for a bank, when the raft is left alone.
-import ./river
-import ./world { World, center_of, run, run_until, without_stones }
+import ./testing/survey { center_of, middle_ant }
+import ./world { World, run, run_until, without_stones }
 
 pub fn search_seconds(raft: Raft) -> F32 { raft.seconds_adrift }
 
@@ -43,7 +43,7 @@ test "after each flood, an arm holds within two minutes again" {
 
 // How fast the ant in the middle of the raft is paddling for the nearer bank.
 fn paddling_speed(world: World) -> F32 {
-  ant = world.ants.nearest_hull(center_of(world)) else panic("there's a hull")
+  ant = middle_ant(world)
   body = world.ants.bodies[ant]
   (body.water - river.current(body.at)).dot(river.landward(body.at))
 }

@@ -7,7 +7,8 @@ import ./hand { Pointer }
 import ./handling { Voyage }
 import ./launch
 import ./river
-import ./world { World, center_of, uv_of, with_colony }
+import ./testing/survey { center_of, is_in_one_tower, middle_ant, uv_in_window }
+import ./world { World, with_colony }
 
 pub fn begin_landing(seed: Int) -> Voyage {
   var voyage = Voyage(seed, 0)
@@ -18,22 +19,15 @@ pub fn begin_landing(seed: Int) -> Voyage {
 // Makes one stroke a second, downstream if `sign` is 1 and upstream if it's -1.
 fn stir_away(edit voyage: Voyage, strokes: Int, sign: F32) {
   for _ in 0..strokes {
-    ant = voyage.world.ants.nearest_hull(center_of(voyage.world)) else panic("there's a hull")
+    ant = middle_ant(voyage.world)
     at = voyage.world.ants.bodies[ant].at
     inward = river.landward(at) * (if river.height(at) > -25 { 1 } else { 0.2 })
     way = (river.downstream(at).normalize_or_zero() * sign - inward).normalize_or_zero()
     for k in 0..60 {
-      uv = uv_of(voyage.world, at + way * (F32(k) * 1.5 - 15)).map(share => share.clamp(0, 1))
+      uv = uv_in_window(voyage.world, at + way * (F32(k) * 1.5 - 15))
       voyage.step(Pointer { uv, is_pressed: k < 30 })
     }
   }
-}
-
-pub fn is_in_one_tower(world: World) -> Bool {
-  tower = world.shore.tower else return false
-  world.ants.census.ashore == ant_count
-    and world.ants.colony.young.all(cradle => cradle is :on_land(_))
-    and world.ants.bodies.all(body => (body.at - tower.foot).length() < 15)
 }
 
 // How far the ants that are still in the hull have moved, on average.

@@ -1,11 +1,11 @@
 import shading { vec2 }
-import ./errands { on_stones }
 import ./hand { Pointer }
 import ./handling { Voyage }
 import ./news { News }
 import ./raft { search_seconds }
 import ./river
-import ./world { World, center_of, uv_of }
+import ./testing/survey { center_of, is_caught, on_stones, uv_of }
+import ./world { World }
 
 // The rules for scouts, which a Voyage checks at every step. It keeps its own clocks, in steps.
 // `tried` has the stones that have been held in this search, and `steps_wrong` is how long a stone
@@ -111,7 +111,7 @@ test "the raft leaves a stone for a stem" {
   middle = center_of(voyage.world)
   voyage.hold_stem_at(middle - river.downstream(middle).normalize_or_zero() * 24)
   voyage.wait_until(2, now => not is_holding(now))
-  voyage.wait_until(25, now => now.raft.moorings.holds.any(hold => hold.stem == 1))
+  voyage.wait_until(25, now => is_caught(now))
   voyage.expect_landing()
 }
 

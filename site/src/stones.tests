@@ -1,11 +1,11 @@
 import math { tau }
 import shading { vec2 }
 import ./bank { tow }
-import ./errands { on_stones }
 import ./hand { Pointer }
 import ./handling { Voyage }
-import ./islets { stir_toward, touches }
-import ./world { World, center_of, uv_of, without_stones }
+import ./islets { stir_toward }
+import ./testing/survey { center_of, on_stones, strays, touches, uv_of }
+import ./world { World, without_stones }
 
 pub fn no_stones() -> Stones { Stones {} }
 
@@ -168,7 +168,7 @@ test "the raft gets round a stone that's dropped in its way, and is whole once t
 
   world = voyage.world
   expect has_touched and world.stones.all.size == stone_count
-  apart = world.raft.strays(world.ants) + world.ants.census.swimming
+  apart = strays(world) + world.ants.census.swimming
   expect apart < 30 or world.shore.tower is not none
 }
 

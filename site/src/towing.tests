@@ -6,11 +6,10 @@ import shading { Vec2, direction, vec2 }
 import ./camera { Panels }
 import ./hand { Pointer }
 import ./handling { Voyage }
-import ./paint { paint_ant, rider_near }
+import ./paint { paint_ant }
 import ./river
-import ./world { World, center_of, uv_of }
-
-fn is_caught(world: World) -> Bool { world.raft.moorings.holds.any(hold => hold.stem == 1) }
+import ./testing/survey { center_of, cover, is_caught, rider_near, uv_in_window }
+import ./world { World }
 
 fn hold(edit voyage: Voyage, uv: Vec2) {
   voyage.step(Pointer { uv, is_pressed: true, tool: :grass })
@@ -35,7 +34,7 @@ test "a stem that's held still keeps its hold" {
 
 // The pointer is this far from the middle of the raft, or else at the window's edge.
 fn beside_raft(world: World, offset: Vec2) -> Vec2 {
-  uv_of(world, center_of(world) + offset).map(share => share.clamp(0, 1))
+  uv_in_window(world, center_of(world) + offset)
 }
 
 fn tip_of(world: World) -> Vec2 { world.stems.all[0].tip() }

@@ -2,8 +2,8 @@
 // count its own.
 import shading { vec2 }
 import ./hand { Pointer }
-import ./islets { touches }
-import ./world { World, uv_of }
+import ./testing/survey { touches, uv_of }
+import ./world { World }
 
 // The raft is left alone until `start` seconds have gone by. A stem is then held at its right edge
 // for a second, and takes `steps` to go across to `end`, as a fraction of the window's width.

@@ -1,12 +1,14 @@
 import random
-import shading { Vec2, vec2 }
+import shading { vec2 }
 import ./brood
 import ./colony { Cradle, Role, young_count }
 import ./grips { ant_count }
 import ./hand { Tool }
-import ./islets { touches }
 import ./lead { left_behind }
-import ./stones { Stone, no_stones }
+import ./stones { no_stones }
+import ./testing/survey {
+  center_of, depth_in, is_caught, middle_ant, stones_nearby, strays, touches, uv_of,
+}
 import ./tower { Tremor }
 
 // The colony's rules are proved of its records. This checks that the bodies agree with them.
@@ -31,19 +33,6 @@ pub fn watched_step(edit world: World, pointer: Pointer = Pointer {}) {
   expect_stems_hold(were_on_stems, world)
   expect_only_nurses_wade(world)
   expect_stones_are_bare(world)
-}
-
-// The stones that any ant could be near.
-pub fn stones_nearby(world: World) -> List<Stone> {
-  var low = world.ants.bodies[0].at, high = low
-  for body in world.ants.bodies { (low, high) = (low.min(body.at), high.max(body.at)) }
-  world.stones.all.filter(stone => (stone.at.max(low).min(high) - stone.at).length() < 10)
-}
-
-// How far a place is inside the dry part of a stone. It's negative outside, or if there's none.
-pub fn depth_in(world: World, stone: Stone, place: Vec2) -> F32 {
-  radius = stone.dry_radius(world.weather.level)
-  if radius == 0 { -F32.infinity() } else { radius - (place - stone.at).length() }
 }
 
 fn expect_stones_are_bare(world: World) {
@@ -168,8 +157,6 @@ pub fn handle(edit world: World, pointer: Pointer) {
   world.obey()
 }
 
-pub fn center_of(world: World) -> Vec2 { world.ants.hull_center() else panic("there's a hull") }
-
 test "stirring carries the raft along, and moving without pressing doesn't" {
   var stirred = World.new(1), hovered = World.new(1), left_alone = World.new(1)
   sweep(edit stirred, vec2(0.5, 0.2), vec2(0.5, 0.7))
@@ -182,8 +169,6 @@ test "stirring carries the raft along, and moving without pressing doesn't" {
   expect center_of(hovered) == center_of(left_alone)
   expect center_of(stirred).y > center_of(left_alone).y + 3
 }
-
-fn strays(world: World) -> Int { world.raft.strays(world.ants) }
 
 test "the leaf cuts the raft in two and spills riders, and they all find each other again" {
   var world = World.new(1)
@@ -307,7 +292,7 @@ test "an arm catches a stem on any side of the raft" {
   uv = each(vec2(0.7, 0.5), vec2(0.3, 0.5), vec2(0.5, 0.2), vec2(0.5, 0.8))
   tap(edit world, uv, :grass)
   expect river.height(world.stems.all[0].root) > 0
-  run_until(edit world, 25, now => now.raft.moorings.holds.any(hold => hold.stem == 1))
+  run_until(edit world, 25, now => is_caught(now))
 }
 
 test "the whole colony can cross a stem" {
@@ -405,10 +390,6 @@ test "however it's been meddled with, the whole colony reaches a tower in the en
   run_until(edit world, 400, now => now.ants.census.ashore == ant_count)
 }
 
-pub fn uv_of(world: World, place: Vec2) -> Vec2 {
-  (place - world.camera.view().top_left) / world.camera.view().size
-}
-
 // A held stem may be some way off the pointer, and this allows for that.
 pub fn uv_to_lead_to(world: World, place: Vec2) -> Vec2 {
   uv_of(world, if world.hand.is_using(:grass) { place + left_behind(world.lead) } else { place })
@@ -452,8 +433,7 @@ fn tears_free(edit world: World, away: Vec2) -> Bool {
     (uv_of(world, center_of(world) - away * 12), uv_of(world, center_of(world) + away * 22))
   sweep(edit world, from, to)
   watched_step(edit world)
-  middle_ant = world.ants.nearest_hull(center_of(world)) else panic("there's a hull")
-  not world.raft.moorings.way_ashore.reaches(middle_ant)
+  not world.raft.moorings.way_ashore.reaches(middle_ant(world))
 }
 
 test "hard stirring tears the raft from the bank" {
