@@ -3,8 +3,9 @@ import math { tau }
 import random { Rng }
 import shading { direction, vec2 }
 import ./hand { Pointer }
-import ./handling { Voyage }
+import ./handling { make_gesture }
 import ./testing/survey { is_aground, strays, touches, uv_of }
+import ./testing/voyage { Voyage }
 import ./world { World }
 
 fn count_aground(world: World) -> Int {
@@ -20,7 +21,7 @@ pub fn tow(edit voyage: Voyage, start: Vec2, velocity: Vec2, seconds: Int) {
 test "a raft that's towed gently on to the meadow stops at the bank, and the colony still lands" {
   set_time_limit(10m)
   var voyage = Voyage(each(4, 5), 2)
-  voyage.drag_stem(vec2(0.6, 0.5), vec2(0.6, 0.5), 120)
+  voyage.hold(:grass, vec2(0.6, 0.5), steps: 120)
   expect voyage.world.raft.is_moored()
   tip = voyage.world.stems.all[0].tip()
   tow(edit voyage, tip, vec2(-0.866, 0.5) * 3, 20)
@@ -31,10 +32,10 @@ test "a raft that's towed gently on to the meadow stops at the bank, and the col
 test "a quick drag on to the meadow leaves the raft in the water, and the colony still lands" {
   set_time_limit(10m)
   var voyage = Voyage(each(4, 5), 0)
-  voyage.drag_stem(vec2(0.56, 0.5), vec2(0.56, 0.5), 120)
+  voyage.hold(:grass, vec2(0.56, 0.5), steps: 120)
   expect voyage.world.raft.is_moored()
-  voyage.drag_stem(vec2(0.56, 0.5), vec2(0.1, 0.5), 60)
-  voyage.drag_stem(vec2(0.1, 0.5), vec2(0.1, 0.5), each(60, 0))  // Time for the stem to catch up.
+  voyage.drag(:grass, vec2(0.56, 0.5), vec2(0.1, 0.5), 60)
+  voyage.hold(:grass, vec2(0.1, 0.5), steps: each(60, 0))  // Time for the stem to catch up.
   voyage.wait(30)
   expect count_aground(voyage.world) == 0
   voyage.expect_landing()
@@ -69,7 +70,7 @@ fn crossing_above(world: World, height: F32) -> List<Int> {
 test "ants that the rain knocks off a stem don't swim on the grass, or lose their young" {
   set_time_limit(10m)
   var voyage = Voyage(each(3, 5), 0)
-  voyage.drag_stem(vec2(0.55, 0.45), vec2(0.55, 0.45), 1)
+  voyage.hold(:grass, vec2(0.55, 0.45))
   voyage.wait_until(30, now => {
     crossing_above(now, 2).any(ant => now.ants.colony.carried_by(ant) is not none)
   })
@@ -138,7 +139,7 @@ fn Trouble.make(self, edit voyage: Voyage, edit rng: Rng) {
       ram = Ram { period, behind: F32(rng.below(25)), length: 10 + size * 50, slant: turn * 2 - 1 }
       for _ in 0..8 * 60 { ram.step(edit voyage) }
     }
-    :cut => voyage.gesture(edit rng, :leaf)
+    :cut => make_gesture(edit voyage, edit rng, :leaf)
     :flooded => {
       voyage.world.start_rain()
       voyage.wait(rng.below(25))

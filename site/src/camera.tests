@@ -1,10 +1,10 @@
 import random
 import ./hand { Pointer, Tool }
-import ./handling { Voyage }
 import ./launch
-import ./paint { paint_ant, press }
+import ./paint { paint_ant }
 import ./river
 import ./testing/survey { center_of, hull_ant_near, rider_near, uv_of }
+import ./testing/voyage { Voyage }
 import ./world { World }
 
 // The window's size in pixels, and how many of them the panels take at its top and its bottom.
@@ -56,10 +56,10 @@ test "a small tower is clear of the panels after its stem is flicked toward a co
   crossed = each(40, 200)
   while voyage.world.ants.colony.census().ashore < crossed {
     expect voyage.world.time < 30
-    voyage.drag_stem(start, start, 1)
+    voyage.hold(:grass, start)
   }
 
-  voyage.drag_stem(start, corner, 15)
+  voyage.drag(:grass, start, corner, 15)
   is_held = each(true, false)
   for k in 0..10 * 60 {
     voyage.step(Pointer { uv: corner, is_pressed: is_held, tool: :grass })
@@ -176,7 +176,7 @@ test "once the paint is off, a close-up eases back to where it would have been" 
   var voyage = painted_screens[0].follow_rider(1), unpainted = painted_screens[0].open(1)
   set_close_up(edit unpainted, true)
   voyage.wait_until(30, now => (now.camera.center - center_of(now)).length() > 12)
-  press(edit voyage, center_of(voyage.world) + vec2(60, 0))
+  voyage.tap_at(:paint, center_of(voyage.world) + vec2(60, 0))
   expect voyage.world.paint is none
   for _ in 0..6 * 60 {
     before = voyage.world.camera.center
@@ -195,7 +195,7 @@ test "a stem that's held still isn't snatched away as a close-up follows the pai
   uv = vec2(each(0.3, 0.55), 0.5)
   ant = voyage.world.paint?.ant else panic("one is painted")
   while voyage.world.shore.chores[ant] is not :climbing(..) {
-    voyage.drag_stem(uv, uv, 1)
+    voyage.hold(:grass, uv)
     expect voyage.world.stems.all[0].velocity.length() < 8 and voyage.world.time < 80
   }
 }
@@ -203,7 +203,7 @@ test "a stem that's held still isn't snatched away as a close-up follows the pai
 test "a held stem catches up with the pointer, once a close-up has reached the painted ant" {
   set_time_limit(5m)
   var voyage = painted_screens[0].open(1)
-  voyage.drag_stem(vec2(0.56, 0.5), vec2(0.56, 0.5), 1)
+  voyage.hold(:grass, vec2(0.56, 0.5))
   voyage.expect_landing()
 
   // This one is high in the tower, and hardly moves.
@@ -213,7 +213,7 @@ test "a held stem catches up with the pointer, once a close-up has reached the p
   set_close_up(edit voyage, true)
   uv = vec2(0.2, 0.5)
   for (seconds, is_there) in [(2, false), (6, true)] {
-    voyage.drag_stem(uv, uv, seconds * 60)
+    voyage.hold(:grass, uv, steps: seconds * 60)
     tip = voyage.world.stems.all.last()?.tip() else panic("one is held")
     expect ((uv_of(voyage.world, tip) - uv).length() < 0.03) == is_there
   }

@@ -1,7 +1,7 @@
 import shading { vec2 }
 import ./hand { Pointer }
-import ./handling { Voyage }
 import ./testing/survey { center_of, on_stones, uv_of }
+import ./testing/voyage { Voyage }
 import ./world { World }
 
 // An ant that has just stepped on to a stem with one of the young.

@@ -3,12 +3,12 @@ import random
 import shading { Vec2 }
 import ./grips { ant_count }
 import ./hand { Pointer }
-import ./handling { Voyage }
 import ./reunion { any_split, begin_landing }
 import ./river
 import ./testing/survey {
   center_of, hull_ant_near, is_caught, is_in_one_tower, middle_ant, uv_in_window, uv_of,
 }
+import ./testing/voyage { Voyage }
 
 fn stir_downstream(edit voyage: Voyage, strokes: Int) {
   for _ in 0..strokes {
@@ -24,7 +24,7 @@ fn stir_downstream(edit voyage: Voyage, strokes: Int) {
 }
 
 fn expect_tap_is_caught(edit voyage: Voyage, place: Vec2) {
-  voyage.step(Pointer { uv: uv_of(voyage.world, place), is_pressed: true, tool: :grass })
+  voyage.hold(:grass, uv_of(voyage.world, place))
   expect river.height(voyage.world.stems.all[0].root) > voyage.world.weather.level + 2
   voyage.wait_until(2, now => is_caught(now))
 }

@@ -2,92 +2,18 @@
 import math { tau }
 import random { Rng }
 import shading { Vec2, direction, vec2 }
-import ./ants { Ants }
-import ./crowd { Crowd }
-import ./grips { ant_count }
 import ./hand { Pointer, Tool }
 import ./river
-import ./scouts { Watch }
-import ./testing/survey { center_of, cover, is_aground, is_caught, is_in_one_tower, uv_of }
-import ./world { World, uv_to_lead_to, watched_step }
-
-// A world that's watched for heaps, for ants that are aground, for stalled landings and for scouts,
-// as well as for all that `watched_step` checks. `heaps_seen` is how many looks in a row have found
-// a heap, and `seen_aground` is the same for each ant. `steps_stalled` is how long the raft has
-// been left alone with a hold, and no ant has landed.
-pub type Voyage {
-  pub world: World,
-  heaps_seen: Int = 0,
-  seen_aground: List<Int> = List.filled(ant_count, 0),
-  steps_stalled: Int = 0,
-  watch: Watch = Watch {},
-}
-
-pub fn Voyage.new(seed: Int, seconds: Int) -> Voyage {
-  var world = World.new(seed)
-  for _ in 0..seconds * 60 { world.step() }
-  Voyage { world }
-}
-
-pub fn Voyage.of(take world: World) -> Voyage { Voyage { world } }
-
-// It looks six times a second, so no heap can last for a second without failing, and no ant can
-// stay aground for two.
-pub fn Voyage.step(edit self, pointer: Pointer = Pointer {}) {
-  watched_step(edit @world, pointer)
-  @watch.look(@world)
-  has_landed_one = @world.ants.colony.census().ashore > @world.ants.census.ashore
-  is_stalled = @world.raft.is_moored() and not has_landed_one and not pointer.is_pressed
-  @steps_stalled = if is_stalled { @steps_stalled + 1 } else { 0 }
-  expect @steps_stalled < 10 * 60
-
-  if @world.ants.steps % 10 != 0 { return }
-  @heaps_seen = if thickest_heap(@world.ants) > 15 { @heaps_seen + 1 } else { 0 }
-  expect @heaps_seen < 6
-
-  for ant, edit looks in @seen_aground {
-    looks = if is_aground(@world, ant) { looks + 1 } else { 0 }
-    expect looks < 12
-  }
-}
-
-// The most ants of the hull that are within one spacing of any one ant.
-fn thickest_heap(ants: Ants) -> Int {
-  var hull = Crowd()
-  for ant in 0..ant_count {
-    if ants.is_hull(ant) { hull.add(ant, ants.bodies[ant].at) }
-  }
-
-  ants.bodies.map(body => hull.near(body.at, 1).size).max() else 0
-}
-
-pub fn Voyage.wait(edit self, seconds: Int) {
-  for _ in 0..seconds * 60 { @step() }
-}
-
-pub fn Voyage.drag_stem(edit self, from: Vec2, to: Vec2, steps: Int) {
-  for k in 1..=steps {
-    @step(Pointer { uv: from.mix(to, F32(k) / F32(steps)), is_pressed: true, tool: :grass })
-  }
-}
-
-// Leaves it alone until `is_done`, and fails if that takes more than `seconds`.
-pub fn Voyage.wait_until(edit self, seconds: Int, is_done: fn(World) -> Bool) {
-  deadline = @world.ants.steps + seconds * 60
-  while not is_done(@world) and @world.ants.steps < deadline { @step() }
-  expect is_done(@world)
-}
-
-// Left alone, every ant reaches a tower, and the young are laid at its foot.
-pub fn Voyage.expect_landing(edit self) { @wait_until(400, is_in_one_tower) }
+import ./testing/survey { center_of, cover, is_caught, uv_of }
+import ./testing/voyage { Voyage }
 
 test "a stem that's dragged through the raft leaves it broad, and the colony still lands" {
   set_time_limit(20m)
   var voyage = Voyage(each(1, 2, 3), each(2, 30))
   before = cover(voyage.world.ants)
   edge = vec2(0.62, 0.47)
-  voyage.drag_stem(edge, edge, 60)
-  voyage.drag_stem(edge, vec2(each(0.35, 0.15), 0.47), each(60, 30, 120, 240))
+  voyage.hold(:grass, edge, steps: 60)
+  voyage.drag(:grass, edge, vec2(each(0.35, 0.15), 0.47), each(60, 30, 120, 240))
   voyage.wait(2)
   expect cover(voyage.world.ants) >= before * 2 / 3
   voyage.expect_landing()
@@ -97,10 +23,10 @@ test "a stem that's flicked away stretches no grip and flings no young, and the 
   set_time_limit(20m)
   var voyage = Voyage(each(1, 2, 3), each(2, 30))
   (start, corner) = (vec2(0.56, 0.5), vec2(each(0.1, 0.9), 0.1))
-  voyage.drag_stem(start, start, 120)
+  voyage.hold(:grass, start, steps: 120)
   expect voyage.world.raft.is_moored()
-  voyage.drag_stem(start, corner, 15)
-  voyage.drag_stem(corner, corner, each(0, 60))
+  voyage.drag(:grass, start, corner, 15)
+  voyage.hold(:grass, corner, steps: each(0, 60))
   voyage.expect_landing()
 }
 
@@ -108,12 +34,12 @@ test "when one of two stems is flicked away, nobody leaps across the raft for th
   set_time_limit(10m)
   var voyage = Voyage(each(1, 2, 3), 2)
   (left, middle) = (vec2(0.38, 0.5), vec2(0.56, 0.5))
-  voyage.drag_stem(left, left, 1)
+  voyage.hold(:grass, left)
   voyage.wait(1)
-  voyage.drag_stem(middle, middle, each(90, 92, 94, 120, 122, 124))
+  voyage.hold(:grass, middle, steps: each(90, 92, 94, 120, 122, 124))
   for id in 1..=2 { expect is_caught(voyage.world, stem: id) }
 
-  voyage.drag_stem(middle, vec2(0.9, 0.1), 15)
+  voyage.drag(:grass, middle, vec2(0.9, 0.1), 15)
 
   // An ant that has stepped on to a stem is drawn catching up from where it was, which is up to 4
   // spacings off in any crossing. The two stems are about 20 apart.
@@ -160,23 +86,23 @@ fn Motion.offset(self, turns: F32) -> Vec2 {
 }
 
 // A gesture that starts on or near the raft. It may be slow, or faster than any hand.
-pub fn Voyage.gesture(edit self, edit rng: Rng, tool: Tool) {
+pub fn make_gesture(edit voyage: Voyage, edit rng: Rng, tool: Tool) {
   (x, y) = rng.float32_pair()
   (size, angle) = rng.float32_pair()
-  middle = @world.ants.hull_center() else @world.camera.center
-  start = uv_of(@world, middle) + vec2(x - 0.5, y - 0.5) * 0.25
+  middle = voyage.world.ants.hull_center() else voyage.world.camera.center
+  start = uv_of(voyage.world, middle) + vec2(x - 0.5, y - 0.5) * 0.25
   motion = Motion.all[rng.below(Motion.all.size)]
   period = [4, 9, 16, 30, 60, 120, 300][rng.below(7)]
 
   // The ants are given time to catch a stem.
-  if tool == :grass { @drag_stem(start, start, rng.below(120)) }
+  if tool == :grass { voyage.hold(:grass, start, steps: rng.below(120)) }
   for k in 0..30 + rng.below(330) {
     offset = motion.offset(F32(k) / F32(period)).rotate(direction(angle * tau))
     is_pressed = motion != :scrape or k % period != period - 1
-    @step(Pointer { uv: start + offset * (size * size * 0.6 + 0.02), is_pressed, tool })
+    voyage.step(Pointer { uv: start + offset * (size * size * 0.6 + 0.02), is_pressed, tool })
   }
 
-  @step()
+  voyage.step()
 }
 
 // The viewer mostly keeps to one tool, since it's repeated gestures that press the raft hardest.
@@ -184,7 +110,7 @@ fn make_gestures(seed: u16, tools: [Tool]) {
   var rng = random.new(seed)
   var voyage = Voyage(seed, [0, 2, 30][rng.below(3)]), tool = tools[rng.below(tools.size)]
   for _ in 0..8 {
-    voyage.gesture(edit rng, tool)
+    make_gesture(edit voyage, edit rng, tool)
     if rng.chance(0.2) { tool = tools[rng.below(tools.size)] }
     if rng.chance(0.05) { voyage.world.start_rain() }
     voyage.wait(rng.below(2))
@@ -199,11 +125,6 @@ test "the limits hold through any gestures, with any tool" (seed: u16) {
 test "an ant whose grips are being torn doesn't leave its rider to a back that's out of reach" {
   set_time_limit(5m)
   make_gestures(69, [:stir, :grass, :leaf, :stone])
-}
-
-// Leads the stem to a place in the world, however the view has moved under the pointer.
-pub fn Voyage.hold_stem_at(edit self, place: Vec2) {
-  @step(Pointer { uv: uv_to_lead_to(@world, place), is_pressed: true, tool: :grass })
 }
 
 test "a gentle drag tows the raft any way, whether it holds the stem by its bulk or by an arm" {

@@ -2,10 +2,10 @@
 // dropped or one of the young jumps, and a Voyage also fails if the hull heaps up.
 import ./bank { tow }
 import ./hand { Pointer }
-import ./handling { Voyage }
 import ./river
 import ./swimmers
 import ./testing/survey { center_of, middle_ant, on_stones, stones_nearby, touches, uv_of }
+import ./testing/voyage { Voyage }
 import ./world { World }
 
 // Leaves the raft alone until it holds a bank, and fails if it's still touching a stone 40 seconds

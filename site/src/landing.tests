@@ -5,8 +5,8 @@ import shading { Vec2, direction, vec2 }
 import ./ants { Ants }
 import ./colony { YoungId, young_count }
 import ./grips { AntId, ant_count }
-import ./handling { Voyage }
 import ./river
+import ./testing/voyage { Voyage }
 import ./world { with_colony }
 
 // The last ants of the colony make a hull at these places, and all the rest are ashore.

@@ -1,27 +1,18 @@
 import random
 import shading { vec2 }
 import ./hand { Pointer, Tool }
-import ./handling { Voyage }
+import ./handling { make_gesture }
 import ./launch
 import ./news { News }
 import ./testing/survey { center_of, rider_near, uv_of }
+import ./testing/voyage { Voyage }
 import ./world { World }
 
 fn painted(voyage: Voyage) -> AntId? { voyage.world.paint?.ant }
 
-fn brush_at(world: World, place: Vec2) -> Pointer {
-  Pointer { uv: uv_of(world, place), is_pressed: true, tool: :paint }
-}
-
-// Presses with Paint, and lifts again.
-pub fn press(edit voyage: Voyage, place: Vec2) {
-  voyage.step(brush_at(voyage.world, place))
-  voyage.step()
-}
-
 pub fn paint_ant(edit voyage: Voyage, ant: AntId) {
   place = voyage.world.ants.bodies[ant].shown_at()
-  press(edit voyage, place)
+  voyage.tap_at(:paint, place)
   expect painted(voyage) == ant
 }
 
@@ -70,7 +61,7 @@ test "a press paints the ant that the last picture showed nearest, afloat or in 
     (x, y) = rng.float32_pair()
     place = shown[rng.below(ant_count)] + vec2(x - 0.5, y - 0.5) * 16
     least = shown.map(at => (at - place).length()).min() else panic("there are ants")
-    press(edit voyage, place)
+    voyage.tap_at(:paint, place)
     if painted(voyage) is some(ant) {
       expect (shown[ant] - place).length() < min(least, 2) + 0.001
       hits += 1
@@ -90,7 +81,7 @@ test "a second press moves the paint, and one on open water takes it off" {
     expect line(voyage.world) == "Your ant is riding."
   }
 
-  press(edit voyage, center_of(voyage.world) + vec2(45, 0))
+  voyage.tap_at(:paint, center_of(voyage.world) + vec2(45, 0))
   expect painted(voyage) is none and line(voyage.world) is none
 }
 
@@ -99,7 +90,7 @@ test "painting a rider and dragging across the raft changes nothing but the pain
   ant = rider_near(voyage.world, vec2(-12, 0))
   start = voyage.world.ants.bodies[ant].shown_at()
   for k in 0..90 {
-    voyage.step(brush_at(voyage.world, start + vec2(F32(k) / 2, 0)))
+    voyage.hold(:paint, uv_of(voyage.world, start + vec2(F32(k) / 2, 0)))
     left_alone.step()
     expect painted(voyage) == ant and voyage.world.surface.rings.is_empty()
   }
@@ -114,7 +105,7 @@ test "the paint stays on its ant while the other tools are used" {
   ant = rider_near(voyage.world, vec2(9, 0))
   paint_ant(edit voyage, ant)
   for tool in Tool.all.filter(tool => tool != :paint) {
-    voyage.gesture(edit rng, tool)
+    make_gesture(edit voyage, edit rng, tool)
     expect painted(voyage) == ant
   }
 }
@@ -182,7 +173,7 @@ test "once it's on deck it does just what it would without paint, until it's pai
   expect not voyage.world.ants.is_hull(ant)
 
   var washed = copy voyage
-  press(edit washed, center_of(voyage.world) + vec2(60, 0))
+  washed.tap_at(:paint, center_of(voyage.world) + vec2(60, 0))
   expect painted(washed) is none
   follow_until(edit voyage, 40, now => now.ants.is_hull(ant))
   voyage.wait(1)
@@ -241,7 +232,7 @@ test "the colony still lands if the ants that hold the bank are painted, one aft
   for _ in 0..20 {
     if voyage.world.raft.moorings.holds.first() is some(hold) {
       place = voyage.world.ants.bodies[hold.ant].shown_at()
-      press(edit voyage, place)
+      voyage.tap_at(:paint, place)
     }
 
     for _ in 0..20 { voyage.step() }
@@ -257,7 +248,7 @@ test "painting the hull as fast as presses can come drops no rider, and the colo
     near = voyage.world.ants.bodies[rng.below(ant_count)].at
     ant = voyage.world.ants.nearest_hull(near) else break
     place = voyage.world.ants.bodies[ant].shown_at()
-    press(edit voyage, place)
+    voyage.tap_at(:paint, place)
   }
 
   voyage.expect_landing()

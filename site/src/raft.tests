@@ -1,43 +1,49 @@
 // The search for a bank, when the raft is left alone.
 import ./testing/survey { center_of, middle_ant }
-import ./world { World, run, run_until, without_stones }
+import ./testing/voyage { Voyage }
+import ./world { World, without_stones }
 
 pub fn search_seconds(raft: Raft) -> F32 { raft.seconds_adrift }
 
 // A drifting raft covers up to 3.5 spacings in a second, and its bulk is about 17 in radius.
-fn expect_an_arm_holds_in_time(edit world: World) {
+fn expect_an_arm_holds_in_time(edit voyage: Voyage) {
   for second in 0..120 {
-    if second < 60 { expect world.raft.course(world.raft.center) == Vec2.zero() }
-    (before, next_second) = (center_of(world), world.ants.steps + 60)
-    run_until(edit world, 2, now => now.raft.is_moored() or now.ants.steps == next_second)
-    expect (center_of(world) - before).length() < 4
-    if world.raft.is_moored() { break }
+    if second < 60 {
+      expect voyage.world.raft.course(voyage.world.raft.center) == Vec2.zero()
+    }
+
+    (before, next_second) = (center_of(voyage.world), voyage.world.ants.steps + 60)
+    voyage.wait_until(2, now => now.raft.is_moored() or now.ants.steps == next_second)
+    expect (center_of(voyage.world) - before).length() < 4
+    if voyage.world.raft.is_moored() { break }
   }
 
-  expect world.raft.is_moored()
-  expect world.raft.moorings.holds.all(hold => (hold.at - center_of(world)).length() > 20)
+  expect voyage.world.raft.is_moored()
+  expect voyage.world.raft.moorings.holds.all(
+    hold => (hold.at - center_of(voyage.world)).length() > 20
+  )
 }
 
 test "an arm holds a bank within two minutes, and the raft doesn't rush there" {
   set_time_limit(10m)
-  var world = World.new(each(0..=15))
-  expect_an_arm_holds_in_time(edit world)
+  var voyage = Voyage(each(0..=15), 0)
+  expect_an_arm_holds_in_time(edit voyage)
 }
 
 test "a row of stones doesn't keep the raft from the bank until the last moment" {
   set_time_limit(5m)
-  var world = World.new(45)
-  run_until(edit world, 90, now => now.raft.is_moored())
+  var voyage = Voyage(45, 0)
+  voyage.wait_until(90, now => now.raft.is_moored())
 }
 
 test "after each flood, an arm holds within two minutes again" {
   set_time_limit(10m)
-  var world = World.new(each(1, 5))
-  expect_an_arm_holds_in_time(edit world)
+  var voyage = Voyage(each(1, 5), 0)
+  expect_an_arm_holds_in_time(edit voyage)
   for _ in 0..2 {
-    run_until(edit world, 170, now => now.weather.is_raining())
-    run_until(edit world, 100, now => now.weather.allows_landing())
-    expect_an_arm_holds_in_time(edit world)
+    voyage.wait_until(170, now => now.weather.is_raining())
+    voyage.wait_until(100, now => now.weather.allows_landing())
+    expect_an_arm_holds_in_time(edit voyage)
   }
 }
 
@@ -50,18 +56,18 @@ fn paddling_speed(world: World) -> F32 {
 
 test "in open water, the raft only drifts for the first minute, and then eases into paddling" {
   set_time_limit(5m)
-  var world = without_stones(4)
+  var voyage = Voyage.of(without_stones(4))
   for _ in 0..60 {
-    expect world.raft.arms.growing.size <= 3  // A fourth only grows to answer a lure.
-    run(edit world, 1)
-    expect paddling_speed(world).abs() < 0.05
+    expect voyage.world.raft.arms.growing.size <= 3  // A fourth only grows to answer a lure.
+    voyage.wait(1)
+    expect paddling_speed(voyage.world).abs() < 0.05
   }
 
   for _ in 0..12 {
-    before = paddling_speed(world)
-    run(edit world, 1)
-    expect (paddling_speed(world) - before).abs() < 0.15
+    before = paddling_speed(voyage.world)
+    voyage.wait(1)
+    expect (paddling_speed(voyage.world) - before).abs() < 0.15
   }
 
-  expect paddling_speed(world) > 0.5
+  expect paddling_speed(voyage.world) > 0.5
 }

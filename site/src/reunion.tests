@@ -4,10 +4,10 @@ import random
 import shading { Vec2, direction, vec2 }
 import ./grips { ant_count }
 import ./hand { Pointer }
-import ./handling { Voyage }
 import ./launch
 import ./river
 import ./testing/survey { center_of, is_in_one_tower, middle_ant, uv_in_window }
+import ./testing/voyage { Voyage }
 import ./world { World, with_colony }
 
 pub fn begin_landing(seed: Int) -> Voyage {
@@ -108,14 +108,14 @@ test "the colony is reunited after a landing by a stem that was offered far inla
   var voyage = Voyage(each(1, 2), 0)
   voyage.world.set_view(4.6, false)
   (inland, middle) = (vec2(0.98, 0.5), vec2(0.5, 0.5))
-  voyage.drag_stem(inland, inland, 1)
+  voyage.hold(:grass, inland)
   while voyage.world.ants.census.ashore < 200 {
     voyage.hold_stem_at(center_of(voyage.world))
     expect voyage.world.time < 40
   }
 
-  voyage.drag_stem(middle, inland, 15)
-  voyage.drag_stem(inland, inland, 3 * 60)
+  voyage.drag(:grass, middle, inland, 15)
+  voyage.hold(:grass, inland, steps: 3 * 60)
   voyage.wait(30)
   if each(false, true) { voyage.world.start_rain() }
   expect_reunion(edit voyage)

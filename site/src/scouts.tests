@@ -1,43 +1,11 @@
 import shading { vec2 }
 import ./hand { Pointer }
-import ./handling { Voyage }
 import ./news { News }
 import ./raft { search_seconds }
 import ./river
 import ./testing/survey { center_of, is_caught, on_stones, uv_of }
+import ./testing/voyage { Voyage }
 import ./world { World }
-
-// The rules for scouts, which a Voyage checks at every step. It keeps its own clocks, in steps.
-// `tried` has the stones that have been held in this search, and `steps_wrong` is how long a stone
-// has been held when it shouldn't be.
-pub data Watch { searching: Int = 0, holding: Int = 0, steps_wrong: Int = 0, tried: List<Int> = [] }
-
-pub fn Watch.look(edit self, world: World) {
-  (raft, weather, has_tower) = (world.raft, world.weather, world.shore.tower is not none)
-  @searching = if weather.allows_landing() and not has_tower { @searching + 1 } else { 0 }
-  if @searching == 0 { @tried.clear() }
-
-  visit = raft.scouts.visit else {
-    (@holding, @steps_wrong) = (0, 0)
-    has_scouts = world.shore.chores.any(chore => chore is :on_stone(:scouting(_)))
-    expect not has_scouts
-    return
-  }
-
-  if @holding == 0 {
-    expect not @tried.has(visit.islet.stone)
-    @tried.push(visit.islet.stone)
-  }
-
-  @holding += 1
-  expect @holding <= 12 * 60
-
-  // The ants think about it ten times a second.
-  is_flooded = weather.is_raining() or weather.level > 0
-  is_wrong = is_flooded or has_tower or raft.is_moored() or @searching > 60 * 60
-  @steps_wrong = if is_wrong { @steps_wrong + 1 } else { 0 }
-  expect @steps_wrong <= 8
-}
 
 fn is_holding(world: World) -> Bool { world.raft.scouts.visit is not none }
 

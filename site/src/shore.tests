@@ -1,5 +1,4 @@
 import shading { vec2 }
-import ./river
 
 // Here the river runs down the screen, and both of these places are dry.
 fn near_bank() -> Vec2 { river.midstream(0) + vec2(50, 0) }

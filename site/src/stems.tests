@@ -1,5 +1,5 @@
 import math { tau }
-import shading { direction, vec2 }
+import shading { vec2 }
 import ./tower { Tower }
 
 test "a stem follows the pointer, but never faster than 40 spacings a second" (

@@ -2,9 +2,10 @@ import math { tau }
 import shading { vec2 }
 import ./bank { tow }
 import ./hand { Pointer }
-import ./handling { Voyage }
+import ./handling { make_gesture }
 import ./islets { stir_toward }
-import ./testing/survey { center_of, on_stones, strays, touches, uv_of }
+import ./testing/survey { center_of, on_stones, strays, touches }
+import ./testing/voyage { Voyage }
 import ./world { World, without_stones }
 
 pub fn no_stones() -> Stones { Stones {} }
@@ -67,10 +68,9 @@ test "each seed has its own stones, and always the same ones" {
 }
 
 // It's true if a stone dropped.
-fn press_at(edit voyage: Voyage, place: Vec2) -> Bool {
+fn drop_at(edit voyage: Voyage, place: Vec2) -> Bool {
   before = voyage.world.stones.next_id
-  voyage.step(Pointer { uv: uv_of(voyage.world, place), is_pressed: true, tool: :stone })
-  voyage.step()
+  voyage.tap_at(:stone, place)
   voyage.step()
   voyage.world.stones.next_id > before
 }
@@ -116,7 +116,7 @@ test "a press on the raft, the meadow or a stone drops nothing, even in the floo
     (middle + river.landward(middle) * 50, Obstacle.bank),
     (voyage.world.stones.all[0].at, Obstacle.stone),
   )
-  expect not press_at(edit voyage, place) and voyage.world.stones.refusal == obstacle
+  expect not drop_at(edit voyage, place) and voyage.world.stones.refusal == obstacle
   voyage.wait(5)
   expect voyage.world.stones.refusal is none
 }
@@ -153,7 +153,7 @@ fn drop_ahead(edit voyage: Voyage) -> Bool {
   (middle, ants) = (center_of(voyage.world), voyage.world.ants)
   var stone = Stone { id: 0, at: middle, radius: 5, height: 5 }
   while stone.gap_to_ants(ants) < 8 { stone.at += river.downstream(middle) * 0.1 }
-  press_at(edit voyage, stone.at)
+  drop_at(edit voyage, stone.at)
 }
 
 test "the raft gets round a stone that's dropped in its way, and is whole once the stone has gone" {
@@ -178,7 +178,7 @@ test "the raft lets go of a stone that sinks under its scouts" {
   voyage.world = without_stones(1)
   expect drop_ahead(edit voyage)
   voyage.wait_until(20, now => on_stones(now).size >= 5)
-  for k in 1..=3 { expect press_at(edit voyage, river.midstream(F32(k))) }
+  for k in 1..=3 { expect drop_at(edit voyage, river.midstream(F32(k))) }
   voyage.wait_until(1, now => now.raft.scouts.visit is none)
   voyage.wait_until(2, now => now.ants.census.ashore == 0)
   voyage.expect_landing()
@@ -194,7 +194,7 @@ fn Trouble.make(self, edit voyage: Voyage, edit rng: Rng) {
   (size, turn) = rng.float32_pair()
   match self {
     :penned => for k in 0..12 {
-      _ = press_at(edit voyage, middle + direction((turn + F32(k) / 12) * tau) * (23 + size * 8))
+      _ = drop_at(edit voyage, middle + direction((turn + F32(k) / 12) * tau) * (23 + size * 8))
     }
     :rammed => {
       period = 3 + rng.below(28)
@@ -209,7 +209,7 @@ fn Trouble.make(self, edit voyage: Voyage, edit rng: Rng) {
       way = (stone.at - middle).normalize_or_zero().rotate(direction(turn - 0.5))
       tow(edit voyage, middle, way * (3 + size * 12), 6)
     }
-    :cut => voyage.gesture(edit rng, :leaf)
+    :cut => make_gesture(edit voyage, edit rng, :leaf)
     :flooded => {
       voyage.world.start_rain()
       voyage.wait(rng.below(25))

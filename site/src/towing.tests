@@ -4,21 +4,16 @@ import math { tau }
 import random
 import shading { Vec2, direction, vec2 }
 import ./camera { Panels }
-import ./hand { Pointer }
-import ./handling { Voyage }
 import ./paint { paint_ant }
 import ./river
 import ./testing/survey { center_of, cover, is_caught, rider_near, uv_in_window }
+import ./testing/voyage { Voyage }
 import ./world { World }
-
-fn hold(edit voyage: Voyage, uv: Vec2) {
-  voyage.step(Pointer { uv, is_pressed: true, tool: :grass })
-}
 
 fn hold_until_caught(edit voyage: Voyage, uv: Vec2) {
   deadline = voyage.world.time + 25
   while not is_caught(voyage.world) {
-    hold(edit voyage, uv)
+    voyage.hold(:grass, uv)
     expect voyage.world.time < deadline
   }
 }
@@ -27,7 +22,7 @@ test "a stem that's held still keeps its hold" {
   var voyage = Voyage(each(0..4), 5)
   hold_until_caught(edit voyage, vec2(0.6, 0.35))
   for _ in 0..15 * 60 {
-    hold(edit voyage, vec2(0.6, 0.35))
+    voyage.hold(:grass, vec2(0.6, 0.35))
     expect is_caught(voyage.world)
   }
 }
@@ -49,7 +44,7 @@ test "whatever the view does, a caught stem stays where it is under a still poin
 
   uv = beside_raft(voyage.world, direction(F32(rng.float()) * tau) * F32(rng.below(15)))
   hold_until_caught(edit voyage, uv)
-  for _ in 0..60 { hold(edit voyage, uv) }  // It's still bending down as it's caught.
+  voyage.hold(:grass, uv, steps: 60)  // It's still bending down as it's caught.
 
   tip = tip_of(voyage.world)
   for _ in 0..10 * 60 {
@@ -59,7 +54,7 @@ test "whatever the view does, a caught stem stays where it is under a still poin
       voyage.world.set_view(0.5 + shape * 3, rng.chance(0.5), panels: panels)
     }
 
-    hold(edit voyage, uv)
+    voyage.hold(:grass, uv)
     expect is_caught(voyage.world) and (tip_of(voyage.world) - tip).length() < 0.5  // It sways.
   }
 }
@@ -80,7 +75,7 @@ fn expect_to_tow(edit voyage: Voyage, way: Vec2, gap: F32, speed: F32, stride: F
     size = voyage.world.camera.view().size
     aim += way * (speed / 60) / size
     if (aim - uv).length() >= stride { (uv, drawn) = (aim, drawn + ((aim - uv) * size).length()) }
-    hold(edit voyage, uv)
+    voyage.hold(:grass, uv)
     left_alone.step()
     if not is_in_open_water(voyage.world) { return }
     expect is_caught(voyage.world)
@@ -115,7 +110,7 @@ test "a flick to a corner of the window slips from their hold" {
   voyage.wait(1)
   uv = beside_raft(voyage.world, vec2(6, 0))
   hold_until_caught(edit voyage, uv)
-  for _ in 0..each(0, 4 * 60) { hold(edit voyage, uv) }
-  voyage.drag_stem(uv, vec2(each(0.02, 0.98), 0.02), 15)
+  voyage.hold(:grass, uv, steps: each(0, 4 * 60))
+  voyage.drag(:grass, uv, vec2(each(0.02, 0.98), 0.02), 15)
   expect not is_caught(voyage.world)
 }

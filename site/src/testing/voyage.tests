@@ -1,0 +1,68 @@
+// How tests drive a world. Every step of a Voyage is checked against the rules in watch.tests.
+import shading { Vec2 }
+import ../hand { Pointer, Tool }
+import ../world { World, uv_to_lead_to }
+import ./survey { is_in_one_tower, uv_of }
+import ./watch { Watch }
+
+pub type Voyage { pub world: World, watch: Watch = Watch() }
+
+// It starts once the raft has been left alone for `seconds`.
+pub fn Voyage.new(seed: Int, seconds: Int) -> Voyage {
+  var world = World.new(seed)
+  for _ in 0..seconds * 60 { world.step() }
+  Voyage { world }
+}
+
+pub fn Voyage.of(take world: World) -> Voyage { Voyage { world } }
+
+pub fn Voyage.step(edit self, pointer: Pointer = Pointer {}) { @watch.step(edit @world, pointer) }
+
+// ## Leaving it alone
+
+pub fn Voyage.wait(edit self, seconds: Int) {
+  for _ in 0..seconds * 60 { @step() }
+}
+
+// It fails if that takes more than `seconds`. `is_done` is asked once before each step, and once
+// after the last.
+pub fn Voyage.wait_until(edit self, seconds: Int, is_done: fn(World) -> Bool) {
+  deadline = @world.ants.steps + seconds * 60
+  while not is_done(@world) {
+    expect @world.ants.steps < deadline
+    @step()
+  }
+}
+
+pub fn Voyage.expect_landing(edit self) { @wait_until(400, is_in_one_tower) }
+
+// ## Using the tools
+
+// Presses for one step, and lifts again.
+pub fn Voyage.tap(edit self, tool: Tool, uv: Vec2) {
+  @hold(tool, uv)
+  @step()
+}
+
+// The same, at a place in the world.
+pub fn Voyage.tap_at(edit self, tool: Tool, place: Vec2) { @tap(tool, uv_of(@world, place)) }
+
+// Keeps the pointer down and still. It stays down until a step is taken without it.
+pub fn Voyage.hold(edit self, tool: Tool, uv: Vec2, steps: Int = 1) {
+  for _ in 0..steps { @step(Pointer { uv, is_pressed: true, tool }) }
+}
+
+// Moves the pointer in a straight line, and leaves it down.
+pub fn Voyage.drag(edit self, tool: Tool, from: Vec2, to: Vec2, steps: Int) {
+  for k in 1..=steps { @hold(tool, from.mix(to, F32(k) / F32(steps))) }
+}
+
+// Presses, drags for half a second, and rests while the hand catches up.
+pub fn Voyage.sweep(edit self, tool: Tool, from: Vec2, to: Vec2) {
+  @hold(tool, from)
+  @drag(tool, from, to, 30)
+  @hold(tool, to, steps: 9)
+}
+
+// Leads the stem to a place in the world, however the view has moved under the pointer.
+pub fn Voyage.hold_stem_at(edit self, place: Vec2) { @hold(:grass, uv_to_lead_to(@world, place)) }
