@@ -1,7 +1,6 @@
 import random
 import ./hand { Pointer, Tool }
 import ./launch
-import ./paint { paint_ant }
 import ./river
 import ./testing/survey { center_of, hull_ant_near, rider_near, uv_of }
 import ./testing/voyage { Voyage }
@@ -126,7 +125,7 @@ fn set_close_up(edit voyage: Voyage, is_close_up: Bool) {
 fn Screen.follow_rider(self, seed: Int) -> Voyage {
   var voyage = @open(seed)
   voyage.wait(5)
-  paint_ant(edit voyage, rider_near(voyage.world, vec2(12, 6)))
+  voyage.paint(rider_near(voyage.world, vec2(12, 6)))
   set_close_up(edit voyage, true)
   voyage
 }
@@ -209,7 +208,7 @@ test "a held stem catches up with the pointer, once a close-up has reached the p
   // This one is high in the tower, and hardly moves.
   ant = voyage.world.shore.chores.find_where(chore => chore is :bearing(storey, _) and storey > 0.8)
     else panic("some go to the top")
-  paint_ant(edit voyage, ant)
+  voyage.paint(ant)
   set_close_up(edit voyage, true)
   uv = vec2(0.2, 0.5)
   for (seconds, is_there) in [(2, false), (6, true)] {

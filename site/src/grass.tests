@@ -2,26 +2,10 @@
 import random
 import shading { Vec2 }
 import ./grips { ant_count }
-import ./hand { Pointer }
-import ./reunion { any_split, begin_landing }
 import ./river
-import ./testing/survey {
-  center_of, hull_ant_near, is_caught, is_in_one_tower, middle_ant, uv_in_window, uv_of,
-}
+import ./testing/splits { any_split, begin_landing, stir_away }
+import ./testing/survey { center_of, hull_ant_near, is_caught, is_in_one_tower, middle_ant, uv_of }
 import ./testing/voyage { Voyage }
-
-fn stir_downstream(edit voyage: Voyage, strokes: Int) {
-  for _ in 0..strokes {
-    at = center_of(voyage.world)
-    inward = river.landward(at) * (if river.height(at) > -25 { 0.7 } else { 0 })
-    way = (river.downstream(at).normalize_or_zero() - inward).normalize_or_zero()
-    from = uv_in_window(voyage.world, at - way * 15)
-    to = uv_in_window(voyage.world, at + way * 30)
-    for k in 0..60 {
-      voyage.step(Pointer { uv: from.mix(to, min(F32(k) / 30, 1)), is_pressed: k < 30 })
-    }
-  }
-}
 
 fn expect_tap_is_caught(edit voyage: Voyage, place: Vec2) {
   voyage.hold(:grass, uv_of(voyage.world, place))
@@ -48,7 +32,7 @@ fn expect_crossing(edit voyage: Voyage) {
 test "a stem that's tapped on a raft far from its tower grows from a bank, and leads there" {
   set_time_limit(20m)
   var voyage = begin_landing(each(0..=9))
-  stir_downstream(edit voyage, each(25, 6))
+  stir_away(edit voyage, each(25, 6))
   voyage.wait(2)
   ant = middle_ant(voyage.world)
   place = voyage.world.ants.bodies[ant].at

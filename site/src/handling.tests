@@ -1,10 +1,10 @@
 // The limits that hold however the viewer handles the raft, and however long it floats.
-import math { tau }
-import random { Rng }
-import shading { Vec2, direction, vec2 }
+import random
+import shading { vec2 }
 import ./hand { Pointer, Tool }
 import ./river
 import ./testing/survey { center_of, cover, is_caught, uv_of }
+import ./testing/trouble { make_gesture }
 import ./testing/voyage { Voyage }
 
 test "a stem that's dragged through the raft leaves it broad, and the colony still lands" {
@@ -69,40 +69,6 @@ test "stirring that keeps ramming the raft against a bank doesn't heap it up" {
     place = middle + river.landward(middle) * (F32(k % 4) * 6 - 10)
     voyage.step(Pointer { uv: uv_of(voyage.world, place), is_pressed: k % 4 != 3, tool: :stir })
   }
-}
-
-// What the pointer does: go round and round, shake to and fro, stroke once and stay there, or
-// stroke again and again, lifting in between.
-type Motion = circle | shake | stroke | scrape
-
-// How far the pointer is from where it started, after this many `turns` of its motion.
-fn Motion.offset(self, turns: F32) -> Vec2 {
-  match self {
-    :circle => direction(turns * tau)
-    :shake => vec2(direction(turns * tau).y, 0)
-    :stroke => vec2(min(turns, 1), 0)
-    :scrape => vec2(turns - turns.floor() - 0.5, 0)
-  }
-}
-
-// A gesture that starts on or near the raft. It may be slow, or faster than any hand.
-pub fn make_gesture(edit voyage: Voyage, edit rng: Rng, tool: Tool) {
-  (x, y) = rng.float32_pair()
-  (size, angle) = rng.float32_pair()
-  middle = voyage.world.ants.hull_center() else voyage.world.camera.center
-  start = uv_of(voyage.world, middle) + vec2(x - 0.5, y - 0.5) * 0.25
-  motion = Motion.all[rng.below(Motion.all.size)]
-  period = [4, 9, 16, 30, 60, 120, 300][rng.below(7)]
-
-  // The ants are given time to catch a stem.
-  if tool == :grass { voyage.hold(:grass, start, steps: rng.below(120)) }
-  for k in 0..30 + rng.below(330) {
-    offset = motion.offset(F32(k) / F32(period)).rotate(direction(angle * tau))
-    is_pressed = motion != :scrape or k % period != period - 1
-    voyage.step(Pointer { uv: start + offset * (size * size * 0.6 + 0.02), is_pressed, tool })
-  }
-
-  voyage.step()
 }
 
 // The viewer mostly keeps to one tool, since it's repeated gestures that press the raft hardest.

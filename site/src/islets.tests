@@ -1,11 +1,9 @@
 // The raft among the stones. Every watched step fails if an ant is afloat inside one, a rider is
 // dropped or one of the young jumps, and a Voyage also fails if the hull heaps up.
-import ./bank { tow }
-import ./hand { Pointer }
 import ./river
 import ./swimmers
-import ./testing/survey { center_of, middle_ant, on_stones, stones_nearby, touches, uv_of }
-import ./testing/voyage { Voyage }
+import ./testing/survey { center_of, middle_ant, on_stones, stones_nearby, touches }
+import ./testing/voyage { Ram, Voyage }
 import ./world { World }
 
 // Leaves the raft alone until it holds a bank, and fails if it's still touching a stone 40 seconds
@@ -45,21 +43,13 @@ test "left alone, most rafts meet a stone and scout one, and all get clear, hold
   expect met >= 12 and scouted >= 8
 }
 
-// Stirs the raft toward a place. Each stroke takes `period` steps, and passes through its middle.
-pub fn stir_toward(edit voyage: Voyage, place: Vec2, period: Int, length: F32) {
-  (middle, k) = (center_of(voyage.world), voyage.world.ants.steps % period)
-  along = length * (F32(k) / F32(period) - 0.5)
-  uv = uv_of(voyage.world, middle + (place - middle).normalize_or_zero() * along)
-  voyage.step(Pointer { uv, is_pressed: k != period - 1, tool: :stir })
-}
-
 test "a raft that's stirred on to a stone as hard as can be stays a sheet, and off the stone" {
   set_time_limit(10m)
   (seed, period, length) = each((1, 9, 36), (6, 16, 24), (8, 4, 60), (13, 30, 60))
   var voyage = Voyage(seed, 2), steps_touching = 0
   stone = voyage.world.stones.all[0]
   for _ in 0..20 * 60 {
-    stir_toward(edit voyage, stone.at, period, F32(length))
+    voyage.ram(Ram.centered(period, F32(length)), toward: stone.at)
     if touches(voyage.world, stone) { steps_touching += 1 }
   }
 
@@ -74,7 +64,7 @@ test "stirring steers the raft clear of a stone that it would have met" {
   is_steered = each(true, false)
   for k in 0..25 * 60 {
     if is_steered and k < 6 * 60 {
-      stir_toward(edit voyage, center_of(voyage.world) - river.landward(stone.at), 30, 20)
+      voyage.ram(Ram.centered(30, 20), toward: center_of(voyage.world) - river.landward(stone.at))
     } else {
       voyage.step()
     }
@@ -105,7 +95,7 @@ test "a stem can be led over a stone, but the ants let go of it there" {
   for _ in 0..120 { voyage.hold_stem_at(stone.at) }
   expect has_touched and (voyage.world.stems.all[0].tip() - stone.at).length() < 1
   expect not voyage.world.raft.is_moored() and voyage.world.raft.lure is none
-  tow(edit voyage, stone.at, way * F32(speed), 2)
+  voyage.tow(stone.at, way * F32(speed), 2)
   voyage.expect_landing()
 }
 
@@ -118,7 +108,7 @@ test "the flood covers every stone, and one that comes up under the raft parts i
     // It allows for the way that the raft is already going.
     middle = middle_ant(voyage.world)
     aim = stone.at - voyage.world.ants.bodies[middle].velocity * 2
-    stir_toward(edit voyage, aim, 30, min((aim - center_of(voyage.world)).length(), 12))
+    voyage.ram(Ram.centered(30, min((aim - center_of(voyage.world)).length(), 12)), toward: aim)
     if voyage.world.weather.level > 8.5 {
       expect voyage.world.stones.islets(voyage.world.weather.level).all.is_empty()
     }

@@ -1,20 +1,14 @@
 import random
 import shading { vec2 }
 import ./hand { Pointer, Tool }
-import ./handling { make_gesture }
 import ./launch
 import ./news { News }
 import ./testing/survey { center_of, rider_near, uv_of }
+import ./testing/trouble { make_gesture }
 import ./testing/voyage { Voyage }
 import ./world { World }
 
 fn painted(voyage: Voyage) -> AntId? { voyage.world.paint?.ant }
-
-pub fn paint_ant(edit voyage: Voyage, ant: AntId) {
-  place = voyage.world.ants.bodies[ant].shown_at()
-  voyage.tap_at(:paint, place)
-  expect painted(voyage) == ant
-}
 
 fn line(world: World) -> Text? { News.of(world).your_ant }
 
@@ -77,7 +71,7 @@ test "a second press moves the paint, and one on open water takes it off" {
   var voyage = Voyage(1, 5)
   expect painted(voyage) is none and line(voyage.world) is none
   for offset in [vec2(-9, 0), vec2(9, 0)] {
-    paint_ant(edit voyage, rider_near(voyage.world, offset))
+    voyage.paint(rider_near(voyage.world, offset))
     expect line(voyage.world) == "Your ant is riding."
   }
 
@@ -103,7 +97,7 @@ test "the paint stays on its ant while the other tools are used" {
   set_time_limit(5m)
   var voyage = Voyage(1, 5), rng = random.new(1)
   ant = rider_near(voyage.world, vec2(9, 0))
-  paint_ant(edit voyage, ant)
+  voyage.paint(ant)
   for tool in Tool.all.filter(tool => tool != :paint) {
     make_gesture(edit voyage, edit rng, tool)
     expect painted(voyage) == ant
@@ -114,7 +108,7 @@ test "a painted rider that's spilled by the leaf swims, and comes back with its 
   set_time_limit(5m)
   var voyage = Voyage(each(1, 2, 3), 5)
   ant = rider_near(voyage.world, vec2(9, 0))
-  paint_ant(edit voyage, ant)
+  voyage.paint(ant)
   start = voyage.world.ants.bodies[ant].shown_at() - vec2(0, 4)
   for k in 0..12 {
     uv = uv_of(voyage.world, start + vec2(0, F32(k)))
@@ -131,7 +125,7 @@ test "a painted rider keeps its paint in the tower, and on the next raft" {
   set_time_limit(10m)
   var voyage = Voyage(each(1, 2), 5)
   ant = rider_near(voyage.world, vec2(9, 0))
-  paint_ant(edit voyage, ant)
+  voyage.paint(ant)
   follow_until(edit voyage, 200, now => now.shore.chores[ant] is :bearing(..))
   expect line(voyage.world) == "Your ant is ashore."
 
@@ -154,7 +148,7 @@ test "an ant that's painted in the hull is seen to be riding within two seconds"
   expect halfway_out(start.world).size > 20
   for ant in halfway_out(start.world) {
     var voyage = copy start
-    paint_ant(edit voyage, ant)
+    voyage.paint(ant)
 
     // The page only reads the news at these steps.
     follow_until(
@@ -169,7 +163,7 @@ test "once it's on deck it does just what it would without paint, until it's pai
   set_time_limit(5m)
   var voyage = Voyage(1, 5)
   ant = halfway_out(voyage.world)[0]
-  paint_ant(edit voyage, ant)
+  voyage.paint(ant)
   expect not voyage.world.ants.is_hull(ant)
 
   var washed = copy voyage
@@ -181,7 +175,7 @@ test "once it's on deck it does just what it would without paint, until it's pai
   expect line(voyage.world) == "Your ant is in the hull."
   expect voyage.world.ants.bodies == washed.world.ants.bodies
 
-  paint_ant(edit voyage, ant)
+  voyage.paint(ant)
   follow_until(edit voyage, 2, now => line(now) == "Your ant is riding.")
 }
 
@@ -218,7 +212,7 @@ test "a painted ant that has one of the young on its back carries it up on deck"
   for young, cradle in start.world.ants.colony.young[..12] {
     :on_deck(ant) = cradle else continue
     var voyage = copy start
-    paint_ant(edit voyage, ant)
+    voyage.paint(ant)
     follow_until(edit voyage, 5, now => not now.ants.is_hull(ant))
     expect voyage.world.ants.colony.young[young] == :carried(ant)
   }

@@ -1,10 +1,8 @@
 import math { tau }
 import shading { vec2 }
-import ./bank { tow }
 import ./hand { Pointer }
-import ./handling { make_gesture }
-import ./islets { stir_toward }
 import ./testing/survey { center_of, on_stones, strays, touches }
+import ./testing/trouble { Trouble, make_trouble }
 import ./testing/voyage { Voyage }
 import ./world { World, without_stones }
 
@@ -184,53 +182,11 @@ test "the raft lets go of a stone that sinks under its scouts" {
   voyage.expect_landing()
 }
 
-type Trouble = penned | rammed | towed | cut | flooded | left_alone
-
-// The trouble is made at whichever stone is nearest to the raft.
-fn Trouble.make(self, edit voyage: Voyage, edit rng: Rng) {
-  middle = voyage.world.ants.hull_center() else return voyage.wait(5)
-  stone = voyage.world.stones.all.min_by(stone => (stone.at - middle).length())
-    else panic("there are stones")
-  (size, turn) = rng.float32_pair()
-  match self {
-    :penned => for k in 0..12 {
-      _ = drop_at(edit voyage, middle + direction((turn + F32(k) / 12) * tau) * (23 + size * 8))
-    }
-    :rammed => {
-      period = 3 + rng.below(28)
-      for _ in 0..6 * 60 {
-        if voyage.world.ants.census.hull > 30 {
-          stir_toward(edit voyage, stone.at, period, 10 + size * 50)
-        }
-      }
-    }
-    :towed => {
-      for _ in 0..90 { voyage.hold_stem_at(middle) }
-      way = (stone.at - middle).normalize_or_zero().rotate(direction(turn - 0.5))
-      tow(edit voyage, middle, way * (3 + size * 12), 6)
-    }
-    :cut => make_gesture(edit voyage, edit rng, :leaf)
-    :flooded => {
-      voyage.world.start_rain()
-      voyage.wait(rng.below(25))
-    }
-    :left_alone => voyage.wait(rng.below(12))
-  }
-}
-
-fn make_trouble(seed: u16, times: Int) -> Voyage {
-  var rng = random.new(seed)
-  var voyage = Voyage(seed, 2)
-  for _ in 0..times {
-    Trouble.all[rng.below(Trouble.all.size)].make(edit voyage, edit rng)
-  }
-
-  voyage
-}
-
 test "the limits hold among stones, through any dropping, stirring, towing, cutting and rain" (
   seed: u16,
 ) {
   set_time_limit(20m)
-  _ = make_trouble(seed, 4)
+  var voyage = Voyage(seed, 2)
+  kinds = [Trouble.penned_by_stones, :rammed_at_stone, :towed_at_stone, :cut, :flooded, :left_alone]
+  make_trouble(edit voyage, seed, kinds, 4)
 }

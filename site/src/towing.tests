@@ -4,7 +4,6 @@ import math { tau }
 import random
 import shading { Vec2, direction, vec2 }
 import ./camera { Panels }
-import ./paint { paint_ant }
 import ./river
 import ./testing/survey { center_of, cover, is_caught, rider_near, uv_in_window }
 import ./testing/voyage { Voyage }
@@ -38,9 +37,7 @@ test "whatever the view does, a caught stem stays where it is under a still poin
   set_time_limit(10m)
   seed = each(0..40)
   var rng = random.new(seed), voyage = Voyage(seed, 2)
-  if rng.chance(0.5) {
-    paint_ant(edit voyage, rider_near(voyage.world, vec2(12, 6)))
-  }
+  if rng.chance(0.5) { voyage.paint(rider_near(voyage.world, vec2(12, 6))) }
 
   uv = beside_raft(voyage.world, direction(F32(rng.float()) * tau) * F32(rng.below(15)))
   hold_until_caught(edit voyage, uv)

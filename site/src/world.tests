@@ -1,12 +1,11 @@
-import random
 import shading { vec2 }
 import ./brood
 import ./colony { Cradle, Role }
 import ./grips { ant_count }
-import ./hand { Tool }
 import ./lead { left_behind }
 import ./stones { no_stones }
 import ./testing/survey { center_of, is_caught, middle_ant, stones_nearby, strays, touches, uv_of }
+import ./testing/trouble { make_trouble }
 import ./testing/voyage { Voyage }
 import ./tower { Tremor }
 
@@ -263,25 +262,11 @@ test "a touch shakes the tower, and the leaf knocks down ants that then climb ba
   expect voyage.world.shore.chores.count(chore => chore is :marching) < 40
 }
 
-// Uses the tools and the rain at random, with sweeps that run right across the window.
-fn meddle(edit voyage: Voyage, seed: Int, gestures: Int) {
-  var rng = random.new(seed)
-  for _ in 0..gestures {
-    (x, y) = rng.float32_pair()
-    (dx, dy) = rng.float32_pair()
-    tool = Tool.all[rng.below(Tool.all.size)]
-    voyage.sweep(tool, vec2(x, y), vec2(1 - x, 1 - y) + vec2(dx, dy) * 0.3 - 0.15)
-    if rng.chance(0.03) { voyage.world.start_rain() }
-    voyage.step()
-    voyage.wait(rng.below(3))
-  }
-}
-
 test "however it's been meddled with, the whole colony reaches a tower in the end" {
   set_time_limit(8m)
   seed = each(1, 2, 3)
   var voyage = Voyage(seed, 0)
-  meddle(edit voyage, seed, 40)
+  make_trouble(edit voyage, seed, [:swept], 40)
   voyage.wait_until(400, now => now.ants.census.ashore == ant_count)
 }
 

@@ -10,6 +10,9 @@ import ../world { World }
 
 pub fn center_of(world: World) -> Vec2 { world.ants.hull_center() else panic("there's a hull") }
 
+// Where a viewer would aim for the colony, even once it has all landed.
+pub fn target_of(world: World) -> Vec2 { world.ants.hull_center() else world.camera.center }
+
 pub fn hull_ant_near(world: World, place: Vec2) -> AntId {
   world.ants.nearest_hull(place) else panic("there's a hull")
 }

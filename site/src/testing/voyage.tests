@@ -1,8 +1,10 @@
 // How tests drive a world. Every step of a Voyage is checked against the rules in watch.tests.
-import shading { Vec2 }
+import shading { Vec2, direction }
+import ../grips { AntId }
 import ../hand { Pointer, Tool }
+import ../river
 import ../world { World, uv_to_lead_to }
-import ./survey { is_in_one_tower, uv_of }
+import ./survey { is_in_one_tower, target_of, uv_of }
 import ./watch { Watch }
 
 pub type Voyage { pub world: World, watch: Watch = Watch() }
@@ -66,3 +68,30 @@ pub fn Voyage.sweep(edit self, tool: Tool, from: Vec2, to: Vec2) {
 
 // Leads the stem to a place in the world, however the view has moved under the pointer.
 pub fn Voyage.hold_stem_at(edit self, place: Vec2) { @hold(:grass, uv_to_lead_to(@world, place)) }
+
+// Draws the newest stem along, and lets go.
+pub fn Voyage.tow(edit self, start: Vec2, velocity: Vec2, seconds: Int) {
+  for k in 0..seconds * 60 { @hold_stem_at(start + velocity * (F32(k) / 60)) }
+  @step()
+}
+
+pub fn Voyage.paint(edit self, ant: AntId) {
+  place = @world.ants.bodies[ant].shown_at()
+  @tap_at(:paint, place)
+  expect @world.paint?.ant == ant
+}
+
+// Strokes of Stir that go through the raft again and again. Each takes `period` steps, starts
+// `behind` the raft's middle, and is turned aside by the angle `slant`.
+pub data Ram { period: Int, length: F32, behind: F32, slant: F32 = 0 }
+
+pub fn Ram.centered(period: Int, length: F32) -> Ram { Ram { period, length, behind: length / 2 } }
+
+// Takes one step of ramming the raft toward a place, or else toward the nearer bank.
+pub fn Voyage.ram(edit self, ram: Ram, toward: Vec2? = none) {
+  (middle, k) = (target_of(@world), @world.ants.steps % ram.period)
+  way = toward.map(place => (place - middle).normalize_or_zero()) else river.landward(middle)
+  along = ram.length * F32(k) / F32(ram.period) - ram.behind
+  uv = uv_of(@world, middle + way.rotate(direction(ram.slant)) * along)
+  @step(Pointer { uv, is_pressed: k != ram.period - 1, tool: :stir })
+}
