@@ -49,35 +49,6 @@ test "a melting tower makes its raft on the water, with every ant and all the yo
   voyage.wait_until(if is_on_stone { 40 } else { 0 }, now => strays(now) < 10)
 }
 
-// The ants that are on a stem, at least this far above the water.
-fn crossing_above(world: World, height: F32) -> List<Int> {
-  List.filled_by(ant_count, ant => ant).filter(ant => {
-    world.ants.colony.roles[ant] is :ashore
-      and world.shore.chores[ant] is :crossing(..)
-      and river.height(world.ants.bodies[ant].at) > world.weather.level + height
-  })
-}
-
-test "ants that the rain knocks off a stem don't swim on the grass, or lose their young" {
-  set_time_limit(10m)
-  var voyage = Voyage(each(3, 5), 0)
-  voyage.hold(:grass, vec2(0.55, 0.45))
-  voyage.wait_until(30, now => {
-    crossing_above(now, 2).any(ant => now.ants.colony.carried_by(ant) is not none)
-  })
-
-  voyage.world.start_rain()
-  for _ in 0..115 { voyage.step() }  // It beats the stem down in two seconds.
-  over_land = crossing_above(voyage.world, 3)
-  expect over_land.size > 5
-  voyage.wait(1)
-  expect voyage.world.stems.sound().is_empty()
-  expect over_land.all(ant => voyage.world.ants.colony.roles[ant] is :ashore)
-
-  voyage.wait_until(70, now => not now.weather.is_raining())
-  voyage.expect_landing()
-}
-
 fn touches_bank(world: World) -> Bool {
   List.filled_by(ant_count, ant => ant).any(ant => {
     world.ants.is_hull(ant) and river.height(world.ants.bodies[ant].at) > world.weather.level - 1

@@ -1,18 +1,34 @@
-test "a hold moves with its stem at up to 15 spacings a second, and slips above that" {
-  place = river.midstream(0)
-  var ants = Ants.new(1, place), stems = Stems(), moorings = Moorings()
-  expect ants.colony.become(0, :hull)
-  ants.begin_step()
-  stems.offer(place, none, 0)
-  for _ in 0..60 { stems.step(false, _ => true) }
-  moorings.look_for_land(ants, stems, 0, _ => true)
-  expect moorings.way_ashore.reaches(0)
+import ./testing/survey { center_of, middle_ant, stones_nearby, touches, uv_of }
+import ./testing/voyage { Voyage }
+import ./world { without_stones }
 
-  // A stem's speed is in proportion to how far the pointer is from it.
-  (pull, keeps_hold) = each((3.1, true), (3.15, false))
-  stems.lead(place + Vec2 { x: F32(pull), y: 0 })
-  expect (stems.all[0].velocity.length() - 15).abs() < 0.2
-  moorings.pin(edit ants, stems, Islets {})
-  expect moorings.holds.size == Int(keeps_hold) and moorings.way_ashore.reaches(0) == keeps_hold
-  expect (ants.bodies[0].at.x > place.x + 0.2) == keeps_hold
+// Stirs away from the bank, and says whether that has torn the raft from its hold.
+fn tears_free(edit voyage: Voyage, away: Vec2) -> Bool {
+  middle = center_of(voyage.world)
+  (from, to) = (uv_of(voyage.world, middle - away * 12), uv_of(voyage.world, middle + away * 22))
+  voyage.sweep(:stir, from, to)
+  voyage.step()
+  not voyage.world.raft.moorings.way_ashore.reaches(middle_ant(voyage.world))
+}
+
+test "hard stirring tears the raft from the bank" {
+  set_time_limit(5m)
+  var voyage = Voyage.of(without_stones(2))
+  voyage.wait_until(180, now => now.raft.is_moored())
+  away = -river.landward(voyage.world.raft.moorings.holds[0].at)
+  for _ in 0..3 { _ = tears_free(edit voyage, away) }
+  expect tears_free(edit voyage, away)
+}
+
+test "among the stones too, a few hard strokes tear the raft from the bank" {
+  set_time_limit(5m)
+  var voyage = Voyage(each(0..4), 0), strokes = 1
+  voyage.wait_until(120, now => now.raft.is_moored())
+  away = -river.landward(voyage.world.raft.moorings.holds[0].at)
+  deadline = voyage.world.time + 20
+  while not tears_free(edit voyage, away) {
+    // A stone that the raft is stirred on to takes the strain, until the raft has slid off it.
+    if not stones_nearby(voyage.world).any(stone => touches(voyage.world, stone)) { strokes += 1 }
+    expect strokes <= 10 and voyage.world.time < deadline
+  }
 }

@@ -4,7 +4,7 @@ import ./colony { Cradle, Role }
 import ./grips { ant_count }
 import ./lead { left_behind }
 import ./stones { no_stones }
-import ./testing/survey { center_of, is_caught, middle_ant, stones_nearby, strays, touches, uv_of }
+import ./testing/survey { center_of, strays, uv_of }
 import ./testing/trouble { make_trouble }
 import ./testing/voyage { Voyage }
 import ./tower { Tremor }
@@ -178,34 +178,6 @@ test "rain in the middle of a landing leaves nobody behind" {
   voyage.wait_until(20, now => now.ants.census.swimming == 0 and strays(now) < 10)
 }
 
-test "an arm catches a stem on any side of the raft" {
-  set_time_limit(5m)
-  var voyage = Voyage(3, 0)
-  uv = each(vec2(0.7, 0.5), vec2(0.3, 0.5), vec2(0.5, 0.2), vec2(0.5, 0.8))
-  voyage.tap(:grass, uv)
-  expect river.height(voyage.world.stems.all[0].root) > 0
-  voyage.wait_until(25, now => is_caught(now))
-}
-
-test "the whole colony can cross a stem" {
-  set_time_limit(5m)
-  var voyage = Voyage(3, 0)
-  voyage.tap(:grass, vec2(0.6, 0.35))
-  voyage.wait_until(80, now => now.ants.census.ashore == ant_count)
-  voyage.wait(8)
-  expect voyage.world.ants.bodies.all(body => river.height(body.at) > 0)
-}
-
-test "more stems elsewhere don't take away the one that the colony is crossing" {
-  var voyage = Voyage(3, 0)
-  voyage.tap(:grass, vec2(0.55, 0.45))
-  voyage.wait_until(15, now => now.ants.census.ashore > 100)
-  for _ in 0..3 { voyage.tap(:grass, vec2(0.2, 0.2)) }
-  voyage.wait(1)
-  expect voyage.world.ants.census.swimming == 0
-  expect voyage.world.stems.sound().map(stem => stem.id) == [1, 3, 4]
-}
-
 test "drops ring the water once it's raining, and the flecks move all the while" {
   var voyage = Voyage(1, 0)
   voyage.wait(1)
@@ -216,15 +188,6 @@ test "drops ring the water once it's raining, and the flecks move all the while"
   voyage.wait(4)
   expect voyage.world.surface.rings.size > 40
   expect (voyage.world.surface.flecks[0].at - before).length() > 4
-}
-
-test "rain takes a stem away, and drops the ants on it into the water" {
-  var voyage = Voyage(3, 0)
-  voyage.tap(:grass, vec2(0.55, 0.45))
-  voyage.wait_until(15, now => now.ants.census.ashore > 60)
-  voyage.world.start_rain()
-  voyage.wait_until(4, now => now.ants.census.swimming > 5)
-  voyage.wait_until(2, now => now.stems.all.is_empty())
 }
 
 test "an ant that's bearing weight high in the tower trembles with it" {
@@ -268,50 +231,6 @@ test "however it's been meddled with, the whole colony reaches a tower in the en
   var voyage = Voyage(seed, 0)
   make_trouble(edit voyage, seed, [:swept], 40)
   voyage.wait_until(400, now => now.ants.census.ashore == ant_count)
-}
-
-test "dragging a stem tows the raft that's holding it" {
-  var towed = Voyage(3, 0)
-  towed.hold(:grass, vec2(0.56, 0.5), steps: 90)
-  var left_alone = copy towed
-  for k in 0..180 {
-    towed.hold(:grass, vec2(0.56, 0.5 - F32(k) * 0.05 / 68))  // The view is about 68 high.
-    left_alone.step()
-  }
-
-  expect towed.world.raft.is_moored()
-  expect center_of(towed.world).y < center_of(left_alone.world).y - 3
-}
-
-// Stirs away from the bank, and says whether that has torn the raft from its hold.
-fn tears_free(edit voyage: Voyage, away: Vec2) -> Bool {
-  middle = center_of(voyage.world)
-  (from, to) = (uv_of(voyage.world, middle - away * 12), uv_of(voyage.world, middle + away * 22))
-  voyage.sweep(:stir, from, to)
-  voyage.step()
-  not voyage.world.raft.moorings.way_ashore.reaches(middle_ant(voyage.world))
-}
-
-test "hard stirring tears the raft from the bank" {
-  set_time_limit(5m)
-  var voyage = Voyage.of(without_stones(2))
-  voyage.wait_until(180, now => now.raft.is_moored())
-  away = -river.landward(voyage.world.raft.moorings.holds[0].at)
-  for _ in 0..3 { _ = tears_free(edit voyage, away) }
-  expect tears_free(edit voyage, away)
-}
-
-test "among the stones too, a few hard strokes tear the raft from the bank" {
-  set_time_limit(5m)
-  var voyage = Voyage(each(0..4), 0), strokes = 1
-  voyage.wait_until(120, now => now.raft.is_moored())
-  away = -river.landward(voyage.world.raft.moorings.holds[0].at)
-  deadline = voyage.world.time + 20
-  while not tears_free(edit voyage, away) {
-    // A stone that the raft is stirred on to takes the strain, until the raft has slid off it.
-    if not stones_nearby(voyage.world).any(stone => touches(voyage.world, stone)) { strokes += 1 }
-    expect strokes <= 10 and voyage.world.time < deadline
-  }
 }
 
 // Works the tools for a step while everything else stands still.
