@@ -1,6 +1,6 @@
 // The raft at the water's edge. A Voyage fails if an ant stays aground, or the hull heaps up.
 import shading { vec2 }
-import ./testing/survey { is_aground, strays, touches }
+import ./testing/survey { is_aground }
 import ./testing/trouble { make_trouble }
 import ./testing/voyage { Ram, Voyage }
 import ./world { World }
@@ -30,23 +30,6 @@ test "a quick drag on to the meadow leaves the raft in the water, and the colony
   voyage.wait(30)
   expect count_aground(voyage.world) == 0
   voyage.expect_landing()
-}
-
-test "a melting tower makes its raft on the water, with every ant and all the young" {
-  set_time_limit(10m)
-  var voyage = Voyage(each(2, 3, 5, 7), 0)
-  voyage.expect_landing()
-  voyage.wait_until(30, now => now.weather.is_raining())
-  voyage.wait_until(60, now => not now.weather.is_raining())
-  voyage.wait_until(30, now => now.weather.allows_landing())
-
-  world = voyage.world
-  expect world.ants.census.hull + world.ants.census.riding == ant_count
-  expect not world.ants.colony.young.any(cradle => cradle is :on_land(_))
-
-  // It's in one piece, unless a stone has just come up under it. Then it soon joins up.
-  is_on_stone = world.stones.all.any(stone => touches(world, stone))
-  voyage.wait_until(if is_on_stone { 40 } else { 0 }, now => strays(now) < 10)
 }
 
 fn touches_bank(world: World) -> Bool {

@@ -1,5 +1,9 @@
 import shading { Vec2, vec2 }
+import ./hand { Pointer }
 import ./launch
+import ./river
+import ./testing/survey { center_of, cover, uv_of }
+import ./testing/voyage { Voyage }
 
 fn run(edit ants: Ants, steps: Int, water: fn(Vec2) -> Vec2) {
   for _ in 0..steps {
@@ -44,4 +48,29 @@ test "a heap spreads out within a second, even if its ants are dazed and too lad
 
   run(edit ants, 60, _ => Vec2.zero())
   for ant in 100..200 { expect ants.hull.near(ants.bodies[ant].at, 1).size <= 15 }
+}
+
+test "the raft is still a sheet after ten minutes of rain" {
+  set_time_limit(20m)
+  (seed, start) = each((1, 2), (2, 30), (3, 2), (4, 30))
+  var voyage = Voyage(seed, start)
+  before = cover(voyage.world.ants)
+  for _ in 0..10 * 60 * 60 {
+    voyage.world.start_rain()
+    voyage.step()
+  }
+
+  expect cover(voyage.world.ants) >= before * 2 / 3
+}
+
+test "stirring that keeps ramming the raft against a bank doesn't heap it up" {
+  set_time_limit(10m)
+  var voyage = Voyage(1, 2)
+  is_raining = each(false, true)  // In the rain, nobody escapes ashore.
+  for k in 0..20 * 60 {
+    if is_raining { voyage.world.start_rain() }
+    middle = center_of(voyage.world)
+    place = middle + river.landward(middle) * (F32(k % 4) * 6 - 10)
+    voyage.step(Pointer { uv: uv_of(voyage.world, place), is_pressed: k % 4 != 3, tool: :stir })
+  }
 }

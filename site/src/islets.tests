@@ -1,7 +1,6 @@
-// The raft among the stones. Every watched step fails if an ant is afloat inside one, a rider is
-// dropped or one of the young jumps, and a Voyage also fails if the hull heaps up.
+// The raft among the stones. A Voyage fails if an ant is afloat inside one, a rider is dropped,
+// one of the young jumps or the hull heaps up.
 import ./river
-import ./swimmers
 import ./testing/survey { center_of, middle_ant, on_stones, stones_nearby, touches }
 import ./testing/voyage { Ram, Voyage }
 import ./world { World }
@@ -118,20 +117,4 @@ test "the flood covers every stone, and one that comes up under the raft parts i
   touched = drift_to_bank(edit voyage, _ => {})
   expect touched.has(stone.id)
   voyage.expect_landing()
-}
-
-test "a swimmer goes round a stone that's straight in its way" {
-  islet = Islet { stone: 0, at: Vec2.zero(), radius: 8 }
-  var ants = Ants.new(1, vec2(-12, 0))
-  expect ants.colony.become(100, :swimming)
-
-  // If home is on the stone, the swimmer starts a raft beside it.
-  home = each(vec2(12, 0), vec2(1, 0))
-  for _ in 0..15 * 60 {
-    ants.begin_step()
-    swimmers.step(edit ants, home, Islets { all: [islet] })
-    expect islet.gap_to(ants.bodies[100].at) > 0
-  }
-
-  expect ants.is_hull(100) and ants.bodies[100].at.x > 7
 }

@@ -1,4 +1,5 @@
-// The last of a raft, as it empties on to the bank. A Voyage fails if that stalls for 10 seconds.
+// The raft as it empties on to the bank, down to its last ants. A Voyage fails if that stalls for
+// 10 seconds.
 import math { tau }
 import random { Rng }
 import shading { Vec2, direction, vec2 }
@@ -6,8 +7,16 @@ import ./ants { Ants }
 import ./colony { YoungId, young_count }
 import ./grips { AntId, ant_count }
 import ./river
+import ./stones { no_stones }
 import ./testing/voyage { Voyage }
 import ./world { with_colony }
+
+test "nobody falls in while the colony climbs a steep bank" {
+  set_time_limit(5m)
+  var voyage = Voyage(1, 0)
+  voyage.wait_until(180, now => now.ants.census.swimming > 0 or now.ants.census.ashore > 600)
+  expect voyage.world.ants.census.swimming == 0
+}
 
 // The last ants of the colony make a hull at these places, and all the rest are ashore.
 fn remnant(places: [Vec2]) -> Ants {
@@ -46,7 +55,7 @@ test "the last 20 ants climb ashore, though the two at the far end have young on
   lay(edit ants, 52, hull_ant(19))
   lay(edit ants, 62, hull_ant(18))
 
-  var voyage = Voyage.of(with_colony(ants, last_twenty[0]))
+  var voyage = Voyage.of(with_colony(ants, last_twenty[0], no_stones()))
   voyage.wait_until(1, now => now.raft.is_moored())
   expect voyage.world.raft.moorings.holds.size == 1
   while voyage.world.ants.census.ashore < ant_count {
@@ -102,7 +111,7 @@ fn any_remnant(seed: Int) -> Voyage {
     }
   }
 
-  Voyage.of(with_colony(ants, start))
+  Voyage.of(with_colony(ants, start, no_stones()))
 }
 
 test "whatever shape the last of a raft has, and whatever it bears, it all gets ashore" (
@@ -123,7 +132,7 @@ test "a long raft with nobody on deck starts landing before its far end could ha
     last_twenty[0] + way * along - way.perpendicular() * across
   })
 
-  var voyage = Voyage.of(with_colony(remnant(places), last_twenty[0]))
+  var voyage = Voyage.of(with_colony(remnant(places), last_twenty[0], no_stones()))
   voyage.wait_until(2, now => now.raft.is_moored())
   voyage.wait_until(90, now => now.ants.census.ashore == ant_count)
 }

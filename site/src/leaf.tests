@@ -1,5 +1,7 @@
 import random { Rng }
 import ./hand { Pointer, Tool }
+import ./testing/survey { strays }
+import ./testing/voyage { Voyage }
 import ./world { World, handle }
 
 // A straight line across the window.
@@ -61,4 +63,45 @@ test "the leaf strikes every ant on its way, at any speed, even if it's lifted a
   for ant, body in world.ants.bodies {
     if line.distance_to(world, ant) < 0.9 { expect body.daze > 0 }
   }
+}
+
+test "the leaf cuts the raft in two and spills riders, and they all find each other again" {
+  var voyage = Voyage(1, 0)
+  voyage.sweep(:leaf, vec2(0.53, 0.1), vec2(0.53, 0.9))
+  voyage.wait(1)
+  expect strays(voyage.world) > 150 and voyage.world.ants.census.swimming > 10
+
+  voyage.wait(25)
+  expect strays(voyage.world) < 10 and voyage.world.ants.census.swimming == 0
+}
+
+test "a quick swipe of the leaf cuts right across the raft" {
+  var voyage = Voyage(1, 0)
+  for k in 0..=6 {
+    uv = vec2(0.53, 0.15).mix(vec2(0.53, 0.8), F32(k) / 6)
+    voyage.hold(:leaf, uv)
+  }
+
+  voyage.wait(1)
+  expect strays(voyage.world) > 150
+}
+
+test "a leaf that's drawn slowly through a close-up spills riders" {
+  var voyage = Voyage(1, 0)
+  voyage.world.set_view(1.6, true)
+  voyage.wait(1)
+  for k in 0..360 {
+    uv = vec2(0.53, F32(k) / 720)
+    voyage.hold(:leaf, uv)
+  }
+
+  expect voyage.world.ants.census.swimming > 10
+}
+
+test "choosing the leaf in the middle of a drag doesn't cut from where the leaf was last used" {
+  var voyage = Voyage(1, 0)
+  voyage.tap(:leaf, vec2(0.2, 0.5))
+  voyage.sweep(:stir, vec2(0.8, 0.5), vec2(0.8, 0.5))
+  voyage.sweep(:leaf, vec2(0.81, 0.5), vec2(0.85, 0.5))
+  expect voyage.world.ants.census.swimming == 0
 }

@@ -1,6 +1,6 @@
+import ./stones { without_stones }
 import ./testing/survey { center_of, middle_ant, stones_nearby, touches, uv_of }
 import ./testing/voyage { Voyage }
-import ./world { without_stones }
 
 // Stirs away from the bank, and says whether that has torn the raft from its hold.
 fn tears_free(edit voyage: Voyage, away: Vec2) -> Bool {

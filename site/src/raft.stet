@@ -106,7 +106,7 @@ pub fn Raft.step(edit self, edit ants: Ants, edit shore: Shore, around: Surround
   @reshape(edit ants, edit shore, around)
 }
 
-pub fn Raft.find_heart(edit self, ants: Ants) {
+fn Raft.find_heart(edit self, ants: Ants) {
   @center = ants.hull_center() else @center
   middle: List<AntId> = if ants.nearest_hull(@center) is some(ant) { [ant] } else { [] }
   @heart = Trail.to(middle, ants.colony.grips)

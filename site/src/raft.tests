@@ -1,7 +1,8 @@
 // The search for a bank, when the raft is left alone.
+import ./stones { without_stones }
 import ./testing/survey { center_of, middle_ant }
 import ./testing/voyage { Voyage }
-import ./world { World, without_stones }
+import ./world { World }
 
 pub fn search_seconds(raft: Raft) -> F32 { raft.seconds_adrift }
 
@@ -28,6 +29,26 @@ test "an arm holds a bank within two minutes, and the raft doesn't rush there" {
   set_time_limit(10m)
   var voyage = Voyage(each(0..=15), 0)
   expect_an_arm_holds_in_time(edit voyage)
+}
+
+test "left alone, voyage after voyage ends with every ant and all the young on land" {
+  set_time_limit(10m)
+  var voyage = Voyage(each(1..=16), 0)
+  voyage.wait_until(120, now => now.raft.is_moored())
+  voyage.wait_until(100, now => now.ants.census.ashore == ant_count)
+  voyage.wait_until(10, now => now.ants.colony.young.all(cradle => cradle is :on_land(_)))
+  expect voyage.world.shore.tower is not none and not voyage.world.weather.is_raining()
+}
+
+fn finds_a_bank(seed: Int, seconds: F64) -> Bool {
+  var world = World.new(seed)
+  while not world.raft.is_moored() and world.time < seconds { world.step() }
+  world.raft.is_moored()
+}
+
+test "most voyages find a bank within 100 seconds" {
+  set_time_limit(10m)
+  expect List.filled_by(16, k => 17 + k).count(seed => finds_a_bank(seed, 100.0)) >= 10
 }
 
 test "a row of stones doesn't keep the raft from the bank until the last moment" {

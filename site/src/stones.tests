@@ -4,9 +4,11 @@ import ./hand { Pointer }
 import ./testing/survey { center_of, on_stones, strays, touches }
 import ./testing/trouble { Trouble, make_trouble }
 import ./testing/voyage { Voyage }
-import ./world { World, without_stones }
+import ./world { World, with_stones }
 
+// Only this module can make these, for the tests that are about open water.
 pub fn no_stones() -> Stones { Stones {} }
+pub fn without_stones(seed: Int) -> World { with_stones(World.new(seed), no_stones()) }
 
 // How far it is from a stone's edge to dry land, in a straight line.
 fn water_beyond(stone: Stone, way: Vec2) -> F32 {

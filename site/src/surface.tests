@@ -1,4 +1,5 @@
 import ./islets { Islet }
+import ./testing/voyage { Voyage }
 
 // This looks at the middle of the stream.
 fn window() -> Camera2d {
@@ -104,4 +105,16 @@ test "flecks part round a stone, and don't drift on to it" {
   }
 
   expect if has_stone { crossings == 0 } else { crossings > 50 }
+}
+
+test "drops ring the water once it's raining, and the flecks move all the while" {
+  var voyage = Voyage(1, 0)
+  voyage.wait(1)
+  before = voyage.world.surface.flecks[0].at
+  expect voyage.world.surface.rings.is_empty()
+
+  voyage.world.start_rain()
+  voyage.wait(4)
+  expect voyage.world.surface.rings.size > 40
+  expect (voyage.world.surface.flecks[0].at - before).length() > 4
 }

@@ -46,7 +46,7 @@ pub fn any_split(seed: Int) -> Voyage {
   }
 
   // It may have been put down on a stone, and is given a moment to slide off.
-  var world = with_colony(ants, landing, stones: World.new(seed).stones)
+  var world = with_colony(ants, landing, World.new(seed).stones)
   for _ in 0..3 * 60 { world.step() }
   Voyage.of(world)
 }
