@@ -1,46 +1,8 @@
 // The raft among the stones. A Voyage fails if an ant is afloat inside one, a rider is dropped,
 // one of the young jumps or the hull heaps up.
 import ./river
-import ./testing/survey { center_of, middle_ant, on_stones, stones_nearby, touches }
+import ./testing/survey { center_of, middle_ant, touches }
 import ./testing/voyage { Ram, Voyage }
-import ./world { World }
-
-// Leaves the raft alone until it holds a bank, and fails if it's still touching a stone 40 seconds
-// after it first did. It returns when it first touched each one. `look` is called ten times a
-// second.
-pub fn drift_to_bank(edit voyage: Voyage, look: fn(World)) -> Map<Int, F64> {
-  var touched = Map<Int, F64>()
-  deadline = voyage.world.time + 120
-  while not voyage.world.raft.is_moored() {
-    for _ in 0..6 { voyage.step() }
-    world = voyage.world
-    expect world.time < deadline
-    look(world)
-    for stone in stones_nearby(world) {
-      if touches(world, stone) {
-        expect world.time - touched.get_or_insert(stone.id, world.time) < 40
-      }
-    }
-  }
-
-  touched
-}
-
-test "left alone, most rafts meet a stone and scout one, and all get clear, hold a bank and land" {
-  set_time_limit(20m)
-  var met = 0, scouted = 0
-  for seed in 0..=15 {
-    var voyage = Voyage(seed, 0), has_scouted = false
-    touched =
-      drift_to_bank(edit voyage, now => { has_scouted = has_scouted or on_stones(now).size >= 5 })
-
-    if touched.any((_, time) => time < 60) { met += 1 }
-    if has_scouted { scouted += 1 }
-    voyage.expect_landing()
-  }
-
-  expect met >= 12 and scouted >= 8
-}
 
 test "a raft that's stirred on to a stone as hard as can be stays a sheet, and off the stone" {
   set_time_limit(10m)
@@ -114,7 +76,7 @@ test "the flood covers every stone, and one that comes up under the raft parts i
   }
 
   expect voyage.world.ants.hull.near(stone.at, 2).size > 5
-  touched = drift_to_bank(edit voyage, _ => {})
+  touched = voyage.drift_to_bank(_ => {})
   expect touched.has(stone.id)
   voyage.expect_landing()
 }

@@ -1,43 +1,51 @@
 // The search for a bank, when the raft is left alone.
 import ./stones { without_stones }
-import ./testing/survey { center_of, middle_ant }
+import ./testing/survey { center_of, is_in_one_tower, middle_ant, on_stones }
 import ./testing/voyage { Voyage }
 import ./world { World }
 
+// Only this module can read it, for the tests of scouts.
 pub fn search_seconds(raft: Raft) -> F32 { raft.seconds_adrift }
 
-// A drifting raft covers up to 3.5 spacings in a second, and its bulk is about 17 in radius.
-fn expect_an_arm_holds_in_time(edit voyage: Voyage) {
-  for second in 0..120 {
-    if second < 60 {
-      expect voyage.world.raft.course(voyage.world.raft.center) == Vec2.zero()
-    }
+// Whether the raft touched a stone in the voyage's first minute, and whether scouts climbed one.
+data Search { has_met_stone: Bool, has_scouted: Bool }
 
-    (before, next_second) = (center_of(voyage.world), voyage.world.ants.steps + 60)
-    voyage.wait_until(2, now => now.raft.is_moored() or now.ants.steps == next_second)
-    expect (center_of(voyage.world) - before).length() < 4
-    if voyage.world.raft.is_moored() { break }
+// An arm has to hold in time, with no rush, and with no paddling for the first minute. A drifting
+// raft covers up to 3.5 spacings in a second, and its bulk is about 17 in radius.
+fn search_for_bank(edit voyage: Voyage) -> Search {
+  start = voyage.world.ants.steps
+  var before = center_of(voyage.world), has_scouted = false
+  touched = voyage.drift_to_bank(now => {
+    steps = now.ants.steps - start
+    if steps % 6 == 0 { has_scouted = has_scouted or on_stones(now).size >= 5 }
+    if steps % 60 == 0 or now.raft.is_moored() {
+      if steps < 60 * 60 and not now.raft.is_moored() {
+        expect now.raft.course(now.raft.center) == Vec2.zero()
+      }
+
+      expect (center_of(now) - before).length() < 4
+      before = center_of(now)
+    }
+  })
+
+  world = voyage.world
+  expect world.raft.moorings.holds.all(hold => (hold.at - center_of(world)).length() > 20)
+  Search { has_met_stone: touched.any((_, time) => time < 60), has_scouted }
+}
+
+test "left alone, most rafts scout a stone, and all get clear, hold a bank in time and land" {
+  set_time_limit(20m)
+  var searches = List<Search>()
+  for seed in 0..=16 {
+    var voyage = Voyage(seed, 0)
+    searches.push(search_for_bank(edit voyage))
+    voyage.wait_until(100, now => now.ants.census.ashore == ant_count)
+    voyage.wait_until(10, is_in_one_tower)
+    expect not voyage.world.weather.is_raining()
   }
 
-  expect voyage.world.raft.is_moored()
-  expect voyage.world.raft.moorings.holds.all(
-    hold => (hold.at - center_of(voyage.world)).length() > 20
-  )
-}
-
-test "an arm holds a bank within two minutes, and the raft doesn't rush there" {
-  set_time_limit(10m)
-  var voyage = Voyage(each(0..=15), 0)
-  expect_an_arm_holds_in_time(edit voyage)
-}
-
-test "left alone, voyage after voyage ends with every ant and all the young on land" {
-  set_time_limit(10m)
-  var voyage = Voyage(each(1..=16), 0)
-  voyage.wait_until(120, now => now.raft.is_moored())
-  voyage.wait_until(100, now => now.ants.census.ashore == ant_count)
-  voyage.wait_until(10, now => now.ants.colony.young.all(cradle => cradle is :on_land(_)))
-  expect voyage.world.shore.tower is not none and not voyage.world.weather.is_raining()
+  expect searches.count(search => search.has_met_stone) >= 13
+  expect searches.count(search => search.has_scouted) >= 9
 }
 
 fn finds_a_bank(seed: Int, seconds: F64) -> Bool {
@@ -60,11 +68,11 @@ test "a row of stones doesn't keep the raft from the bank until the last moment"
 test "after each flood, an arm holds within two minutes again" {
   set_time_limit(10m)
   var voyage = Voyage(each(1, 5), 0)
-  expect_an_arm_holds_in_time(edit voyage)
+  _ = search_for_bank(edit voyage)
   for _ in 0..2 {
     voyage.wait_until(170, now => now.weather.is_raining())
     voyage.wait_until(100, now => now.weather.allows_landing())
-    expect_an_arm_holds_in_time(edit voyage)
+    _ = search_for_bank(edit voyage)
   }
 }
 

@@ -4,7 +4,7 @@ import ../grips { AntId }
 import ../hand { Pointer, Tool }
 import ../river
 import ../world { World, uv_to_lead_to }
-import ./survey { is_in_one_tower, target_of, uv_of }
+import ./survey { is_in_one_tower, stones_nearby, target_of, touches, uv_of }
 import ./watch { Watch }
 
 pub type Voyage { pub world: World, watch: Watch = Watch() }
@@ -34,6 +34,24 @@ pub fn Voyage.wait_until(edit self, seconds: Int, is_done: fn(World) -> Bool) {
     expect @world.ants.steps < deadline
     @step()
   }
+}
+
+// Waits up to two minutes for a hold, and fails if the raft is still touching a stone 40 seconds
+// after it first did. It returns when it first touched each one. `look` is called at every step.
+pub fn Voyage.drift_to_bank(edit self, look: fn(World)) -> Map<Int, F64> {
+  var touched = Map<Int, F64>()
+  @wait_until(120, now => {
+    look(now)
+    if now.ants.steps % 6 == 1 {
+      for stone in stones_nearby(now).filter(stone => touches(now, stone)) {
+        expect now.time - touched.get_or_insert(stone.id, now.time) < 40
+      }
+    }
+
+    now.raft.is_moored()
+  })
+
+  touched
 }
 
 pub fn Voyage.expect_landing(edit self) { @wait_until(400, is_in_one_tower) }
