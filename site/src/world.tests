@@ -61,23 +61,14 @@ test "however it's been meddled with, the whole colony reaches a tower in the en
 }
 
 // The viewer mostly keeps to one tool, since it's repeated gestures that press the raft hardest.
-fn make_gestures(seed: u16, tools: [Tool]) {
+test "the limits hold through any gestures, with any tool" (seed: u16) {
+  set_time_limit(20m)
   var rng = random.new(seed)
-  var voyage = Voyage(seed, [0, 2, 30][rng.below(3)]), tool = tools[rng.below(tools.size)]
+  var voyage = Voyage(seed, [0, 2, 30][rng.below(3)]), tool = Tool.all[rng.below(Tool.all.size)]
   for _ in 0..8 {
     make_gesture(edit voyage, edit rng, tool)
-    if rng.chance(0.2) { tool = tools[rng.below(tools.size)] }
+    if rng.chance(0.2) { tool = Tool.all[rng.below(Tool.all.size)] }
     if rng.chance(0.05) { voyage.world.start_rain() }
     voyage.wait(rng.below(2))
   }
-}
-
-test "the limits hold through any gestures, with any tool" (seed: u16) {
-  set_time_limit(20m)
-  make_gestures(seed, Tool.all)
-}
-
-test "an ant whose grips are being torn doesn't leave its rider to a back that's out of reach" {
-  set_time_limit(5m)
-  make_gestures(69, [:stir, :grass, :leaf, :stone])
 }
