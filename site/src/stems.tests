@@ -9,8 +9,8 @@ import ./islets { Islets }
 import ./moorings { Moorings }
 import ./testing/splits { any_split, begin_landing, stir_away }
 import ./testing/survey {
-  center_of, cover, hull_ant_near, is_caught, is_in_one_tower, middle_ant, rider_near, uv_in_window,
-  uv_of,
+  center_of, cover, hull_ant_near, is_caught, is_in_one_tower, is_on_stem, middle_ant, rider_near,
+  uv_in_window, uv_of,
 }
 import ./testing/voyage { Voyage }
 import ./tower { Tower }
@@ -79,8 +79,7 @@ test "rain takes a stem away, and drops the ants on it into the water" {
 // The ants that are on a stem, at least this far above the water.
 fn crossing_above(world: World, height: F32) -> List<Int> {
   List.filled_by(ant_count, ant => ant).filter(ant => {
-    world.ants.colony.roles[ant] is :ashore
-      and world.shore.chores[ant] is :crossing(..)
+    is_on_stem(world, ant)
       and river.height(world.ants.bodies[ant].at) > world.weather.level + height
   })
 }
@@ -401,7 +400,9 @@ test "when one of two stems is flicked away, nobody leaps across the raft for th
 
   voyage.drag(:grass, middle, vec2(0.9, 0.1), 15)
 
-  // An ant that has stepped on to a stem is drawn catching up from where it was, which is up to 4
-  // spacings off in any crossing. The two stems are about 20 apart.
-  expect voyage.world.ants.bodies.all(body => body.lag.length() < 4)
+  // An ant that has hopped is drawn catching up from where it was. The hop on to a stem is up to 4
+  // spacings in any crossing, and the two stems are about 20 apart.
+  for ant, body in voyage.world.ants.bodies {
+    expect body.lag.length() < (if is_on_stem(voyage.world, ant) { 4 } else { 3 })
+  }
 }

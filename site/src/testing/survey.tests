@@ -75,6 +75,10 @@ pub fn is_caught(world: World, stem: Int = 1) -> Bool {
   world.raft.moorings.holds.any(hold => hold.stem == stem)
 }
 
+pub fn is_on_stem(world: World, ant: AntId) -> Bool {
+  world.ants.colony.roles[ant] is :ashore and world.shore.chores[ant] is :crossing(..)
+}
+
 // ## Stones
 
 // The stones that any ant could be near.
