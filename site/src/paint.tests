@@ -1,9 +1,10 @@
 import random
 import shading { vec2 }
+import ./colony { Cradle, young_count }
 import ./hand { Pointer, Tool }
 import ./launch
 import ./news { News }
-import ./testing/survey { center_of, rider_near, uv_of }
+import ./testing/survey { center_of, is_laid_at_once, rider_near, uv_of }
 import ./testing/trouble { make_gesture }
 import ./testing/voyage { Voyage }
 import ./world { World }
@@ -215,6 +216,23 @@ test "a painted ant that has one of the young on its back carries it up on deck"
     voyage.paint(ant)
     follow_until(edit voyage, 5, now => not now.ants.is_hull(ant))
     expect voyage.world.ants.colony.young[young] == :carried(ant)
+  }
+}
+
+// This is rare, so if the ants come to move differently, it may take another seed to see it.
+test "a painted ant may lift one of the young from its back and lay it down within a step" {
+  set_time_limit(5m)
+  var voyage = Voyage(4, 0), rng = random.new(4), is_seen = false
+  while not is_seen {
+    expect voyage.world.time < 60
+    before: List<Cradle> = copy voyage.world.ants.colony.young
+    place = brood.place_of(voyage.world.ants, rng.below(young_count))
+    voyage.hold(:paint, uv_of(voyage.world, place))
+    for k, cradle in voyage.world.ants.colony.young {
+      is_seen = is_seen or is_laid_at_once(before[k], cradle, voyage.world)
+    }
+
+    voyage.step()
   }
 }
 

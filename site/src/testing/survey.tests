@@ -1,6 +1,7 @@
 // The questions that tests ask about a world. None of them changes it.
 import shading { Vec2 }
 import ../ants { Ants }
+import ../colony { Cradle }
 import ../grips { AntId, ant_count }
 import ../river
 import ../stones { Stone }
@@ -47,6 +48,14 @@ pub fn strays(world: World) -> Int { world.raft.strays(world.ants) }
 pub fn is_aground(world: World, ant: AntId) -> Bool {
   world.ants.colony.roles[ant] is :hull | :swimming
     and river.height(world.ants.bodies[ant].at) > world.weather.level + 2
+}
+
+// Whether one of the young went from `before` to `after` in one adult's jaws, within the last step.
+// That adult lifted it from its own back, climbed on deck, and laid it on the back that it reached.
+pub fn is_laid_at_once(before: Cradle, after: Cradle, world: World) -> Bool {
+  before is :on_deck(ant)
+    and after is :on_deck(host)
+    and world.ants.colony.roles[ant] == :riding(host)
 }
 
 // How much water the hull covers for each of its ants, counted in squares of one spacing.

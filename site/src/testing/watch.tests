@@ -9,7 +9,7 @@ import ../grips { ant_count }
 import ../hand { Pointer }
 import ../river
 import ../world { World }
-import ./survey { depth_in, is_aground, stones_nearby }
+import ./survey { depth_in, is_aground, is_laid_at_once, stones_nearby }
 
 // `heaps_seen` is how many looks in a row have found a heap, and `seen_aground` is the same for
 // each ant. `steps_stalled` is how long the raft has been left alone with a hold, and no ant has
@@ -43,11 +43,15 @@ pub fn Watch.step(edit self, edit world: World, pointer: Pointer) {
   @scouting.look(world)
 }
 
+// `cradles` and `places` are where the young were before the step.
 fn expect_young_are_carried(cradles: [Cradle], places: [Vec2], world: World) {
   for young, cradle in world.ants.colony.young {
-    place = brood.place_of(world.ants, young)
+    (before, place) = (cradles[young], brood.place_of(world.ants, young))
     expect (place - places[young]).length() < 3
-    expect cradle == cradles[young] or cradle is :carried(_) or cradles[young] is :carried(_)
+    expect cradle == before
+      or cradle is :carried(_)
+      or before is :carried(_)
+      or is_laid_at_once(before, cradle, world)
     if cradle is :on_land(_) { expect river.height(place) > world.weather.level }
   }
 }
