@@ -1,5 +1,6 @@
 import shading { vec2 }
 import ./hand { Pointer }
+import ./testing/splits { begin_landing, stir_away }
 
 test "the headlines tell a voyage in order, and the tally is the colony's as each step begins" {
   set_time_limit(5m)
@@ -33,4 +34,22 @@ test "a cut raft is in the news" {
   }
 
   expect News.of(world).headline == "The raft has parted, and the pieces paddle back."
+}
+
+test "the headlines follow a raft that's stirred from its tower, until it's back before the rain" {
+  set_time_limit(10m)
+  var voyage = begin_landing(3), story = List<Text>()
+  stir_away(edit voyage, 25)
+  voyage.wait_until(400, now => {
+    expect not now.weather.is_raining()
+    latest = News.of(now).headline
+    if not story.has(latest) { story.push(latest) }
+    latest == "Ashore, in a trembling tower."
+  })
+
+  expect story == [
+    "The rest paddle for the bank.",
+    "An arm holds! They climb ashore.",
+    "Ashore, in a trembling tower.",
+  ]
 }

@@ -60,6 +60,23 @@ fn expect_panels_are_whole(tab: BrowserTab, width: Int, height: Int) {
 
 // ## The hint
 
+test "a tool's key shows its hint, which fades after 12 seconds" {
+  (key, hint) = each(
+    ("2", "Touch the water near the raft to offer a stem."),
+    ("4", "Touch open water to drop a stone in the raft's way."),
+    ("5", "Touch an ant to paint it, and follow it in a close-up."),
+  )
+
+  tab = open_tab("/")
+  wait(5s)  // So the first hint's time would run out too soon.
+  tab.press(key)
+  expect tab.texts(css(".hint")) == [hint]
+  wait(11s)
+  expect tab.texts(css(".hint:not(.faded)")) == [hint]
+  wait(2s)
+  expect tab.count(css(".hint.faded")) == 1
+}
+
 test "a press with Stone on the raft, the meadow or a stone drops nothing, and the hint says why" {
   set_time_limit(8m)
   tab = open_world()

@@ -43,6 +43,31 @@ test "wherever it's offered, and however high the flood, a stem grows from dry g
   expect if foot is some(at) { (root - at).length() < 34 } else { river.height(root) < 60 }
 }
 
+// Taps Grass on the outer meadow, where the ground has this height, and returns the place.
+fn tap_meadow(edit voyage: Voyage, angle: F32, height: F32) -> Vec2 {
+  var place = river.midstream(angle)
+  while river.height(place) < height { place += direction(angle) * 0.1 }
+  voyage.tap_at(:grass, place)
+  place
+}
+
+test "a stem that's offered far inland of the first raft is rooted 37 to 40 above the water" {
+  var voyage = Voyage(1, 0)
+  middle = center_of(voyage.world)
+  angle = middle.y.atan2(middle.x) + F32(each(-6..=6)) * 0.05
+  _ = tap_meadow(edit voyage, angle, F32(each(50, 80)))
+  expect 37 <= river.height(voyage.world.stems.all[0].root) <= 40
+}
+
+// The stem is at least 10 spacings long, and on a steep part of the meadow that takes it lower.
+test "anywhere round the ring it's no higher than that, and only the shortest stem is lower" {
+  var voyage = Voyage(1, 0)
+  place = tap_meadow(edit voyage, F32(each(0..36)) * tau / 36, F32(each(50, 80)))
+  root = voyage.world.stems.all[0].root
+  expect river.height(root) <= 40
+  expect river.height(root) >= 37 or ((root - place).length() - 10).abs() < 0.01
+}
+
 // ## How long it lasts
 
 test "there are never more than three stems, and one lasts for just as long as it's needed" {
@@ -55,6 +80,39 @@ test "there are never more than three stems, and one lasts for just as long as i
   expect stems.all.map(stem => stem.id) == [1, 2, 3]
   for _ in 0..60 * 60 { stems.step(false, id => id == 2) }
   expect stems.all.map(stem => stem.id) == [2]
+}
+
+test "a stem that no ant comes to lasts for 40 seconds, or for 2 once it's raining" {
+  set_time_limit(5m)
+  var voyage = Voyage(1, 0)
+  middle = center_of(voyage.world)
+  voyage.tap_at(:grass, river.midstream(middle.y.atan2(middle.x) + tau / 2))
+  voyage.wait(10)
+
+  (is_raining, still_there, gone) = each((false, 39, 42), (true, 11, 14))
+  if is_raining { voyage.world.start_rain() }
+  voyage.wait(still_there - 10)
+  expect voyage.world.stems.find(1) is not none
+  voyage.wait(gone - still_there)
+  expect voyage.world.stems.all.is_empty()
+}
+
+test "if the ants are holding all three stems, a press grows no fourth, and pulls at the newest" {
+  set_time_limit(5m)
+  var voyage = Voyage(each(1..=4), 2)
+  row = center_of(voyage.world) + vec2(12, 0)
+  for k in -1..=1 { voyage.tap_at(:grass, row + vec2(0, F32(k * 6))) }
+  voyage.wait(3)
+  for id in 1..=3 { expect is_caught(voyage.world, stem: id) }
+
+  before = voyage.world.stems.all.map(stem => stem.tip())
+  middle = center_of(voyage.world)
+  press = middle - river.downstream(middle).normalize_or_zero() * 30
+  voyage.hold(:grass, uv_of(voyage.world, press), steps: 2 * 60)
+
+  stems = voyage.world.stems.all
+  expect stems.map(stem => stem.id) == [1, 2, 3] and (stems[2].tip() - press).length() < 1
+  for k in 0..2 { expect (stems[k].tip() - before[k]).length() < 1 }
 }
 
 test "more stems elsewhere don't take away the one that the colony is crossing" {
