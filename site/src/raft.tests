@@ -1,4 +1,5 @@
 // The search for a bank, when the raft is left alone.
+import ./steering { main_course }
 import ./stones { without_stones }
 import ./testing/survey { center_of, is_in_one_tower, middle_ant, on_stones }
 import ./testing/voyage { Voyage }
@@ -20,7 +21,7 @@ fn search_for_bank(edit voyage: Voyage) -> Search {
     if steps % 6 == 0 { has_scouted = has_scouted or on_stones(now).size >= 5 }
     if steps % 60 == 0 or now.raft.is_moored() {
       if steps < 60 * 60 and not now.raft.is_moored() {
-        expect now.raft.course(now.raft.center) == Vec2.zero()
+        expect main_course(now.raft.steering, now.raft.bearings()) == Vec2.zero()
       }
 
       expect (center_of(now) - before).length() < 4
