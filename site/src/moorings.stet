@@ -62,6 +62,8 @@ pub type Moorings {
 
 pub fn Moorings.new() -> Moorings { Moorings {} }
 
+pub fn Moorings.has_hold_on(self, stem: Int) -> Bool { @holds.any(hold => hold.stem == stem) }
+
 pub fn Moorings.keep_time(edit self, ants: Ants) {
   has_landed_one = ants.census.ashore > replace(edit @ashore, ants.census.ashore)
   @seconds_unused = if has_landed_one or @holds.is_empty() {

@@ -60,6 +60,10 @@ pub fn Shore.has_ants_on_stones(self, ants: Ants) -> Bool {
   false
 }
 
+pub fn Shore.has_ants_on_stem(self, stem: Int) -> Bool {
+  @chores.any(chore => chore is :crossing(id, _) and id == stem)
+}
+
 // The tower shudders if it's touched.
 pub fn Shore.jostle(edit self, at: Vec2) {
   if edit @tower is some(tower) and tower.covers(at) { tower.alarm = min(tower.alarm + 0.08, 1.6) }

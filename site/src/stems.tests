@@ -6,7 +6,6 @@ import shading { vec2 }
 import ./camera { Panels }
 import ./grips { ant_count }
 import ./islets { Islets }
-import ./moorings { Moorings }
 import ./testing/splits { any_split, begin_landing, stir_away }
 import ./testing/survey {
   center_of, cover, hull_ant_near, is_caught, is_in_one_tower, is_on_stem, middle_ant, rider_near,
@@ -74,11 +73,11 @@ test "there are never more than three stems, and one lasts for just as long as i
   var stems = Stems()
   for _ in 0..4 {
     stems.offer(river.midstream(0), none, 0)
-    for _ in 0..60 { stems.step(false, _ => true) }
+    for _ in 0..60 { stems.grow_older(false, _ => true) }
   }
 
   expect stems.all.map(stem => stem.id) == [1, 2, 3]
-  for _ in 0..60 * 60 { stems.step(false, id => id == 2) }
+  for _ in 0..60 * 60 { stems.grow_older(false, id => id == 2) }
   expect stems.all.map(stem => stem.id) == [2]
 }
 
@@ -307,7 +306,7 @@ test "a stem follows the pointer, but never faster than 40 spacings a second" (
   stems.offer(start, none, 0)
   for (x, y) in pulls {
     (from, place) = (stems.all[0].goal, start + vec2(F32(x), F32(y)))
-    stems.lead(place)
+    stems.draw_newest_to(place)
     to = stems.all[0].goal
     expect (to - from).length() * 60 < 40.01
     if (place - from).length() > 0.1 { expect (place - to).length() < (place - from).length() }
@@ -399,13 +398,13 @@ test "a hold moves with its stem at up to 15 spacings a second, and slips above 
   expect ants.colony.become(0, :hull)
   ants.begin_step()
   stems.offer(place, none, 0)
-  for _ in 0..60 { stems.step(false, _ => true) }
+  for _ in 0..60 { stems.grow_older(false, _ => true) }
   moorings.look_for_land(ants, stems, 0, _ => true)
   expect moorings.way_ashore.reaches(0)
 
   // A stem's speed is in proportion to how far the pointer is from it.
   (pull, keeps_hold) = each((3.1, true), (3.15, false))
-  stems.lead(place + Vec2 { x: F32(pull), y: 0 })
+  stems.draw_newest_to(place + Vec2 { x: F32(pull), y: 0 })
   expect (stems.all[0].velocity.length() - 15).abs() < 0.2
   moorings.pin(edit ants, stems, Islets {})
   expect moorings.holds.size == Int(keeps_hold) and moorings.way_ashore.reaches(0) == keeps_hold

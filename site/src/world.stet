@@ -7,7 +7,6 @@ import ./flow { Flow }
 import ./grips { AntId }
 import ./hand { Hand, Pointer }
 import ./launch
-import ./lead { Lead }
 import ./leaf { Leaf }
 import ./paint { Paint }
 import ./raft { Raft, Surroundings }
@@ -30,12 +29,11 @@ pub type World {
   pub readonly weather: Weather = Weather(),
   pub readonly camera: Camera,
   pub readonly surface: Surface = Surface(),
+  pub readonly hand: Hand = Hand(),
   pub readonly leaf: Leaf = Leaf {},
   pub readonly paint: Paint? = none,
   pub readonly time: F64 = 0.0,
-  hand: Hand = Hand(),
   flow: Flow = Flow(),
-  lead: Lead = Lead(Vec2.zero()),
 }
 
 pub fn World.new(seed: Int) -> World {
@@ -91,12 +89,7 @@ pub fn World.step(edit self, pointer: Pointer = Pointer {}) {
   if @hand.has_just_pressed and @hand.is_using(:paint) { @paint = Paint.dab(@ants, @hand.at) }
   @ants.begin_step()
   if edit @paint is some(paint) { paint.step(edit @ants) }
-  @stems.step(@weather.is_raining(), id => {
-    @raft.moorings.holds.any(hold => hold.stem == id)
-      or @shore.chores.any(chore => chore is :crossing(stem, _) and stem == id)
-  })
-
-  if @shore.tower is some(tower) { @stems.turn_to(tower.foot, @weather.level) }
+  @stems.step(@hand, @camera, @ants, @raft.moorings, @shore, @weather)
   @stones.step()
   @obey()
   @flow.step()
@@ -114,9 +107,9 @@ pub fn World.step(edit self, pointer: Pointer = Pointer {}) {
   @camera.follow(@ants, @shore.tower, @raft.is_torn(@ants), painted: @painted_at())
 }
 
+// Works the tools, apart from Paint and Grass, which have had their turns.
 fn World.obey(edit self) {
   @leaf.step(@hand, @hand.is_using(:leaf), edit @ants, edit @flow)
-  @handle_stems(@hand.is_using(:grass))
   if not @hand.is_pressed or @hand.is_using(:paint) { return }
   if @hand.has_just_pressed { @surface.splash(@hand.at, 11) }
   if @hand.has_just_pressed and @hand.is_using(:stone) { @drop_stone() }
@@ -126,21 +119,6 @@ fn World.obey(edit self) {
   if speed < 3 or @ants.steps % 4 != 0 { return }
   @surface.splash(@hand.at, 5 + min(speed, 100) / 20)
   if @hand.is_using(:stir) { @flow.stir(@hand.at, @hand.velocity * (9 / (speed + 45))) }
-}
-
-fn World.handle_stems(edit self, is_held: Bool) {
-  if not is_held { return @stems.lead(@stems.after_hull(@ants)) }
-
-  if @hand.has_just_pressed {
-    @stems.offer(@hand.at, @shore.tower?.foot, @weather.level)
-    @lead = Lead(@hand.at)
-  } else if @stems.is_newest_in_use() {
-    @lead.tow(@hand, @camera)
-  } else {
-    @lead.follow(@hand, @camera)
-  }
-
-  @stems.lead(@lead.at)
 }
 
 fn World.drop_stone(edit self) {

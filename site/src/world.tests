@@ -4,8 +4,7 @@ import random
 import ./brood
 import ./grips { ant_count }
 import ./hand { Tool }
-import ./lead { left_behind }
-import ./testing/survey { strays, uv_of }
+import ./testing/survey { strays }
 import ./testing/trouble { make_gesture, make_trouble }
 import ./testing/voyage { Voyage }
 
@@ -18,15 +17,10 @@ pub fn with_colony(take ants: Ants, landing: Vec2, take stones: Stones) -> World
   world
 }
 
-// Works the tools for a step while everything else stands still.
+// Works the leaf and the tools like it for a step, while everything else stands still.
 pub fn handle(edit world: World, pointer: Pointer) {
   world.hand.follow(pointer, world.camera.view())
   world.obey()
-}
-
-// A held stem may be some way off the pointer, and this allows for that.
-pub fn uv_to_lead_to(world: World, place: Vec2) -> Vec2 {
-  uv_of(world, if world.hand.is_using(:grass) { place + left_behind(world.lead) } else { place })
 }
 
 test "left alone, the colony lands with its young, builds a tower, and is flooded out again" {

@@ -3,7 +3,7 @@ import shading { Vec2, direction }
 import ../grips { AntId }
 import ../hand { Pointer, Tool }
 import ../river
-import ../world { World, uv_to_lead_to }
+import ../world { World }
 import ./survey { is_in_one_tower, stones_nearby, target_of, touches, uv_of }
 import ./watch { Watch }
 
@@ -84,8 +84,12 @@ pub fn Voyage.sweep(edit self, tool: Tool, from: Vec2, to: Vec2) {
   @hold(tool, to, steps: 9)
 }
 
-// Leads the stem to a place in the world, however the view has moved under the pointer.
-pub fn Voyage.hold_stem_at(edit self, place: Vec2) { @hold(:grass, uv_to_lead_to(@world, place)) }
+// Leads the stem to a place in the world, however far the view has carried the pointer from it.
+pub fn Voyage.hold_stem_at(edit self, place: Vec2) {
+  lead = @world.stems.lead
+  aim = if @world.hand.is_using(:grass) { place + (lead.slack - lead.pull) } else { place }
+  @hold(:grass, uv_of(@world, aim))
+}
 
 // Draws the newest stem along, and lets go.
 pub fn Voyage.tow(edit self, start: Vec2, velocity: Vec2, seconds: Int) {
