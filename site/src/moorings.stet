@@ -4,7 +4,7 @@ import ./ants { Ants, step_seconds }
 import ./brood
 import ./deck
 import ./grips { AntId, ant_count }
-import ./hull
+import ./holds { Hold, add_if_clear, can_hold, trail_to }
 import ./islets { Islets }
 import ./river
 import ./stems { Stems }
@@ -14,10 +14,7 @@ import ./treadmill
 // The part of the raft that's this many grips from land counts as its bridge.
 const bridge_steps = 16
 
-// A stem that's moving faster than this slips from the ants' hold.
-const slipping_speed: F32 = 15
-
-// One that's slower than this isn't towing them.
+// A stem that's slower than this isn't towing the raft.
 const resting_speed: F32 = 0.3
 
 // An ant lets go rather than be held this far above the water, by a stem or as the flood goes down.
@@ -25,31 +22,6 @@ const highest_hold: F32 = 1
 
 // An ant that's holding on waits this many seconds for another to cross it.
 const longest_wait: F32 = 8
-
-// If the ant is holding a stem, `at` is measured from the stem's tip.
-pub data Hold { ant: AntId, at: Vec2, stem: Int? = none }
-
-// Where the ants that use this hold will reach the ground, unless its stem has gone.
-pub fn Hold.landing(self, stems: Stems) -> Vec2? {
-  if @stem is some(id) { stems.find(id)?.root } else { @at }
-}
-
-fn Hold.velocity(self, stems: Stems) -> Vec2 {
-  id = @stem else return Vec2.zero()
-  stems.find(id)?.velocity else Vec2.zero()
-}
-
-fn Hold.slips(self, stems: Stems) -> Bool { @velocity(stems).length() > slipping_speed }
-
-// Where it keeps its ant, unless its stem has gone.
-fn Hold.place(self, stems: Stems) -> Vec2? {
-  if @stem is some(id) { (try stems.find(id)).tip() + @at } else { @at }
-}
-
-// An ant also lets go rather than be drawn on to a stone.
-fn Hold.is_lost(self, stems: Stems, islets: Islets) -> Bool {
-  @slips(stems) or (@place(stems) is some(at) and islets.under(at) is not none)
-}
 
 // `way_ashore` leads to the nearest hold. `seconds_unused` is how long the raft has held on with no
 // ant landing, and `ashore` is how many had landed a step ago.
@@ -107,32 +79,23 @@ pub fn Moorings.look_for_land(
     @holds.retain(hold => hold.stem is not none)
   }
 
-  @find_way_ashore(ants)
+  @way_ashore = trail_to(@holds, ants)
 }
 
-fn Moorings.find_way_ashore(edit self, ants: Ants) {
-  @way_ashore = Trail.to(@holds.map(hold => hold.ant), ants.colony.grips)
-}
-
-pub fn can_hold(ants: Ants, ant: AntId) -> Bool { ants.is_hull(ant) and ants.bodies[ant].daze == 0 }
-
-// An ant that's holding on can't be pushed aside, so there's no hold for another that's in its way.
 fn Moorings.add(edit self, ants: Ants, hold: Hold, level: F32) {
   if river.height(ants.bodies[hold.ant].at) > level + highest_hold { return }
-  is_clear = @holds.all(other => ants.offset(other.ant, hold.ant).length() >= hull.girth)
-  if is_clear { @holds.push(hold) }
+  add_if_clear(edit @holds, hold, ants)
 }
 
 pub fn Moorings.pin(edit self, edit ants: Ants, stems: Stems, islets: Islets) {
   if @holds.any(hold => hold.is_lost(stems, islets)) {
     @holds.retain(hold => not hold.is_lost(stems, islets))
-    @find_way_ashore(ants)  // Or else riders would leap for a hold that's far off.
+    @way_ashore = trail_to(@holds, ants)  // Or else riders would leap for a hold that's far off.
   }
 
+  // An ant that has been dazed hangs on until the next look for land.
   for hold in @holds {
-    if ants.is_hull(hold.ant) and hold.place(stems) is some(at) {
-      (ants.bodies[hold.ant].at, ants.bodies[hold.ant].velocity) = (at, hold.velocity(stems))
-    }
+    if ants.is_hull(hold.ant) { hold.pin(edit ants, stems) }
   }
 }
 

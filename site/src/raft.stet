@@ -8,9 +8,10 @@ import ./brood
 import ./deck
 import ./flow { Flow }
 import ./grips { AntId, ant_count }
+import ./holds { Hold }
 import ./hull
 import ./islets { Islets }
-import ./moorings { Hold, Moorings }
+import ./moorings { Moorings }
 import ./river
 import ./scouts { Scouts }
 import ./shore { Shore }
@@ -81,6 +82,7 @@ pub fn Raft.step(edit self, edit ants: Ants, edit shore: Shore, around: Surround
   @seconds_adrift = if is_searching { @seconds_adrift + step_seconds } else { 0 }
   if not is_searching { @scouts.forget() }
   @moorings.keep_time(ants)
+  @scouts.keep_time()
 
   // The slower jobs take turns.
   match ants.steps % arms.period {
@@ -104,7 +106,7 @@ pub fn Raft.step(edit self, edit ants: Ants, edit shore: Shore, around: Surround
   hull.step(edit ants)
   bank.step(edit ants, around.weather.level)
   @moorings.pin(edit ants, around.stems, around.islets)
-  @scouts.pin(edit ants)
+  @scouts.pin(edit ants, around.stems)
   swimmers.step(edit ants, @tower_foot else @center, around.islets)
   around.islets.keep_out(edit ants)
   @scouts.climb(edit ants, edit shore)

@@ -3,10 +3,10 @@ import shading { Vec2 }
 import ./ants { Ants, step_seconds }
 import ./deck
 import ./grips { AntId, ant_count }
-import ./hull
+import ./holds { Hold, add_if_clear, can_hold, trail_to }
 import ./islets { Islet, Islets }
-import ./moorings { Hold, can_hold }
 import ./shore { Shore }
+import ./stems { Stems }
 import ./trail { Trail }
 
 // Scouts climb up for this many seconds, and are called back a little later. The raft lets go as
@@ -32,6 +32,10 @@ pub type Scouts { pub readonly visit: Visit? = none, tried: List<Int> = [] }
 pub fn Scouts.new() -> Scouts { Scouts {} }
 
 pub fn Scouts.forget(edit self) { @tried.clear() }
+
+pub fn Scouts.keep_time(edit self) {
+  if edit @visit is some(visit) { visit.seconds += step_seconds }
+}
 
 pub fn Scouts.tried_among(self, islets: Islets) -> Islets {
   Islets { all: islets.all.filter(islet => @tried.has(islet.stone)) }
@@ -92,14 +96,13 @@ fn Visit.renew_holds(edit self, ants: Ants, heart: Trail) -> Bool {
   var holds = List<Hold>()
   for ant in 0..ant_count {
     at = ants.bodies[ant].at
-    if not can_hold(ants, ant) or not @islet.is_touching(at) or not heart.reaches(ant) { continue }
-    if holds.all(other => ants.offset(other.ant, ant).length() >= hull.girth) {
-      holds.push(Hold { ant, at })
+    if can_hold(ants, ant) and @islet.is_touching(at) and heart.reaches(ant) {
+      add_if_clear(edit holds, Hold { ant, at }, ants)
     }
   }
 
   if holds.is_empty() { return false }
-  @trail = Trail.to(holds.map(hold => hold.ant), ants.colony.grips)
+  @trail = trail_to(holds, ants)
   @holds = holds
   true
 }
@@ -123,12 +126,11 @@ fn Visit.call_scouts(edit self, ants: Ants) {
 
 fn Visit.way_down(self) -> Vec2 { @holds.first()?.at else @islet.rim(@islet.at) }
 
-pub fn Scouts.pin(edit self, edit ants: Ants) {
-  edit visit = @visit else return
-  visit.seconds += step_seconds
+// An ant that has been dazed lets go of a stone at once.
+pub fn Scouts.pin(self, edit ants: Ants, stems: Stems) {
+  visit = @visit else return
   for hold in visit.holds {
-    if not can_hold(ants, hold.ant) { continue }
-    (ants.bodies[hold.ant].at, ants.bodies[hold.ant].velocity) = (hold.at, Vec2.zero())
+    if can_hold(ants, hold.ant) { hold.pin(edit ants, stems) }
   }
 }
 
