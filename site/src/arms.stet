@@ -1,5 +1,5 @@
-// The arms that the raft stretches out. Scouts march to an arm's tip and join the hull there. Once
-// an arm gives up, nothing protects it from the treadmill, which wears it back from the tip.
+// The arms that the raft stretches out. Recruits march to an arm's tip and join the hull there.
+// Once an arm gives up, nothing protects it from the treadmill, which wears it back from the tip.
 import shading { Vec2, direction, noise, vec2 }
 import ./ants { Ants }
 import ./deck
@@ -99,7 +99,7 @@ fn Arm.recruit(self, edit ants: Ants) {
   }
 }
 
-// Takes a scout one step on its way. It's false for a rider that has no arm to go to.
+// Takes a recruit one step on its way. It's false for a rider that has no arm to go to.
 pub fn Arms.guide(self, edit ants: Ants, ant: AntId, host: AntId) -> Bool {
   at = @growing.find_where(arm => ants.bodies[ant].arm == arm.id and arm.trail.reaches(host)) else {
     ants.bodies[ant].arm = none
@@ -114,7 +114,7 @@ pub fn Arms.guide(self, edit ants: Ants, ant: AntId, host: AntId) -> Bool {
   true
 }
 
-// A scout near the tip joins the hull, wherever that keeps the arm a few ants wide.
+// A recruit near the tip joins the hull, wherever that keeps the arm a few ants wide.
 fn Arm.lengthen(self, edit ants: Ants, ant: AntId, host: AntId) -> Bool {
   for _ in 0..3 {
     veer = direction((ants.roll() - 0.5) * 3.4)

@@ -132,9 +132,8 @@ pub fn Moorings.dismantle(self, edit ants: Ants) {
   var farthest: AntId? = none, most_steps: F32 = 0
   for ant in 0..ant_count {
     if not ants.is_hull(ant) or @way_ashore.steps[ant] == 0 { continue }
-    if not @way_ashore.ends_at(ant, ants.colony.grips) or not can_climb_laden(ants, ant) {
-      continue
-    }
+    if not @way_ashore.ends_at(ant, ants.colony.grips) { continue }
+    if not treadmill.can_climb(ants, ant, lifts_young: true) { continue }
 
     steps = F32(@way_ashore.steps[ant]) + ants.roll() * 2
     if steps > most_steps { (farthest, most_steps) = (ant, steps) }
@@ -143,11 +142,6 @@ pub fn Moorings.dismantle(self, edit ants: Ants) {
   ant = farthest else return
   brood.lift_own(edit ants, ant)
   _ = treadmill.climb_up(edit ants, ant)
-}
-
-// One of the young that's on an ant's back goes up in its jaws, and so takes no room of its own.
-fn can_climb_laden(ants: Ants, ant: AntId) -> Bool {
-  ants.colony.support(ant) + Int(ants.colony.young_on(ant) is not none) > ants.colony.loads[ant]
 }
 
 // An ant that's holding on lets go of the hull last of all, when nobody is left to cross it, or

@@ -228,7 +228,7 @@ fn Raft.direct(self, edit ants: Ants, ant: AntId, host: AntId) -> Hold? {
   if @scouts.guide(edit ants, ant, host) { return none }
   if brood.nurse(edit ants, ant, host, @heart) or @arms.guide(edit ants, ant, host) { return none }
 
-  // Idle ants keep off the arms, which leaves the way clear for scouts.
+  // Idle ants keep off the arms, which leaves the way clear for recruits.
   if @heart.reaches(host) and @heart.steps[host] > bulk_steps {
     deck.follow(edit ants, ant, host, @heart)
   } else {

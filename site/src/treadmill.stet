@@ -65,9 +65,11 @@ pub fn wear_against(edit ants: Ants, islets: Islets, is_needed: fn(AntId) -> Boo
   }
 }
 
-// Whether its neighbors have room for it, as well as for all its riders.
-pub fn can_climb(ants: Ants, ant: AntId) -> Bool {
-  ants.colony.support(ant) > ants.colony.loads[ant]
+// Whether its neighbors have room for it, as well as for all its riders. If it's first going to
+// lift one of the young from its back, that goes up in its jaws, and takes no room of its own.
+pub fn can_climb(ants: Ants, ant: AntId, lifts_young: Bool = false) -> Bool {
+  lifted = Int(lifts_young and ants.colony.young_on(ant) is not none)
+  ants.colony.support(ant) > ants.colony.loads[ant] - lifted
 }
 
 // An ant leaves the hull for a neighbor's back.
