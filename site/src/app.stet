@@ -8,6 +8,7 @@ import widgets/tooltips { Tooltips }
 import ./ants { step_seconds }
 import ./hand { Tool }
 import ./news { News }
+import ./orders { Order, commands }
 import ./panels { Aim, Tally, Toolbar }
 import ./scene
 import ./strokes { Strokes }
@@ -33,18 +34,6 @@ var wants_rain = false
 var news: News? = none
 
 var keys = shortcuts.Listener()
-
-const commands = [
-  shortcuts.Command { id: Order.choose(:stir), label: "Stir", keys: "1" },
-  shortcuts.Command { id: Order.choose(:grass), label: "Grass", keys: "2" },
-  shortcuts.Command { id: Order.choose(:leaf), label: "Leaf", keys: "3" },
-  shortcuts.Command { id: Order.choose(:stone), label: "Stone", keys: "4" },
-  shortcuts.Command { id: Order.choose(:paint), label: "Paint", keys: "5" },
-  shortcuts.Command { id: Order.rain, label: "Rain", keys: "r" },
-  shortcuts.Command { id: Order.zoom, label: "Close-up", keys: "z" },
-]
-
-type Order = choose(Tool) | rain | zoom
 
 fn obey(order: Order) {
   match order {

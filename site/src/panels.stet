@@ -5,6 +5,7 @@ import shading { Vec2 }
 import ./camera { Panels }
 import ./colony { Census }
 import ./hand { Tool }
+import ./orders { Order }
 import ./stones { Obstacle }
 
 // How much of the window the panels cover just now. However small it is, the camera is left a
@@ -36,14 +37,6 @@ view Count(label: Str, count: Int) {
 // A ring that shows where the keyboard will press.
 pub view Aim(uv: Vec2) {
   <div class="aim" style.left="{F64(uv.x) * 100}%" style.top="{F64(uv.y) * 100}%"></div>
-}
-
-table label_of(tool: Tool) -> Str {
-  :stir  => "Stir"
-  :grass => "Grass"
-  :leaf  => "Leaf"
-  :stone => "Stone"
-  :paint => "Paint"
 }
 
 table hint_for(tool: Tool) -> Str {
@@ -96,31 +89,32 @@ pub view Toolbar(
       if shows_keys { " Aim with the arrow keys, and hold Space to press." }
     </p>
     <div class="tools" role="group" aria-label="Tools">
-      for k, choice in Tool.all key k {
+      for choice in Tool.all {
+        order = Order.choose(choice)
         <button
           aria-pressed={choice == @tool}
-          data-tip={label_of(choice)}
-          data-tip-keys="{k + 1}"
+          data-tip={order.label()}
+          data-tip-keys={order.key_cap()}
           on.click={@tool = choice}
         >
           <Icon name={icon_of(choice)}/>
-          {label_of(choice)}
+          {order.label()}
         </button>
       }
       <button
         disabled={is_raining}
         data-tip="Raise the water"
-        data-tip-keys="R"
+        data-tip-keys={Order.rain.key_cap()}
         on.click={on.rain()}
       >
         <Icon name={icons.cloud_rain}/>
-        "Rain"
+        {Order.rain.label()}
       </button>
       <button
-        aria-label="Close-up"
+        aria-label={Order.zoom.label()}
         aria-pressed={@is_close_up}
-        data-tip="Close-up"
-        data-tip-keys="Z"
+        data-tip={Order.zoom.label()}
+        data-tip-keys={Order.zoom.key_cap()}
         on.click={@is_close_up = not @is_close_up}
       >
         <Icon name={icons.zoom_in}/>

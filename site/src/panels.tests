@@ -58,7 +58,22 @@ fn expect_panels_are_whole(tab: BrowserTab, width: Int, height: Int) {
   }
 }
 
-// ## The hint
+// ## The buttons and the hint
+
+test "each button has its label, and a tip that names its key" {
+  tab = open_tab("/")
+  (label, tip, key) = each(
+    ("Stir", "Stir", "1"),
+    ("Grass", "Grass", "2"),
+    ("Leaf", "Leaf", "3"),
+    ("Stone", "Stone", "4"),
+    ("Paint", "Paint", "5"),
+    ("Rain", "Raise the water", "R"),
+    ("Close-up", "Close-up", "Z"),
+  )
+
+  expect tab.attribute(label, "data-tip") == tip and tab.attribute(label, "data-tip-keys") == key
+}
 
 test "a tool's key shows its hint, which fades after 12 seconds" {
   (key, hint) = each(
