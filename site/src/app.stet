@@ -7,7 +7,7 @@ import widgets/shortcuts
 import widgets/tooltips { Tooltips }
 import ./ants { step_seconds }
 import ./hand { Tool }
-import ./news { News }
+import ./news { News, is_news_due }
 import ./orders { Order, commands }
 import ./panels { Aim, Tally, Toolbar }
 import ./scene
@@ -109,7 +109,7 @@ task play {
     if replace(edit @wants_rain, false) { world.start_rain() }
     while unspent >= step_seconds {
       world.step(@strokes.next())
-      if world.ants.steps % 12 == 1 { @news = News.of(world) }
+      if is_news_due(world) { @news = News.of(world) }
       unspent -= step_seconds
     }
 

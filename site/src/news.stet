@@ -3,6 +3,9 @@ import ./colony { Census, Role }
 import ./stones { Obstacle }
 import ./world { World }
 
+// A melting tower has made a raft once there are more than this many ants in the hull.
+const least_raft = 30
+
 // `your_ant` says where the painted ant is, if there is one.
 pub data News {
   headline: Text,
@@ -11,6 +14,11 @@ pub data News {
   is_raining: Bool,
   refusal: Obstacle?,
 }
+
+// The page reads the news five times a second, which is as fast as the tally can be read. It does
+// so on steps when the raft has just found its heart, or ants that had joined since would count as
+// strays.
+pub fn is_news_due(world: World) -> Bool { world.ants.steps % 12 == 1 }
 
 pub fn News.of(world: World) -> News {
   News {
@@ -33,7 +41,7 @@ fn headline(world: World) -> Str {
   (census, has_tower) = (world.ants.census, world.shore.tower is not none)
   if world.weather.is_raining() {
     if not has_tower { return "The rain raises the water." }
-    return if census.hull > 30 {
+    return if census.hull > least_raft {
       "The tower melts into a raft."
     } else {
       "Rain! They gather up their young."
@@ -57,10 +65,7 @@ fn headline(world: World) -> Str {
   }
 
   if world.raft.scouts.visit is not none { return "Only a stone. They look further." }
-  if world.raft.strays(world.ants) > 30 {
-    return "The raft has parted, and the pieces paddle back."
-  }
-
+  if world.raft.has_parted(world.ants) { return "The raft has parted, and the pieces paddle back." }
   if not world.weather.allows_landing() { return "They ride out the flood." }
   if world.raft.lure is not none { return "An arm reaches for your stem." }
   "Adrift, and reaching for a bank."

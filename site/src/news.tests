@@ -1,6 +1,8 @@
 import shading { vec2 }
 import ./hand { Pointer }
 import ./testing/splits { begin_landing, stir_away }
+import ./testing/survey { strays }
+import ./testing/voyage { Voyage }
 
 test "the headlines tell a voyage in order, and the tally is the colony's as each step begins" {
   set_time_limit(5m)
@@ -8,7 +10,7 @@ test "the headlines tell a voyage in order, and the tally is the colony's as eac
   for _ in 0..220 * 60 {
     census = world.ants.colony.census()
     world.step()
-    if world.ants.steps % 12 != 1 { continue }  // That's when the page reads the news.
+    if not is_news_due(world) { continue }
 
     news = News.of(world)
     expect news.census == census
@@ -24,6 +26,18 @@ test "the headlines tell a voyage in order, and the tally is the colony's as eac
     "The tower melts into a raft.",
     "They ride out the flood.",
   ]
+}
+
+test "the news is due five times a second, and a whole raft has no strays to speak of then" {
+  var voyage = Voyage(1, 0), readings = 0
+  for _ in 0..10 * 60 {
+    voyage.step()
+    if not is_news_due(voyage.world) { continue }
+    readings += 1
+    expect strays(voyage.world) < 10
+  }
+
+  expect readings == 50
 }
 
 test "a cut raft is in the news" {

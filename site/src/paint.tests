@@ -3,7 +3,7 @@ import shading { vec2 }
 import ./colony { Cradle, young_count }
 import ./hand { Pointer, Tool }
 import ./launch
-import ./news { News }
+import ./news { News, is_news_due }
 import ./testing/survey { center_of, is_laid_at_once, rider_near, uv_of }
 import ./testing/trouble { make_gesture }
 import ./testing/voyage { Voyage }
@@ -150,13 +150,7 @@ test "an ant that's painted in the hull is seen to be riding within two seconds"
   for ant in halfway_out(start.world) {
     var voyage = copy start
     voyage.paint(ant)
-
-    // The page only reads the news at these steps.
-    follow_until(
-      edit voyage,
-      1,
-      now => now.ants.steps % 12 == 1 and line(now) == "Your ant is riding.",
-    )
+    follow_until(edit voyage, 1, now => is_news_due(now) and line(now) == "Your ant is riding.")
   }
 }
 

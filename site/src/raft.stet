@@ -42,6 +42,12 @@ const shunning_gap: F32 = 6
 // Ants that are aground, and may not land, slide back to the water at this speed.
 const refloating_speed: F32 = 3
 
+// With this many strays the raft is torn, and the view keeps its pieces in sight. The headline only
+// says that it has parted above the second number, since the end of an arm that has snapped off is
+// worth seeing but isn't news.
+const torn_strays = 10
+const parted_strays = 30
+
 pub data Surroundings {
   flow: read Flow,
   islets: read Islets,
@@ -74,7 +80,9 @@ pub fn Raft.strays(self, ants: Ants) -> Int {
 
 // A few ants always seem to be strays, having joined the hull since its trail was laid, and
 // before the first trail they all do.
-pub fn Raft.is_torn(self, ants: Ants) -> Bool { 10 <= @strays(ants) < ants.census.hull }
+pub fn Raft.is_torn(self, ants: Ants) -> Bool { torn_strays <= @strays(ants) < ants.census.hull }
+
+pub fn Raft.has_parted(self, ants: Ants) -> Bool { @strays(ants) > parted_strays }
 
 pub fn Raft.step(edit self, edit ants: Ants, edit shore: Shore, around: Surroundings) {
   @tower_foot = shore.tower?.foot
@@ -108,6 +116,9 @@ pub fn Raft.step(edit self, edit ants: Ants, edit shore: Shore, around: Surround
   @moorings.pin(edit ants, around.stems, around.islets)
   @scouts.pin(edit ants, around.stems)
   swimmers.step(edit ants, @tower_foot else @center, around.islets)
+
+  // The riders go by where the hull is, so it has to be off the stones before they move. The world
+  // does this again at the end of the step.
   around.islets.keep_out(edit ants)
   @scouts.climb(edit ants, edit shore)
   @move_riders(edit ants, edit shore, around)

@@ -102,6 +102,9 @@ pub fn World.step(edit self, pointer: Pointer = Pointer {}) {
   around = Surroundings { flow: @flow, islets, stems: @stems, weather: @weather }
   @raft.step(edit @ants, edit @shore, around)
   @shore.step(edit @ants, @stems, @weather, islets)
+
+  // The raft did this partway through its step, but since then riders have walked and joined the
+  // edge, and ants have taken to the water.
   dry_stones.keep_out(edit @ants)
   @ants.end_step()
   @camera.follow(@ants, @shore.tower, @raft.is_torn(@ants), painted: @painted_at())
