@@ -191,7 +191,7 @@ fn Raft.bearings(self) -> Bearings {
   }
 }
 
-fn Raft.piece_with(self, ant: AntId) -> Piece {
+inline fn Raft.piece_with(self, ant: AntId) -> Piece {
   if @moorings.way_ashore.reaches(ant) { return :moored }
   if @heart.reaches(ant) { :main } else { :stray }
 }

@@ -74,7 +74,7 @@ pub fn Steering.current(self, at: Vec2, level: F32, bearings: Bearings) -> Vec2 
   drift - river.landward(at) * (level * flood_sweep)
 }
 
-fn slack_current(at: Vec2) -> Vec2 { river.current(at) * slack_share }
+inline fn slack_current(at: Vec2) -> Vec2 { river.current(at) * slack_share }
 
 // ## Paddling
 
@@ -84,7 +84,7 @@ pub fn Steering.paddling(self, piece: Piece, at: Vec2, bearings: Bearings) -> Ve
   if piece == :main { no_faster_than(journey_speed, course + @shying) } else { course }
 }
 
-// The first of these that applies wins.
+// The first of these that applies wins. Its small parts are inline, since every ant asks.
 fn Steering.course(self, piece: Piece, at: Vec2, bearings: Bearings) -> Vec2 {
   if piece == :moored { return @in_tow(at) }
   if bearings.tower_foot is not none { return homeward(at, bearings.home(at)) }
@@ -98,7 +98,7 @@ fn Steering.course(self, piece: Piece, at: Vec2, bearings: Bearings) -> Vec2 {
 
 // In tow it makes up for the current too, which would be too much for a thin arm to bear. That's
 // always the slack current, whatever the flood, since a moored raft hangs back.
-fn Steering.in_tow(self, at: Vec2) -> Vec2 {
+inline fn Steering.in_tow(self, at: Vec2) -> Vec2 {
   @following - slack_current(at) * (@following.length() / following_speed)
 }
 
@@ -110,13 +110,13 @@ fn Steering.back_to_raft(self, at: Vec2, center: Vec2) -> Vec2 {
   }
 }
 
-fn Steering.to_meet_strays(self, at: Vec2, center: Vec2) -> Vec2 {
+inline fn Steering.to_meet_strays(self, at: Vec2, center: Vec2) -> Vec2 {
   if @is_scattered { homeward(at, center) * remoteness(at, center) } else { Vec2.zero() }
 }
 
 // In a long search, the raft eases into paddling for the nearer bank, and paddles harder still if
 // stones have kept it from there.
-fn Bearings.for_the_bank(self) -> Vec2 {
+inline fn Bearings.for_the_bank(self) -> Vec2 {
   if @seconds_late <= 0 { return Vec2.zero() }
   (eased_in, pushing) = (smoothstep(0, 20, @seconds_late), smoothstep(20, 35, @seconds_late))
   river.landward(@center) * (eased_in * searching_speed + pushing * pushing_speed)
